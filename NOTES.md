@@ -1,0 +1,43 @@
+# Notes
+
+## Open questions for the owner
+- **Should one person get every chore that's due on the same day?** The brief says that each goes to whoever has *earned* the fewest points per day at home, so by default they do, and the rest are handed out again after each one that's done. An organizer can choose to spread them out instead. A chore then counts toward its taker's points while the next is being handed out.
+- **Should old points fade?** They don't. Points and days count from the day that someone moved in, so a newcomer starts at zero and is first in line, and their figure moves faster than an old hand's.
+- **How late may days away be entered?** Entering them afterward raises your points per day, but people forget. We allow 14 days, and show the house that they were entered late.
+- **Can an organizer live elsewhere, as a landlord does?** Not today. An organizer is a housemate, and is handed chores like anyone else.
+
+## Rules that must always hold
+Who may see and do what:
+- A **visitor** can sign in or reset a password, and sees nothing of the house. Nobody gets an account without an invitation.
+- Someone who is **invited** sees only the house's name until they move in.
+- A **housemate** sees the chores, everyone's days away, what everyone has done, and the figures. They mark chores done, take back their own marks, and enter their own days away.
+- An **organizer** is a housemate who also lists the chores, changes the house's settings, invites people, moves them out, makes other organizers, and can take back anyone's mark. Only organizers see email addresses.
+- Someone who has **moved out** sees and does nothing.
+
+Handing out chores:
+- A due chore goes to whoever is at home and has earned the fewest points per day at home.
+- Nobody is handed a chore while they're away.
+- Days away never count as days at home.
+- A neglected chore appears only once, however late it is.
+- Everyone sees the same choices, and the figures behind them.
+
+Points:
+- If two housemates mark the same chore done at once, only one gets the points.
+- You only earn points for yourself, and you get just what the chore was worth when you did it.
+- Your points are the sum of the chores that you've done.
+- Only an organizer can add or remove a chore, or change what it's worth or how often it comes around.
+- Nobody can change your days away but you.
+- Days away and chores done are settled after 14 days, and nobody can change them then.
+
+## Other rules that you'd notice
+- A server holds one house. A day begins at midnight in the house's time zone, wherever you are.
+- The day that you move in counts as a day at home, and so does today. Both ends of a trip count as days away.
+- Points per day are compared exactly, and not as they're rounded on the screen. A tie goes to whoever has spent more days at home, and then to whoever was invited first.
+- Chores are handed out longest overdue first, and then biggest first. If everyone is away, they wait.
+- Being handed a chore doesn't reserve it. Whoever marks it done gets the points, even on a day that they're away.
+- A chore comes around again counting from the day that it's done. It earns no more for being late.
+- A chore can be done early, by up to half of its days, so a weekly one by 3 days and a daily one not at all.
+- Taking back a mark takes back its points. If that was the chore's latest mark, the chore gets its old due date again.
+- Changing or removing a chore leaves the points that it has already earned.
+- Your trips can't overlap. A date that you enter, for a trip or a chore, can be from 14 days ago to two years ahead.
+- Someone who moves back in keeps their points, and the days in between count as days away.
