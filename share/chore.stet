@@ -1,0 +1,12 @@
+// What a chore is. A form shows the message that follows each `where`.
+import time { Date }
+
+pub type Title = Text
+  where not it.is_blank() and it.char_count() <= 60, "Name the chore, in up to 60 characters."
+
+pub type Note = Text where it.char_count() <= 200, "Keep the note to 200 characters."
+pub type Points = Int where 1 <= it <= 100, "Choose from 1 to 100 points."
+pub type Interval = Int where 1 <= it <= 365, "Choose from 1 to 365 days."
+
+// A chore has one due date, and not a row for each time that it came around, so it can't pile up.
+pub data Chore { title: Title, note: Note = "", points: Points, every_days: Interval, due: Date }
