@@ -8,7 +8,7 @@ import ./roles { Role }
 
 // A form shows the message that follows each `where`.
 pub type UserName = Text
-  where not it.is_blank() and it.char_count() <= 100, "Enter a name of up to 100 characters."
+  where not it.is_blank() and it.char_count() <= 40, "Enter a name of up to 40 characters."
 
 // `round` counts the times that the chore has come around, starting from 0.
 pub data SavedChore { chore: Chore, round: Int = 0 }
@@ -29,16 +29,15 @@ pub const store_options: saved_state.Options = saved_state.Options {
   members: members.Options {
     token_transport: :cookie,
     names: :confirmed_emails,
-    // So that an admin who leaves can be removed by another. Any admin can then demote or disable
-    // the rest, so say that in your README.
-    top_role: Role.admin.rank(),
+    // This lets one organizer demote another, or move them out.
+    top_role: Role.organizer.rank(),
   },
 }
 
 pub State is saved_state.Stored {
   keeps_members = true
   keeps_jobs = true
-  staff_role = Role.staff.rank()  // The lowest rank for an export that takes `Staff`.
+  staff_role = Role.organizer.rank()  // The lowest rank for an export that takes `Staff`.
 
   // This runs after every change, whichever mutation, job or sign-up made it. If a rule is broken,
   // nothing is saved. To add a rule, copy one of these, and test it in state.tests.
@@ -48,11 +47,14 @@ pub State is saved_state.Stored {
 
     only_own_name = names.all_changes(before.names, (member_id, _, _) => member_id == tx.user_id)
     tx.guard_rule(
-      "only staff can set someone else's name",
-      only_own_name or tx.role >= Role.staff.rank(),
+      "only an organizer can set someone else's name",
+      only_own_name or tx.role >= Role.organizer.rank(),
     )
 
     same_chores = chores.all_changes(before.chores, (_, _, _) => false)
-    tx.guard_rule("only staff can change the chores", same_chores or tx.role >= Role.staff.rank())
+    tx.guard_rule(
+      "only an organizer can change the chores",
+      same_chores or tx.role >= Role.organizer.rank(),
+    )
   }
 }

@@ -11,16 +11,16 @@ fn is_allowed(user_id: Str, role: Int = 0, make_edit: fn(edit State)) -> Bool {
   tx.broken_rule is none  // It's an Error, whose text() is the rule's message, or else its name.
 }
 
-test "only staff can set someone else's name" {
+test "only an organizer can set someone else's name" {
   expect is_allowed("ann", current => current.names.put("ann", "Ann"))
   expect not is_allowed("bo", current => current.names.put("ann", "Ann"))
-  expect is_allowed("bo", Role.staff.rank(), current => current.names.put("ann", "Ann"))
+  expect is_allowed("bo", Role.organizer.rank(), current => current.names.put("ann", "Ann"))
 }
 
-test "only staff can change the chores" {
+test "only an organizer can change the chores" {
   bins = Chore { title: "Bins", points: 2, every_days: 7, due: time.date(Moment.epoch()) }
   expect not is_allowed("bo", current => current.chores.put("bins", SavedChore { chore: bins }))
-  expect is_allowed("bo", Role.staff.rank(), current => current.chores.put("bins", SavedChore {
+  expect is_allowed("bo", Role.organizer.rank(), current => current.chores.put("bins", SavedChore {
     chore: bins,
   }))
 }
