@@ -2,6 +2,7 @@ import server/access_test { Customer }
 import server/scenarios { anonymous }
 import server/two_worlds
 import ./account { signed_in }
+import ./house { housemate, organizer }
 import ./main { play }
 import ./people { id_of, invited }
 
@@ -11,13 +12,13 @@ with scenarios
 // roles, on every export, including any that's added later.
 test "each route refuses the people that it isn't for" {
   set_time_limit(5m)
-  access_test.run(play, set_up_people, [:shared("/*")])
+  access_test.run(play_in_house, set_up_people, [:shared("/*")])
 }
 
 test "only an organizer can tell what someone's email address is" {
   set_time_limit(5m)
   two_worlds.run(play, worlds => {
-    (ann, bo) = (signed_in("Ann"), invited("Bo"))
+    (ann, bo) = (organizer(), housemate("Bo"))
     _ = worlds.secretly_either(
       owner: ann,
       outsiders: [bo, anonymous()],
@@ -27,19 +28,34 @@ test "only an organizer can tell what someone's email address is" {
   })
 }
 
+fn play_in_house(scene: fn()) {
+  play(() => {
+    _ = organizer()
+    scene()
+  })
+}
+
 fn set_up_people(name: Str) -> Customer {
-  (ann, housemate, leaver) = (signed_in("Ann"), invited(name), invited("left-{name}"))
+  (ann, member, leaver) = (signed_in("Ann"), housemate(name), housemate("left-{name}"))
   ann.send(Server.people.set_disabled(id_of(ann, "left-{name}"), true))
   signed_out = invited("old-{name}")
   expect signed_out.post("/_calls/sign_out", "").status() == 204
   Customer {
-    people: [housemate],
+    people: [member],
     staff: [ann],
-    staff_only: ["/_calls/people/*"],
-    refused: [(signed_out, needs_account), (leaver, needs_account)],
+    staff_only: [
+      "/_calls/people/*", "/_calls/house/set_up", "/_calls/house/change", "/_calls/house/zones",
+    ],
+    refused: [
+      (signed_out, needs_account),
+      (leaver, needs_account),
+      (invited("new-{name}"), needs_moving_in),
+    ],
   }
 }
 
 const needs_account = """
   /_calls/* except /_calls/account/sign_in /_calls/reset/* /_calls/session /_calls/sign_out
   """
+
+const needs_moving_in = "{needs_account} /_calls/account/* /_calls/house/me /_calls/house/move_in"

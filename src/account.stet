@@ -1,15 +1,8 @@
 // Signing in, and a user's own account.
 import server/backend { Password, Session, User }
-import ./roles
-import ./state { database, State }
+import ./state { database }
 
 pub type UserName = state.UserName
-
-pub fn name_of(db: State, user_id: Str) -> Text { db.names.get(user_id) else "" }
-
-export query my_name(user: User, db: State) -> Text { name_of(db, user.id) }
-
-export query is_organizer(user: User) -> Bool { roles.with_rank(user.role) is :organizer }
 
 export mutation sign_in(edit session: Session, email: Text, password: Password) by anyone {
   safe to repeat

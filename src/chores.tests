@@ -1,13 +1,13 @@
 import test_tabs
 import server/scenarios { anonymous }
-import ./account { signed_in }
+import ./house { organizer }
 import ./main { play }
 
 with scenarios
 
 test "a new house has no chores, and a visitor can't see the list" with test_tabs {
   play(() => {
-    expect signed_in("ann").open_tab("/").is_visible("No chores yet.")
+    expect organizer().open_tab("/").is_visible("No chores yet.")
     expect anonymous().send(Server.chores.list()) fails e and e.kind is :signed_out
   })
 }

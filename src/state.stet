@@ -1,26 +1,46 @@
 // What the server saves, and the rules that it follows. Rows are held in memory, and each change is
 // synced to a log on disk before the reply is sent.
+import time { Date }
+import tzdata
 import server/members
 import server/saved_state
 import server/store
 import ../share/chore { Chore }
+import ../share/settings { Settings }
 import ./roles { Role }
+import ./rules
 
 // A form shows the message that follows each `where`.
 pub type UserName = Text
   where not it.is_blank() and it.char_count() <= 40, "Enter a name of up to 40 characters."
 
+pub data House { settings: Settings }
+pub data Housemate { moved_in: Date }
+
 // `round` counts the times that the chore has come around, starting from 0.
 pub data SavedChore { chore: Chore, round: Int = 0 }
 
-// Every user may see all of these rows. In a table that would hurt to leak, make them private.
 pub type State {
+  pub house: House? = none,  // This is none until an organizer has set the house up.
+
   // By user id. Show these to others, and not email addresses.
   pub names: store.Table<Text, UserName> = store.Table(),
-  pub chores: store.Table<Text, SavedChore> = store.Table(),  // by id
+  pub housemates: store.Table<Text, Housemate> = store.Table(),  // by user id
+  pub chores: store.Table<Text, SavedChore> = store.Table(),     // by id
 }
 
 pub State is store.Tables
+
+// The date in the house, which is the only one that the app goes by.
+pub fn State.today(self, now: Moment) -> Date {
+  house = @house else return time.date(now)
+  zone = tzdata.load(house.settings.zone) else panic("a zone is checked before it's saved")
+  zone.to_local(now).date
+}
+
+pub fn State.name_of(self, user_id: Str) -> Text { @names.get(user_id) else "" }
+
+pub fn State.lives_here(self, user_id: Str) -> Bool { @housemates.has(user_id) }
 
 pub const database = saved_state.Database<State>.new()
 
@@ -39,22 +59,35 @@ pub State is saved_state.Stored {
   keeps_jobs = true
   staff_role = Role.organizer.rank()  // The lowest rank for an export that takes `Staff`.
 
-  // This runs after every change, whichever mutation, job or sign-up made it. If a rule is broken,
-  // nothing is saved. To add a rule, copy one of these, and test it in state.tests.
+  // This runs after every change, and nothing is saved if a rule is broken. Each `proved require`
+  // also has `stet prove` show that no mutation can break that rule. rules.stet defines them.
   fn rules(before: State, after: State, edit tx: saved_state.Tx) {
-    // A new table won't compile until it's listed here. Give it a rule, or write `name: _`.
-    State { names, chores } = after
+    // A new table won't compile until it's listed here, as a reminder to give it a rule.
+    State { house, names, housemates: _, chores } = after
+    is_organizer = tx.role >= Role.organizer.rank()
 
-    only_own_name = names.all_changes(before.names, (member_id, _, _) => member_id == tx.user_id)
-    tx.guard_rule(
+    kept_house = tx.keeps_rule(
+      "only an organizer can change the house's settings",
+      is_organizer or house == before.house,
+    )
+    proved require kept_house
+
+    kept_names = tx.keeps_rule(
       "only an organizer can set someone else's name",
-      only_own_name or tx.role >= Role.organizer.rank(),
+      is_organizer or names.all_changes(before.names, (id, _, _) => id == tx.user_id),
     )
+    proved require kept_names
 
-    same_chores = chores.all_changes(before.chores, (_, _, _) => false)
-    tx.guard_rule(
-      "only an organizer can change the chores",
-      same_chores or tx.role >= Role.organizer.rank(),
+    kept_moves = tx.keeps_rule(
+      "you move yourself in, as of today, and that date never changes",
+      rules.moving_in_is_honest(before, after, tx.user_id, after.today(tx.now)),
     )
+    proved require kept_moves
+
+    kept_chores = tx.keeps_rule(
+      "only an organizer can change the chores",
+      is_organizer or chores.all_changes(before.chores, (_, _, _) => false),
+    )
+    proved require kept_chores
   }
 }

@@ -1,15 +1,16 @@
 // A user's own account.
 import ../../src/account
+import ../../src/house
 import ./layout { Field, Layout }
 
 view AccountScreen() at "/account" in Layout {
-  live is_organizer = await Server.account.is_organizer()
+  live me = await Server.house.me()
   var is_changed = false
 
   <title>"Your account"</title>
   <nav class="row">
     <a href="/">"Back"</a>
-    if @is_organizer { <a href="/people">"People"</a> }
+    if @me.is_organizer { <a href="/people">"People"</a> }
   </nav>
   <h1>"Your account"</h1>
   <form

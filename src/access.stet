@@ -1,0 +1,22 @@
+// Who may see and do what. An export that's only for organizers says so by taking `Staff`, and the
+// rest ask here.
+import calls
+import server/backend { User }
+import ./roles
+import ./state { State }
+
+// A caller who lives in the house. Only `viewer` can make one.
+pub check Viewer { pub readonly id: Text, is_organizer: Bool }
+
+pub fn viewer(db: State, user: User) -> Viewer {
+  claim succeeds == db.lives_here(user.id)
+  claim if succeeds { result.id == user.id }
+
+  if not db.lives_here(user.id) {
+    fail calls.forbidden("You haven't moved in yet.").with_code("not_moved_in")
+  }
+
+  Viewer { id: user.id, is_organizer: is_organizer(user) }
+}
+
+pub fn is_organizer(user: User) -> Bool { roles.with_rank(user.role) is :organizer }

@@ -1,0 +1,74 @@
+import server/scenarios { TestClient, wait }
+import ./account { signed_in }
+import ./chores
+import ./main { play }
+import ./people { invited }
+
+with scenarios
+
+pub const elm_street = Settings { name: "12 Elm Street", zone: "UTC" }
+
+// Returns Ann, who has set up the house. A scene starts on Monday, March 1, 2027, at 09:00 UTC.
+pub fn organizer(house: Settings = elm_street) -> TestClient {
+  ann = signed_in("Ann")
+  ann.send(Server.house.set_up("Ann", house))
+  ann
+}
+
+pub fn housemate(name: Str) -> TestClient {
+  newcomer = invited(name)
+  newcomer.send(Server.house.move_in(name))
+  newcomer
+}
+
+// A day counted from the start of March 2027, so 0 is February 28, and 32 is April 1.
+pub fn march(day: Int) -> Date {
+  Date { year: 2027, month: 3, day: 1 }.plus_days(day - 1) else panic("no such date")
+}
+
+test "the house is set up once, by an organizer, before anyone moves in" {
+  play(() => {
+    bo = invited("Bo")
+    expect bo.send(Server.house.move_in("Bo")) fails e
+      and e.message == "An organizer has to set up the house first."
+    expect bo.send(Server.house.set_up("Bo", elm_street)) fails e and e.kind is :forbidden
+    expect organizer().send(Server.house.set_up("Ann", elm_street)) fails e
+      and e.message == "The house has been set up already."
+  })
+}
+
+test "someone who is invited sees the chores after moving in, which they do once" {
+  play(() => {
+    (_, bo) = (organizer(), invited("Bo"))
+    expect bo.send(Server.chores.list()) fails e and e.message == "You haven't moved in yet."
+    bo.send(Server.house.move_in("Bo"))
+    expect bo.send(Server.chores.list()).is_empty()
+    expect bo.send(Server.house.move_in("Bo")) fails e and e.message == "You've moved in already."
+  })
+}
+
+test "two housemates can't go by one name" {
+  play(() => {
+    (_, bo) = (organizer(), invited("Bo"))
+    expect bo.send(Server.house.move_in(" ANN")) fails e and e.message.contains("Add an initial")
+    bo.send(Server.house.move_in("Bo"))
+    expect bo.send(Server.house.rename_me(Edit.of("Bo", "ann"))) fails e
+      and e.message.contains("Add an initial")
+    expect bo.send(Server.house.rename_me(Edit.of("Bo", "BO"))) == "BO"
+  })
+}
+
+test "a day begins at midnight in the house's time zone, which has to be a real one" {
+  play(() => {
+    auckland = Settings { ..elm_street, zone: "Pacific/Auckland" }
+    ann = organizer(house: auckland)
+    wait(118m)
+    expect ann.send(Server.house.me()).today == march(1)
+    wait(2m)
+    expect ann.send(Server.house.me()).today == march(2)
+
+    to_mars = Edit.of(auckland, Settings { ..auckland, zone: "Mars/Olympus" })
+    expect ann.send(Server.house.change(to_mars)) fails e
+      and e.message == "Choose a time zone from the list."
+  })
+}
