@@ -1,3 +1,4 @@
+import test_tabs
 import server/scenarios { TestClient, wait }
 import ./account { signed_in }
 import ./chores
@@ -70,5 +71,30 @@ test "a day begins at midnight in the house's time zone, which has to be a real 
     to_mars = Edit.of(auckland, Settings { ..auckland, zone: "Mars/Olympus" })
     expect ann.send(Server.house.change(to_mars)) fails e
       and e.message == "Choose a time zone from the list."
+  })
+}
+
+// ## Through the page
+
+test "the first organizer sets up the house, and a newcomer moves in" with test_tabs {
+  play(() => {
+    ann = signed_in("Ann")
+    tab = ann.open_tab("/")
+    tab.type("Your name", "Annie")
+    tab.type("House name", "The Burrow")
+    tab.type("Time zone", "new york")
+    tab.click("America/New_York")
+    tab.click("Set up the house")
+    expect tab.is_visible("The Burrow") and tab.is_visible("Annie")
+    expect ann.send(Server.house.me()).house?.zone == "America/New_York"
+
+    newcomer = invited("Bo").open_tab("/")
+    expect newcomer.is_visible("Welcome to The Burrow") and newcomer.value("Your name") == "Bo"
+    newcomer.click("Move in today")
+    expect not newcomer.is_visible("Welcome to The Burrow")
+    newcomer.click("Your account")
+    newcomer.type("Your name", "Bobby")
+    newcomer.click("Change name")
+    expect newcomer.has_text("Your account", "Bobby")
   })
 }

@@ -1,25 +1,48 @@
-// A user's own account.
-import ../../src/account
+// A housemate's own account.
+import editing { Draft }
+import widgets/toasts
+import ../../src/account { UserName }
 import ../../src/house
-import ./layout { Field, Layout }
+import ./layout { Field, Shell }
 
-view AccountScreen() at "/account" in Layout {
+view AccountScreen() at "/account" in Shell {
   live me = await Server.house.me()
-  var is_changed = false
 
   <title>"Your account"</title>
-  <nav class="row">
-    <a href="/">"Back"</a>
-    if @me.is_organizer { <a href="/people">"People"</a> }
-  </nav>
-  <h1>"Your account"</h1>
+  <header>
+    <h1>"Your account"</h1>
+    <button on.click={Server.sign_out("/")}>"Sign out"</button>
+  </header>
+  <div class="columns">
+    <NameForm name={@me.name}/>
+    <PasswordForm/>
+  </div>
+}
+
+view NameForm(name: UserName) {
+  var draft = Draft.of(name)
+
+  <form
+    class="card"
+    edits={edit @draft}
+    key={1}
+    on.submit={
+      await Server.house.rename_me(form)
+      toasts.show("Your name has been changed.", kind: :success)
+    }
+  >
+    <Field label="Your name" value={edit @draft} hint="This is what your housemates see." required/>
+    <footer><button>"Change name"</button></footer>
+  </form>
+}
+
+view PasswordForm() {
   <form
     class="card"
     on.submit={
-      @is_changed = false
       await Server.account.change_password(form)
       form.reset()
-      @is_changed = true
+      toasts.show("Your password has been changed.", kind: :success)
     }
   >
     <Field
@@ -36,9 +59,6 @@ view AccountScreen() at "/account" in Layout {
       required
       autocomplete="new-password"
     />
-    <button class="primary">"Change password"</button>
-    <p role="status">
-      if @is_changed { "Your password has been changed." }
-    </p>
+    <footer><button>"Change password"</button></footer>
   </form>
 }

@@ -1,13 +1,12 @@
 // Every chore in the house.
 import ../../src/chores
-import ./layout { Layout }
+import ./layout { Shell }
 
-view ChoresScreen() at "/" in Layout {
+view ChoresScreen() at "/" in Shell {
   live listed = await Server.chores.list()
 
   <header>
     <h1>"Chores"</h1>
-    <button on.click={Server.sign_out("/")}>"Sign out"</button>
   </header>
   if @listed.is_empty() { <p class="empty">"No chores yet."</p> }
   <ul class="list">

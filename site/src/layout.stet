@@ -1,20 +1,73 @@
-// What the screens share.
+// The frames that go around the screens.
+import avatar { Avatar }
+import icons { Icon }
+import locale
+import router
+import widgets/dialog
+import widgets/toasts
+import ../../src/house
 import ./sign_in { SignInAgain }
 
-// Goes around every screen.
+// Goes around every screen, including the sign-in form.
 pub view Layout(children: view()) {
   <title>"Fair Share"</title>
   if Server.session_ended { <SignInAgain/> }
 
-  // Put any header in here too. An invisible screen keeps its typing and its scroll position.
-  <div class.signed-out={Server.session_ended}>
-    <main class="flow narrow">children()</main>
-  </div>
+  // An invisible screen keeps its typing and its scroll position.
+  <div class.signed-out={Server.session_ended}>children()</div>
+  <dialog.ConfirmDialog/>
+  <toasts.ToastList/>
 
   // The last title wins, and the screen's may be private.
   if Server.session_ended { <title>"Sign in again"</title> }
 }
 
+// Goes around the screens that need an account.
+pub view Shell(children: view()) in Layout {
+  live me = await Server.house.me()
+
+  task live { await Server.follow_changes() }
+
+  // Nothing is saved at midnight, so following changes wouldn't bring the new day's chores.
+  task follow_the_date {
+    loop {
+      await sleep(1m)
+      zone = copy (@me.house?.zone else "UTC")
+      if locale.local_date(Clock.now(), zone) != @me.today { Server.refresh() }
+    }
+  }
+
+  <div class="shell">
+    <header>
+      <a class="brand" href="/"><Icon name={icons.house}/>{@me.house?.name else "Fair Share"}</a>
+      <nav>
+        <NavLink section=""><Icon name={icons.list_checks}/>"Chores"</NavLink>
+      </nav>
+      <a class="row me" href="/account" aria-label="Your account">
+        <Avatar name={@me.name}/>
+        <span class="wide-only">{@me.name}</span>
+      </a>
+    </header>
+    <main class="flow">children()</main>
+  </div>
+}
+
+view NavLink(section: Str, children: view()) {
+  live is_current = (router.segments().first() else "") == section
+
+  <a href="/{section}" aria-current={if @is_current { "page" }}>
+    children()
+  </a>
+}
+
+// Goes around the screens for someone who can't sign in yet.
+pub view Porch(children: view()) in Layout { <main class="flow narrow">children()</main> }
+
 // An input and its label. If what's typed is refused, Stet puts the reason after the label, inside
 // the div.
-pub view Field(label: Str, ...input) {<div><label>{label} <input .../></label></div>}
+pub view Field(label: Str, hint: Str = "", ...input) {
+  <div>
+    <label>{label} <input .../></label>
+    if not hint.is_empty() { <small class="muted">{hint}</small> }
+  </div>
+}

@@ -1,8 +1,25 @@
 // Signing in loads the page afresh, at the same address.
+import icons { Icon }
 import ../../src/account
 import ./layout { Field }
 
-pub view SignInForm() {
+pub view FrontDoor() {
+  <main class="front-door">
+    <div class="stack">
+      <p class="wordmark"><Icon name={icons.house}/>"Fair Share"</p>
+      <h1>"A clean house, without the weekly argument."</h1>
+      <p class="muted">
+        "Each chore goes to whoever has done the least for the days they've spent at home, and everyone can see why."
+      </p>
+    </div>
+    <div class="stack">
+      <SignInForm/>
+      <small class="muted">"New here? Ask your house's organizer to invite you."</small>
+    </div>
+  </main>
+}
+
+view SignInForm() {
   <form class="card" on.submit={await Server.account.sign_in(form)}>
     <Field label="Email" name="email" type="email" required autocomplete="username"/>
     <Field
