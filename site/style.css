@@ -15,6 +15,15 @@
 h1 { font-size: 2rem }
 h2 { font-size: 1.25rem }
 .me { --gap: 0.5rem; color: inherit; text-decoration: none }
+.titled { display: grid; min-width: 0; overflow-wrap: anywhere }
+.titled strong { font-weight: 600 }
+.titled small { color: var(--muted-foreground) }
+
+/* Forms */
+.pair { display: grid; grid-template-columns: repeat(auto-fit, minmax(10rem, 1fr)); gap: 1rem }
+.apart { margin-inline-end: auto }
+.ideas { --gap: 0.375rem }
+.ideas button { border-radius: 1rem }
 
 /* Signing in and moving in */
 .front-door {

@@ -20,3 +20,7 @@ pub fn viewer(db: State, user: User) -> Viewer {
 }
 
 pub fn is_organizer(user: User) -> Bool { roles.with_rank(user.role) is :organizer }
+
+pub fn check_organizer(db: State, user: User) {
+  if not viewer(db, user).is_organizer { fail calls.forbidden("Only an organizer can do that.") }
+}

@@ -2,6 +2,7 @@ import server/access_test { Customer }
 import server/scenarios { anonymous }
 import server/two_worlds
 import ./account { signed_in }
+import ./chores { add_chore }
 import ./house { housemate, organizer }
 import ./main { play }
 import ./people { id_of, invited }
@@ -38,13 +39,15 @@ fn play_in_house(scene: fn()) {
 fn set_up_people(name: Str) -> Customer {
   (ann, member, leaver) = (signed_in("Ann"), housemate(name), housemate("left-{name}"))
   ann.send(Server.people.set_disabled(id_of(ann, "left-{name}"), true))
+  add_chore(ann, "Feed the {name}", 2)
   signed_out = invited("old-{name}")
   expect signed_out.post("/_calls/sign_out", "").status() == 204
   Customer {
     people: [member],
     staff: [ann],
     staff_only: [
-      "/_calls/people/*", "/_calls/house/set_up", "/_calls/house/change", "/_calls/house/zones",
+      "/_calls/people/*", "/_calls/chores/add", "/_calls/chores/change", "/_calls/chores/remove",
+      "/_calls/house/set_up", "/_calls/house/change", "/_calls/house/zones",
     ],
     refused: [
       (signed_out, needs_account),

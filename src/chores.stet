@@ -1,12 +1,62 @@
-// The house's list of chores.
-import server/backend { User }
+// The house's list of chores, which organizers keep.
+import calls { Edit, Seen }
+import unicode
+import server/backend { Now, Tx, User }
 import ../share/chore { Chore }
 import ./access
-import ./state { State }
+import ./dates
+import ./state { SavedChore, State }
 
 pub data ListedChore { key id: Text, chore: Chore }
 
 export query list(user: User, db: State) -> List<ListedChore> {
   _ = access.viewer(db, user)
   db.chores.all().map(row => ListedChore { id: row.key(), chore: row.value().chore })
+}
+
+export mutation add(user: User, edit db: State, edit tx: Tx, chore: Chore) -> Text {
+  access.check_organizer(db, user)
+  id = tx.new_id()
+  check_title(db, id, chore.title)
+  dates.check_in_reach(chore.due, db.today(tx.now))
+  db.chores.insert(id, SavedChore { chore })
+  id
+}
+
+export mutation change(
+  user: User,
+  now: Now,
+  edit db: State,
+  id: Text,
+  typed: Edit<Chore>,
+) -> Chore {
+  access.check_organizer(db, user)
+  saved = find(db, id)
+  chore = typed.over(saved.chore)
+  check_title(db, id, chore.title)
+
+  // A long-neglected chore may keep its date.
+  if chore.due != saved.chore.due { dates.check_in_reach(chore.due, db.today(now)) }
+  db.chores.put(id, SavedChore { ..saved, chore })
+  chore
+}
+
+export mutation remove(user: User, edit db: State, seen: Seen<ListedChore>) {
+  access.check_organizer(db, user)
+  id = seen.value.id
+  seen.check_unchanged(ListedChore { id, chore: find(db, id).chore })
+  db.chores.remove(id)
+}
+
+pub fn find(db: State, id: Str) -> SavedChore {
+  db.chores.get(id) else fail calls.not_found("That chore has been removed from the list.")
+}
+
+// A chore that was listed twice could earn its points twice.
+fn check_title(db: State, id: Str, title: Str) {
+  for row in db.chores.all() {
+    if row.key() != id and unicode.name_key(row.value().chore.title) == unicode.name_key(title) {
+      fail calls.invalid("That chore is on the list already.", field: "title")
+    }
+  }
 }

@@ -1,15 +1,80 @@
-// Every chore in the house.
+// Every chore in the house. Organizers add, edit and remove them here.
+import fields
+import icons { Icon }
+import time { Date }
+import extra/data_table
+import ../../share/chore { Chore }
+import ../../share/words
 import ../../src/chores
+import ../../src/house
+import ./chore_forms { ChoreEditor, NewChoreDialog }
 import ./layout { Shell }
+import ./parts { DueBadge }
+
+data Row { id: Text, title: Text, note: Text, points: Int, every_days: Int, due: Date }
+
+Row is fields.Fields
+
+fn Row.new(id: Str, chore: Chore) -> Row {
+  Chore { title, note, points, every_days, due } = chore
+  Row { id, title, note, points, every_days, due }
+}
+
+fn columns(is_organizer: Bool) -> List<data_table.Column> {
+  var shown: List<data_table.Column> = [
+    data_table.column("title", "Chore", cell_class: "wrap"),
+    data_table.column("points", "Points"),
+    data_table.column("every_days", "How often"),
+    data_table.column("due", "Next due", numeric: true),
+  ]
+  if is_organizer { shown.push(data_table.actions_column("Edit")) }
+  shown
+}
 
 view ChoresScreen() at "/" in Shell {
+  live me = await Server.house.me()
   live listed = await Server.chores.list()
+  live rows = @listed.map(item => Row(item.id, item.chore))
+  live table =
+    data_table.table(@rows, row => row.id, columns(@me.is_organizer), default_sort: "due")
+  var is_adding = false
+  var edited_id: Text? = none
 
+  <title>"Chores"</title>
   <header>
-    <h1>"Chores"</h1>
+    <hgroup>
+      <h1>"Chores"</h1>
+      <p>"Each one comes around again, counting from the day that it's done."</p>
+    </hgroup>
+    if @me.is_organizer {
+      <button class="primary" on.click={@is_adding = true}>
+        <Icon name={icons.plus}/>"Add a chore"
+      </button>
+    }
   </header>
-  if @listed.is_empty() { <p class="empty">"No chores yet."</p> }
-  <ul class="list">
-    for row in @listed { <li>{row.chore.title}</li> }
-  </ul>
+  <data_table.Table table={@table} label="Chores" empty="No chores yet.">
+    view cell(row, field) {
+      match field {
+        "title" => <div class="titled"><strong>{row.title}</strong><small>{row.note}</small></div>
+        "points" => "{row.points}"
+        "every_days" => "{words.how_often(row.every_days)}"
+        "due" => <DueBadge due={row.due} today={@me.today}/>
+        else => <button
+          class="ghost icon"
+          aria-label="Edit {row.title}"
+          on.click={@edited_id = row.id}
+        >
+          <Icon name={icons.pencil}/>
+        </button>
+      }
+    }
+  </data_table.Table>
+  if @table.page_count > 1 { <data_table.Footer table={@table}/> }
+
+  if @is_adding {
+    <NewChoreDialog today={@me.today} listed={@listed} on.close={@is_adding = false}/>
+  }
+  if @listed.first_where(item => item.id == @edited_id) is some(item) {
+    <ChoreEditor listed={item} on.close={@edited_id = none}/>
+  }
 }
