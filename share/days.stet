@@ -1,5 +1,39 @@
-// Which days people can still change.
+// Spans of days, how days at home are counted, and which days people can still change.
 import time { Date }
+
+// Both ends are included.
+pub data Span { first: Date, last: Date }
+  where first <= last, "The last day can't be before the first."
+
+pub fn Span.has(self, day: Date) -> Bool { @first <= day <= @last }
+pub fn Span.overlaps(self, other: Span) -> Bool { @first <= other.last and other.first <= @last }
+pub fn Span.length(self) -> Int { time.days_between(@first, @last) + 1 }
+
+// Counts the days of `stay` that aren't in any of the spans in `away`. Those may overlap, reach
+// outside the stay, and come in any order.
+pub fn count_at_home(stay: Span, away: [Span]) -> Int {
+  claim result == at_home(stay, away)
+
+  gaps = away.map(span => (span.first.day_number(), span.last.day_number()))
+  var count = 0
+  for day in stay.first.day_number()..=stay.last.day_number() {
+    if not gaps.any(((first, last)) => first <= day <= last) { count += 1 }
+  }
+
+  count
+}
+
+// What it means to have spent a number of days at home, for the claims.
+pub spec fn at_home(stay: Span, away: [Span]) -> Int {
+  range_list(stay.first.day_number(), stay.last.day_number() + 1)
+    .count(day => is_outside(day, away))
+}
+
+spec fn is_outside(day: Int, away: [Span]) -> Bool {
+  every span in away {
+    day < span.first.day_number() or span.last.day_number() < day
+  }
+}
 
 // People forget to enter a trip, or mark the wrong chore, so the record stays open for a while.
 pub const days_until_settled = 14
