@@ -41,8 +41,24 @@ pub const days_until_settled = 14
 // A date that's further off than this is taken for a slip in typing the year.
 pub const max_days_ahead = 731
 
-pub fn is_settled(day: Date, today: Date) -> Bool { day < first_open_day(today) }
-pub fn first_open_day(today: Date) -> Date { after(today, -days_until_settled) }
+pub fn last_settled_day(today: Date) -> Date { after(today, -days_until_settled - 1) }
+pub fn is_settled(day: Date, today: Date) -> Bool { day <= last_settled_day(today) }
+
+// Whether a span can become another without gaining or losing a settled day. `was` is none for one
+// that's being added, and `now` for one that's being removed.
+pub fn keeps_settled_days(was: Span?, now: Span?, last_settled: Date) -> Bool {
+  claim result == every day: Date {
+    if day <= last_settled { (was?.has(day) else false) == (now?.has(day) else false) }
+  }
+
+  match (was, now) {
+    (some(a), some(b)) if a.first == b.first =>
+      a.last == b.last or (a.last >= last_settled and b.last >= last_settled)
+    else => is_after(was, last_settled) and is_after(now, last_settled)
+  }
+}
+
+fn is_after(span: Span?, day: Date) -> Bool { span.map(it => it.first > day) else true }
 
 pub fn after(day: Date, count: Int) -> Date {
   day.plus_days(count) else panic("the app only counts from dates that are near today")

@@ -2,8 +2,9 @@
 // rest ask here.
 import calls
 import server/backend { User }
+import server/private_rows
 import ./roles
-import ./state { State }
+import ./state { SavedTrip, State }
 
 // A caller who lives in the house. Only `viewer` can make one.
 pub check Viewer { pub readonly id: Text, is_organizer: Bool }
@@ -23,4 +24,15 @@ pub fn is_organizer(user: User) -> Bool { roles.with_rank(user.role) is :organiz
 
 pub fn check_organizer(db: State, user: User) {
   if not viewer(db, user).is_organizer { fail calls.forbidden("Only an organizer can do that.") }
+}
+
+// Every housemate may see every trip, and it takes a Viewer to show that the caller is one.
+pub fn trip(db: State, _viewer: Viewer, person_id: Str, id: Str) -> SavedTrip? {
+  stored = try db.trips.get((person_id, id))
+  stored.read(private_rows.read_as(person_id))
+}
+
+pub fn own_trip(db: State, asker: Viewer, id: Str) -> SavedTrip {
+  trip(db, asker, asker.id, id)
+    else fail calls.not_found("That trip has been removed, or isn't yours.")
 }

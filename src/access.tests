@@ -2,6 +2,7 @@ import server/access_test { Customer }
 import server/scenarios { anonymous }
 import server/two_worlds
 import ./account { signed_in }
+import ./away { go_away, in_march }
 import ./chores { add_chore }
 import ./house { housemate, organizer }
 import ./main { play }
@@ -29,6 +30,23 @@ test "only an organizer can tell what someone's email address is" {
   })
 }
 
+test "only a housemate can tell when someone will be away" {
+  set_time_limit(5m)
+  two_worlds.run(
+    play,
+    worlds => {
+      (ann, not_moved_in, leaver) = (organizer(), invited("Bo"), housemate("Cy"))
+      ann.send(Server.people.set_disabled(id_of(ann, "Cy"), true))
+      _ = worlds.secretly(
+        owner: ann,
+        outsiders: [not_moved_in, leaver, anonymous()],
+        () => ann.post_call(Server.away.add(in_march(3, 5))),
+      )
+    },
+    except: ["POST /_calls/house/move_in"],  // That makes Bo a housemate.
+  )
+}
+
 fn play_in_house(scene: fn()) {
   play(() => {
     _ = organizer()
@@ -40,6 +58,7 @@ fn set_up_people(name: Str) -> Customer {
   (ann, member, leaver) = (signed_in("Ann"), housemate(name), housemate("left-{name}"))
   ann.send(Server.people.set_disabled(id_of(ann, "left-{name}"), true))
   add_chore(ann, "Feed the {name}", 2)
+  go_away(member, 3, 5)
   signed_out = invited("old-{name}")
   expect signed_out.post("/_calls/sign_out", "").status() == 204
   Customer {

@@ -3,10 +3,13 @@
 import time { Date }
 import tzdata
 import server/members
+import server/private_rows { Private }
 import server/saved_state
 import server/store
 import ../share/chore { Chore }
+import ../share/days
 import ../share/settings { Settings }
+import ../share/trip { Trip }
 import ./roles { Role }
 import ./rules
 
@@ -20,6 +23,9 @@ pub data Housemate { moved_in: Date }
 // `round` counts the times that the chore has come around, starting from 0.
 pub data SavedChore { chore: Chore, round: Int = 0 }
 
+// `backdated_on` is when the trip was last given days that had already passed.
+pub data SavedTrip { trip: Trip, backdated_on: Date? = none }
+
 pub type State {
   pub house: House? = none,  // This is none until an organizer has set the house up.
 
@@ -27,6 +33,9 @@ pub type State {
   pub names: store.Table<Text, UserName> = store.Table(),
   pub housemates: store.Table<Text, Housemate> = store.Table(),  // by user id
   pub chores: store.Table<Text, SavedChore> = store.Table(),     // by id
+
+  // By user id and id. These are private, since they tell when the house will be empty.
+  pub trips: store.Table<(Text, Text), Private<SavedTrip>> = store.Table(),
 }
 
 pub State is store.Tables
@@ -41,6 +50,9 @@ pub fn State.today(self, now: Moment) -> Date {
 pub fn State.name_of(self, user_id: Str) -> Text { @names.get(user_id) else "" }
 
 pub fn State.lives_here(self, user_id: Str) -> Bool { @housemates.has(user_id) }
+
+// The ids of those who live here, in the order that they were invited.
+pub fn State.residents(self) -> List<Text> { @housemates.all().keys() }
 
 pub const database = saved_state.Database<State>.new()
 
@@ -63,8 +75,9 @@ pub State is saved_state.Stored {
   // also has `stet prove` show that no mutation can break that rule. rules.stet defines them.
   fn rules(before: State, after: State, edit tx: saved_state.Tx) {
     // A new table won't compile until it's listed here, as a reminder to give it a rule.
-    State { house, names, housemates: _, chores } = after
+    State { house, names, housemates: _, chores, trips } = after
     is_organizer = tx.role >= Role.organizer.rank()
+    today = after.today(tx.now)
 
     kept_house = tx.keeps_rule(
       "only an organizer can change the house's settings",
@@ -80,7 +93,7 @@ pub State is saved_state.Stored {
 
     kept_moves = tx.keeps_rule(
       "you move yourself in, as of today, and that date never changes",
-      rules.moving_in_is_honest(before, after, tx.user_id, after.today(tx.now)),
+      rules.moving_in_is_honest(before, after, tx.user_id, today),
     )
     proved require kept_moves
 
@@ -89,5 +102,24 @@ pub State is saved_state.Stored {
       is_organizer or chores.all_changes(before.chores, (_, _, _) => false),
     )
     proved require kept_chores
+
+    kept_own_trips = tx.keeps_rule(
+      "nobody can change your days away but you",
+      trips.all_changes(before.trips, (key, _, _) => key.0 == tx.user_id),
+    )
+    proved require kept_own_trips
+
+    kept_settled_trips = tx.keeps_rule(
+      "days away can't be changed once they're settled",
+      trips.all_changes(before.trips, (key, was, now) => {
+        reader = private_rows.read_as(key.0)
+        days.keeps_settled_days(
+          rules.days_of(was, reader),
+          rules.days_of(now, reader),
+          days.last_settled_day(today),
+        )
+      }),
+    )
+    proved require kept_settled_trips
   }
 }

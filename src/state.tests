@@ -1,5 +1,6 @@
 // These tests break each rule on purpose. The mutations never do, so nothing else would notice if a
 // rule were weakened or removed.
+import ./away { in_march }
 import ./house { elm_street, march }
 
 fn bins() -> Chore {
@@ -11,7 +12,12 @@ fn sample_state() -> State {
   var db = State { house: House { settings: elm_street } }
   for id in ["ann", "bo", "cy"] { db.housemates.put(id, Housemate { moved_in: march(1) }) }
   db.chores.put("bins", SavedChore { chore: bins() })
+  put_trip(edit db, "bo", 3, 8)
   db
+}
+
+fn put_trip(edit db: State, user_id: Str, first: Int, last: Int) {
+  db.trips.put((user_id, "trip"), Private(user_id, SavedTrip { trip: in_march(first, last) }))
 }
 
 fn is_allowed(user_id: Str, make_edit: fn(edit State)) -> Bool {
@@ -49,4 +55,17 @@ test "only an organizer can change the chores" {
   expect is_allowed("ann", db => db.chores.put(id, dearer))
   expect not is_allowed("bo", db => db.chores.put(id, dearer))
   expect not is_allowed("bo", db => db.chores.remove("bins"))
+}
+
+test "nobody can change your days away but you" {
+  expect is_allowed("bo", db => put_trip(edit db, "bo", 3, 9))
+  expect not is_allowed(each("ann", "cy"), db => put_trip(edit db, "bo", 3, 9))
+  expect not is_allowed(each("ann", "bo"), db => put_trip(edit db, "cy", 21, 22))
+}
+
+test "days away can't be changed once they're settled" {
+  expect is_allowed("cy", db => put_trip(edit db, "cy", 6, 9))
+  expect not is_allowed("cy", db => put_trip(edit db, "cy", 5, 9))
+  expect not is_allowed("bo", db => put_trip(edit db, "bo", 3, 4))
+  expect not is_allowed("bo", db => db.trips.remove(("bo", "trip")))
 }

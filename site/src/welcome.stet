@@ -41,6 +41,7 @@ view MoveInForm(house_name: Str, my_name: Str) {
   <p class="muted">
     "Chores earn points, and each one goes to whoever has the fewest points per day at home. Your days count from when you move in, so wait until you've arrived."
   </p>
+
   // allow(unchecked-edit): the name from the invitation is only a suggestion
   <form class="card" on.submit={await Server.house.move_in(form)}>
     <Field label="Your name" name="my_name" value={my_name} required autocomplete="given-name"/>
