@@ -10,3 +10,12 @@ pub type Interval = Int where 1 <= it <= 365, "Choose from 1 to 365 days."
 
 // A chore has one due date, and not a row for each time that it came around, so it can't pile up.
 pub data Chore { title: Title, note: Note = "", points: Points, every_days: Interval, due: Date }
+
+// One time that a chore comes around, which is what a housemate marks done.
+pub data Turn { chore_id: Text, round: Int, chore: Chore }
+
+// It helps to do Sunday's chore on Saturday, but doing a monthly one every day would just be a way
+// to collect points.
+pub fn Chore.can_be_done(self, today: Date) -> Bool {
+  time.days_between(today, @due) <= @every_days / 2
+}

@@ -1,10 +1,12 @@
 // Who may see and do what. An export that's only for organizers says so by taking `Staff`, and the
 // rest ask here.
 import calls
+import time { Date }
 import server/backend { User }
 import server/private_rows
+import ../share/days
 import ./roles
-import ./state { SavedTrip, State }
+import ./state { Mark, SavedTrip, State }
 
 // A caller who lives in the house. Only `viewer` can make one.
 pub check Viewer { pub readonly id: Text, is_organizer: Bool }
@@ -35,4 +37,18 @@ pub fn trip(db: State, _viewer: Viewer, person_id: Str, id: Str) -> SavedTrip? {
 pub fn own_trip(db: State, asker: Viewer, id: Str) -> SavedTrip {
   trip(db, asker, asker.id, id)
     else fail calls.not_found("That trip has been removed, or isn't yours.")
+}
+
+// Returns why they may not take back this mark, or none if they may. The history asks this too, so
+// the page offers only what the server would allow.
+pub fn take_back_refusal(asker: Viewer, mark: Mark, today: Date) -> Text? {
+  if mark.person_id != asker.id and not asker.is_organizer {
+    return "Only an organizer can take back someone else's chore."
+  }
+
+  if days.is_settled(mark.day, today) {
+    return "That was more than {days.days_until_settled} days ago, so it's settled."
+  }
+
+  none
 }

@@ -4,8 +4,9 @@ import server/two_worlds
 import ./account { signed_in }
 import ./away { go_away, in_march }
 import ./chores { add_chore }
-import ./house { housemate, organizer }
+import ./house { housemate, march, organizer }
 import ./main { play }
+import ./marks { mark_done }
 import ./people { id_of, invited }
 
 with scenarios
@@ -58,6 +59,8 @@ fn set_up_people(name: Str) -> Customer {
   (ann, member, leaver) = (signed_in("Ann"), housemate(name), housemate("left-{name}"))
   ann.send(Server.people.set_disabled(id_of(ann, "left-{name}"), true))
   add_chore(ann, "Feed the {name}", 2)
+  _ = mark_done(member, "Feed the {name}")
+  _ = member.send(Server.marks.history(march(1).year_month()))
   go_away(member, 3, 5)
   signed_out = invited("old-{name}")
   expect signed_out.post("/_calls/sign_out", "").status() == 204

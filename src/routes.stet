@@ -6,6 +6,7 @@ import ./account_mail
 import ./away
 import ./chores
 import ./house
+import ./marks
 import ./people
 import ./reset
 import ./state { database }
@@ -23,6 +24,7 @@ pub fn add(edit router: backend.Router) {
   away.add_routes(edit router)
   chores.add_routes(edit router)
   house.add_routes(edit router)
+  marks.add_routes(edit router)
   people.add_routes(edit router)
   reset.add_routes(edit router)
   backend.add_sign_out(edit router, database)

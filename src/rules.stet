@@ -1,6 +1,7 @@
 // The conditions that `State.rules` puts on every change. Each compares the data before and after.
 import time { Date }
 import server/private_rows { Private, Reader }
+import ../share/chore { Chore }
 import ../share/days { Span }
 import ./state { SavedTrip, State }
 
@@ -9,6 +10,43 @@ pub fn moving_in_is_honest(before: State, after: State, user_id: Str, today: Dat
   after.housemates.all_changes(before.housemates, (id, was, now) => match was {
     some(earlier) => now?.moved_in == earlier.moved_in
     none => id == user_id and now?.moved_in == today
+  })
+}
+
+// All that has happened to a chore is that it has moved on a round for a new mark, or back one for
+// a mark that was taken back.
+pub fn chores_only_follow_marks(before: State, after: State) -> Bool {
+  after.chores.all_changes(before.chores, (id, old_row, new_row) => {
+    (some(was), some(now)) = (old_row, new_row) else return false
+    is_marked = now.round - 1 == was.round and after.marks.has((id, was.round))
+    is_taken_back = was.round - 1 == now.round
+      and before.marks.has((id, now.round))
+      and not after.marks.has((id, now.round))
+    (is_marked or is_taken_back) and now.chore == Chore { ..was.chore, due: now.chore.due }
+  })
+}
+
+// A new mark is for the round that its chore was on, and ends that round. It's never replaced.
+pub fn each_round_is_marked_once(before: State, after: State, today: Date) -> Bool {
+  after.marks.all_changes(before.marks, (key, old_mark, new_mark) => {
+    if new_mark is none { return true }
+    was = before.chores.get(key.0) else return false
+    now = after.chores.get(key.0) else return false
+    old_mark is none
+      and was.round == key.1
+      and was.chore.can_be_done(today)
+      and now.round > was.round
+      and now.chore.due == days.after(today, was.chore.every_days)
+  })
+}
+
+pub fn new_marks_are_honest(before: State, after: State, user_id: Str, today: Date) -> Bool {
+  after.marks.all_changes(before.marks, (key, _, new_mark) => {
+    mark = new_mark else return true
+    mark.person_id == user_id
+      and before.lives_here(user_id)
+      and mark.day == today
+      and before.chores.get(key.0)?.chore.points == mark.points
   })
 }
 

@@ -6,7 +6,7 @@ import server/members
 import server/private_rows { Private }
 import server/saved_state
 import server/store
-import ../share/chore { Chore }
+import ../share/chore { Chore, Points }
 import ../share/days
 import ../share/settings { Settings }
 import ../share/trip { Trip }
@@ -23,6 +23,23 @@ pub data Housemate { moved_in: Date }
 // `round` counts the times that the chore has come around, starting from 0.
 pub data SavedChore { chore: Chore, round: Int = 0 }
 
+// One housemate's word that they did one round of a chore. It keeps the chore's title and points,
+// which may change later, and its due date, in case the mark is taken back.
+pub data Mark {
+  person_id: Text,
+  title: Text,
+  points: Points,
+  day: Date,
+  time: Moment,
+  was_due: Date,
+}
+
+pub data MarkIndexes { day: store.Index<Date> }
+
+pub MarkIndexes is store.Indexes<(Text, Int), Mark> {
+  fn add_keys(edit self, _key: (Text, Int), mark: Mark) { @day.add(mark.day) }
+}
+
 // `backdated_on` is when the trip was last given days that had already passed.
 pub data SavedTrip { trip: Trip, backdated_on: Date? = none }
 
@@ -33,6 +50,10 @@ pub type State {
   pub names: store.Table<Text, UserName> = store.Table(),
   pub housemates: store.Table<Text, Housemate> = store.Table(),  // by user id
   pub chores: store.Table<Text, SavedChore> = store.Table(),     // by id
+
+  // By chore id and round, so there's only room for one mark each time that a chore comes around.
+  pub marks: store.Table<(Text, Int), Mark, store.InMemory, MarkIndexes> = store.Table(),
+  pub points: store.Table<Text, Int> = store.Table(),  // each housemate's total, by user id
 
   // By user id and id. These are private, since they tell when the house will be empty.
   pub trips: store.Table<(Text, Text), Private<SavedTrip>> = store.Table(),
@@ -48,7 +69,7 @@ pub fn State.today(self, now: Moment) -> Date {
 }
 
 pub fn State.name_of(self, user_id: Str) -> Text { @names.get(user_id) else "" }
-
+pub fn State.points_of(self, user_id: Str) -> Int { @points.get(user_id) else 0 }
 pub fn State.lives_here(self, user_id: Str) -> Bool { @housemates.has(user_id) }
 
 // The ids of those who live here, in the order that they were invited.
@@ -75,7 +96,7 @@ pub State is saved_state.Stored {
   // also has `stet prove` show that no mutation can break that rule. rules.stet defines them.
   fn rules(before: State, after: State, edit tx: saved_state.Tx) {
     // A new table won't compile until it's listed here, as a reminder to give it a rule.
-    State { house, names, housemates: _, chores, trips } = after
+    State { house, names, housemates: _, chores: _, marks, points: _, trips } = after
     is_organizer = tx.role >= Role.organizer.rank()
     today = after.today(tx.now)
 
@@ -99,9 +120,29 @@ pub State is saved_state.Stored {
 
     kept_chores = tx.keeps_rule(
       "only an organizer can change the chores",
-      is_organizer or chores.all_changes(before.chores, (_, _, _) => false),
+      is_organizer or rules.chores_only_follow_marks(before, after),
     )
     proved require kept_chores
+
+    kept_one_mark = tx.keeps_rule(
+      "a chore earns its points once each time that it comes around",
+      rules.each_round_is_marked_once(before, after, today),
+    )
+    proved require kept_one_mark
+
+    kept_honest_marks = tx.keeps_rule(
+      "you only earn points for yourself, and just what the chore is worth",
+      rules.new_marks_are_honest(before, after, tx.user_id, today),
+    )
+    proved require kept_honest_marks
+
+    kept_old_marks = tx.keeps_rule(
+      "only you or an organizer can take back your mark, and only until it's settled",
+      marks.all_old_rows(before.marks, mark => {
+        (is_organizer or mark.person_id == tx.user_id) and not days.is_settled(mark.day, today)
+      }),
+    )
+    proved require kept_old_marks
 
     kept_own_trips = tx.keeps_rule(
       "nobody can change your days away but you",
@@ -121,5 +162,19 @@ pub State is saved_state.Stored {
       }),
     )
     proved require kept_settled_trips
+  }
+
+  // This is proved too, and a new release tests it on the rows that it starts with.
+  fn invariants(before: State, after: State, edit checks: saved_state.Checks) {
+    points_add_up = after.marks.totals_match(
+      before.marks,
+      key: mark => mark.person_id,
+      amount: mark => mark.points,
+      totals: after.points,
+      totals_before: before.points,
+      total: total => total,
+    )
+    kept_totals = checks.keeps_rule("your points are the sum of your marks", points_add_up)
+    proved require kept_totals
   }
 }

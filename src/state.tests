@@ -13,11 +13,38 @@ fn sample_state() -> State {
   for id in ["ann", "bo", "cy"] { db.housemates.put(id, Housemate { moved_in: march(1) }) }
   db.chores.put("bins", SavedChore { chore: bins() })
   put_trip(edit db, "bo", 3, 8)
+  put_mark(edit db, ("mop", 0), mark_by("bo", day: 5))
+  put_mark(edit db, ("mop", 1), mark_by("bo", day: 6))
   db
 }
 
 fn put_trip(edit db: State, user_id: Str, first: Int, last: Int) {
   db.trips.put((user_id, "trip"), Private(user_id, SavedTrip { trip: in_march(first, last) }))
+}
+
+fn mark_by(person_id: Str, day: Int = 20, points: Points = 2) -> Mark {
+  Mark { person_id, title: "", points, day: march(day), time: Moment.epoch(), was_due: march(day) }
+}
+
+// Adds, replaces or removes a mark, with no checks, and keeps the totals right.
+fn put_mark(edit db: State, key: (Text, Int), new_mark: Mark?) {
+  if db.marks.get(key) is some(mark) {
+    db.points.put(mark.person_id, db.points_of(mark.person_id) - mark.points)
+    db.marks.remove(key)
+  }
+
+  if new_mark is some(mark) {
+    db.points.put(mark.person_id, db.points_of(mark.person_id) + mark.points)
+    db.marks.put(key, mark)
+  }
+}
+
+fn do_bins(edit db: State, mark: Mark, round: Int = 0, next_due: Int = 27) {
+  put_mark(edit db, ("bins", round), mark)
+  db.chores.put("bins", SavedChore {
+    chore: Chore { ..bins(), due: march(next_due) },
+    round: round + 1,
+  })
 }
 
 fn is_allowed(user_id: Str, make_edit: fn(edit State)) -> Bool {
@@ -55,6 +82,36 @@ test "only an organizer can change the chores" {
   expect is_allowed("ann", db => db.chores.put(id, dearer))
   expect not is_allowed("bo", db => db.chores.put(id, dearer))
   expect not is_allowed("bo", db => db.chores.remove("bins"))
+
+  put_off = SavedChore { chore: Chore { ..bins(), due: march(27) }, round: each(-1, 0, 1) }
+  expect not is_allowed("bo", db => db.chores.put("bins", put_off))
+}
+
+test "a chore earns its points once each time that it comes around" {
+  expect is_allowed("ann", db => do_bins(edit db, mark_by("ann")))
+  expect not is_allowed("ann", db => put_mark(edit db, ("bins", 0), mark_by("ann")))
+  expect not is_allowed("ann", db => do_bins(edit db, mark_by("ann"), round: 1))
+  expect not is_allowed("ann", db => do_bins(edit db, mark_by("ann"), next_due: 20))
+}
+
+test "you only earn points for yourself, and just what the chore is worth" {
+  expect is_allowed("bo", db => do_bins(edit db, mark_by("bo")))
+  expect not is_allowed(each("ann", "cy"), db => do_bins(edit db, mark_by("bo")))
+  expect not is_allowed("stranger", db => do_bins(edit db, mark_by("stranger")))
+  expect not is_allowed("bo", db => do_bins(edit db, mark_by("bo", points: 3)))
+  expect not is_allowed("bo", db => do_bins(edit db, mark_by("bo", day: 1)))
+}
+
+test "only you or an organizer can take back your mark, and only until it's settled" {
+  user_id = each("ann", "bo")
+  expect is_allowed(user_id, db => put_mark(edit db, ("mop", 1), none))
+  expect not is_allowed(user_id, db => put_mark(edit db, ("mop", 0), none))
+  expect not is_allowed("cy", db => put_mark(edit db, ("mop", 1), none))
+}
+
+test "your points are the sum of your marks" {
+  expect not is_allowed("ann", db => db.points.put("ann", 50))
+  expect not is_allowed("bo", db => db.marks.remove(("mop", 1)))
 }
 
 test "nobody can change your days away but you" {

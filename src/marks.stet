@@ -1,0 +1,96 @@
+// Marking a chore done, taking that back, and the history of who did what.
+import calls { Seen }
+import time { Date, YearMonth }
+import server/backend { Now, User }
+import ../share/chore { Chore, Turn }
+import ../share/days
+import ./access
+import ./chores
+import ./state { Mark, SavedChore, State }
+
+// A round can be marked, taken back and marked again, so this also says who marked it, and when.
+pub data Receipt { chore_id: Text, round: Int, person_id: Text, time: Moment }
+
+fn Receipt.new(key: (Text, Int), mark: Mark) -> Receipt {
+  Receipt { chore_id: key.0, round: key.1, person_id: mark.person_id, time: mark.time }
+}
+
+pub data Entry {
+  receipt: Receipt,
+  day: Date,
+  name: Text,
+  title: Text,
+  points: Int,
+  may_take_back: Bool,
+}
+
+export mutation add(user: User, now: Now, edit db: State, seen: Seen<Turn>) -> Receipt {
+  (viewer, today, id) = (access.viewer(db, user), db.today(now), seen.value.chore_id)
+  SavedChore { chore, round } = chores.find(db, id)
+  check_unmarked(db, viewer.id, seen.value)
+  seen.check_unchanged(Turn { chore_id: id, round, chore })
+  if not chore.can_be_done(today) {
+    fail calls.invalid("It's too soon to do “{chore.title}” again.")
+  }
+
+  mark = Mark {
+    person_id: viewer.id,
+    title: chore.title,
+    points: chore.points,
+    day: today,
+    time: now,
+    was_due: chore.due,
+  }
+
+  next = Chore { ..chore, due: days.after(today, chore.every_days) }
+  db.marks.insert((id, round), mark)
+  db.points.put(viewer.id, db.points_of(viewer.id) + chore.points)
+  db.chores.put(id, SavedChore { chore: next, round: round + 1 })
+  Receipt((id, round), mark)
+}
+
+// Changes are made one at a time, so of two people who press at once, the second is stopped here.
+fn check_unmarked(db: State, viewer_id: Str, turn: Turn) {
+  mark = db.marks.get((turn.chore_id, turn.round)) else return
+  who = if mark.person_id == viewer_id { "You've" } else { "{db.name_of(mark.person_id)} has" }
+  fail calls.invalid("{who} already marked “{mark.title}” done, and got the points.")
+}
+
+export mutation take_back(user: User, now: Now, edit db: State, seen: Seen<Receipt>) {
+  viewer = access.viewer(db, user)
+  key = (seen.value.chore_id, seen.value.round)
+  mark = db.marks.get(key) else fail calls.not_found("That has been taken back already.")
+  if access.take_back_refusal(viewer, mark, db.today(now)) is some(why) {
+    fail calls.forbidden(why)
+  }
+
+  seen.check_unchanged(Receipt(key, mark))
+
+  db.marks.remove(key)
+  db.points.put(mark.person_id, db.points_of(mark.person_id) - mark.points)
+
+  // If the chore has been done again since, then it isn't due.
+  if db.chores.get(key.0) is some(saved) and saved.round - 1 == key.1 {
+    db.chores.put(key.0, SavedChore {
+      chore: Chore { ..saved.chore, due: mark.was_due },
+      round: key.1,
+    })
+  }
+}
+
+// Gives the newest first. The month is this one, unless another is asked for.
+export query history(user: User, now: Now, db: State, month: YearMonth?) -> List<Entry> {
+  (viewer, today) = (access.viewer(db, user), db.today(now))
+  shown = month else today.year_month()
+  in_month = db.marks.all_by(it => it.day).from(shown.first_day()).through(shown.last_day())
+  entries = in_month.to_list().map(((key, mark)) => Entry {
+    receipt: Receipt(key, mark),
+    day: mark.day,
+    name: db.name_of(mark.person_id),
+    title: mark.title,
+    points: mark.points,
+    may_take_back: access.take_back_refusal(viewer, mark, today) is none,
+  })
+
+  entries.sorted_by(entry => entry.receipt.time).reversed()
+}

@@ -1,0 +1,131 @@
+import tasks
+import server/scenarios { TestClient, kill, move_clock, start }
+import ./chores { add_chore, edit_chore, listed }
+import ./house { housemate, march, organizer }
+import ./main { play }
+
+with scenarios
+
+fn turn_of(member: TestClient, title: Str, round: Int) -> Seen<Turn> {
+  item = listed(member, title)
+  Seen.of(Turn { chore_id: item.id, round, chore: item.chore })
+}
+
+pub fn mark_done(member: TestClient, title: Str, round: Int = 0) -> Seen<Receipt> {
+  Seen.of(member.send(Server.marks.add(turn_of(member, title, round))))
+}
+
+pub fn this_month(member: TestClient) -> List<Text> {
+  member.send(Server.marks.history(none)).map(it => "{it.name}: {it.title} {it.points}")
+}
+
+test "of four housemates who mark a chore done at once, just one gets the points" {
+  play(() => {
+    simulate(only: [], () => {
+      ann = organizer()
+      add_chore(ann, "Bins", 2)
+      racers = ["Bo", "Cy", "Di", "Ed"].map(name => housemate(name))
+      marking = Server.marks.add(turn_of(ann, "Bins", 0))
+      replies = tasks.map_index(racers.size, i => racers[i].post_call(marking))
+      [entry] = ann.send(Server.marks.history(none)) else panic("there should be one mark")
+      expect replies.count(reply => reply.status() == 200) == 1
+      expect replies.count(reply => reply.contains("{entry.name} has already marked")) == 3
+    })
+  })
+}
+
+test "a mark is saved once, even if the server crashes or its disk fails" {
+  play(() => {
+    ann = organizer()
+    add_chore(ann, "Bins", 2)
+    marking = Server.marks.add(turn_of(ann, "Bins", 0))
+    same_call = ann.with_header("idempotency-key", "bins")
+    _ = simulate(() => same_call.post_call(marking))
+    _ = same_call.send(marking)
+    kill()
+    start([])
+    expect ann.send(marking) fails e and e.message.starts_with("You've already marked “Bins”")
+    expect this_month(ann) == ["Ann: Bins 2"]
+  })
+}
+
+test "a late chore earns its points once, and comes around from the day that it's done" {
+  play(() => {
+    ann = organizer()
+    add_chore(ann, "Dishes", 3, every_days: 1, due: -9)
+    _ = mark_done(ann, "Dishes")
+    expect listed(ann, "Dishes").chore.due == march(2)
+    expect mark_done(ann, "Dishes", round: 1) fails e
+      and e.message == "It's too soon to do “Dishes” again."
+    expect this_month(ann) == ["Ann: Dishes 3"]
+  })
+}
+
+test "a weekly chore can be done three days early, but not four" {
+  play(() => {
+    ann = organizer()
+    add_chore(ann, "Bins", 2, due: 5)
+    expect mark_done(ann, "Bins") fails e and e.message.contains("too soon")
+    move_clock(24h)
+    _ = mark_done(ann, "Bins")
+    expect listed(ann, "Bins").chore.due == march(9)
+  })
+}
+
+test "a caller can't name their own points or round" {
+  play(() => {
+    ann = organizer()
+    add_chore(ann, "Bins", 2)
+    turn = copy turn_of(ann, "Bins", 0).value
+    dearer = Chore { ..turn.chore, points: 99 }
+    for forged in [Turn { ..turn, chore: dearer }, Turn { ..turn, round: Int.max_value() }] {
+      expect ann.send(Server.marks.add(Seen.of(forged))) fails e and e.code == "changed_elsewhere"
+    }
+  })
+}
+
+test "changing or removing a chore leaves the points that it has earned" {
+  play(() => {
+    ann = organizer()
+    add_chore(ann, "Bins", 2)
+    _ = mark_done(ann, "Bins")
+    edit_chore(ann, "Bins", bins => { bins.points = 9 })
+    marking = Server.marks.add(turn_of(ann, "Bins", 1))
+    ann.send(Server.chores.remove(Seen.of(listed(ann, "Bins"))))
+    expect ann.send(marking) fails e and e.message == "That chore has been removed from the list."
+    expect this_month(ann) == ["Ann: Bins 2"]
+  })
+}
+
+test "you or an organizer can take back your mark, and the chore is due as it was" {
+  play(() => {
+    (ann, bo, cy) = (organizer(), housemate("Bo"), housemate("Cy"))
+    add_chore(ann, "Bins", 2, due: -2)
+    taking_back = Server.marks.take_back(mark_done(bo, "Bins"))
+    expect cy.send(taking_back) fails e and e.message.starts_with("Only an organizer")
+    bo.send(taking_back)
+    expect ann.send(taking_back) fails e and e.message == "That has been taken back already."
+    expect listed(ann, "Bins").chore.due == march(-2)
+
+    // A screen that still shows Bo's mark can't be used to take back Cy's.
+    cys = mark_done(cy, "Bins")
+    expect ann.send(taking_back) fails e and e.code == "changed_elsewhere"
+    ann.send(Server.marks.take_back(cys))
+    expect this_month(ann).is_empty()
+  })
+}
+
+test "taking back an earlier mark doesn't make the chore due, and a settled one stays" {
+  play(() => {
+    ann = organizer()
+    add_chore(ann, "Dishes", 3, every_days: 1)
+    on_the_1st = mark_done(ann, "Dishes")
+    move_clock(24h)
+    on_the_2nd = mark_done(ann, "Dishes", round: 1)
+    move_clock(24h * 14)
+    _ = mark_done(ann, "Dishes", round: 2)
+    expect ann.send(Server.marks.take_back(on_the_1st)) fails e and e.message.contains("settled")
+    ann.send(Server.marks.take_back(on_the_2nd))
+    expect listed(ann, "Dishes").chore.due == march(17) and this_month(ann).size == 2
+  })
+}
