@@ -1,6 +1,8 @@
 // What an organizer decides about the house as a whole.
+import ./rota { Sharing }
+
 pub type HouseName = Text
   where not it.is_blank() and it.char_count() <= 40, "Name the house, in up to 40 characters."
 
 // `zone` is a time zone's name, such as Europe/Dublin.
-pub data Settings { name: HouseName, zone: Text }
+pub data Settings { name: HouseName, zone: Text, sharing: Sharing = :earned_only }
