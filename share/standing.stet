@@ -26,7 +26,9 @@ pub fn Standing.points(self) -> Int { @earned + @handed }
 pub fn Standing.days_away(self) -> Int { @stay.length() - @days_at_home }
 
 // This is only for showing. Choices are made in whole numbers, which nothing rounds.
-pub fn Standing.per_day(self) -> F64 { F64(@points()) / F64(max(@days_at_home, 1)) }
+pub fn Standing.per_day(self) -> F64? {
+  if @days_at_home > 0 { F64(@points()) / F64(@days_at_home) } else { none }
+}
 
 fn Standing.goes_before(self, other: Standing) -> Bool {
   (mine, theirs) = (@points() * other.days_at_home, other.points() * @days_at_home)

@@ -5,6 +5,7 @@ import ./account
 import ./account_mail
 import ./away
 import ./chores
+import ./figures
 import ./house
 import ./marks
 import ./people
@@ -23,6 +24,7 @@ pub fn add(edit router: backend.Router) {
   account.add_routes(edit router)
   away.add_routes(edit router)
   chores.add_routes(edit router)
+  figures.add_routes(edit router)
   house.add_routes(edit router)
   marks.add_routes(edit router)
   people.add_routes(edit router)

@@ -42,6 +42,7 @@ pub view Shell(children: view()) in Layout {
       <a class="brand" href="/"><Icon name={icons.house}/>{@me.house?.name else "Fair Share"}</a>
       <nav>
         <NavLink section=""><Icon name={icons.list_checks}/>"Chores"</NavLink>
+        <NavLink section="figures"><Icon name={icons.scale}/>"Figures"</NavLink>
       </nav>
       <a class="row me" href="/account" aria-label="Your account">
         <Avatar name={@me.name}/>

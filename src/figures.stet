@@ -1,0 +1,25 @@
+// The figures that chores are handed out by.
+import time { Date }
+import server/backend { Now, User }
+import ../share/days { Span }
+import ../share/standing { Standing }
+import ./access { Viewer }
+import ./away
+import ./state { State }
+
+export query everyone(user: User, now: Now, db: State) -> List<Standing> {
+  standings(db, access.viewer(db, user), db.today(now))
+}
+
+pub fn standings(db: State, viewer: Viewer, today: Date) -> List<Standing> {
+  db.residents().map(id => standing_of(db, viewer, id, today))
+}
+
+fn standing_of(db: State, viewer: Viewer, id: Str, today: Date) -> Standing {
+  housemate = db.housemates.get(id) else panic("every resident is a housemate")
+  trips = away.trips_of(db, viewer, id).map(listed => listed.trip.days)
+
+  // Changing the house's time zone can set the date back to before someone moved in.
+  stay = Span { first: min(housemate.moved_in, today), last: today }
+  Standing(id, db.name_of(id), db.points_of(id), stay, trips)
+}
