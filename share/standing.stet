@@ -30,6 +30,10 @@ pub fn Standing.per_day(self) -> F64? {
   if @days_at_home > 0 { F64(@points()) / F64(@days_at_home) } else { none }
 }
 
+pub fn Standing.is_level_with(self, other: Standing) -> Bool {
+  @points() * other.days_at_home == other.points() * @days_at_home
+}
+
 fn Standing.goes_before(self, other: Standing) -> Bool {
   (mine, theirs) = (@points() * other.days_at_home, other.points() * @days_at_home)
   mine < theirs or (mine == theirs and @days_at_home > other.days_at_home)

@@ -18,6 +18,30 @@ h2 { font-size: 1.25rem }
 .titled { display: grid; min-width: 0; overflow-wrap: anywhere }
 .titled strong { font-weight: 600 }
 .titled small { color: var(--muted-foreground) }
+.person { display: flex; align-items: center; gap: 0.5rem }
+.person strong { font-weight: 600 }
+
+/* Today */
+.board { display: grid; grid-template-columns: minmax(0, 1fr) 20rem; gap: 2rem; align-items: start }
+.groups { display: grid; grid-template-columns: minmax(0, 1fr); gap: 2rem }
+.handouts { display: grid; gap: 0.75rem; margin: 0; padding: 0; list-style: none }
+.handout { display: grid; grid-template-columns: minmax(0, 1fr) auto; gap: 0.75rem 1rem; align-items: start; padding: 1rem 1.25rem }
+.handout.mine { background: var(--mine); border-color: var(--mine-edge) }
+.handout .titled .row { --gap: 0.125rem 0.625rem }
+.taker { grid-column: 1 / -1; font-size: 0.875rem }
+.taker > p { overflow-wrap: anywhere }
+.taker > button { flex: none }
+.why { width: 58rem; font-size: var(--font-size) }
+.why > .stack { min-width: 0 }
+.rates ol { display: grid; gap: 1rem; margin: 0; padding: 0; list-style: none }
+.rates li { display: grid; grid-template-columns: auto minmax(0, 1fr) auto; gap: 0.25rem 0.75rem; align-items: center }
+.rates li > :first-child { grid-row: span 2 }
+.rates .name { overflow-wrap: anywhere }
+.rates .away { color: var(--muted-foreground) }
+.bar { grid-column: 2 / -1; height: 0.5rem; border-radius: 1rem; background: var(--muted) }
+.bar > div { height: 100%; border-radius: inherit; background: var(--primary); transition: width 0.4s }
+.away .bar > div { background: var(--muted-foreground); opacity: 0.4 }
+@media (max-width: 52rem) { .board { grid-template-columns: minmax(0, 1fr) } }
 
 /* Forms */
 .pair { display: grid; grid-template-columns: repeat(auto-fit, minmax(10rem, 1fr)); gap: 1rem }

@@ -24,7 +24,7 @@ pub fn edit_chore(member: TestClient, title: Str, make_edit: fn(edit Chore)) {
 
 test "a new house has no chores, and a visitor can't see the list" with test_tabs {
   play(() => {
-    expect organizer().open_tab("/").is_visible("No chores yet.")
+    expect organizer().open_tab("/chores").is_visible("No chores yet.")
     expect anonymous().send(Server.chores.list()) fails e and e.kind is :signed_out
   })
 }
@@ -39,7 +39,7 @@ test "only an organizer adds, edits or removes a chore" with test_tabs {
     expect bo.send(Server.chores.remove(Seen.of(listed(bo, "Bins")))) fails e
       and e.message == refusal
 
-    tab = bo.open_tab("/")
+    tab = bo.open_tab("/chores")
     expect tab.is_visible("Bins")
       and not tab.is_visible("Edit Bins")
       and not tab.is_visible("Add a chore")
@@ -82,7 +82,7 @@ test "the list has each chore's points and dates, soonest first" with test_tabs 
     add_chore(ann, "Oven", 8, every_days: 30, due: 6)
     add_chore(ann, "Bins", 2, due: -1)
     add_chore(ann, "Dishes", 3, every_days: 1, due: 2)
-    expect housemate("Bo").open_tab("/").texts(css("tbody td")) == [
+    expect housemate("Bo").open_tab("/chores").texts(css("tbody td")) == [
       "Bins", "2", "Every week", "2 days late",
       "Dishes", "3", "Every day", "Tomorrow",
       "Oven", "8", "Every 30 days", "In 5 days",
@@ -93,7 +93,7 @@ test "the list has each chore's points and dates, soonest first" with test_tabs 
 test "an organizer adds a suggested chore, edits it after a slip, and removes it" with test_tabs {
   play(() => {
     ann = organizer()
-    tab = ann.open_tab("/")
+    tab = ann.open_tab("/chores")
     tab.click("Add a chore")
     tab.click("Clean the bathroom")
     tab.click("Add chore")

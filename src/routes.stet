@@ -4,6 +4,7 @@ import server/http
 import ./account
 import ./account_mail
 import ./away
+import ./board
 import ./chores
 import ./figures
 import ./house
@@ -23,6 +24,7 @@ pub fn config() -> http.Config {
 pub fn add(edit router: backend.Router) {
   account.add_routes(edit router)
   away.add_routes(edit router)
+  board.add_routes(edit router)
   chores.add_routes(edit router)
   figures.add_routes(edit router)
   house.add_routes(edit router)

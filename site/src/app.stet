@@ -8,6 +8,7 @@ import ./chores_screen
 import ./figures_screen
 import ./people_screen
 import ./reset_screens
+import ./today_screen
 import ./sign_in { FrontDoor }
 import ./welcome { Welcome }
 

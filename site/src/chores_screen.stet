@@ -31,7 +31,7 @@ fn columns(is_organizer: Bool) -> List<data_table.Column> {
   shown
 }
 
-view ChoresScreen() at "/" in Shell {
+view ChoresScreen() at "/chores" in Shell {
   live me = await Server.house.me()
   live listed = await Server.chores.list()
   live rows = @listed.map(item => Row(item.id, item.chore))

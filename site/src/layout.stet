@@ -41,7 +41,8 @@ pub view Shell(children: view()) in Layout {
     <header>
       <a class="brand" href="/"><Icon name={icons.house}/>{@me.house?.name else "Fair Share"}</a>
       <nav>
-        <NavLink section=""><Icon name={icons.list_checks}/>"Chores"</NavLink>
+        <NavLink section=""><Icon name={icons.sun}/>"Today"</NavLink>
+        <NavLink section="chores"><Icon name={icons.list_checks}/>"Chores"</NavLink>
         <NavLink section="figures"><Icon name={icons.scale}/>"Figures"</NavLink>
       </nav>
       <a class="row me" href="/account" aria-label="Your account">

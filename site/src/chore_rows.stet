@@ -1,0 +1,96 @@
+// A chore on the first screen, with its button to mark it done.
+import avatar { Avatar }
+import calls { Seen }
+import icons { Icon }
+import time { Date }
+import widgets/toasts
+import ../../share/chore { Chore, Turn }
+import ../../share/rota { Handout }
+import ../../share/words
+import ../../src/marks { Receipt }
+import ./parts { DueBadge }
+import ./why_dialog { WhyDialog, short_reason }
+
+pub view HandoutCard(handout: Handout, my_id: Str, today: Date) {
+  live details = handout.turn.chore
+  live is_mine = handout.person()?.id == my_id
+  var is_explaining = false
+
+  <li class="card handout" class.mine={@is_mine}>
+    <div class="titled">
+      <div class="row">
+        <h2>{@details.title}</h2>
+        <DueBadge due={@details.due} today={today}/>
+      </div>
+      <small>{summary(@details)}</small>
+    </div>
+    <DoneButton turn={handout.turn} class.primary={@is_mine}>
+      <Icon name={icons.check}/>
+      if @is_mine { "Done" } else { "I did it" }
+    </DoneButton>
+    <div class="person taker">
+      if handout.person() is some(person) {
+        <Avatar name={person.name}/>
+        <p>
+          <strong>
+            if @is_mine { "You" } else { {person.name} }
+          </strong>
+          <span class="muted">" · {short_reason(person)}"</span>
+        </p>
+        <button
+          class="link"
+          aria-label="Why {person.name} for {@details.title}?"
+          on.click={@is_explaining = true}
+        >
+          "Why?"
+        </button>
+        if @is_explaining {
+          <WhyDialog handout={handout} taker={person} on.close={@is_explaining = false}/>
+        }
+      } else {
+        <p class="muted">"Everyone is away, so this waits."</p>
+      }
+    </div>
+  </li>
+}
+
+pub view ComingRow(turn: Turn, today: Date) {
+  <li>
+    <div class="titled">
+      <strong>{turn.chore.title}</strong><small>{summary(turn.chore)}</small>
+    </div>
+    if turn.chore.can_be_done(today) {
+      <DoneButton turn={turn} class="small">"Did it early"</DoneButton>
+    }
+    <DueBadge due={turn.chore.due} today={today}/>
+  </li>
+}
+
+fn summary(details: Chore) -> Text {
+  worth = words.points(details.points)
+  if details.note.is_blank() { worth } else { "{worth} · {details.note}" }
+}
+
+view DoneButton(turn: Turn, children: view(), ...button) {
+  live decision = calls.deciding_on(turn)
+
+  <button
+    aria-label="Mark {turn.chore.title} done"
+    on.click={
+      news = "You earned {words.points(turn.chore.points)} for “{turn.chore.title}”."
+      receipt = await Server.marks.add(@decision.seen)
+      offer_undo(news, receipt)
+    }
+    ...
+  >
+    children()
+  </button>
+}
+
+action offer_undo(news: Text, receipt: Receipt) {
+  overlap if running
+
+  if await toasts.show_with_button(news, "Undo", kind: :success) {
+    await Server.marks.take_back(Seen.of(receipt))
+  }
+}

@@ -1,0 +1,73 @@
+// The first screen: what's due, who should take it, and what's coming.
+import icons { Icon }
+import locale
+import ../../src/board { Board }
+import ./chore_rows { ComingRow, HandoutCard }
+import ./layout { Shell }
+import ./rate_bars { RateBars }
+
+const most_coming_shown = 6
+
+view TodayScreen() at "/" in Shell {
+  live shown = await Server.board.today()
+  live mine = @shown.due.filter(it => it.person()?.id == @shown.my_id)
+  live others = @shown.due.filter(it => it.person()?.id != @shown.my_id)
+
+  <title>"Today"</title>
+  <header>
+    <hgroup>
+      <h1>{headline(@shown, @mine.size)}</h1>
+      <p>{locale.date(@shown.today, :full)}</p>
+    </hgroup>
+  </header>
+  <div class="board">
+    <div class="groups">
+      if @shown.due.is_empty() {
+        <NothingDue has_chores={not @shown.coming.is_empty()}/>
+      } else {
+        <ul class="handouts" aria-label="Due">
+          for it in @mine + @others key "{it.turn.chore_id}/{it.turn.round}" {
+            <HandoutCard handout={it} my_id={@shown.my_id} today={@shown.today}/>
+          }
+        </ul>
+      }
+      if not @shown.coming.is_empty() { <ComingUp shown={@shown}/> }
+    </div>
+    <RateBars everyone={@shown.everyone}/>
+  </div>
+}
+
+fn headline(shown: Board, my_count: Int) -> Text {
+  if my_count > 0 {
+    return "Your turn for {my_count.with_noun("chore", "chores")}"
+  }
+
+  if shown.everyone.any(it => it.id == shown.my_id and it.is_away) { return "Enjoy your time away" }
+  "Nothing for you right now"
+}
+
+view NothingDue(has_chores: Bool) {
+  <div class="empty">
+    <Icon name={icons.sparkles}/>
+    if has_chores {
+      <p>"Nothing is due. Put your feet up."</p>
+    } else {
+      <p>"Once an organizer has listed the chores, they'll be handed out here."</p>
+      <a class="button primary" href="/chores">"Go to the chores"</a>
+    }
+  </div>
+}
+
+view ComingUp(shown: Board) {
+  <section class="coming">
+    <h2>"Coming up"</h2>
+    <ul class="list">
+      // A chore that can be done early is always listed, since this is the place to mark it.
+      for at, turn in shown.coming
+          if at < most_coming_shown or turn.chore.can_be_done(shown.today)
+          key "{turn.chore_id}/{turn.round}" {
+        <ComingRow turn={turn} today={shown.today}/>
+      }
+    </ul>
+  </section>
+}
