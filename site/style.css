@@ -43,6 +43,27 @@ h2 { font-size: 1.25rem }
 .away .bar > div { background: var(--muted-foreground); opacity: 0.4 }
 @media (max-width: 52rem) { .board { grid-template-columns: minmax(0, 1fr) } }
 
+/* Days away */
+.calendar { display: grid; gap: 1rem }
+.strips { display: grid; grid-template-columns: fit-content(11rem) minmax(0, 1fr); gap: 0.5rem 1.25rem; align-items: center }
+.strips strong { overflow: hidden; text-overflow: ellipsis; white-space: nowrap }
+.strips .person { min-width: 0 }
+.strip { display: grid; grid-auto-flow: column; grid-auto-columns: minmax(0, 1fr); gap: 2px }
+.dates { grid-column: -2 }
+.dates span { display: grid; justify-content: center; text-align: center; padding-block: 2px; border-radius: 6px; font-size: 0.8rem; line-height: 1.3 }
+.dates small { font-size: 0.65rem; color: inherit }
+.dates .today { background: var(--mine); box-shadow: inset 0 0 0 1px var(--mine-edge); font-weight: 700 }
+.day { height: 1.75rem; border-radius: 4px; background: color-mix(in srgb, var(--foreground) 5%, transparent) }
+.day.weekend { background: color-mix(in srgb, var(--foreground) 10%, transparent) }
+.day.today { box-shadow: inset 0 0 0 2px var(--mine-edge) }
+.day.gone { background: var(--primary) }
+@media (max-width: 56rem) {
+  .strips { grid-template-columns: minmax(0, 1fr) }
+  .dates span:not(.monday) { visibility: hidden }
+  .dates .today { background: none; box-shadow: none }
+  .day { height: 1.25rem; border-radius: 2px }
+}
+
 /* Forms */
 .pair { display: grid; grid-template-columns: repeat(auto-fit, minmax(10rem, 1fr)); gap: 1rem }
 .apart { margin-inline-end: auto }

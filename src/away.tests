@@ -1,3 +1,4 @@
+import test_tabs { css }
 import server/scenarios { TestClient, move_clock }
 import ./house { housemate, march, organizer }
 import ./main { play }
@@ -84,5 +85,60 @@ test "settled days can't be added or removed, but a long trip can still be cut s
     }
 
     change_first_trip(ann, 2, 5)
+  })
+}
+
+// ## Through the page
+
+test "a housemate adds a trip after a slip, shortens it, and removes it" with test_tabs {
+  play(() => {
+    tab = organizer().open_tab("/away")
+    tab.click("Add a trip")
+    tab.type("First day away", "2027-03-05")
+    tab.type("Last day away", "2027-03-04")
+    tab.type("Note (optional)", "Lisbon")
+    tab.click("Add trip")
+    expect tab.is_visible("The last day can't be before the first.")
+    tab.type("Last day away", "2027-03-08")
+    tab.click("Add trip")
+    expect tab.texts(css(".planned .titled > *")) == ["Ann · Lisbon", "Mar 5 to Mar 8 · 4 days"]
+
+    tab.click("Edit Mar 5 to Mar 8")
+    tab.type("Last day away", "2027-03-05")
+    tab.click("Save")
+    expect tab.is_visible("Mar 5 · 1 day")
+    tab.click("Edit Mar 5")
+    tab.click("Remove trip")
+    tab.click("Remove")
+    expect tab.is_visible("Nobody has a trip planned.")
+  })
+}
+
+test "trips are listed by date, and only your own can be edited" with test_tabs {
+  play(() => {
+    (ann, bo) = (organizer(), housemate("Bo"))
+    go_away(ann, 9, 9)
+    go_away(bo, 1, 1)
+    go_away(bo, -3, 0)
+    tab = ann.open_tab("/away")
+    expect tab.texts(css(".planned .titled > *")) == ["Bo", "Mar 1 · 1 day", "Ann", "Mar 9 · 1 day"]
+    expect tab.texts(css(".earlier small, .badge"))
+      == ["Feb 25 to Feb 28 · 4 days", "Entered late, Mar 1"]
+    expect tab.is_visible("Edit Mar 9") and not tab.is_visible("Edit Mar 1")
+  })
+}
+
+test "the calendar shades just the days away, on the right person's strip" with test_tabs {
+  play(() => {
+    (ann, bo) = (organizer(), housemate("Bo"))
+    go_away(bo, 27, 29)
+    move_clock(24h * 2)
+    tab = ann.open_tab("/away")
+    expect tab.is_visible("Mar 1 to Mar 28") and tab.count(css(".gone")) == 2
+    expect tab.attribute(css(".strip:last-child .gone:nth-child(27)"), "data-tip")
+      == "Bo is away on Mar 27"
+    expect tab.count(css(".day.today:nth-child(3)")) == 2
+    tab.click("Later weeks")
+    expect tab.attribute(css(".gone"), "data-tip") == "Bo is away on Mar 29"
   })
 }

@@ -4,6 +4,7 @@ import calls { CallError }
 import site
 import ./layout { Layout }
 import ./account_screen
+import ./away_screen
 import ./chores_screen
 import ./figures_screen
 import ./people_screen

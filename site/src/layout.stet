@@ -5,6 +5,7 @@ import locale
 import router
 import widgets/dialog
 import widgets/toasts
+import widgets/tooltips
 import ../../src/house
 import ./sign_in { SignInAgain }
 
@@ -17,6 +18,7 @@ pub view Layout(children: view()) {
   <div class.signed-out={Server.session_ended}>children()</div>
   <dialog.ConfirmDialog/>
   <toasts.ToastList/>
+  <tooltips.Tooltips/>
 
   // The last title wins, and the screen's may be private.
   if Server.session_ended { <title>"Sign in again"</title> }
@@ -43,6 +45,7 @@ pub view Shell(children: view()) in Layout {
       <nav>
         <NavLink section=""><Icon name={icons.sun}/>"Today"</NavLink>
         <NavLink section="chores"><Icon name={icons.list_checks}/>"Chores"</NavLink>
+        <NavLink section="away"><Icon name={icons.luggage}/>"Away"</NavLink>
         <NavLink section="figures"><Icon name={icons.scale}/>"Figures"</NavLink>
       </nav>
       <a class="row me" href="/account" aria-label="Your account">

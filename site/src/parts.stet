@@ -1,4 +1,5 @@
 // Small views that several screens use.
+import locale
 import time { Date }
 import ../../share/words
 
@@ -6,4 +7,8 @@ pub view DueBadge(due: Date, today: Date) {
   <span class="badge due" class.danger={due < today} class.primary={due == today}>
     {words.when_due(due, today)}
   </span>
+}
+
+pub fn short_date(day: Date, today: Date) -> Text {
+  locale.date(day, if day.year == today.year { :month_and_day } else { :medium })
 }
