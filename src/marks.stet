@@ -78,8 +78,10 @@ export mutation take_back(user: User, now: Now, edit db: State, seen: Seen<Recei
   }
 }
 
+pub data Month { month: YearMonth, entries: List<Entry> }
+
 // Gives the newest first. The month is this one, unless another is asked for.
-export query history(user: User, now: Now, db: State, month: YearMonth?) -> List<Entry> {
+export query history(user: User, now: Now, db: State, month: YearMonth?) -> Month {
   (viewer, today) = (access.viewer(db, user), db.today(now))
   shown = month else today.year_month()
   in_month = db.marks.all_by(it => it.day).from(shown.first_day()).through(shown.last_day())
@@ -92,5 +94,5 @@ export query history(user: User, now: Now, db: State, month: YearMonth?) -> List
     may_take_back: access.take_back_refusal(viewer, mark, today) is none,
   })
 
-  entries.sorted_by(entry => entry.receipt.time).reversed()
+  Month { month: shown, entries: entries.sorted_by(entry => entry.receipt.time).reversed() }
 }

@@ -1,6 +1,8 @@
 import tasks
+import test_tabs { css }
 import server/scenarios { TestClient, kill, move_clock, start }
 import ./chores { add_chore, edit_chore, listed }
+import ./figures { figure_rows, ten_days_in }
 import ./house { housemate, march, organizer }
 import ./main { play }
 
@@ -16,7 +18,7 @@ pub fn mark_done(member: TestClient, title: Str, round: Int = 0) -> Seen<Receipt
 }
 
 pub fn this_month(member: TestClient) -> List<Text> {
-  member.send(Server.marks.history(none)).map(it => "{it.name}: {it.title} {it.points}")
+  member.send(Server.marks.history(none)).entries.map(it => "{it.name}: {it.title} {it.points}")
 }
 
 test "of four housemates who mark a chore done at once, just one gets the points" {
@@ -27,7 +29,7 @@ test "of four housemates who mark a chore done at once, just one gets the points
       racers = ["Bo", "Cy", "Di", "Ed"].map(name => housemate(name))
       marking = Server.marks.add(turn_of(ann, "Bins", 0))
       replies = tasks.map_index(racers.size, i => racers[i].post_call(marking))
-      [entry] = ann.send(Server.marks.history(none)) else panic("there should be one mark")
+      [entry] = ann.send(Server.marks.history(none)).entries else panic("there should be one mark")
       expect replies.count(reply => reply.status() == 200) == 1
       expect replies.count(reply => reply.contains("{entry.name} has already marked")) == 3
     })
@@ -127,5 +129,43 @@ test "taking back an earlier mark doesn't make the chore due, and a settled one 
     expect ann.send(Server.marks.take_back(on_the_1st)) fails e and e.message.contains("settled")
     ann.send(Server.marks.take_back(on_the_2nd))
     expect listed(ann, "Dishes").chore.due == march(17) and this_month(ann).size == 2
+  })
+}
+
+// ## Through the page
+
+test "the history has who did what, newest first, and adds up what's found" with test_tabs {
+  play(() => {
+    tab = ten_days_in().1.open_tab("/figures")
+    expect tab.texts(css(".history td:is(:nth-child(1), :nth-child(4)), .history .name"))
+      == ["Shed", "Cy", "8", "Windows", "Bo", "9", "Gutters", "Ann", "12"]
+    expect tab.is_visible("3 chores, worth 29 points")
+    tab.type(css(".history input[type=search]"), "windows")
+    expect scenarios.becomes_true(2s, () => tab.is_visible("1 chore, worth 9 points"))
+  })
+}
+
+test "a housemate takes back their own chore from the history, and no other" with test_tabs {
+  play(() => {
+    tab = ten_days_in().1.open_tab("/figures")
+    expect not tab.is_visible("Take back Shed from Cy")
+    tab.click("Take back Windows from Bo")
+    tab.click("Take it back")
+    expect figure_rows(tab)[0] == "Bo 10 4 6 0 0.00" and tab.is_visible("2 chores, worth 20 points")
+  })
+}
+
+test "each month's history runs from its first day to its last" with test_tabs {
+  play(() => {
+    move_clock(24h * 30)
+    ann = organizer()
+    add_chore(ann, "Dishes", 3, every_days: 1, due: 31)
+    _ = mark_done(ann, "Dishes")
+    move_clock(24h)
+    _ = mark_done(ann, "Dishes", round: 1)
+    (tab, days_shown) = (ann.open_tab("/figures"), css(".history td:nth-child(3)"))
+    expect tab.texts(days_shown) == ["Apr 1, 2027"] and tab.is_disabled("Later month")
+    tab.click("Earlier month")
+    expect tab.is_visible("Done in March 2027") and tab.texts(days_shown) == ["Mar 31, 2027"]
   })
 }

@@ -1,10 +1,16 @@
 // The figures behind every choice.
+import time { YearMonth }
 import ../../src/figures
+import ../../src/house
+import ../../src/marks
 import ./figures_table { FiguresTable }
+import ./history { History }
 import ./layout { Shell }
 
-view FiguresScreen() at "/figures" in Shell {
+view FiguresScreen(edit month: YearMonth? = none) at "/figures" in Shell {
   live everyone = await Server.figures.everyone()
+  live me = await Server.house.me()
+  live done = await Server.marks.history(@month)
 
   <title>"Figures"</title>
   <header>
@@ -16,4 +22,10 @@ view FiguresScreen() at "/figures" in Shell {
     </hgroup>
   </header>
   <FiguresTable everyone={@everyone}/>
+  <History
+    entries={@done.entries}
+    month={@done.month}
+    is_latest={@done.month >= @me.today.year_month()}
+    on.month={@month = value}
+  />
 }

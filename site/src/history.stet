@@ -1,0 +1,95 @@
+// A month of chores that were done, which is where the points come from.
+import avatar { Avatar }
+import calls
+import fields
+import icons { Icon }
+import locale
+import time { YearMonth }
+import extra/data_table
+import widgets/dialog
+import ../../share/words
+import ../../src/marks { Entry }
+
+data Row { entry: Entry }
+
+Row is fields.Fields
+
+fn Row.id(self) -> Text { "{@entry.receipt.chore_id}/{@entry.receipt.round}" }
+
+fn columns() -> List<data_table.Column> {
+  [
+    data_table.column("entry.title", "Chore", cell_class: "wrap"),
+    data_table.column("entry.name", "Done by", filter: true),
+    data_table.column("entry.day", "Day"),
+    data_table.column("entry.points", "Points"),
+    data_table.actions_column("Take back"),
+  ]
+}
+
+pub view History(entries: [Entry], month: YearMonth, is_latest: Bool, on.month: YearMonth?) {
+  live rows = entries.map(entry => Row { entry })
+  live table = data_table.table(@rows, row => row.id(), columns())
+  live matching = @table.matching_rows()
+
+  <section class="history">
+    <header>
+      <hgroup>
+        <h2>"Done in {locale.date(month.first_day(), :month_and_year)}"</h2>
+        <p>
+          "{@matching.size.with_noun("chore", "chores")}, worth {words.points(@matching.sum(row => row.entry.points))}"
+        </p>
+      </hgroup>
+      <button
+        class="ghost icon"
+        aria-label="Earlier month"
+        on.click={on.month(month.plus_months(-1))}
+      >
+        <Icon name={icons.chevron_left}/>
+      </button>
+      <button
+        class="ghost icon"
+        aria-label="Later month"
+        disabled={is_latest}
+        on.click={on.month(month.plus_months(1))}
+      >
+        <Icon name={icons.chevron_right}/>
+      </button>
+    </header>
+    <data_table.DataTable table={@table} label="History" empty="No chores were done in this month.">
+      view cell(row, field) {
+        entry = row.entry
+        match field {
+          "entry.name" => <div class="person">
+            <Avatar name={entry.name}/><span class="name">{entry.name}</span>
+          </div>
+          "entry.day" => "{locale.date(entry.day)}"
+          "actions" => if entry.may_take_back { <TakeBackButton entry={entry}/> }
+          else => "{@table.cell_text(row, field)}"
+        }
+      }
+    </data_table.DataTable>
+  </section>
+}
+
+view TakeBackButton(entry: Entry) {
+  live decision = calls.deciding_on(entry.receipt)
+
+  action take_back() {
+    skip if running
+
+    question = "Take back “{entry.title}”?"
+    detail = "{entry.name} loses {words.points(entry.points)}. Unless it's been done since, it's due as it was before."
+    if await dialog.confirm(question, detail, accept: "Take it back", is_destructive: true) {
+      await Server.marks.take_back(@decision.seen)
+    }
+  }
+
+  <button
+    class="ghost icon"
+    aria-label="Take back {entry.title} from {entry.name}"
+    data-tip="Take back"
+    on.click={take_back()}
+  >
+    <Icon name={icons.undo_2}/>
+  </button>
+}
