@@ -66,6 +66,7 @@ h2 { font-size: 1.25rem }
 
 /* Forms */
 .pair { display: grid; grid-template-columns: repeat(auto-fit, minmax(10rem, 1fr)); gap: 1rem }
+.choices { display: grid; gap: 0.75rem }
 .apart { margin-inline-end: auto }
 .ideas { --gap: 0.375rem }
 .ideas button { border-radius: 1rem }

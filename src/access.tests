@@ -4,7 +4,7 @@ import server/two_worlds
 import ./account { signed_in }
 import ./away { go_away, in_march }
 import ./chores { add_chore }
-import ./house { housemate, march, organizer }
+import ./house { moved_in, march, organizer }
 import ./main { play }
 import ./marks { mark_done }
 import ./people { id_of, invited }
@@ -21,7 +21,7 @@ test "each route refuses the people that it isn't for" {
 test "only an organizer can tell what someone's email address is" {
   set_time_limit(5m)
   two_worlds.run(play, worlds => {
-    (ann, bo) = (organizer(), housemate("Bo"))
+    (ann, bo) = (organizer(), moved_in("Bo"))
     _ = worlds.secretly_either(
       owner: ann,
       outsiders: [bo, anonymous()],
@@ -36,8 +36,8 @@ test "only a housemate can tell when someone will be away" {
   two_worlds.run(
     play,
     worlds => {
-      (ann, not_moved_in, leaver) = (organizer(), invited("Bo"), housemate("Cy"))
-      ann.send(Server.people.set_disabled(id_of(ann, "Cy"), true))
+      (ann, not_moved_in, leaver) = (organizer(), invited("Bo"), moved_in("Cy"))
+      ann.send(Server.people.move_out(id_of(ann, "Cy")))
       _ = worlds.secretly(
         owner: ann,
         outsiders: [not_moved_in, leaver, anonymous()],
@@ -56,8 +56,8 @@ fn play_in_house(scene: fn()) {
 }
 
 fn set_up_people(name: Str) -> Customer {
-  (ann, member, leaver) = (signed_in("Ann"), housemate(name), housemate("left-{name}"))
-  ann.send(Server.people.set_disabled(id_of(ann, "left-{name}"), true))
+  (ann, member, leaver) = (signed_in("Ann"), moved_in(name), moved_in("left-{name}"))
+  ann.send(Server.people.move_out(id_of(ann, "left-{name}")))
   add_chore(ann, "Feed the {name}", 2)
   _ = mark_done(member, "Feed the {name}")
   _ = member.send(Server.marks.history(march(1).year_month()))

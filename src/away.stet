@@ -11,7 +11,14 @@ import ./rules
 import ./state { SavedTrip, State }
 
 pub data ListedTrip { key id: Text, trip: Trip, backdated_on: Date? }
-pub data Traveler { key id: Text, name: Text, is_me: Bool, trips: List<ListedTrip> }
+
+pub data Traveler {
+  key id: Text,
+  name: Text,
+  is_me: Bool,
+  trips: List<ListedTrip>,
+  gaps: List<Span>,
+}
 
 fn ListedTrip.new(id: Str, saved: SavedTrip) -> ListedTrip {
   ListedTrip { id, trip: saved.trip, backdated_on: saved.backdated_on }
@@ -24,6 +31,7 @@ export query everyone(user: User, db: State) -> List<Traveler> {
     name: db.name_of(id),
     is_me: id == viewer.id,
     trips: trips_of(db, viewer, id),
+    gaps: db.housemates.get(id)?.gaps else [],
   })
 }
 

@@ -1,6 +1,6 @@
 import test_tabs { css }
 import server/scenarios { TestClient, move_clock }
-import ./house { housemate, march, organizer }
+import ./house { moved_in, march, organizer }
 import ./main { play }
 
 with scenarios
@@ -28,7 +28,7 @@ fn remove_first_trip(member: TestClient) {
 
 test "the house sees your trip, but not even an organizer can change it" {
   play(() => {
-    (ann, bo) = (organizer(), housemate("Bo"))
+    (ann, bo) = (organizer(), moved_in("Bo"))
     go_away(bo, 3, 5)
     bos = copy ann.send(Server.away.everyone())[1].trips[0]
     expect bos.trip == in_march(3, 5)
@@ -44,7 +44,7 @@ test "the house sees your trip, but not even an organizer can change it" {
 
 test "your own trips can't share a day, or end years from now" {
   play(() => {
-    (ann, bo) = (organizer(), housemate("Bo"))
+    (ann, bo) = (organizer(), moved_in("Bo"))
     go_away(bo, 3, 5)
     go_away(ann, 3, 5)
     for (first, last) in [(1, 3), (4, 4), (5, 9), (1, 9)] {
@@ -73,7 +73,7 @@ test "days that are entered after they've passed are marked, and only those" {
 
 test "settled days can't be added or removed, but a long trip can still be cut short" {
   play(() => {
-    (ann, bo) = (organizer(), housemate("Bo"))
+    (ann, bo) = (organizer(), moved_in("Bo"))
     go_away(ann, 2, 30)
     move_clock(24h * 19)  // It's the 20th, so the 5th is the last day that's settled.
     settled = "Days more than 14 days ago are settled, and can't be changed."
@@ -116,7 +116,7 @@ test "a housemate adds a trip after a slip, shortens it, and removes it" with te
 
 test "trips are listed by date, and only your own can be edited" with test_tabs {
   play(() => {
-    (ann, bo) = (organizer(), housemate("Bo"))
+    (ann, bo) = (organizer(), moved_in("Bo"))
     go_away(ann, 9, 9)
     go_away(bo, 1, 1)
     go_away(bo, -3, 0)
@@ -130,7 +130,7 @@ test "trips are listed by date, and only your own can be edited" with test_tabs 
 
 test "the calendar shades just the days away, on the right person's strip" with test_tabs {
   play(() => {
-    (ann, bo) = (organizer(), housemate("Bo"))
+    (ann, bo) = (organizer(), moved_in("Bo"))
     go_away(bo, 27, 29)
     move_clock(24h * 2)
     tab = ann.open_tab("/away")

@@ -4,7 +4,7 @@ import ../share/settings { Settings }
 import ./away { go_away }
 import ./chores { add_chore }
 import ./figures { figure_rows, ten_days_in }
-import ./house { elm_street, housemate, organizer }
+import ./house { elm_street, moved_in, organizer }
 import ./main { play }
 import ./marks { this_month }
 
@@ -90,7 +90,7 @@ test "a daily chore that's neglected for three weeks appears once, even after a 
 
 test "anyone can see why a chore went to someone, and how a tie was settled" {
   play(() => {
-    (ann, bo) = (organizer(), housemate("Bo"))
+    (ann, bo) = (organizer(), moved_in("Bo"))
     add_chore(ann, "Bins", 2)
     tab = bo.open_tab("/")
     tab.click("Why Ann for Bins?")
@@ -129,7 +129,7 @@ test "coming chores are listed soonest first, with a button if they can be done 
 
 test "of two housemates who both press Done, the second is told who got the points" {
   play(() => {
-    (ann, bo) = (organizer(), housemate("Bo"))
+    (ann, bo) = (organizer(), moved_in("Bo"))
     add_chore(ann, "Bins", 2)
     (anns, bos) = (ann.open_tab("/"), bo.open_tab("/"))
     anns.set_network(:late_request(1s))

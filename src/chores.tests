@@ -1,6 +1,6 @@
 import test_tabs { css }
 import server/scenarios { TestClient, anonymous, day, move_clock }
-import ./house { housemate, march, organizer }
+import ./house { moved_in, march, organizer }
 import ./main { play }
 
 with scenarios
@@ -31,7 +31,7 @@ test "a new house has no chores, and a visitor can't see the list" with test_tab
 
 test "only an organizer adds, edits or removes a chore" with test_tabs {
   play(() => {
-    (ann, bo) = (organizer(), housemate("Bo"))
+    (ann, bo) = (organizer(), moved_in("Bo"))
     add_chore(ann, "Bins", 2)
     refusal = "Only an organizer can do that."
     expect add_chore(bo, "Nap", 100) fails e and e.message == refusal
@@ -82,7 +82,7 @@ test "the list has each chore's points and dates, soonest first" with test_tabs 
     add_chore(ann, "Oven", 8, every_days: 30, due: 6)
     add_chore(ann, "Bins", 2, due: -1)
     add_chore(ann, "Dishes", 3, every_days: 1, due: 2)
-    expect housemate("Bo").open_tab("/chores").texts(css("tbody td")) == [
+    expect moved_in("Bo").open_tab("/chores").texts(css("tbody td")) == [
       "Bins", "2", "Every week", "2 days late",
       "Dishes", "3", "Every day", "Tomorrow",
       "Oven", "8", "Every 30 days", "In 5 days",

@@ -16,10 +16,10 @@ pub fn standings(db: State, viewer: Viewer, today: Date) -> List<Standing> {
 }
 
 fn standing_of(db: State, viewer: Viewer, id: Str, today: Date) -> Standing {
-  housemate = db.housemates.get(id) else panic("every resident is a housemate")
+  person = db.housemates.get(id) else panic("every resident is a housemate")
   trips = away.trips_of(db, viewer, id).map(listed => listed.trip.days)
 
   // Changing the house's time zone can set the date back to before someone moved in.
-  stay = Span { first: min(housemate.moved_in, today), last: today }
-  Standing(id, db.name_of(id), db.points_of(id), stay, trips)
+  stay = Span { first: min(person.moved_in, today), last: today }
+  Standing(id, db.name_of(id), db.points_of(id), stay, trips + person.gaps)
 }

@@ -4,7 +4,7 @@ import server/scenarios { TestClient, move_clock }
 import ../share/settings { Settings }
 import ./away { change_first_trip, go_away }
 import ./chores { add_chore }
-import ./house { elm_street, housemate, organizer }
+import ./house { elm_street, moved_in, organizer }
 import ./main { play }
 import ./marks { mark_done }
 
@@ -17,11 +17,11 @@ with scenarios
 //     Bo    9 points in  6 days = 1.5
 //     Cy    8 points in  4 days = 2
 pub fn ten_days_in(chosen: Settings = elm_street) -> (TestClient, TestClient, TestClient) {
-  (ann, bo) = (organizer(house: chosen), housemate("Bo"))
+  (ann, bo) = (organizer(house: chosen), moved_in("Bo"))
   go_away(bo, 2, 5)
   go_away(bo, 20, 25)
   move_clock(24h * 6)
-  cy = housemate("Cy")
+  cy = moved_in("Cy")
   move_clock(24h * 3)
   earn(ann, ann, "Gutters", 12)
   earn(ann, bo, "Windows", 9)
@@ -56,7 +56,7 @@ test "everyone sees the same days, points and rates, lowest first" with test_tab
 
 test "someone who has never been home has no rate, and isn't next" with test_tabs {
   play(() => {
-    (ann, _) = (organizer(), housemate("Bo"))
+    (ann, _) = (organizer(), moved_in("Bo"))
     go_away(ann, 1, 3)
     tab = ann.open_tab("/figures")
     expect figure_rows(tab) == ["Bo 1 0 1 0 0.00", "Ann 1 1 0 0 –"]

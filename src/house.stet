@@ -7,7 +7,8 @@ import server/backend { Now, Staff, Tx, User }
 import ../share/settings { Settings }
 import ./access
 import ./account { UserName }
-import ./state { House, Housemate, State }
+import ./housemate { Housemate }
+import ./state { House, State }
 
 // What anyone with an account may know, even before they move in.
 pub data Me { name: UserName, is_organizer: Bool, house: Settings?, today: Date }
@@ -59,9 +60,12 @@ fn save_settings(edit db: State, house: Settings) {
 }
 
 fn add_housemate(edit db: State, tx: Tx, name: UserName) {
-  if db.housemates.has(tx.user_id) { fail calls.invalid("You've moved in already.") }
+  if db.lives_here(tx.user_id) { fail calls.invalid("You've moved in already.") }
   save_name(edit db, tx.user_id, name)
-  db.housemates.insert(tx.user_id, Housemate { moved_in: db.today(tx.now) })
+  today = db.today(tx.now)
+  var person = db.housemates.get(tx.user_id) else Housemate { moved_in: today }
+  person.move_back_in(today)
+  db.housemates.put(tx.user_id, person)
 }
 
 // With two Sams, each would think that the other had been handed the bins.

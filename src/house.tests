@@ -16,7 +16,7 @@ pub fn organizer(house: Settings = elm_street) -> TestClient {
   ann
 }
 
-pub fn housemate(name: Str) -> TestClient {
+pub fn moved_in(name: Str) -> TestClient {
   newcomer = invited(name)
   newcomer.send(Server.house.move_in(name))
   newcomer
@@ -96,5 +96,15 @@ test "the first organizer sets up the house, and a newcomer moves in" with test_
     newcomer.type("Your name", "Bobby")
     newcomer.click("Change name")
     expect newcomer.has_text("Your account", "Bobby")
+  })
+}
+
+test "an organizer chooses to spread chores out" with test_tabs {
+  play(() => {
+    ann = organizer()
+    tab = ann.open_tab("/house")
+    tab.click(test_tabs.css("input[value=spread_out]"))
+    tab.click("Save settings")
+    expect ann.send(Server.house.me()).house == Settings { ..elm_street, sharing: :spread_out }
   })
 }

@@ -3,7 +3,7 @@ import test_tabs { css }
 import server/scenarios { TestClient, kill, move_clock, start }
 import ./chores { add_chore, edit_chore, listed }
 import ./figures { figure_rows, ten_days_in }
-import ./house { housemate, march, organizer }
+import ./house { moved_in, march, organizer }
 import ./main { play }
 
 with scenarios
@@ -26,7 +26,7 @@ test "of four housemates who mark a chore done at once, just one gets the points
     simulate(only: [], () => {
       ann = organizer()
       add_chore(ann, "Bins", 2)
-      racers = ["Bo", "Cy", "Di", "Ed"].map(name => housemate(name))
+      racers = ["Bo", "Cy", "Di", "Ed"].map(name => moved_in(name))
       marking = Server.marks.add(turn_of(ann, "Bins", 0))
       replies = tasks.map_index(racers.size, i => racers[i].post_call(marking))
       [entry] = ann.send(Server.marks.history(none)).entries else panic("there should be one mark")
@@ -101,7 +101,7 @@ test "changing or removing a chore leaves the points that it has earned" {
 
 test "you or an organizer can take back your mark, and the chore is due as it was" {
   play(() => {
-    (ann, bo, cy) = (organizer(), housemate("Bo"), housemate("Cy"))
+    (ann, bo, cy) = (organizer(), moved_in("Bo"), moved_in("Cy"))
     add_chore(ann, "Bins", 2, due: -2)
     taking_back = Server.marks.take_back(mark_done(bo, "Bins"))
     expect cy.send(taking_back) fails e and e.message.starts_with("Only an organizer")

@@ -3,13 +3,14 @@
 //
 // Nothing here sets a password or an address, since whoever can do that can sign in as anyone, and
 // read what's private to them. People choose their own passwords, by a link that's mailed to them.
+import calls
 import server/backend { After, Staff, Tx }
 import server/members
 import server/password_reset
 import ./account
 import ./account { UserName }
 import ./account_mail
-import ./roles
+import ./housemate { Housemate }
 import ./roles { Role }
 import ./state { database, State }
 
@@ -25,15 +26,10 @@ pub fn add_first_organizer() {
   )
 }
 
-pub data Person {
-  key id: Text,
-  name: Text,
-  email: Text,
-  role: Role,
-  is_invited: Bool,
-  is_disabled: Bool,
-  may_change: Bool,
-}
+// Someone who is `expected` can sign in, and has yet to move in.
+pub type Status = invited | expected | living_here | moved_out
+
+pub data Person { key id: Text, name: Text, email: Text, role: Role, status: Status, is_me: Bool }
 
 export query list(staff: Staff) -> List<Person> {
   database.members().list().items.map(member => Person {
@@ -41,10 +37,16 @@ export query list(staff: Staff) -> List<Person> {
     name: database.state().name_of(member.id),
     email: member.name,
     role: roles.with_rank(member.role),
-    is_invited: member.invited,
-    is_disabled: member.disabled,
-    may_change: member.id != staff.id,
+    status: status_of(member.disabled, member.invited, database.state().lives_here(member.id)),
+    is_me: member.id == staff.id,
   })
+}
+
+table status_of(is_disabled: Bool, is_invited: Bool, lives_here: Bool) -> Status {
+  true | _    | _     => :moved_out
+  _    | true | _     => :invited
+  _    | _    | true  => :living_here
+  _    | _    | false => :expected
 }
 
 // Adds a member, and mails them a link. Until they've used it, inviting them again sends a new one.
@@ -74,17 +76,20 @@ export mutation set_role(staff: Staff, edit _db: State, edit tx: Tx, id: Text, r
   members.set_role(edit tx, id, role.rank(), members.as_staff(staff), database)
 }
 
-// For someone who has left. They're signed out and can't sign in, and their rows stay.
-export mutation set_disabled(
-  staff: Staff,
-  edit _db: State,
-  edit tx: Tx,
-  id: Text,
-  is_disabled: Bool,
-) {
-  if is_disabled {
-    members.disable(edit tx, id, members.as_staff(staff), database)
-  } else {
-    members.enable(edit tx, id, members.as_staff(staff), database)
+// They're signed out and handed no more chores, and what they've done stays in the history.
+export mutation move_out(staff: Staff, edit db: State, edit tx: Tx, id: Text) {
+  if id == tx.user_id {
+    fail calls.forbidden("Ask another organizer to move you out.")
   }
+
+  members.set_role(edit tx, id, Role.housemate.rank(), members.as_staff(staff), database)
+  members.disable(edit tx, id, members.as_staff(staff), database)
+  if db.housemates.get(id) is some(person) and person.moved_out is none {
+    db.housemates.put(id, Housemate { ..person, moved_out: db.today(tx.now) })
+  }
+}
+
+// They can sign in again, and then move back in on the day that they arrive.
+export mutation let_back_in(staff: Staff, edit _db: State, edit tx: Tx, id: Text) {
+  members.enable(edit tx, id, members.as_staff(staff), database)
 }

@@ -1,5 +1,12 @@
-import server/scenarios { TestClient, anonymous, checkpoint }
+import tasks
+import test_tabs { css }
+import server/scenarios { TestClient, anonymous, checkpoint, move_clock }
 import ./account { email_of, mailed_code, signed_in }
+import ./board
+import ./chores { add_chore }
+import ./figures { figure_rows, ten_days_in }
+import ./house { moved_in, organizer }
+import ./marks { this_month }
 import ./main { play }
 import ./reset
 
@@ -13,8 +20,8 @@ pub fn invited(name: Str) -> TestClient {
   signed_in(name)
 }
 
-pub fn id_of(organizer: TestClient, name: Str) -> Text {
-  everyone = organizer.send(Server.people.list())
+pub fn id_of(asker: TestClient, name: Str) -> Text {
+  everyone = asker.send(Server.people.list())
   copy (everyone.first_where(it => it.email == email_of(name)) else panic("not listed")).id
 }
 
@@ -30,14 +37,13 @@ test "only an organizer sees addresses, invites people or gives roles" {
   })
 }
 
-test "an organizer can disable another, even the first, but not themselves" {
+test "an organizer can move out another, even the first, but not themselves" {
   play(() => {
     (ann, bo) = (signed_in("Ann"), invited("Bo"))
     ann.send(Server.people.set_role(id_of(ann, "Bo"), :organizer))
-    bo.send(Server.people.set_disabled(id_of(bo, "Ann"), true))
+    bo.send(Server.people.move_out(id_of(bo, "Ann")))
     expect ann.send(Server.people.list()) fails e and e.kind is :signed_out
-    expect bo.send(Server.people.set_disabled(id_of(bo, "Bo"), true)) fails e
-      and e.kind is :forbidden
+    expect bo.send(Server.people.move_out(id_of(bo, "Bo"))) fails e and e.kind is :forbidden
   })
 }
 
@@ -48,5 +54,69 @@ test "an invitation that's withdrawn no longer works" {
     code = mailed_code("Bo", since)
     ann.send(Server.people.withdraw(id_of(ann, "Bo")))
     expect anonymous().send(Server.reset.set_password(code, "a-password")) fails _
+  })
+}
+
+test "someone who moves out is handed nothing, and the days until they're back are days away"
+    with test_tabs {
+  play(() => {
+    (ann, bo, _) = ten_days_in()
+    add_chore(ann, "Bins", 2)
+    ann.send(Server.people.move_out(id_of(ann, "Bo")))
+    expect bo.send(Server.house.move_in("Bo")) fails e and e.kind is :signed_out
+    expect ann.send(Server.board.today()).due[0].figures.map(it => it.name) == ["Ann", "Cy"]
+    expect this_month(ann).has("Bo: Windows 9")
+
+    move_clock(24h * 4)
+    ann.send(Server.people.let_back_in(id_of(ann, "Bo")))
+    signed_in("Bo").send(Server.house.move_in("Bo"))
+    tab = ann.open_tab("/figures")
+    expect figure_rows(tab).last() == "Bo 14 7 7 9 1.29"
+    tab.click("Away")
+    expect tab.is_visible("Bo · Moved out") and tab.is_visible("Mar 11 to Mar 13 · 3 days")
+  })
+}
+
+test "someone can't stay by moving in again just as they're being moved out" {
+  play(() => {
+    simulate(only: [], () => {
+      (ann, bo) = (organizer(), moved_in("Bo"))
+      moving_out = Server.people.move_out(id_of(ann, "Bo"))
+      _ = tasks.map_index(4, i => {
+        if i == 0 { ann.post_call(moving_out) } else { bo.post_call(Server.house.move_in("Bo")) }
+      })
+
+      expect ann.send(Server.figures.everyone()).map(it => it.name) == ["Ann"]
+    })
+  })
+}
+
+test "an organizer invites someone, promotes them, moves them out and lets them back"
+    with test_tabs {
+  play(() => {
+    (tab, since) = (organizer().open_tab("/"), checkpoint())
+    tab.click("House")
+    tab.type("Their name", "Bo")
+    tab.type("Their email", "bo@example.com")
+    tab.click("Send invitation")
+    badges = css(".people li:last-child .badge")
+    expect tab.texts(badges) == ["Invited"]
+    anonymous().send(Server.reset.set_password(mailed_code("Bo", since), "a-password"))
+    bos = signed_in("Bo").open_tab("/")
+    bos.click("Move in today")
+    expect bos.is_visible("Figures") and not bos.is_visible("House")
+
+    tab.reload()
+    tab.click("Change Bo")
+    tab.click("Make an organizer")
+    tab.click("Make organizer")
+    expect tab.texts(badges) == ["Organizer"]
+    tab.click("Change Bo")
+    tab.click("Move out")
+    tab.click("Move them out")
+    expect tab.texts(badges) == ["Moved out"]
+    tab.click("Change Bo")
+    tab.click("Let back in")
+    expect tab.texts(badges) == ["Not moved in yet"]
   })
 }

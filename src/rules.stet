@@ -13,6 +13,18 @@ pub fn moving_in_is_honest(before: State, after: State, user_id: Str, today: Dat
   })
 }
 
+pub fn stays_change_by_right(
+  before: State,
+  after: State,
+  user_id: Str,
+  is_organizer: Bool,
+) -> Bool {
+  after.housemates.all_changes(before.housemates, (id, was, now) => {
+    if not before.lives_here(id) { return id == user_id }
+    is_organizer and now?.gaps == was?.gaps
+  })
+}
+
 // All that has happened to a chore is that it has moved on a round for a new mark, or back one for
 // a mark that was taken back.
 pub fn chores_only_follow_marks(before: State, after: State) -> Bool {

@@ -10,6 +10,7 @@ import ../share/chore { Chore, Points }
 import ../share/days
 import ../share/settings { Settings }
 import ../share/trip { Trip }
+import ./housemate { Housemate }
 import ./roles { Role }
 import ./rules
 
@@ -18,7 +19,6 @@ pub type UserName = Text
   where not it.is_blank() and it.char_count() <= 40, "Enter a name of up to 40 characters."
 
 pub data House { settings: Settings }
-pub data Housemate { moved_in: Date }
 
 // `round` counts the times that the chore has come around, starting from 0.
 pub data SavedChore { chore: Chore, round: Int = 0 }
@@ -70,10 +70,15 @@ pub fn State.today(self, now: Moment) -> Date {
 
 pub fn State.name_of(self, user_id: Str) -> Text { @names.get(user_id) else "" }
 pub fn State.points_of(self, user_id: Str) -> Int { @points.get(user_id) else 0 }
-pub fn State.lives_here(self, user_id: Str) -> Bool { @housemates.has(user_id) }
+
+pub fn State.lives_here(self, user_id: Str) -> Bool {
+  @housemates.get(user_id) is some(person) and person.moved_out is none
+}
 
 // The ids of those who live here, in the order that they were invited.
-pub fn State.residents(self) -> List<Text> { @housemates.all().keys() }
+pub fn State.residents(self) -> List<Text> {
+  @housemates.all().keys().filter(id => @lives_here(id))
+}
 
 pub const database = saved_state.Database<State>.new()
 
@@ -117,6 +122,12 @@ pub State is saved_state.Stored {
       rules.moving_in_is_honest(before, after, tx.user_id, today),
     )
     proved require kept_moves
+
+    kept_stays = tx.keeps_rule(
+      "only an organizer can move you out, and only you can move back in",
+      rules.stays_change_by_right(before, after, tx.user_id, is_organizer),
+    )
+    proved require kept_stays
 
     kept_chores = tx.keeps_rule(
       "only an organizer can change the chores",

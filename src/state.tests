@@ -7,10 +7,11 @@ fn bins() -> Chore {
   Chore { title: "Bins", points: 2, every_days: 7, due: march(20) }
 }
 
-// Ann, the organizer, lives with Bo and Cy. It's March 20, and the bins are due.
+// Ann, the organizer, lives with Bo and Cy, and Ed has left. It's March 20, and the bins are due.
 fn sample_state() -> State {
   var db = State { house: House { settings: elm_street } }
   for id in ["ann", "bo", "cy"] { db.housemates.put(id, Housemate { moved_in: march(1) }) }
+  db.housemates.put("ed", Housemate { moved_in: march(1), moved_out: march(9) })
   db.chores.put("bins", SavedChore { chore: bins() })
   put_trip(edit db, "bo", 3, 8)
   put_mark(edit db, ("mop", 0), mark_by("bo", day: 5))
@@ -76,6 +77,15 @@ test "you move yourself in, as of today, and that date never changes" {
   expect not is_allowed(each("ann", "bo"), db => db.housemates.remove("bo"))
 }
 
+test "only an organizer can move you out, and only you can move back in" {
+  (here, gone) =
+    (Housemate { moved_in: march(1) }, Housemate { moved_in: march(1), moved_out: march(20) })
+  expect is_allowed("ann", db => db.housemates.put("bo", gone))
+  expect not is_allowed(each("bo", "cy"), db => db.housemates.put("bo", gone))
+  expect is_allowed("ed", db => db.housemates.put("ed", here))
+  expect not is_allowed("ann", db => db.housemates.put("ed", here))
+}
+
 test "only an organizer can change the chores" {
   dearer = SavedChore { chore: Chore { ..bins(), points: 9 } }
   id = each("bins", "new")
@@ -97,6 +107,7 @@ test "a chore earns its points once each time that it comes around" {
 test "you only earn points for yourself, and just what the chore is worth" {
   expect is_allowed("bo", db => do_bins(edit db, mark_by("bo")))
   expect not is_allowed(each("ann", "cy"), db => do_bins(edit db, mark_by("bo")))
+  expect not is_allowed("ed", db => do_bins(edit db, mark_by("ed")))
   expect not is_allowed("stranger", db => do_bins(edit db, mark_by("stranger")))
   expect not is_allowed("bo", db => do_bins(edit db, mark_by("bo", points: 3)))
   expect not is_allowed("bo", db => do_bins(edit db, mark_by("bo", day: 1)))

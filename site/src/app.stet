@@ -7,7 +7,7 @@ import ./account_screen
 import ./away_screen
 import ./chores_screen
 import ./figures_screen
-import ./people_screen
+import ./house_screen
 import ./reset_screens
 import ./today_screen
 import ./sign_in { FrontDoor }

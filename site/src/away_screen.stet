@@ -3,6 +3,7 @@ import avatar { Avatar }
 import icons { Icon }
 import time { Date }
 import ../../share/days { Span }
+import ../../share/trip { Trip }
 import ../../share/words
 import ../../src/away { ListedTrip, Traveler }
 import ../../src/house
@@ -18,6 +19,13 @@ fn rows_of(travelers: [Traveler]) -> List<Row> {
   for person in travelers {
     for listed in person.trips {
       rows.push(Row { name: person.name, is_mine: person.is_me, listed })
+    }
+
+    // The time between moving out and moving back in is shown as a trip that nobody can edit.
+    for gap in person.gaps {
+      trip = Trip { days: gap, note: "Moved out" }
+      listed = ListedTrip { id: "{person.id}/{gap.first}", trip, backdated_on: none }
+      rows.push(Row { name: person.name, is_mine: false, listed })
     }
   }
 

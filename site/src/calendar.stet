@@ -46,6 +46,7 @@ view Strip(person: Traveler, shown: [Date], today: Date) {
   <div class="strip">
     for day in shown key day.day_number() {
       is_away = person.trips.any(listed => listed.trip.days.has(day))
+        or person.gaps.any(gap => gap.has(day))
       <span
         class="day"
         class.gone={is_away}

@@ -47,6 +47,9 @@ pub view Shell(children: view()) in Layout {
         <NavLink section="chores"><Icon name={icons.list_checks}/>"Chores"</NavLink>
         <NavLink section="away"><Icon name={icons.luggage}/>"Away"</NavLink>
         <NavLink section="figures"><Icon name={icons.scale}/>"Figures"</NavLink>
+        if @me.is_organizer {
+          <NavLink section="house"><Icon name={icons.users}/>"House"</NavLink>
+        }
       </nav>
       <a class="row me" href="/account" aria-label="Your account">
         <Avatar name={@me.name}/>

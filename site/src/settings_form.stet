@@ -9,6 +9,23 @@ import ./layout { Field }
 pub view SettingsFields(edit draft: Draft<Settings>) {
   <Field label="House name" value={edit @draft.name} placeholder="12 Elm Street" required/>
   <ZoneField zone={edit @draft.zone}/>
+  <fieldset class="choices">
+    <legend>"When several chores are due"</legend>
+    <label>
+      <input type="radio" value="earned_only" checked={edit @draft.sharing}/>
+      <span class="titled">
+        "Go by points earned"
+        <small>"They all go to whoever has done the least, until that's someone else."</small>
+      </span>
+    </label>
+    <label>
+      <input type="radio" value="spread_out" checked={edit @draft.sharing}/>
+      <span class="titled">
+        "Spread them out"
+        <small>"Each one counts as if it were done, so the next may go to someone else."</small>
+      </span>
+    </label>
+  </fieldset>
 }
 
 view ZoneField(edit zone: Draft<Text>) {
