@@ -8,12 +8,16 @@
   --font-heading: "Iowan Old Style", Charter, "Bitstream Charter", Georgia, serif;
 
   /* The yellow of rubber gloves marks whatever is the reader's own to do. */
-  --mine: light-dark(#fdf4d0, #37300f);
-  --mine-edge: light-dark(#ecd06a, #7a681c);
+  --mine: light-dark(#fdf4d0, #282416);
+  --mine-edge: light-dark(#ecd06a, #a08a2c);
 }
 
 h1 { font-size: 2rem }
 h2 { font-size: 1.25rem }
+main section { border-top-color: var(--border) }
+.list > li { align-items: center; column-gap: 0.75rem }
+.list > li > * { align-self: center }
+.columns form { max-width: none }
 .me { --gap: 0.5rem; color: inherit; text-decoration: none }
 .titled { display: grid; min-width: 0; overflow-wrap: anywhere }
 .titled strong { font-weight: 600 }
@@ -26,13 +30,15 @@ h2 { font-size: 1.25rem }
 .groups { display: grid; grid-template-columns: minmax(0, 1fr); gap: 2rem }
 .handouts { display: grid; gap: 0.75rem; margin: 0; padding: 0; list-style: none }
 .handout { display: grid; grid-template-columns: minmax(0, 1fr) auto; gap: 0.75rem 1rem; align-items: start; padding: 1rem 1.25rem }
+.handout .titled h2 { font-size: 1.125rem }
 .handout.mine { background: var(--mine); border-color: var(--mine-edge) }
 .handout .titled .row { --gap: 0.125rem 0.625rem }
 .taker { grid-column: 1 / -1; font-size: 0.875rem }
-.taker > p { overflow-wrap: anywhere }
+.taker > p { margin: 0; overflow-wrap: anywhere }
 .taker > button { flex: none }
 .why { width: 58rem; font-size: var(--font-size) }
 .why > .stack { min-width: 0 }
+.why .heading { display: flex; align-items: start; justify-content: space-between; gap: 1rem }
 .rates ol { display: grid; gap: 1rem; margin: 0; padding: 0; list-style: none }
 .rates li { display: grid; grid-template-columns: auto minmax(0, 1fr) auto; gap: 0.25rem 0.75rem; align-items: center }
 .rates li > :first-child { grid-row: span 2 }
@@ -53,6 +59,7 @@ h2 { font-size: 1.25rem }
 .dates span { display: grid; justify-content: center; text-align: center; padding-block: 2px; border-radius: 6px; font-size: 0.8rem; line-height: 1.3 }
 .dates small { font-size: 0.65rem; color: inherit }
 .dates .today { background: var(--mine); box-shadow: inset 0 0 0 1px var(--mine-edge); font-weight: 700 }
+.calendar h2 { margin: 0 }
 .day { height: 1.75rem; border-radius: 4px; background: color-mix(in srgb, var(--foreground) 5%, transparent) }
 .day.weekend { background: color-mix(in srgb, var(--foreground) 10%, transparent) }
 .day.today { box-shadow: inset 0 0 0 2px var(--mine-edge) }

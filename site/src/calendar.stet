@@ -17,7 +17,10 @@ pub view Calendar(travelers: [Traveler], today: Date) {
 
   <div class="card calendar">
     <div class="row">
-      <h2>"{short_date(@first, today)} to {short_date(@last, today)}"</h2>
+      <hgroup>
+        <h2>"{short_date(@first, today)} to {short_date(@last, today)}"</h2>
+        <small class="muted">"Days away are filled in green."</small>
+      </hgroup>
       <button class="ghost icon end" aria-label="Earlier weeks" on.click={@pages_ahead -= 1}>
         <Icon name={icons.chevron_left}/>
       </button>

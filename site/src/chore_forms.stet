@@ -41,6 +41,7 @@ pub view NewChoreDialog(today: Date, listed: [ListedChore], on.close) {
     >
       <h2>"New chore"</h2>
       <div class="row ideas">
+        if not @unused.is_empty() { <small class="muted">"Ideas"</small> }
         for i, idea in @unused if i < 3 {
           <button type="button" class="small" on.click={fill_in(idea)}>{idea.title}</button>
         }

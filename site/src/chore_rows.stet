@@ -60,7 +60,7 @@ pub view ComingRow(turn: Turn, today: Date) {
       <strong>{turn.chore.title}</strong><small>{summary(turn.chore)}</small>
     </div>
     if turn.chore.can_be_done(today) {
-      <DoneButton turn={turn} class="small">"Did it early"</DoneButton>
+      <DoneButton turn={turn} class="small"><Icon name={icons.check}/>"Did it early"</DoneButton>
     }
     <DueBadge due={turn.chore.due} today={today}/>
   </li>
@@ -91,6 +91,7 @@ action offer_undo(news: Text, receipt: Receipt) {
   overlap if running
 
   if await toasts.show_with_button(news, "Undo", kind: :success) {
+    // allow(unchecked-edit): this is the receipt for their own press, which no refresh changes
     await Server.marks.take_back(Seen.of(receipt))
   }
 }

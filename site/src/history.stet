@@ -60,7 +60,7 @@ pub view History(entries: [Entry], month: YearMonth, is_latest: Bool, on.month: 
         entry = row.entry
         match field {
           "entry.name" => <div class="person">
-            <Avatar name={entry.name}/><span class="name">{entry.name}</span>
+            <Avatar name={entry.name} class="wide-only"/><span class="name">{entry.name}</span>
           </div>
           "entry.day" => "{locale.date(entry.day)}"
           "actions" => if entry.may_take_back { <TakeBackButton entry={entry}/> }

@@ -4,7 +4,13 @@ import time { Date }
 import ../../share/words
 
 pub view DueBadge(due: Date, today: Date) {
-  <span class="badge due" class.danger={due < today} class.primary={due == today}>
+  <span
+    class="due"
+    class.badge={due <= today}
+    class.danger={due < today}
+    class.primary={due == today}
+    class.muted={due > today}
+  >
     {words.when_due(due, today)}
   </span>
 }

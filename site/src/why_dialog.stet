@@ -1,4 +1,5 @@
 // Explains why a chore went to someone.
+import icons { Icon }
 import locale
 import widgets/dialog
 import ../../share/rota { Handout }
@@ -12,7 +13,12 @@ pub view WhyDialog(handout: Handout, taker: Standing, on.close) {
 
   <dialog.Dialog class="why" aria-label="The figures behind this choice" on.close={on.close()}>
     <div class="stack">
-      <h2>"Why {taker.name} for “{handout.turn.chore.title}”?"</h2>
+      <div class="heading">
+        <h2>"Why {taker.name} for “{handout.turn.chore.title}”?"</h2>
+        <button class="ghost icon" aria-label="Close" on.click={on.close()}>
+          <Icon name={icons.x}/>
+        </button>
+      </div>
       <p>
         "{taker.name} has {short_reason(taker)}. Nobody who is home today has fewer points per day."
       </p>
@@ -27,9 +33,6 @@ pub view WhyDialog(handout: Handout, taker: Standing, on.close) {
         </p>
       }
       <FiguresTable everyone={handout.figures}/>
-      <footer class="row">
-        <button class="end" autofocus on.click={on.close()}>"Close"</button>
-      </footer>
     </div>
   </dialog.Dialog>
 }
