@@ -2,11 +2,13 @@
 import time { Date }
 import server/backend { Now, User }
 import ../share/chore { Turn }
+import ../share/days { Span }
 import ../share/rota { Handout }
 import ../share/standing { Standing }
 import ./access
 import ./figures
 import ./house
+import ./marks { Entry }
 import ./state { State }
 
 pub data Board {
@@ -15,6 +17,7 @@ pub data Board {
   everyone: List<Standing>,
   due: List<Handout>,
   coming: List<Turn>,  // soonest first
+  done: List<Entry>,   // newest first
 }
 
 export query today(user: User, now: Now, db: State) -> Board {
@@ -29,5 +32,6 @@ export query today(user: User, now: Now, db: State) -> Board {
     everyone,
     due: rota.hand_out(turns, everyone, date, house.settings_of(db).sharing),
     coming: turns.filter(turn => turn.chore.due > date).sorted_by(turn => turn.chore.due),
+    done: marks.entries(db, viewer, Span { first: date, last: date }, date),
   }
 }

@@ -167,3 +167,14 @@ test "a page that's left open moves on to the next day's chores at the house's m
     expect due_titles(tab) == ["Bins"] and tab.is_visible("Tuesday, March 2, 2027")
   })
 }
+
+test "what's been done today is listed until tomorrow" {
+  play(() => {
+    tab = ten_days_in().0.open_tab("/")
+    expect tab.texts(css(".done-today :is(strong, small, .badge)"))
+      == ["Shed", "Cy", "+8", "Windows", "Bo", "+9", "Gutters", "Ann", "+12"]
+    move_clock(24h)
+    tab.reload()
+    expect tab.count(css(".done-today")) == 0
+  })
+}

@@ -3,8 +3,8 @@ import calls { Seen }
 import time { Date, YearMonth }
 import server/backend { Now, User }
 import ../share/chore { Chore, Turn }
-import ../share/days
-import ./access
+import ../share/days { Span }
+import ./access { Viewer }
 import ./chores
 import ./state { Mark, SavedChore, State }
 
@@ -80,12 +80,18 @@ export mutation take_back(user: User, now: Now, edit db: State, seen: Seen<Recei
 
 pub data Month { month: YearMonth, entries: List<Entry> }
 
-// Gives the newest first. The month is this one, unless another is asked for.
+// The month is this one, unless another is asked for.
 export query history(user: User, now: Now, db: State, month: YearMonth?) -> Month {
   (viewer, today) = (access.viewer(db, user), db.today(now))
   shown = month else today.year_month()
-  in_month = db.marks.all_by(it => it.day).from(shown.first_day()).through(shown.last_day())
-  entries = in_month.to_list().map(((key, mark)) => Entry {
+  whole_month = Span { first: shown.first_day(), last: shown.last_day() }
+  Month { month: shown, entries: entries(db, viewer, whole_month, today) }
+}
+
+// What was done on these days, newest first.
+pub fn entries(db: State, viewer: Viewer, span: Span, today: Date) -> List<Entry> {
+  rows = db.marks.all_by(it => it.day).from(span.first).through(span.last).to_list()
+  rows.sorted_by(((_, mark)) => mark.time).reversed().map(((key, mark)) => Entry {
     receipt: Receipt(key, mark),
     day: mark.day,
     name: db.name_of(mark.person_id),
@@ -93,6 +99,4 @@ export query history(user: User, now: Now, db: State, month: YearMonth?) -> Mont
     points: mark.points,
     may_take_back: access.take_back_refusal(viewer, mark, today) is none,
   })
-
-  Month { month: shown, entries: entries.sorted_by(entry => entry.receipt.time).reversed() }
 }

@@ -1,7 +1,9 @@
 // The first screen: what's due, who should take it, and what's coming.
+import avatar { Avatar }
 import icons { Icon }
 import locale
 import ../../src/board { Board }
+import ../../src/marks { Entry }
 import ./chore_rows { ComingRow, HandoutCard }
 import ./layout { Shell }
 import ./rate_bars { RateBars }
@@ -33,7 +35,10 @@ view TodayScreen() at "/" in Shell {
       }
       if not @shown.coming.is_empty() { <ComingUp shown={@shown}/> }
     </div>
-    <RateBars everyone={@shown.everyone}/>
+    <div class="groups">
+      <RateBars everyone={@shown.everyone}/>
+      if not @shown.done.is_empty() { <DoneToday entries={@shown.done}/> }
+    </div>
   </div>
 }
 
@@ -70,4 +75,19 @@ view ComingUp(shown: Board) {
       }
     </ul>
   </section>
+}
+
+view DoneToday(entries: [Entry]) {
+  <aside class="card stack done-today">
+    <h2>"Done today"</h2>
+    <ul class="list">
+      for entry in entries key "{entry.receipt.chore_id}/{entry.receipt.round}" {
+        <li>
+          <Avatar name={entry.name}/>
+          <div class="titled"><strong>{entry.title}</strong><small>{entry.name}</small></div>
+          <span class="badge success">"+{entry.points}"</span>
+        </li>
+      }
+    </ul>
+  </aside>
 }
