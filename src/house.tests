@@ -1,4 +1,4 @@
-import test_tabs
+import test_tabs { css }
 import server/scenarios { TestClient, wait }
 import ./account { signed_in }
 import ./chores
@@ -103,8 +103,18 @@ test "an organizer chooses to spread chores out" with test_tabs {
   play(() => {
     ann = organizer()
     tab = ann.open_tab("/house")
-    tab.click(test_tabs.css("input[value=spread_out]"))
+    tab.click(css("input[value=spread_out]"))
     tab.click("Save settings")
     expect ann.send(Server.house.me()).house == Settings { ..elm_street, sharing: :spread_out }
+  })
+}
+
+test "each link in the bar opens its screen, and is then the current one" with test_tabs {
+  play(() => {
+    tab = organizer().open_tab("/account")
+    for link in ["Today", "Chores", "Away", "Figures", "House"] {
+      tab.click(link)
+      expect tab.texts(css("nav [aria-current]")) == [link]
+    }
   })
 }

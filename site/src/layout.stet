@@ -43,12 +43,12 @@ pub view Shell(children: view()) in Layout {
     <header>
       <a class="brand" href="/"><Icon name={icons.house}/>{@me.house?.name else "Fair Share"}</a>
       <nav>
-        <NavLink section=""><Icon name={icons.sun}/>"Today"</NavLink>
-        <NavLink section="chores"><Icon name={icons.list_checks}/>"Chores"</NavLink>
-        <NavLink section="away"><Icon name={icons.luggage}/>"Away"</NavLink>
-        <NavLink section="figures"><Icon name={icons.scale}/>"Figures"</NavLink>
+        <NavLink href="/" section=""><Icon name={icons.sun}/>"Today"</NavLink>
+        <NavLink href="/chores" section="chores"><Icon name={icons.list_checks}/>"Chores"</NavLink>
+        <NavLink href="/away" section="away"><Icon name={icons.luggage}/>"Away"</NavLink>
+        <NavLink href="/figures" section="figures"><Icon name={icons.scale}/>"Figures"</NavLink>
         if @me.is_organizer {
-          <NavLink section="house"><Icon name={icons.users}/>"House"</NavLink>
+          <NavLink href="/house" section="house"><Icon name={icons.users}/>"House"</NavLink>
         }
       </nav>
       <a class="row me" href="/account" aria-label="Your account">
@@ -60,10 +60,11 @@ pub view Shell(children: view()) in Layout {
   </div>
 }
 
-view NavLink(section: Str, children: view()) {
+// `section` is the first part of the path on the screens for which this link is the current one.
+view NavLink(section: Str, children: view(), ...a) {
   live is_current = (router.segments().first() else "") == section
 
-  <a href="/{section}" aria-current={if @is_current { "page" }}>
+  <a aria-current={if @is_current { "page" }} ...>
     children()
   </a>
 }
