@@ -39,6 +39,7 @@ main section { border-top-color: var(--border) }
 .why { width: 58rem; font-size: var(--font-size) }
 .why > .stack { min-width: 0 }
 .why .heading { display: flex; align-items: start; justify-content: space-between; gap: 1rem }
+.done-today { --gap: 0.25rem; padding-block-end: 0.75rem }
 .rates ol { display: grid; gap: 1rem; margin: 0; padding: 0; list-style: none }
 .rates li { display: grid; grid-template-columns: auto minmax(0, 1fr) auto; gap: 0.25rem 0.75rem; align-items: center }
 .rates li > :first-child { grid-row: span 2 }
