@@ -178,3 +178,12 @@ test "what's been done today is listed until tomorrow" {
     expect tab.count(css(".done-today")) == 0
   })
 }
+
+test "clicking and typing at random never breaks a screen" {
+  set_time_limit(5m)
+  play(() => {
+    (ann, _, _) = ten_days_in()
+    add_chore(ann, "Bins", 2)
+    ann.open_tab(each("/", "/chores", "/away", "/figures", "/house")).run_random_steps(40)
+  })
+}
