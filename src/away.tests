@@ -142,3 +142,18 @@ test "the calendar shades just the days away, on the right person's strip" with 
     expect tab.attribute(css(".gone"), "data-tip") == "Bo is away on Mar 29"
   })
 }
+
+test "a trip can be edited until its last day is settled, and older ones are a click away"
+    with test_tabs {
+  play(() => {
+    ann = organizer()
+    for day in 1..=7 { go_away(ann, day, day) }
+    go_away(ann, 8, 30)
+    move_clock(24h * 24)
+    tab = ann.open_tab("/away")
+    expect tab.is_visible("Edit Mar 8 to Mar 30") and not tab.is_visible("Edit Mar 7")
+    expect tab.count(css(".earlier li")) == 6
+    tab.click("Show all 7")
+    expect tab.texts(css(".earlier small")).last() == "Mar 1 · 1 day"
+  })
+}

@@ -92,9 +92,10 @@ test "anyone can see why a chore went to someone, and how a tie was settled" {
   play(() => {
     (ann, bo) = (organizer(), moved_in("Bo"))
     add_chore(ann, "Bins", 2)
+    go_away(moved_in("Cy"), 1, 1)
     tab = bo.open_tab("/")
     tab.click("Why Ann for Bins?")
-    expect figure_rows(tab) == ["Ann 1 0 1 0 0.00", "Bo 1 0 1 0 0.00"]
+    expect figure_rows(tab) == ["Ann 1 0 1 0 0.00", "Bo 1 0 1 0 0.00", "Cy 1 1 0 0 –"]
     expect tab.has_text(css(".why"), "That's level with Bo.")
   })
 }
@@ -185,5 +186,14 @@ test "clicking and typing at random never breaks a screen" {
     (ann, _, _) = ten_days_in()
     add_chore(ann, "Bins", 2)
     ann.open_tab(each("/", "/chores", "/away", "/figures", "/house")).run_random_steps(40)
+  })
+}
+
+test "only six coming chores are listed, and any later one that can be done early" {
+  play(() => {
+    ann = organizer()
+    for day in 2..=8 { add_chore(ann, "{day}", 1, every_days: 1, due: day) }
+    add_chore(ann, "Oven", 9, every_days: 60, due: 20)
+    expect ann.open_tab("/").texts(css(".coming strong")) == ["2", "3", "4", "5", "6", "7", "Oven"]
   })
 }
