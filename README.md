@@ -9,7 +9,7 @@ Open http://127.0.0.1:8081, sign in with those two settings, and set up the hous
 ## What's proved, and what's tested
 `stet prove --thorough` proves these of the functions that hand out chores:
 - Each chore that's due appears exactly once, however late it is.
-- It goes to someone who isn't away, and nobody at home has fewer points per day at home. It goes to nobody only if everyone is away. The figures that come with it are the ones that it was chosen by.
+- It goes to someone who isn't away, and nobody at home has fewer points per day at home. In a house that spreads chores out, those points include the ones just handed. It goes to nobody only if everyone is away. The figures that come with it are the ones that it was chosen by.
 - Someone is away exactly when one of their trips covers today, and their days at home are exactly the days of their stay that no trip covers.
 
 It proves these of every change that the server can save:

@@ -98,7 +98,8 @@ pub State is saved_state.Stored {
   staff_role = Role.organizer.rank()  // The lowest rank for an export that takes `Staff`.
 
   // This runs after every change, and nothing is saved if a rule is broken. Each `proved require`
-  // also has `stet prove` show that no mutation can break that rule. rules.stet defines them.
+  // also has `stet prove` show that no mutation can break that rule. rules.stet has the longer
+  // ones.
   fn rules(before: State, after: State, edit tx: saved_state.Tx) {
     // A new table won't compile until it's listed here, as a reminder to give it a rule.
     State { house, names, housemates: _, chores: _, marks, points: _, trips } = after
