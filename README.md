@@ -4,7 +4,7 @@ A chore list for one shared house. Each due chore goes to whoever is home and ha
 
     ADMIN_EMAIL=you@example.com ADMIN_PASSWORD=a-long-password stet run --watch
 
-Open http://127.0.0.1:8081, sign in with those two settings, and set up the house. The server starts without them too, but has no organizer until it's given them. Until mail is set up (below), each invitation's link is printed in the terminal. This needs Node 22.15 or later.
+Open http://127.0.0.1:8081, sign in with those two settings, and set up the house. The server starts without them too, but has no organizer until it's given them. `stet run` prints each invitation's link in the terminal, while a built server needs the mail settings below, or SMTP=log. `stet run` and the tests need Node 22.15 or later.
 
 ## What's proved, and what's tested
 `stet prove --thorough` proves these of the functions that hand out chores:
