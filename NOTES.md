@@ -9,7 +9,7 @@
 ## Rules that must always hold
 Who may see and do what:
 - A **visitor** can sign in or reset a password, and sees nothing of the house. Nobody gets an account without an invitation.
-- Someone who is **invited** sees only the house's name and settings until they move in.
+- Someone who is **invited** sees only the house's name and settings until they move in, even if they've been made an organizer.
 - A **housemate** sees the chores, everyone's days away, what everyone has done, and the figures. They mark chores done, take back their own marks, and enter their own days away.
 - An **organizer** is a housemate who also lists the chores, changes the house's settings, invites people, moves them out, makes other organizers, and can take back anyone's mark. Only organizers see email addresses.
 - Someone who has **moved out** sees and does nothing.
@@ -40,5 +40,6 @@ Points:
 - Taking back a mark takes back its points. If that was the chore's latest mark, the chore gets its old due date again.
 - Changing or removing a chore leaves the points that it has already earned.
 - Your trips can't overlap. A date that you enter, for a trip or a chore, can be from 14 days ago to two years ahead.
+- The first organizer sets up the house, which moves them in, before they can invite anyone.
 - Moving someone out ends their role as an organizer. If they're let back in, they keep their points, and the days in between count as days away.
 - No two chores can have the same title, and no two housemates, past or present, the same name.

@@ -7,7 +7,7 @@ import ./chores { add_chore }
 import ./house { moved_in, march, organizer }
 import ./main { play }
 import ./marks { mark_done }
-import ./people { id_of, invited }
+import ./people { id_of, invited, promoted_early }
 
 with scenarios
 
@@ -20,15 +20,19 @@ test "each route refuses the people that it isn't for" {
 
 test "only an organizer can tell what someone's email address is" {
   set_time_limit(5m)
-  two_worlds.run(play, worlds => {
-    (ann, bo) = (organizer(), moved_in("Bo"))
-    _ = worlds.secretly_either(
-      owner: ann,
-      outsiders: [bo, anonymous()],
-      () => ann.post_call(Server.people.invite("Cy", "cyd@example.com")),
-      () => ann.post_call(Server.people.invite("Cy", "cyr@example.com")),
-    )
-  })
+  two_worlds.run(
+    play,
+    worlds => {
+      (ann, bo, ed) = (organizer(), moved_in("Bo"), promoted_early("Ed"))
+      _ = worlds.secretly_either(
+        owner: ann,
+        outsiders: [bo, ed, anonymous()],
+        () => ann.post_call(Server.people.invite("Cy", "cyd@example.com")),
+        () => ann.post_call(Server.people.invite("Cy", "cyr@example.com")),
+      )
+    },
+    except: ["POST /_calls/house/move_in"],  // That makes Ed an organizer.
+  )
 }
 
 test "only a housemate can tell when someone will be away" {
@@ -75,6 +79,7 @@ fn set_up_people(name: Str) -> Customer {
       (signed_out, needs_account),
       (leaver, needs_account),
       (invited("new-{name}"), needs_moving_in),
+      (promoted_early("early-{name}"), "{needs_moving_in} {setting_up}"),
     ],
   }
 }
@@ -84,3 +89,6 @@ const needs_account = """
   """
 
 const needs_moving_in = "{needs_account} /_calls/account/* /_calls/house/me /_calls/house/move_in"
+
+// The first organizer needs these before they live here.
+const setting_up = "/_calls/house/set_up /_calls/house/zones"

@@ -31,7 +31,8 @@ export mutation set_up(_: Staff, edit db: State, edit tx: Tx, my_name: UserName,
   add_housemate(edit db, tx, my_name)
 }
 
-export mutation change(_: Staff, edit db: State, typed: Edit<Settings>) -> Settings {
+export mutation change(_: Staff, edit db: State, edit tx: Tx, typed: Edit<Settings>) -> Settings {
+  access.check_lives_here(db, tx.user_id)
   house = typed.over(settings_of(db))
   save_settings(edit db, house)
   house

@@ -29,12 +29,14 @@ pub fn march(day: Int) -> Date {
 
 test "the house is set up once, by an organizer, before anyone moves in" {
   play(() => {
-    bo = invited("Bo")
-    expect bo.send(Server.house.move_in("Bo")) fails e
+    ann = signed_in("Ann")
+    expect ann.send(Server.house.move_in("Ann")) fails e
       and e.message == "An organizer has to set up the house first."
-    expect bo.send(Server.house.set_up("Bo", elm_street)) fails e and e.kind is :forbidden
+    expect invited("Bo") fails e and e.code == "not_moved_in"
     expect organizer().send(Server.house.set_up("Ann", elm_street)) fails e
       and e.message == "The house has been set up already."
+    expect invited("Bo").send(Server.house.set_up("Bo", elm_street)) fails e
+      and e.kind is :forbidden
   })
 }
 

@@ -10,6 +10,7 @@ import server/compression
 import server/config
 import server/earlier_pages
 import server/http
+import server/members
 import server/private_rows
 import server/saved_state
 import ./access
@@ -19,6 +20,11 @@ import ./state { database }
 
 // Apart from the rules, only access.trip can look inside a saved trip, and it needs a housemate.
 claim never uses private_rows.read_as except [access.trip, state.State.rules]
+
+// It takes an organizer who lives here to change someone else's account, or to list the accounts.
+// package.stet rules out the library's other ways to do those.
+claim never uses members.as_staff except [access.over_accounts]
+claim never uses members.Members.list except [access.accounts]
 
 fn main() {
   system.private_file_modes()  // so that this machine's other users can't read what it saves

@@ -7,6 +7,7 @@ import calls
 import server/backend { After, Staff, Tx }
 import server/members
 import server/password_reset
+import ./access
 import ./account
 import ./account { UserName }
 import ./account_mail
@@ -32,12 +33,13 @@ pub type Status = invited | expected | living_here | moved_out
 pub data Person { key id: Text, name: Text, email: Text, role: Role, status: Status, is_me: Bool }
 
 export query list(staff: Staff) -> List<Person> {
-  database.members().list().items.map(member => Person {
+  db = database.state()
+  access.accounts(db, staff, database.members()).map(member => Person {
     id: member.id,
-    name: database.state().name_of(member.id),
+    name: db.name_of(member.id),
     email: member.name,
     role: roles.with_rank(member.role),
-    status: status_of(member.disabled, member.invited, database.state().lives_here(member.id)),
+    status: status_of(member.disabled, member.invited, db.lives_here(member.id)),
     is_me: member.id == staff.id,
   })
 }
@@ -61,35 +63,36 @@ data Invitation { name: UserName, email: Text }
 
 Invitation is backend.Change {
   fn save(self, staff: Staff, edit db: State, edit tx: Tx) {
-    member = password_reset.invite(edit tx, @email, members.as_staff(staff), database)
+    member = password_reset.invite(edit tx, @email, access.over_accounts(db, tx, staff), database)
     db.names.put(member.id, @name)
   }
 }
 
 // Removes someone who hasn't accepted, which ends their link and frees their address.
 export mutation withdraw(staff: Staff, edit db: State, edit tx: Tx, id: Text) {
-  members.withdraw_invitation(edit tx, id, members.as_staff(staff), database)
+  members.withdraw_invitation(edit tx, id, access.over_accounts(db, tx, staff), database)
   db.names.remove(id)
 }
 
-export mutation set_role(staff: Staff, edit _db: State, edit tx: Tx, id: Text, role: Role) {
-  members.set_role(edit tx, id, role.rank(), members.as_staff(staff), database)
+export mutation set_role(staff: Staff, edit db: State, edit tx: Tx, id: Text, role: Role) {
+  members.set_role(edit tx, id, role.rank(), access.over_accounts(db, tx, staff), database)
 }
 
 // They're signed out and handed no more chores, and what they've done stays in the history.
 export mutation move_out(staff: Staff, edit db: State, edit tx: Tx, id: Text) {
+  permission = access.over_accounts(db, tx, staff)
   if id == tx.user_id {
     fail calls.forbidden("Ask another organizer to move you out.")
   }
 
-  members.set_role(edit tx, id, Role.housemate.rank(), members.as_staff(staff), database)
-  members.disable(edit tx, id, members.as_staff(staff), database)
+  members.set_role(edit tx, id, Role.housemate.rank(), permission, database)
+  members.disable(edit tx, id, permission, database)
   if db.housemates.get(id) is some(person) and person.moved_out is none {
     db.housemates.put(id, Housemate { ..person, moved_out: db.today(tx.now) })
   }
 }
 
 // They can sign in again, and then move back in on the day that they arrive.
-export mutation let_back_in(staff: Staff, edit _db: State, edit tx: Tx, id: Text) {
-  members.enable(edit tx, id, members.as_staff(staff), database)
+export mutation let_back_in(staff: Staff, edit db: State, edit tx: Tx, id: Text) {
+  members.enable(edit tx, id, access.over_accounts(db, tx, staff), database)
 }

@@ -1,11 +1,13 @@
+import calls { Edit }
 import tasks
 import test_tabs { css }
 import server/scenarios { TestClient, anonymous, checkpoint, move_clock }
+import ../share/settings { Settings }
 import ./account { email_of, mailed_code, signed_in }
 import ./board
 import ./chores { add_chore }
 import ./figures { figure_rows, ten_days_in }
-import ./house { moved_in, organizer }
+import ./house { elm_street, moved_in, organizer }
 import ./marks { this_month }
 import ./main { play }
 import ./reset
@@ -20,6 +22,13 @@ pub fn invited(name: Str) -> TestClient {
   signed_in(name)
 }
 
+// Returns someone whom Ann has made an organizer, and who has yet to move in.
+pub fn promoted_early(name: Str) -> TestClient {
+  (ann, newcomer) = (signed_in("Ann"), invited(name))
+  ann.send(Server.people.set_role(id_of(ann, name), :organizer))
+  newcomer
+}
+
 pub fn id_of(asker: TestClient, name: Str) -> Text {
   everyone = asker.send(Server.people.list())
   copy (everyone.first_where(it => it.email == email_of(name)) else panic("not listed")).id
@@ -27,7 +36,7 @@ pub fn id_of(asker: TestClient, name: Str) -> Text {
 
 test "only an organizer sees addresses, invites people or gives roles" {
   play(() => {
-    (ann, bo) = (signed_in("Ann"), invited("Bo"))
+    (ann, bo) = (organizer(), moved_in("Bo"))
     expect bo.send(Server.people.list()) fails e and e.kind is :forbidden
     expect bo.send(Server.people.invite("Cy", "cy@example.com")) fails e and e.kind is :forbidden
     promoting = Server.people.set_role(id_of(ann, "Bo"), :organizer)
@@ -37,9 +46,40 @@ test "only an organizer sees addresses, invites people or gives roles" {
   })
 }
 
+test "someone who is made an organizer can't act as one until they've moved in" with test_tabs {
+  play(() => {
+    (ann, _, ed) = (organizer(), moved_in("Cy"), promoted_early("Ed"))
+    ann.send(Server.people.invite("Di", email_of("Di")))
+    (cy_id, listed) = (id_of(ann, "Cy"), ann.send(Server.people.list()))
+    renaming = Server.house.change(Edit.of(elm_street, Settings { ..elm_street, name: "Ed's" }))
+    replies = [
+      ed.post_call(Server.people.list()),
+      ed.post_call(Server.people.invite("Flo", email_of("Flo"))),
+      ed.post_call(Server.people.invite("Cy", email_of("Cy"))),
+      ed.post_call(Server.people.withdraw(id_of(ann, "Di"))),
+      ed.post_call(Server.people.set_role(cy_id, :organizer)),
+      ed.post_call(Server.people.move_out(cy_id)),
+      ed.post_call(Server.people.let_back_in(cy_id)),
+      ed.post_call(renaming),
+    ]
+
+    expect replies.all(reply => reply.status() == 403 and reply.contains("not_moved_in"))
+    expect ann.send(Server.people.list()) == listed
+    expect ed.send(Server.house.set_up("Ed", elm_street)) fails e
+      and e.message == "The house has been set up already."
+
+    tab = ed.open_tab("/house")
+    expect not tab.is_visible(email_of("Cy"))
+    tab.click("Move in today")
+    expect tab.is_visible(email_of("Cy"))
+    ed.send(Server.people.move_out(cy_id))
+    expect ed.send(renaming).name == "Ed's"
+  })
+}
+
 test "an organizer can move out another, even the first, but not themselves" {
   play(() => {
-    (ann, bo) = (signed_in("Ann"), invited("Bo"))
+    (ann, bo) = (organizer(), moved_in("Bo"))
     ann.send(Server.people.set_role(id_of(ann, "Bo"), :organizer))
     bo.send(Server.people.move_out(id_of(bo, "Ann")))
     expect ann.send(Server.people.list()) fails e and e.kind is :signed_out
@@ -49,7 +89,7 @@ test "an organizer can move out another, even the first, but not themselves" {
 
 test "an invitation that's withdrawn no longer works" {
   play(() => {
-    (ann, since) = (signed_in("Ann"), checkpoint())
+    (ann, since) = (organizer(), checkpoint())
     ann.send(Server.people.invite("Bo", "bo@example.com"))
     code = mailed_code("Bo", since)
     ann.send(Server.people.withdraw(id_of(ann, "Bo")))

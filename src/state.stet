@@ -103,8 +103,10 @@ pub State is saved_state.Stored {
   fn rules(before: State, after: State, edit tx: saved_state.Tx) {
     // A new table won't compile until it's listed here, as a reminder to give it a rule.
     State { house, names, housemates: _, chores: _, marks, points: _, trips } = after
-    is_organizer = tx.role >= Role.organizer.rank()
     today = after.today(tx.now)
+
+    // This reads `after`, since the first organizer sets up the house and moves in at once.
+    is_organizer = tx.role >= Role.organizer.rank() and after.lives_here(tx.user_id)
 
     kept_house = tx.keeps_rule(
       "only an organizer can change the house's settings",

@@ -7,7 +7,8 @@ fn bins() -> Chore {
   Chore { title: "Bins", points: 2, every_days: 7, due: march(20) }
 }
 
-// Ann, the organizer, lives with Bo and Cy, and Ed has left. It's March 20, and the bins are due.
+// Ann, the organizer, lives with Bo and Cy, and Ed has left. Flo has an organizer's role too, but
+// hasn't moved in. It's March 20, and the bins are due.
 fn sample_state() -> State {
   var db = State { house: House { settings: elm_street } }
   for id in ["ann", "bo", "cy"] { db.housemates.put(id, Housemate { moved_in: march(1) }) }
@@ -50,7 +51,7 @@ fn do_bins(edit db: State, mark: Mark, round: Int = 0, next_due: Int = 27) {
 
 fn is_allowed(user_id: Str, make_edit: fn(edit State)) -> Bool {
   before = sample_state()
-  role = if user_id == "ann" { Role.organizer } else { Role.housemate }
+  role = if user_id is "ann" | "flo" { Role.organizer } else { Role.housemate }
   var after = copy before, tx = saved_state.fake_tx(user_id, march(20).start_of_day(), role.rank())
   make_edit(edit after)
   saved_state.run_rules(before, after, edit tx)
@@ -60,12 +61,12 @@ fn is_allowed(user_id: Str, make_edit: fn(edit State)) -> Bool {
 test "only an organizer can change the house's settings" {
   renamed = House { settings: Settings { ..elm_street, name: "The Burrow" } }
   expect is_allowed("ann", db => { db.house = renamed })
-  expect not is_allowed("bo", db => { db.house = renamed })
+  expect not is_allowed(each("bo", "flo"), db => { db.house = renamed })
 }
 
 test "only an organizer can set someone else's name" {
   expect is_allowed(each("ann", "bo"), db => db.names.put("bo", "Bo"))
-  expect not is_allowed("cy", db => db.names.put("bo", "Bo"))
+  expect not is_allowed(each("cy", "flo"), db => db.names.put("bo", "Bo"))
 }
 
 test "you move yourself in, as of today, and that date never changes" {
@@ -81,7 +82,7 @@ test "only an organizer can move you out, and only you can move back in" {
   (here, gone) =
     (Housemate { moved_in: march(1) }, Housemate { moved_in: march(1), moved_out: march(20) })
   expect is_allowed("ann", db => db.housemates.put("bo", gone))
-  expect not is_allowed(each("bo", "cy"), db => db.housemates.put("bo", gone))
+  expect not is_allowed(each("bo", "cy", "flo"), db => db.housemates.put("bo", gone))
   expect is_allowed("ed", db => db.housemates.put("ed", here))
   expect not is_allowed("ann", db => db.housemates.put("ed", here))
 }
@@ -90,7 +91,7 @@ test "only an organizer can change the chores" {
   dearer = SavedChore { chore: Chore { ..bins(), points: 9 } }
   id = each("bins", "new")
   expect is_allowed("ann", db => db.chores.put(id, dearer))
-  expect not is_allowed("bo", db => db.chores.put(id, dearer))
+  expect not is_allowed(each("bo", "flo"), db => db.chores.put(id, dearer))
   expect not is_allowed("bo", db => db.chores.remove("bins"))
 
   put_off = SavedChore { chore: Chore { ..bins(), due: march(27) }, round: each(-1, 0, 1) }
@@ -117,7 +118,7 @@ test "only you or an organizer can take back your mark, and only until it's sett
   user_id = each("ann", "bo")
   expect is_allowed(user_id, db => put_mark(edit db, ("mop", 1), none))
   expect not is_allowed(user_id, db => put_mark(edit db, ("mop", 0), none))
-  expect not is_allowed("cy", db => put_mark(edit db, ("mop", 1), none))
+  expect not is_allowed(each("cy", "flo"), db => put_mark(edit db, ("mop", 1), none))
 }
 
 test "your points are the sum of your marks" {
