@@ -19,10 +19,27 @@ pub fn stays_change_by_right(
   user_id: Str,
   is_organizer: Bool,
 ) -> Bool {
-  after.housemates.all_changes(before.housemates, (id, was, now) => {
-    if not before.lives_here(id) { return id == user_id }
-    is_organizer and now?.gaps == was?.gaps
+  after.housemates.all_changes(before.housemates, (id, _, _) => {
+    if before.lives_here(id) { is_organizer } else { id == user_id }
   })
+}
+
+// The day of moving out decides where the next gap begins, so that has to be true as well.
+pub fn gaps_are_honest(before: State, after: State, today: Date) -> Bool {
+  after.housemates.all_changes(before.housemates, (_, old_row, new_row) => {
+    now = new_row else return false
+    was = old_row else return now.moved_out is none and now.gaps.is_empty()
+    left_on = was.moved_out else return now.moved_out == today and now.gaps == was.gaps
+    now.moved_out is none and gains_days_between(was.gaps, now.gaps, left_on, today)
+  })
+}
+
+fn gains_days_between(was: [Span], now: [Span], left_on: Date, back_on: Date) -> Bool {
+  if time.days_between(left_on, back_on) <= 1 { return now == was }
+  gap = now.last() else return false
+  now[..now.size - 1] == was
+    and time.days_between(left_on, gap.first) == 1
+    and time.days_between(gap.last, back_on) == 1
 }
 
 // All that has happened to a chore is that it has moved on a round for a new mark, or back one for

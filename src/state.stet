@@ -132,6 +132,12 @@ pub State is saved_state.Stored {
     )
     proved require kept_stays
 
+    kept_gaps = tx.keeps_rule(
+      "your gaps are just the days between moving out and moving back in",
+      rules.gaps_are_honest(before, after, today),
+    )
+    proved require kept_gaps
+
     kept_chores = tx.keeps_rule(
       "only an organizer can change the chores",
       is_organizer or rules.chores_only_follow_marks(before, after),

@@ -7,17 +7,22 @@ fn bins() -> Chore {
   Chore { title: "Bins", points: 2, every_days: 7, due: march(20) }
 }
 
-// Ann, the organizer, lives with Bo and Cy, and Ed has left. Flo has an organizer's role too, but
-// hasn't moved in. It's March 20, and the bins are due.
+// Ann, the organizer, lives with Bo and Cy, and Ed and Gus have left. Flo has an organizer's role
+// too, but hasn't moved in. It's March 20, and the bins are due.
 fn sample_state() -> State {
   var db = State { house: House { settings: elm_street } }
   for id in ["ann", "bo", "cy"] { db.housemates.put(id, Housemate { moved_in: march(1) }) }
-  db.housemates.put("ed", Housemate { moved_in: march(1), moved_out: march(9) })
+  db.housemates.put("ed", Housemate { ..with_gaps([(3, 4)]), moved_out: march(9) })
+  db.housemates.put("gus", Housemate { moved_in: march(1), moved_out: march(19) })
   db.chores.put("bins", SavedChore { chore: bins() })
   put_trip(edit db, "bo", 3, 8)
   put_mark(edit db, ("mop", 0), mark_by("bo", day: 5))
   put_mark(edit db, ("mop", 1), mark_by("bo", day: 6))
   db
+}
+
+fn with_gaps(gaps: [(Int, Int)]) -> Housemate {
+  Housemate { moved_in: march(1), gaps: gaps.map(((first, last)) => in_march(first, last).days) }
 }
 
 fn put_trip(edit db: State, user_id: Str, first: Int, last: Int) {
@@ -83,8 +88,49 @@ test "only an organizer can move you out, and only you can move back in" {
     (Housemate { moved_in: march(1) }, Housemate { moved_in: march(1), moved_out: march(20) })
   expect is_allowed("ann", db => db.housemates.put("bo", gone))
   expect not is_allowed(each("bo", "cy", "flo"), db => db.housemates.put("bo", gone))
-  expect is_allowed("ed", db => db.housemates.put("ed", here))
-  expect not is_allowed("ann", db => db.housemates.put("ed", here))
+  expect is_allowed("gus", db => db.housemates.put("gus", here))
+  expect not is_allowed("ann", db => db.housemates.put("gus", here))
+  expect not is_allowed("ann", db => db.housemates.put("ann", gone))
+}
+
+test "a newcomer has no gaps, and hasn't moved out" {
+  newcomer = each(
+    Housemate { ..with_gaps([(20, 22)]), moved_in: march(20) },
+    Housemate { moved_in: march(20), moved_out: march(1) },
+  )
+  expect not is_allowed("di", db => db.housemates.put("di", newcomer))
+}
+
+test "you're moved out as of today, with your gaps as they were" {
+  misdated = Housemate { moved_in: march(1), moved_out: march(each(2, 21)) }
+  expect not is_allowed("ann", db => db.housemates.put("bo", misdated))
+  expect not is_allowed("gus", db => db.housemates.put("gus", misdated))
+
+  with_a_gap = Housemate { ..with_gaps([(3, 4)]), moved_out: each(none, some(march(20))) }
+  expect not is_allowed("ann", db => db.housemates.put("bo", with_a_gap))
+}
+
+test "moving back in adds just the days since you moved out to your gaps" {
+  expect is_allowed("ed", db => db.housemates.put("ed", with_gaps([(3, 4), (10, 19)])))
+  expect not is_allowed("gus", db => db.housemates.put("gus", with_gaps([(19, 19)])))
+
+  wrong: List<List<(Int, Int)>> = [
+    [],
+    [(3, 4)],
+    [(10, 19)],
+    [(2, 4), (10, 19)],
+    [(3, 4), (9, 19)],
+    [(3, 4), (11, 19)],
+    [(3, 4), (10, 18)],
+    [(3, 4), (10, 20)],
+    [(3, 4), (6, 6), (10, 19)],
+  ]
+  for gaps in wrong {
+    expect not is_allowed("ed", db => db.housemates.put("ed", with_gaps(gaps)))
+  }
+
+  still_out = Housemate { ..with_gaps([(3, 4), (10, 19)]), moved_out: march(9) }
+  expect not is_allowed("ed", db => db.housemates.put("ed", still_out))
 }
 
 test "only an organizer can change the chores" {
