@@ -42,16 +42,40 @@ fn gains_days_between(was: [Span], now: [Span], left_on: Date, back_on: Date) ->
     and time.days_between(gap.last, back_on) == 1
 }
 
-// All that has happened to a chore is that it has moved on a round for a new mark, or back one for
-// a mark that was taken back.
-pub fn chores_only_follow_marks(before: State, after: State) -> Bool {
-  after.chores.all_changes(before.chores, (id, old_row, new_row) => {
+// All that has happened to a chore is that it has a new round, and the due date that goes with it.
+// `rounds_follow_marks` says when that may be.
+pub fn chores_only_change_round(before: State, after: State) -> Bool {
+  after.chores.all_changes(before.chores, (_, old_row, new_row) => {
     (some(was), some(now)) = (old_row, new_row) else return false
-    is_marked = now.round - 1 == was.round and after.marks.has((id, was.round))
-    is_taken_back = was.round - 1 == now.round
-      and before.marks.has((id, now.round))
+    now.round != was.round and now.chore == Chore { ..was.chore, due: now.chore.due }
+  })
+}
+
+// A chore only moves on a round for a new mark. It only goes back to the round of a mark that's
+// being taken back, and is then due as it was before that mark.
+pub fn rounds_follow_marks(before: State, after: State) -> Bool {
+  after.chores.all_changes(before.chores, (id, old_row, new_row) => {
+    now = new_row else return true
+    was = old_row else return now.round == 0
+    if now.round == was.round { return true }
+    if now.round > was.round {
+      return now.round - 1 == was.round
+        and not before.marks.has((id, was.round))
+        and after.marks.has((id, was.round))
+    }
+
+    before.marks.get((id, now.round))?.was_due == now.chore.due
       and not after.marks.has((id, now.round))
-    (is_marked or is_taken_back) and now.chore == Chore { ..was.chore, due: now.chore.due }
+  })
+}
+
+// Taking back a chore's latest mark opens that round again, and taking back an earlier one doesn't.
+pub fn only_latest_marks_reopen(before: State, after: State) -> Bool {
+  after.marks.all_changes(before.marks, ((id, round), _, new_mark) => {
+    if new_mark is not none { return true }
+    was = before.chores.get(id) else return true
+    is_latest = was.round - 1 == round
+    after.chores.get(id)?.round == if is_latest { round } else { was.round }
   })
 }
 
@@ -72,10 +96,13 @@ pub fn each_round_is_marked_once(before: State, after: State, today: Date) -> Bo
 pub fn new_marks_are_honest(before: State, after: State, user_id: Str, today: Date) -> Bool {
   after.marks.all_changes(before.marks, (key, _, new_mark) => {
     mark = new_mark else return true
+    chore = before.chores.get(key.0)?.chore else return false
     mark.person_id == user_id
       and before.lives_here(user_id)
       and mark.day == today
-      and before.chores.get(key.0)?.chore.points == mark.points
+      and mark.points == chore.points
+      and mark.title == chore.title
+      and mark.was_due == chore.due
   })
 }
 

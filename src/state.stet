@@ -140,9 +140,21 @@ pub State is saved_state.Stored {
 
     kept_chores = tx.keeps_rule(
       "only an organizer can change the chores",
-      is_organizer or rules.chores_only_follow_marks(before, after),
+      is_organizer or rules.chores_only_change_round(before, after),
     )
     proved require kept_chores
+
+    kept_rounds = tx.keeps_rule(
+      "a chore's round only changes with its marks, and going back restores its due date",
+      rules.rounds_follow_marks(before, after),
+    )
+    proved require kept_rounds
+
+    kept_reopening = tx.keeps_rule(
+      "taking back a mark opens its round again just if it was the chore's latest",
+      rules.only_latest_marks_reopen(before, after),
+    )
+    proved require kept_reopening
 
     kept_one_mark = tx.keeps_rule(
       "a chore earns its points once each time that it comes around",

@@ -30,7 +30,14 @@ fn put_trip(edit db: State, user_id: Str, first: Int, last: Int) {
 }
 
 fn mark_by(person_id: Str, day: Int = 20, points: Points = 2) -> Mark {
-  Mark { person_id, title: "", points, day: march(day), time: Moment.epoch(), was_due: march(day) }
+  Mark {
+    person_id,
+    title: "Bins",
+    points,
+    day: march(day),
+    time: Moment.epoch(),
+    was_due: march(20),
+  }
 }
 
 // Adds, replaces or removes a mark, with no checks, and keeps the totals right.
@@ -48,14 +55,18 @@ fn put_mark(edit db: State, key: (Text, Int), new_mark: Mark?) {
 
 fn do_bins(edit db: State, mark: Mark, round: Int = 0, next_due: Int = 27) {
   put_mark(edit db, ("bins", round), mark)
-  db.chores.put("bins", SavedChore {
-    chore: Chore { ..bins(), due: march(next_due) },
-    round: round + 1,
-  })
+  set_bins(edit db, round + 1, next_due)
+}
+
+fn set_bins(edit db: State, round: Int, due: Int, points: Points = 2) {
+  db.chores.put("bins", SavedChore { chore: Chore { ..bins(), due: march(due), points }, round })
 }
 
 fn is_allowed(user_id: Str, make_edit: fn(edit State)) -> Bool {
-  before = sample_state()
+  is_allowed_in(sample_state(), user_id, make_edit)
+}
+
+fn is_allowed_in(before: State, user_id: Str, make_edit: fn(edit State)) -> Bool {
   role = if user_id is "ann" | "flo" { Role.organizer } else { Role.housemate }
   var after = copy before, tx = saved_state.fake_tx(user_id, march(20).start_of_day(), role.rank())
   make_edit(edit after)
@@ -149,6 +160,72 @@ test "a chore earns its points once each time that it comes around" {
   expect not is_allowed("ann", db => put_mark(edit db, ("bins", 0), mark_by("ann")))
   expect not is_allowed("ann", db => do_bins(edit db, mark_by("ann"), round: 1))
   expect not is_allowed("ann", db => do_bins(edit db, mark_by("ann"), next_due: 20))
+}
+
+test "a mark is never replaced, and a chore can't be marked too soon" {
+  var marked = sample_state(), not_due = sample_state()
+  put_mark(edit marked, ("bins", 0), mark_by("bo"))
+  expect not is_allowed_in(marked, "ann", db => do_bins(edit db, mark_by("ann")))
+
+  for (due, is_in_time) in [(23, true), (24, false)] {
+    set_bins(edit not_due, 0, due)
+    mark = Mark { ..mark_by("ann"), was_due: march(due) }
+    expect is_allowed_in(not_due, "ann", db => do_bins(edit db, mark)) == is_in_time
+  }
+}
+
+test "not even an organizer can change a chore's round without its mark" {
+  expect is_allowed("ann", db => set_bins(edit db, 0, 27))
+  expect not is_allowed("ann", db => db.chores.put("new", SavedChore { chore: bins(), round: 1 }))
+  for round in [-1, 1] {
+    expect not is_allowed("ann", db => set_bins(edit db, round, 27))
+  }
+
+  expect not is_allowed("ann", db => {
+    do_bins(edit db, mark_by("ann"))
+    set_bins(edit db, 2, 27)
+  })
+
+  var marked = sample_state()
+  put_mark(edit marked, ("bins", 0), mark_by("bo"))
+  expect not is_allowed_in(marked, each("ann", "bo"), db => set_bins(edit db, 1, 99))
+}
+
+test "a mark keeps its chore's title and due date" {
+  forged =
+    each(Mark { ..mark_by("bo"), was_due: march(99) }, Mark { ..mark_by("bo"), title: "Roof" })
+  expect not is_allowed("bo", db => do_bins(edit db, forged))
+}
+
+// Bo has done the bins twice. They were due on the 20th and the 21st, and are now due on the 27th.
+fn done_twice() -> State {
+  var db = sample_state()
+  do_bins(edit db, mark_by("bo"))
+  do_bins(edit db, Mark { ..mark_by("bo"), was_due: march(21) }, round: 1)
+  db
+}
+
+// Takes back one of those marks, and leaves the bins with this round, due date and points.
+fn may_take_back(user_id: Str, marked: Int, round: Int, due: Int, points: Points) -> Bool {
+  is_allowed_in(done_twice(), user_id, db => {
+    put_mark(edit db, ("bins", marked), none)
+    set_bins(edit db, round, due, points: points)
+  })
+}
+
+test may_take_back {
+  "bo", 1, 1, 21, 2  => true
+  "bo", 1, 1, 99, 2  => false
+  "ann", 1, 1, 99, 2 => false
+  "bo", 1, 1, 21, 9  => false
+  "bo", 1, 2, 27, 2  => false
+  "bo", 0, 2, 27, 2  => true
+  "bo", 0, 2, 20, 2  => false
+  "bo", 0, 0, 20, 2  => false
+}
+
+test "a round that still has its mark can't be opened again" {
+  expect not is_allowed_in(done_twice(), each("ann", "bo"), db => set_bins(edit db, 1, 21))
 }
 
 test "you only earn points for yourself, and just what the chore is worth" {
