@@ -70,12 +70,26 @@ export mutation take_back(user: User, now: Now, edit db: State, seen: Seen<Recei
   db.points.put(mark.person_id, db.points_of(mark.person_id) - mark.points)
 
   // If the chore has been done again since, then it isn't due.
-  if db.chores.get(key.0) is some(saved) and saved.round - 1 == key.1 {
+  if db.chores.get(key.0) is some(saved) and is_latest(db, key.0, key.1, saved.round) {
     db.chores.put(key.0, SavedChore {
       chore: Chore { ..saved.chore, due: mark.was_due },
       round: key.1,
     })
   }
+}
+
+// A later round may have had its mark taken back already.
+fn is_latest(db: State, id: Str, round: Int, open_round: Int) -> Bool {
+  claim result
+    == (round < open_round
+      and every later in round + 1..open_round { db.marks.row((id, later)) is none })
+
+  if round >= open_round { return false }
+  for later in round + 1..open_round {
+    if db.marks.has((id, later)) { return false }
+  }
+
+  true
 }
 
 pub data Month { month: YearMonth, entries: List<Entry> }

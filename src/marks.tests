@@ -132,6 +132,23 @@ test "taking back an earlier mark doesn't make the chore due, and a settled one 
   })
 }
 
+test "once all of its marks are taken back, earliest last, a chore is due as it first was" {
+  play(() => {
+    ann = organizer()
+    add_chore(ann, "Bins", 2)
+    var receipts = List<Seen<Receipt>>()
+    for round in 0..3 {
+      receipts.push(mark_done(ann, "Bins", round: round))
+      move_clock(24h * 4)
+    }
+
+    for round in each([2, 1, 0], [1, 2, 0]) { ann.send(Server.marks.take_back(receipts[round])) }
+    expect listed(ann, "Bins").chore.due == march(1)
+    _ = mark_done(ann, "Bins")
+    expect this_month(ann) == ["Ann: Bins 2"]
+  })
+}
+
 // ## Through the page
 
 test "the history has who did what, newest first, and adds up what's found" with test_tabs {

@@ -74,9 +74,19 @@ pub fn only_latest_marks_reopen(before: State, after: State) -> Bool {
   after.marks.all_changes(before.marks, ((id, round), _, new_mark) => {
     if new_mark is not none { return true }
     was = before.chores.get(id) else return true
-    is_latest = was.round - 1 == round
+    is_latest = round < was.round and not has_mark_between(before, id, round, was.round)
     after.chores.get(id)?.round == if is_latest { round } else { was.round }
   })
+}
+
+fn has_mark_between(db: State, chore_id: Str, earlier: Int, later: Int) -> Bool {
+  claim result == any round in earlier + 1..later { db.marks.row((chore_id, round)) is not none }
+
+  for round in earlier + 1..later {
+    if db.marks.has((chore_id, round)) { return true }
+  }
+
+  false
 }
 
 // A new mark is for the round that its chore was on, and ends that round. It's never replaced.

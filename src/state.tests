@@ -224,6 +224,16 @@ test may_take_back {
   "bo", 0, 0, 20, 2  => false
 }
 
+test "a mark is the latest once those after it have been taken back" {
+  var before = done_twice()
+  put_mark(edit before, ("bins", 1), none)
+  expect not is_allowed_in(before, "bo", db => put_mark(edit db, ("bins", 0), none))
+  expect is_allowed_in(before, "bo", db => {
+    put_mark(edit db, ("bins", 0), none)
+    set_bins(edit db, 0, 20)
+  })
+}
+
 test "a round that still has its mark can't be opened again" {
   expect not is_allowed_in(done_twice(), each("ann", "bo"), db => set_bins(edit db, 1, 21))
 }
