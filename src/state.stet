@@ -106,7 +106,8 @@ pub State is saved_state.Stored {
     today = after.today(tx.now)
 
     // This reads `after`, since the first organizer sets up the house and moves in at once.
-    is_organizer = tx.role >= Role.organizer.rank() and after.lives_here(tx.user_id)
+    is_housemate = after.lives_here(tx.user_id)
+    is_organizer = is_housemate and tx.role >= Role.organizer.rank()
 
     kept_house = tx.keeps_rule(
       "only an organizer can change the house's settings",
@@ -171,14 +172,15 @@ pub State is saved_state.Stored {
     kept_old_marks = tx.keeps_rule(
       "only you or an organizer can take back your mark, and only until it's settled",
       marks.all_old_rows(before.marks, mark => {
-        (is_organizer or mark.person_id == tx.user_id) and not days.is_settled(mark.day, today)
+        is_mine = is_housemate and mark.person_id == tx.user_id
+        (is_organizer or is_mine) and not days.is_settled(mark.day, today)
       }),
     )
     proved require kept_old_marks
 
     kept_own_trips = tx.keeps_rule(
       "nobody can change your days away but you",
-      trips.all_changes(before.trips, (key, _, _) => key.0 == tx.user_id),
+      trips.all_changes(before.trips, (key, _, _) => is_housemate and key.0 == tx.user_id),
     )
     proved require kept_own_trips
 
@@ -196,7 +198,7 @@ pub State is saved_state.Stored {
     proved require kept_settled_trips
   }
 
-  // This is proved too, and a new release tests it on the rows that it starts with.
+  // These are proved too, and a new release tests them on the rows that it starts with.
   fn invariants(before: State, after: State, edit checks: saved_state.Checks) {
     points_add_up = after.marks.totals_match(
       before.marks,
@@ -208,5 +210,12 @@ pub State is saved_state.Stored {
     )
     kept_totals = checks.keeps_rule("your points are the sum of your marks", points_add_up)
     proved require kept_totals
+
+    // Otherwise nobody could read the trip, and its days would count as days at home.
+    kept_owners = checks.keeps_rule(
+      "a trip belongs to the person that it's saved under",
+      after.trips.all_changes(before.trips, (key, _, now) => now is none or now?.owner == key.0),
+    )
+    proved require kept_owners
   }
 }

@@ -271,3 +271,17 @@ test "days away can't be changed once they're settled" {
   expect not is_allowed("bo", db => put_trip(edit db, "bo", 3, 4))
   expect not is_allowed("bo", db => db.trips.remove(("bo", "trip")))
 }
+
+test "a trip belongs to the person that it's saved under" {
+  misfiled = Private("bo", SavedTrip { trip: in_march(21, 22) })
+  expect not is_allowed("cy", db => db.trips.put(("cy", "trip"), misfiled))
+}
+
+test "someone who doesn't live here can't change even their own trips or marks" {
+  user_id = each("ed", "flo")
+  expect not is_allowed(user_id, db => put_trip(edit db, user_id, 21, 22))
+
+  var marked = sample_state()
+  put_mark(edit marked, ("mop", 2), mark_by(user_id, day: 8))
+  expect not is_allowed_in(marked, user_id, db => put_mark(edit db, ("mop", 2), none))
+}
