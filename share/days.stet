@@ -29,7 +29,7 @@ pub spec fn at_home(stay: Span, away: [Span]) -> Int {
     .count(day => is_outside(day, away))
 }
 
-spec fn is_outside(day: Int, away: [Span]) -> Bool {
+pub spec fn is_outside(day: Int, away: [Span]) -> Bool {
   every span in away {
     day < span.first.day_number() or span.last.day_number() < day
   }

@@ -16,7 +16,8 @@ pub data Standing {
 pub fn Standing.new(id: Str, name: Str, earned: Int, stay: Span, away: [Span]) -> Standing {
   claim result.is_away == any span in away { span.first <= stay.last and stay.last <= span.last }
   claim result.days_at_home == days.at_home(stay, away)
-  claim result.id == id and result.earned == earned and result.handed == 0
+  claim result.id == id and result.name == name and result.stay == stay
+  claim result.earned == earned and result.handed == 0
 
   is_away = away.any(span => span.has(stay.last))
   Standing { id, name, stay, days_at_home: days.count_at_home(stay, away), is_away, earned }

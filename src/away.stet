@@ -7,6 +7,7 @@ import ../share/days { Span }
 import ../share/trip { Trip }
 import ./access { Viewer }
 import ./dates
+import ./facts
 import ./rules
 import ./state { SavedTrip, State }
 
@@ -55,6 +56,14 @@ export mutation remove(user: User, now: Now, edit db: State, seen: Seen<ListedTr
 }
 
 pub fn trips_of(db: State, viewer: Viewer, person_id: Str) -> List<ListedTrip> {
+  // No trip is made up, and none is left out.
+  claim every it in result { facts.trip(db, person_id, it.id)?.trip == it.trip }
+  claim every id: Text {
+    if facts.trip(db, person_id, id) is not none {
+      any it in result { it.id == id }
+    }
+  }
+
   keys = db.trips.all().under(person_id).keys()
   keys.filter_map(((_, id)) => ListedTrip(id, try access.trip(db, viewer, person_id, id)))
 }

@@ -77,6 +77,11 @@ pub fn State.lives_here(self, user_id: Str) -> Bool {
 
 // The ids of those who live here, in the order that they were invited.
 pub fn State.residents(self) -> List<Text> {
+  claim every id: Text { result.has(id) == @lives_here(id) }
+  claim every later in 0..result.size {
+    every earlier in 0..later { result[earlier] < result[later] }
+  }
+
   @housemates.all().keys().filter(id => @lives_here(id))
 }
 
