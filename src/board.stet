@@ -3,9 +3,10 @@ import time { Date }
 import server/backend { Now, User }
 import ../share/chore { Turn }
 import ../share/days { Span }
-import ../share/rota { Handout }
+import ../share/rota { Handout, Sharing }
 import ../share/standing { Standing }
 import ./access
+import ./facts
 import ./figures
 import ./house
 import ./marks { Entry }
@@ -21,17 +22,81 @@ pub data Board {
 }
 
 export query today(user: User, now: Now, db: State) -> Board {
+  claim succeeds == (facts.is_resident(db, user.id) and db.house is not none)
+  claim if succeeds { result.today == db.today(now) and result.my_id == user.id }
+  claim if succeeds { facts.are_true_standings(db, result.everyone, result.today) }
+  claim if succeeds { has_the_saved_chores(db, result) }
+  claim if succeeds { is_handed_out_fairly(db, result) }
+
+  // These two are the harms, put in terms of the saved rows and not of the figures.
+  claim if succeeds {
+    every it in result.due { goes_to_someone_at_home(db, it, result.today) }
+  }
+
+  claim if succeeds { are_different_chores(result.due.map(it => it.turn)) }
+
   (viewer, date) = (access.viewer(db, user), db.today(now))
   everyone = figures.standings(db, viewer, date)
   turns = db.chores.all()
     .to_list()
     .map(((id, saved)) => Turn { chore_id: id, round: saved.round, chore: saved.chore })
+  due = rota.hand_out(turns, everyone, date, house.settings_of(db).sharing)
+  prove are_different_chores(turns)
+  proof no_chore_is_repeated(turns, due, date)
+  proof takers_are_at_home(db, everyone, due, date, house.settings_of(db).sharing)
   Board {
     today: date,
     my_id: viewer.id,
     everyone,
-    due: rota.hand_out(turns, everyone, date, house.settings_of(db).sharing),
+    due,
     coming: turns.filter(turn => turn.chore.due > date).sorted_by(turn => turn.chore.due),
     done: marks.entries(db, viewer, Span { first: date, last: date }, date),
   }
+}
+
+// Each saved chore is either due or coming, and both lists are in order.
+spec fn has_the_saved_chores(db: State, board: Board) -> Bool {
+  saved = db.chores.entries()
+    .map(((id, row)) => Turn { chore_id: id, round: row.round, chore: row.chore })
+  is_permutation(board.due.map(it => it.turn), saved.filter(turn => turn.chore.due <= board.today))
+    and is_permutation(board.coming, saved.filter(turn => turn.chore.due > board.today))
+    and rota.are_in_order(board.due)
+    and board.coming.sorted((a, b) => a.chore.due < b.chore.due)
+}
+
+spec fn is_handed_out_fairly(db: State, board: Board) -> Bool {
+  saved = db.house else return false
+  rota.have_true_figures(board.due, board.everyone, saved.settings.sharing)
+    and every it in board.due { standing.is_fair_choice(it.figures, it.taker) }
+}
+
+// Its taker lives here and isn't away, and it only waits if there's no such person.
+spec fn goes_to_someone_at_home(db: State, handout: Handout, date: Date) -> Bool {
+  at = handout.taker else return every id: Text { not facts.is_at_home(db, id, date) }
+  handout.figures.get(at) is some(taker) and facts.is_at_home(db, taker.id, date)
+}
+
+spec fn are_different_chores(turns: [Turn]) -> Bool {
+  every later in 0..turns.size {
+    every earlier in 0..later { turns[earlier].chore_id != turns[later].chore_id }
+  }
+}
+
+proof fn no_chore_is_repeated(turns: [Turn], due: [Handout], date: Date) {
+  require are_different_chores(turns)
+  require is_permutation(due.map(it => it.turn), turns.filter(turn => turn.chore.due <= date))
+  claim are_different_chores(due.map(it => it.turn))
+}
+
+proof fn takers_are_at_home(
+  db: State,
+  everyone: [Standing],
+  due: [Handout],
+  date: Date,
+  sharing: Sharing,
+) {
+  require facts.are_true_standings(db, everyone, date)
+  require rota.have_true_figures(due, everyone, sharing)
+  require every it in due { standing.is_fair_choice(it.figures, it.taker) }
+  claim every it in due { goes_to_someone_at_home(db, it, date) }
 }

@@ -34,6 +34,10 @@ pub spec fn is_true_standing(db: State, person: Standing, today: Date) -> Bool {
     and person.handed == 0
 }
 
+pub spec fn is_at_home(db: State, id: Str, date: Date) -> Bool {
+  is_resident(db, id) and not is_away(db, id, date.day_number())
+}
+
 // `day` is a date's `day_number`.
 pub spec fn is_away(db: State, person_id: Str, day: Int) -> Bool {
   (any id: Text {
