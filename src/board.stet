@@ -28,6 +28,14 @@ export query today(user: User, now: Now, db: State) -> Board {
   claim if succeeds { has_the_saved_chores(db, result) }
   claim if succeeds { is_handed_out_fairly(db, result) }
 
+  // The choices don't depend on who is asking.
+  claim if succeeds and db.house is some(saved) {
+    identical(
+      result.due,
+      rota.hand_out(open_turns(db), result.everyone, result.today, saved.settings.sharing),
+    )
+  }
+
   // These two are the harms, put in terms of the saved rows and not of the figures.
   claim if succeeds {
     every it in result.due { goes_to_someone_at_home(db, it, result.today) }
@@ -37,9 +45,7 @@ export query today(user: User, now: Now, db: State) -> Board {
 
   (viewer, date) = (access.viewer(db, user), db.today(now))
   everyone = figures.standings(db, viewer, date)
-  turns = db.chores.all()
-    .to_list()
-    .map(((id, saved)) => Turn { chore_id: id, round: saved.round, chore: saved.chore })
+  turns = open_turns(db)
   due = rota.hand_out(turns, everyone, date, house.settings_of(db).sharing)
   prove are_different_chores(turns)
   proof no_chore_is_repeated(turns, due, date)
@@ -52,6 +58,12 @@ export query today(user: User, now: Now, db: State) -> Board {
     coming: turns.filter(turn => turn.chore.due > date).sorted_by(turn => turn.chore.due),
     done: marks.entries(db, viewer, Span { first: date, last: date }, date),
   }
+}
+
+fn open_turns(db: State) -> List<Turn> {
+  db.chores.all()
+    .to_list()
+    .map(((id, saved)) => Turn { chore_id: id, round: saved.round, chore: saved.chore })
 }
 
 // Each saved chore is either due or coming, and both lists are in order.

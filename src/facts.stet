@@ -54,3 +54,25 @@ pub spec fn trip(db: State, person_id: Str, id: Str) -> SavedTrip? {
   stored = try db.trips.row((person_id, id))
   stored.read(private_rows.read_as(person_id))
 }
+
+// The saved rows allow only one list of figures.
+pub proof fn true_standings_agree(db: State, one: [Standing], another: [Standing], today: Date) {
+  require are_true_standings(db, one, today) and are_true_standings(db, another, today)
+  claim identical(one, another)
+
+  prove every a in one {
+    every b in another {
+      if a.id == b.id { identical(a, b) }
+    }
+  }
+
+  prove every a in one {
+    is_resident(db, a.id) and any b in another { identical(a, b) }
+  }
+
+  prove every b in another {
+    is_resident(db, b.id) and any a in one { identical(a, b) }
+  }
+
+  same_members_sorted(one, another, (a, b) => a.id < b.id)
+}
