@@ -17,5 +17,10 @@ pub data Turn { chore_id: Text, round: Int, chore: Chore }
 // It helps to do Sunday's chore on Saturday, but doing a monthly one every day would just be a way
 // to collect points.
 pub fn Chore.can_be_done(self, today: Date) -> Bool {
+  claim result == (2 * time.days_between(today, @due) <= @every_days)
+
+  // A chore that has just been done can't be done again that day.
+  claim if time.days_between(today, @due) == @every_days { not result }
+
   time.days_between(today, @due) <= @every_days / 2
 }

@@ -5,7 +5,12 @@ import time { Date }
 pub data Span { first: Date, last: Date }
   where first <= last, "The last day can't be before the first."
 
-pub fn Span.has(self, day: Date) -> Bool { @first <= day <= @last }
+pub fn Span.has(self, day: Date) -> Bool {
+  claim result == (@first.day_number() <= day.day_number() <= @last.day_number())
+
+  @first <= day <= @last
+}
+
 pub fn Span.overlaps(self, other: Span) -> Bool { @first <= other.last and other.first <= @last }
 pub fn Span.length(self) -> Int { time.days_between(@first, @last) + 1 }
 
@@ -41,8 +46,18 @@ pub const days_until_settled = 14
 // A date that's further off than this is taken for a slip in typing the year.
 pub const max_days_ahead = 731
 
-pub fn last_settled_day(today: Date) -> Date { after(today, -days_until_settled - 1) }
-pub fn is_settled(day: Date, today: Date) -> Bool { day <= last_settled_day(today) }
+// The rules and the mutations both call these, so their claims take the 14 from NOTES.md.
+pub fn last_settled_day(today: Date) -> Date {
+  claim time.days_between(result, today) == 14 + 1
+
+  after(today, -days_until_settled - 1)
+}
+
+pub fn is_settled(day: Date, today: Date) -> Bool {
+  claim result == (time.days_between(day, today) > 14)
+
+  day <= last_settled_day(today)
+}
 
 // Whether a span can become another without gaining or losing a settled day. `was` is none for one
 // that's being added, and `now` for one that's being removed.
@@ -61,5 +76,7 @@ pub fn keeps_settled_days(was: Span?, now: Span?, last_settled: Date) -> Bool {
 fn is_after(span: Span?, day: Date) -> Bool { span.map(it => it.first > day) else true }
 
 pub fn after(day: Date, count: Int) -> Date {
+  claim time.days_between(day, result) == count
+
   day.plus_days(count) else panic("the app only counts from dates that are near today")
 }

@@ -70,6 +70,9 @@ pub fn trips_of(db: State, viewer: Viewer, person_id: Str) -> List<ListedTrip> {
 
 // Adds a trip, or replaces the one that has this id.
 fn save(edit db: State, viewer: Viewer, id: Str, trip: Trip, today: Date) {
+  claim if succeeds { facts.trip(db, viewer.id, id)?.trip == trip }
+  claim db.trips.differs_only_at(old db.trips, (viewer.id, id))
+
   was = access.trip(db, viewer, viewer.id, id)
   check_settled_days(was?.trip.days, trip.days, today)
   dates.check_not_far_off(trip.days.last, today)

@@ -6,6 +6,7 @@ import ../share/chore { Chore, Turn }
 import ../share/days { Span }
 import ./access { Viewer }
 import ./chores
+import ./facts
 import ./state { Mark, SavedChore, State }
 
 // A round can be marked, taken back and marked again, so this also says who marked it, and when.
@@ -25,6 +26,13 @@ pub data Entry {
 }
 
 export mutation add(user: User, now: Now, edit db: State, seen: Seen<Turn>) -> Receipt {
+  // The rules would be kept by refusing everyone, so this says that the first to press is paid.
+  claim succeeds
+    == (facts.is_resident(old db, user.id) and is_open(old db, seen.value, (old db).today(now)))
+  claim if succeeds {
+    db.points.row(user.id) == ((old db).points.row(user.id) else 0) + seen.value.chore.points
+  }
+
   (viewer, today, id) = (access.viewer(db, user), db.today(now), seen.value.chore_id)
   SavedChore { chore, round } = chores.find(db, id)
   check_unmarked(db, viewer.id, seen.value)
@@ -47,6 +55,12 @@ export mutation add(user: User, now: Now, edit db: State, seen: Seen<Turn>) -> R
   db.points.put(viewer.id, db.points_of(viewer.id) + chore.points)
   db.chores.put(id, SavedChore { chore: next, round: round + 1 })
   Receipt((id, round), mark)
+}
+
+spec fn is_open(db: State, turn: Turn, today: Date) -> Bool {
+  db.chores.row(turn.chore_id) == SavedChore { chore: turn.chore, round: turn.round }
+    and db.marks.row((turn.chore_id, turn.round)) is none
+    and turn.chore.can_be_done(today)
 }
 
 // Changes are made one at a time, so of two people who press at once, the second is stopped here.
