@@ -22,7 +22,7 @@ pub fn change_first_trip(member: TestClient, first: Int, last: Int) {
   _ = member.send(Server.away.change(saved.id, Edit.of(saved.trip, in_march(first, last))))
 }
 
-fn remove_first_trip(member: TestClient) {
+pub fn remove_first_trip(member: TestClient) {
   member.send(Server.away.remove(Seen.of(own_trips(member)[0])))
 }
 
