@@ -36,6 +36,17 @@ test "of four housemates who mark a chore done at once, just one gets the points
   })
 }
 
+test "a mark that two people take back at once loses its points once" {
+  play(() => {
+    (ann, bo) = (organizer(), moved_in("Bo"))
+    add_chore(ann, "Bins", 2)
+    (pair, taking_back) = ([ann, bo], Server.marks.take_back(mark_done(bo, "Bins")))
+    replies = simulate(only: [], () => tasks.map_index(2, i => pair[i].post_call(taking_back)))
+    expect replies.map(reply => reply.status()).sorted() == [200, 404]
+    expect ann.send(Server.figures.everyone()).map(it => it.earned) == [0, 0]
+  })
+}
+
 test "a mark is saved once, even if the server crashes or its disk fails" {
   play(() => {
     ann = organizer()

@@ -131,6 +131,21 @@ test "someone can't stay by moving in again just as they're being moved out" {
   })
 }
 
+test "if two organizers move each other out at once, one of them is left" {
+  play(() => {
+    (ann, bo) = (organizer(), moved_in("Bo"))
+    (pair, others) = ([ann, bo], [id_of(ann, "Bo"), id_of(ann, "Ann")])
+    ann.send(Server.people.set_role(others[0], :organizer))
+    replies = simulate(only: [], () => {
+      tasks.map_index(2, i => pair[i].post_call(Server.people.move_out(others[i])))
+    })
+
+    expect replies.count(reply => reply.status() == 200) == 1
+    left = if replies[0].status() == 200 { ann } else { bo }
+    expect left.send(Server.people.list()).count(it => it.status is :living_here) == 1
+  })
+}
+
 test "an organizer invites someone, promotes them, moves them out and lets them back"
     with test_tabs {
   play(() => {
