@@ -47,6 +47,8 @@ pub fn hand_out(
   var figures: List<Standing> = everyone, handouts = List<Handout>()
   for done, turn in due {
     invariant identical(handouts.map(it => it.turn)[..], due[..done])
+
+    // The chores so far had the right figures, and `figures` is right for the next.
     invariant have_true_figures(handouts, everyone, sharing)
     invariant are_figures_after(handouts, figures, everyone, sharing)
 

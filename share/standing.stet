@@ -50,6 +50,7 @@ pub fn next_up(everyone: [Standing]) -> Int? {
 
   var best: Int? = none
   for at, person in everyone {
+    // `best` is the choice among those who have been seen so far.
     invariant is_fair_choice(everyone[..at], best)
 
     if person.is_away { continue }

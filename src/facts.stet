@@ -60,19 +60,5 @@ pub proof fn true_standings_agree(db: State, one: [Standing], another: [Standing
   require are_true_standings(db, one, today) and are_true_standings(db, another, today)
   claim identical(one, another)
 
-  prove every a in one {
-    every b in another {
-      if a.id == b.id { identical(a, b) }
-    }
-  }
-
-  prove every a in one {
-    is_resident(db, a.id) and any b in another { identical(a, b) }
-  }
-
-  prove every b in another {
-    is_resident(db, b.id) and any a in one { identical(a, b) }
-  }
-
   same_members_sorted(one, another, (a, b) => a.id < b.id)
 }
