@@ -4,7 +4,9 @@
 - **Should one person get every chore that's due on the same day?** The brief says that each goes to whoever has *earned* the fewest points per day at home, so by default they do, and the rest are handed out again after each one that's done. An organizer can choose to spread them out instead. A chore then counts toward its taker's points while the next is being handed out.
 - **Should old points fade?** They don't. Points and days count from the day that someone moved in, so a newcomer starts at zero and is first in line, and their figure moves faster than an old hand's.
 - **How late may days away be entered?** Entering them afterward raises your points per day, but people forget. We allow 14 days, and show the house that they were entered late.
-- **Can an organizer live elsewhere, as a landlord does?** Not today. An organizer is a housemate, and is handed chores like anyone else.
+- **Can an organizer live elsewhere, as a landlord does?** Not today. An organizer is a housemate, and is handed chores like anyone else. Someone can be given the role before they arrive, but it does nothing until they move in.
+- **Should a new time zone be able to reopen a settled day?** Today it can. Days are settled by the house's date, so if an organizer picks a zone where it's still yesterday, the last settled day is open again until midnight there. Across the date line, that can be two days.
+- **Is it enough that someone who is invited moves themselves in?** They need no further approval, so the house is only hidden from them until they choose to. If the name that they pick is refused, they also learn that a housemate has used it.
 
 ## Rules that must always hold
 Who may see and do what:
@@ -27,6 +29,7 @@ Points:
 - Your points are the sum of the chores that you've done.
 - Only an organizer can add or remove a chore, or change what it's worth or how often it comes around.
 - Nobody can change your days away but you.
+- Apart from your trips, your only days away are those between moving out and moving back in.
 - Days away and chores done are settled after 14 days, and nobody can change them then.
 
 ## Other rules that you'd notice
@@ -37,7 +40,7 @@ Points:
 - Being handed a chore doesn't reserve it. Whoever marks it done gets the points, even on a day that they're away.
 - A chore comes around again counting from the day that it's done. It earns no more for being late.
 - A chore can be done early, by up to half of its days, so a weekly one by 3 days and a daily one not at all.
-- Taking back a mark takes back its points. If that was the chore's latest mark, the chore gets its old due date again.
+- Taking back a mark takes back its points. If the chore has no later mark left, the chore gets its old due date again.
 - Changing or removing a chore leaves the points that it has already earned.
 - Your trips can't overlap. A date that you enter, for a trip or a chore, can be from 14 days ago to two years ahead.
 - The first organizer sets up the house, which moves them in, before they can invite anyone.

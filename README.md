@@ -7,27 +7,42 @@ A chore list for one shared house. Each due chore goes to whoever is home and ha
 Open http://127.0.0.1:8081, sign in with those two settings, and set up the house. The server starts without them too, but has no organizer until it's given them. `stet run` prints each invitation's link in the terminal, while a built server needs the mail settings below, or SMTP=log. `stet run` and the tests need Node 22.15 or later.
 
 ## What's proved, and what's tested
-`stet prove --thorough` proves these of the functions that hand out chores:
-- Each chore that's due appears exactly once, however late it is.
-- It goes to someone who isn't away, and nobody at home has fewer points per day at home. In a house that spreads chores out, those points include the ones just handed. It goes to nobody only if everyone is away. The figures that come with it are the ones that it was chosen by.
-- Someone is away exactly when one of their trips covers today, and their days at home are exactly the days of their stay that no trip covers.
+`stet prove --thorough` proves the three lists below. Each proof is about calls that don't panic, and takes the word of Stet's libraries for what's stored and who is signed in.
 
-It proves these of every change that the server can save:
-- Each time that a chore comes around, it holds at most one mark, so only one housemate has its points.
+**Today's board,** as the server returns it from the saved chores, trips, moves and points (src/board.stet, src/facts.stet):
+- It has figures for just those who live here, once each, with their own points. The Figures screen is sent the same ones.
+- Someone is away exactly when one of their trips, or a gap between moving out and back in, covers today. Their days at home are exactly the days from moving in until today that none of those covers.
+- Each chore that's due appears exactly once, however late it is, with the longest overdue first and then the biggest. All the others are listed as coming, soonest first.
+- Each goes to someone who lives here and isn't away, and nobody at home has fewer points per day at home. A tie goes to whoever has more days at home, and then to the lowest id. A chore only waits if nobody is home.
+- The figures that come with a chore are the ones that it was chosen by. In a house that spreads chores out, they add just the points of the earlier chores that each person took. Otherwise they add nothing.
+- Once the house is set up, every housemate gets a board, and any two who ask at the same moment get the same choices and figures.
+- The function that puts people in line for the screens loses nobody, orders them by the same rule with those away last, and starts with whoever is chosen.
+
+**Every change that the server can save** (src/state.stet, src/rules.stet), which is also checked as it's made:
+- Each time that a chore comes around, it holds at most one mark, so only one housemate has its points. It can't be marked more than half of its days early, and is next due counting from the day that it's done.
 - You only earn points for yourself, and just what the chore is worth. Your total is the sum of your marks.
-- Only you or an organizer can take back your mark, and only you can change your trips. Neither can be changed for a day that's settled.
-- Only an organizer can add or remove a chore, change its points or how often it's due, move someone out, or change the settings.
+- A mark keeps its chore's title and due date. Taking back a chore's latest mark restores that date, and taking back an earlier one doesn't open its round again.
+- Only you or an organizer can take back your mark, and only you can change your trips. Either takes living here, and neither can be changed for a day that's more than 14 days before today.
+- You move yourself in, and are moved out, as of today. A newcomer has no gaps, and moving back in adds just the days in between.
+- Only an organizer who lives here can add, remove or edit a chore, move someone out, or change the settings.
 
-The rest is only tested, by `stet test --thorough --scripts`. That includes:
-- Gathering each housemate's points and trips for those functions, and working out today's date, the next due date and which days are settled.
-- How ties are settled, and how handed chores are added to the points in a house that spreads them out.
-- That a change which should be allowed is accepted, and what each refusal says.
-- Who may see what. The compiler does check that, apart from the rules, only one function can read a saved trip.
+**Who is answered, and who is refused** (src/privacy.stet, src/access.stet, src/marks.stet):
+- Someone who doesn't live here is refused the board, the figures, the chores, the trips and the history, in the same words whatever is saved. Of what's saved, `house.me` tells them only the settings and their own name. A new query isn't covered until it's listed in src/privacy.stet.
+- The two functions that list the accounts and give permission to change them refuse an organizer who doesn't live here. The compiler checks that the library's calls for those are made nowhere else, and that, apart from the rules, only one function can read a saved trip.
+- A housemate's mark is accepted, and earns its points, just when the chore is as they saw it, its round has no mark, and it isn't too soon.
+
+The rest is only tested, by `stet test --thorough --scripts`, which also compares the server with a plain model of the house (src/model.tests). That includes:
+- Working out today's date from the house's time zone. The proofs take that date as given, and a new zone can set it back (NOTES.md).
+- That the lowest id belongs to whoever was invited first.
+- That the other changes which should be allowed are accepted, and save what was asked for, and what each refusal says.
+- That trips don't overlap, dates are within reach, and titles and names aren't repeated.
+- What's in the history, the chore list and the calendar of trips.
+- That visitors are refused, that someone who is moved out loses their role and can't sign in until they're let back in, and that a refused change gives away no trip or email address.
 - Everything on the screens, and what happens with races, lost replies and restarts.
 
 ## Finding your way
 - share/ has the plain types and the arithmetic. Start with rota.stet, standing.stet and days.stet.
-- src/ is the server. state.stet has what's saved and the rules for changing it, and access.stet says who may see and do what.
+- src/ is the server. state.stet has what's saved and the rules for changing it, and access.stet says who may see and do what. facts.stet and privacy.stet are only for the proofs.
 - site/ is the page, which starts in site/src/app.stet.
 
 The page uses Stet's look, data tables, dialogs, toasts, menus, tooltips and combobox. The calendar and the bars are drawings and not tables, so they're plain CSS. Today's chores, the trips and the people are lists with nothing to sort by, so they leave out extra/data_table. The screens are links and not widgets/tabs, so that each has an address.
