@@ -21,7 +21,7 @@ pub fn hand_out(
   // Each chore that's due appears once, however late it is, and no other appears.
   claim is_permutation(result.map(it => it.turn), turns.filter(turn => turn.chore.due <= today))
 
-  // Chores that are as late and as big as each other stay in the order that they were listed.
+  // They're in order, and any that are as late and as big as each other stay as they were listed.
   claim are_in_order(result)
   claim keeps_ties(
     result.map(it => it.turn),

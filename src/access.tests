@@ -20,18 +20,31 @@ test "each route refuses the people that it isn't for" {
 
 test "only an organizer can tell what someone's email address is" {
   set_time_limit(5m)
+  two_worlds.run(play, worlds => {
+    (ann, bo) = (organizer(), moved_in("Bo"))
+    _ = worlds.secretly_either(
+      owner: ann,
+      outsiders: [bo, anonymous()],
+      () => ann.post_call(Server.people.invite("Cy", "cyd@example.com")),
+      () => ann.post_call(Server.people.invite("Cy", "cyr@example.com")),
+    )
+  })
+}
+
+test "an organizer can't tell anyone's email address until they've moved in" {
+  set_time_limit(5m)
   two_worlds.run(
     play,
     worlds => {
-      (ann, bo, ed) = (organizer(), moved_in("Bo"), promoted_early("Ed"))
+      (ann, ed) = (organizer(), promoted_early("Ed"))
       _ = worlds.secretly_either(
         owner: ann,
-        outsiders: [bo, ed, anonymous()],
+        outsiders: [ed],
         () => ann.post_call(Server.people.invite("Cy", "cyd@example.com")),
         () => ann.post_call(Server.people.invite("Cy", "cyr@example.com")),
       )
     },
-    except: ["POST /_calls/house/move_in"],  // That makes Ed an organizer.
+    except: ["POST /_calls/house/move_in"],  // Ed may see the addresses after that.
   )
 }
 
