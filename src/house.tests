@@ -1,8 +1,10 @@
 import test_tabs { css }
-import server/scenarios { TestClient, wait }
+import server/scenarios { TestClient, kill, move_clock, start, wait }
 import ./account { signed_in }
-import ./chores
+import ./away { go_away }
+import ./chores { add_chore }
 import ./main { play }
+import ./marks { mark_done }
 import ./people { invited }
 
 with scenarios
@@ -74,6 +76,26 @@ test "a day begins at midnight in the house's time zone, which has to be a real 
     expect ann.send(Server.house.change(to_mars)) fails e
       and e.message == "Choose a time zone from the list."
   })
+}
+
+test "a settled day stays settled in a time zone where it's still yesterday, and after a restart" {
+  play(() => {
+    ann = organizer()
+    add_chore(ann, "Bins", 2)
+    on_the_1st = mark_done(ann, "Bins")
+    move_clock(24h * 15)
+    change_zone(ann, "Pacific/Honolulu")
+    kill()
+    start([])
+    expect ann.send(Server.marks.take_back(on_the_1st)) fails e and e.message.contains("settled")
+    expect go_away(ann, 1, 1) fails e and e.message.contains("settled")
+    go_away(ann, 2, 2)
+  })
+}
+
+fn change_zone(ann: TestClient, zone: Str) {
+  saved = ann.send(Server.house.me()).house else panic("not set up")
+  _ = ann.send(Server.house.change(Edit.of(saved, Settings { ..saved, zone })))
 }
 
 // ## Through the page
