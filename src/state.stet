@@ -120,6 +120,13 @@ pub State is saved_state.Stored {
     )
     proved require kept_house
 
+    // The other rules go by today's date, so an earlier one would reopen days that are settled.
+    kept_date = tx.keeps_rule(
+      "no change sets the house's date back",
+      before.house is none or today >= before.today(tx.now),
+    )
+    proved require kept_date
+
     kept_names = tx.keeps_rule(
       "only an organizer can set someone else's name",
       is_organizer or names.all_changes(before.names, (id, _, _) => id == tx.user_id),

@@ -80,6 +80,13 @@ test "only an organizer can change the house's settings" {
   expect not is_allowed(each("bo", "flo"), db => { db.house = renamed })
 }
 
+test "no change sets the house's date back" {
+  for (zone, is_march_20) in [("Asia/Tokyo", true), ("America/Lima", false)] {
+    moved = House { settings: Settings { ..elm_street, zone } }
+    expect is_allowed("ann", db => { db.house = moved }) == is_march_20
+  }
+}
+
 test "only an organizer can set someone else's name" {
   expect is_allowed(each("ann", "bo"), db => db.names.put("bo", "Bo"))
   expect not is_allowed(each("cy", "flo"), db => db.names.put("bo", "Bo"))
