@@ -5,7 +5,6 @@
 - **Should old points fade?** They don't. Points and days count from the day that someone moved in, so a newcomer starts at zero and is first in line, and their figure moves faster than an old hand's.
 - **How late may days away be entered?** Entering them afterward raises your points per day, but people forget. We allow 14 days, and show the house that they were entered late.
 - **Can an organizer live elsewhere, as a landlord does?** Not today. An organizer is a housemate, and is handed chores like anyone else. Someone can be given the role before they arrive, but it does nothing until they move in.
-- **Should a new time zone be able to reopen a settled day?** Today it can. Days are settled by the house's date, so if an organizer picks a zone where it's still yesterday, the last settled day is open again until midnight there. Across the date line, that can be two days.
 - **Is it enough that someone who is invited moves themselves in?** They need no further approval, so the house is only hidden from them until they choose to. If the name that they pick is refused, they also learn that a housemate has used it.
 
 ## Rules that must always hold
@@ -33,7 +32,7 @@ Points:
 - Days away and chores done are settled after 14 days, and nobody can change them then.
 
 ## Other rules that you'd notice
-- A server holds one house. A day begins at midnight in the house's time zone, wherever you are.
+- A server holds one house. A day begins at midnight in the house's time zone, wherever you are. If an organizer picks a zone where the date is earlier, the house keeps its date until that zone catches up.
 - The day that you move in counts as a day at home, and so does today. Both ends of a trip count as days away.
 - Points per day are compared exactly, and not as they're rounded on the screen. A tie goes to whoever has spent more days at home, and then to whoever was invited first.
 - Chores are handed out longest overdue first, and then biggest first. If everyone is away, they wait.

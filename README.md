@@ -23,6 +23,7 @@ Open http://127.0.0.1:8081, sign in with those two settings, and set up the hous
 - You only earn points for yourself, and just what the chore is worth. Your total is the sum of your marks.
 - A mark keeps its chore's title and due date. Taking back a chore's latest mark restores that date, and taking back an earlier one doesn't open its round again.
 - Only you or an organizer can take back your mark, and only you can change your trips. Either takes living here, and neither can be changed for a day that's more than 14 days before today.
+- Once the house is set up, no change sets its date back, not even a new time zone.
 - You move yourself in, and are moved out, as of today. A newcomer has no gaps, and moving back in adds just the days in between.
 - Only an organizer who lives here can add, remove or edit a chore, move someone out, or change the settings.
 
@@ -32,7 +33,7 @@ Open http://127.0.0.1:8081, sign in with those two settings, and set up the hous
 - A housemate's mark is accepted, and earns its points, just when the chore is as they saw it, its round has no mark, and it isn't too soon.
 
 The rest is only tested, by `stet test --thorough --scripts`, which also compares the server with a plain model of the house (src/model.tests). That includes:
-- Working out today's date from the house's time zone. The proofs take that date as given, and a new zone can set it back (NOTES.md).
+- Working out today's date from the house's time zone. The proofs take the server's clock as given, and setting it back reopens settled days.
 - That the lowest id belongs to whoever was invited first.
 - That the other changes which should be allowed are accepted, and save what was asked for, and what each refusal says.
 - That trips don't overlap, dates are within reach, and titles and names aren't repeated.

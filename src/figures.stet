@@ -31,7 +31,7 @@ fn standing_of(db: State, viewer: Viewer, id: Str, today: Date) -> Standing {
     days.is_outside(day, absences) == not facts.is_away(db, id, day)
   }
 
-  // Changing the house's time zone can set the date back to before someone moved in.
+  // The server's clock can be set back to before someone moved in.
   stay = Span { first: min(person.moved_in, today), last: today }
   Standing(id, db.name_of(id), db.points_of(id), stay, absences)
 }

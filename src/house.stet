@@ -34,7 +34,9 @@ export mutation set_up(_: Staff, edit db: State, edit tx: Tx, my_name: UserName,
 export mutation change(_: Staff, edit db: State, edit tx: Tx, typed: Edit<Settings>) -> Settings {
   access.check_lives_here(db, tx.user_id)
   house = typed.over(settings_of(db))
+  reached = db.today(tx.now)
   save_settings(edit db, house)
+  if db.today(tx.now) < reached { db.house = House { settings: house, held_at: reached } }
   house
 }
 

@@ -93,6 +93,22 @@ test "a settled day stays settled in a time zone where it's still yesterday, and
   })
 }
 
+test "the date waits for a new time zone to catch up, even across the date line" {
+  play(() => {
+    ann = organizer()
+    move_clock(90m)
+    for zone in ["Pacific/Kiritimati", "Pacific/Pago_Pago", "Pacific/Honolulu"] {
+      change_zone(ann, zone)  // In these it's March 2, February 28 and March 1.
+      expect ann.send(Server.house.me()).today == march(2)
+    }
+
+    for day in [2, 3] {
+      move_clock(24h)
+      expect ann.send(Server.house.me()).today == march(day)
+    }
+  })
+}
+
 fn change_zone(ann: TestClient, zone: Str) {
   saved = ann.send(Server.house.me()).house else panic("not set up")
   _ = ann.send(Server.house.change(Edit.of(saved, Settings { ..saved, zone })))

@@ -18,7 +18,8 @@ import ./rules
 pub type UserName = Text
   where not it.is_blank() and it.char_count() <= 40, "Enter a name of up to 40 characters."
 
-pub data House { settings: Settings }
+// `held_at` is the date that the house had reached, if a new time zone would have set it back.
+pub data House { settings: Settings, held_at: Date? = none }
 
 // `round` counts the times that the chore has come around, starting from 0.
 pub data SavedChore { chore: Chore, round: Int = 0 }
@@ -65,7 +66,8 @@ pub State is store.Tables
 pub fn State.today(self, now: Moment) -> Date {
   house = @house else return time.date(now)
   zone = tzdata.load(house.settings.zone) else panic("a zone is checked before it's saved")
-  zone.to_local(now).date
+  local = zone.to_local(now).date
+  max(local, house.held_at else local)
 }
 
 pub fn State.name_of(self, user_id: Str) -> Text { @names.get(user_id) else "" }
