@@ -160,6 +160,19 @@ test "once all of its marks are taken back, earliest last, a chore is due as it 
   })
 }
 
+test "a chore that was never really done is still late, if its marks are taken back oldest first" {
+  play(() => {
+    ann = organizer()
+    add_chore(ann, "Fridge", 5, every_days: 28)
+    on_the_1st = mark_done(ann, "Fridge")
+    move_clock(24h * 14)
+    on_the_15th = mark_done(ann, "Fridge", round: 1)
+    ann.send(Server.marks.take_back(on_the_1st))
+    ann.send(Server.marks.take_back(on_the_15th))
+    expect listed(ann, "Fridge").chore.due == march(1)
+  })
+}
+
 // ## Through the page
 
 test "the history has who did what, newest first, and adds up what's found" with test_tabs {
