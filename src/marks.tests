@@ -1,6 +1,7 @@
 import tasks
 import test_tabs { css }
 import server/scenarios { TestClient, kill, move_clock, start }
+import ./board
 import ./chores { add_chore, edit_chore, listed }
 import ./figures { figure_rows, ten_days_in }
 import ./house { moved_in, march, organizer }
@@ -143,19 +144,24 @@ test "taking back an earlier mark doesn't make the chore due, and a settled one 
   })
 }
 
-test "once all of its marks are taken back, earliest last, a chore is due as it first was" {
+test "in whatever order marks are taken back, a chore is due counting from the last that's left" {
+  set_time_limit(2m)
   play(() => {
     ann = organizer()
     add_chore(ann, "Bins", 2)
-    var receipts = List<Seen<Receipt>>()
-    for round in 0..3 {
-      receipts.push(mark_done(ann, "Bins", round: round))
-      move_clock(24h * 4)
+    var left = List<(Int, Seen<Receipt>)>()
+    for round, day in [1, 5, 9, 13] {
+      if round > 0 { move_clock(24h * 4) }
+      left.push((day, mark_done(ann, "Bins", round: round)))
     }
 
-    for round in each([2, 1, 0], [1, 2, 0]) { ann.send(Server.marks.take_back(receipts[round])) }
-    expect listed(ann, "Bins").chore.due == march(1)
-    _ = mark_done(ann, "Bins")
+    for at in [each(0..4), each(0..3), each(0..2), 0] {
+      ann.send(Server.marks.take_back(left.remove(at).1))
+      due = if left.last() is some((day, _)) { day + 7 } else { 1 }
+      expect listed(ann, "Bins").chore.due == march(due)
+    }
+
+    _ = ann.send(Server.marks.add(Seen.of(ann.send(Server.board.today()).due[0].turn)))
     expect this_month(ann) == ["Ann: Bins 2"]
   })
 }

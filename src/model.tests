@@ -20,7 +20,7 @@ const names: List<Text> = ["Ann", "Bo", "Cy"]
 
 data Person { lives_here: Bool = true, trips: List<(Int, Int)> = [], days_lived: List<Int> = [1] }
 data Job { title: Text, points: Int, every_days: Int, due: Int = 1, round: Int = 0 }
-data Deed { who: Int, job: Int, round: Int, day: Int, was_due: Int, receipt: Seen<Receipt> }
+data Deed { who: Int, job: Int, round: Int, day: Int, receipt: Seen<Receipt> }
 
 data Model {
   sharing: Sharing,
@@ -111,7 +111,7 @@ fn Model.mark(edit self, client: TestClient, who: Int) {
   }
 
   receipt = mark_done(client, job.title, round: job.round)
-  @deeds.push(Deed { who, job: at, round: job.round, day: @today, was_due: job.due, receipt })
+  @deeds.push(Deed { who, job: at, round: job.round, day: @today, receipt })
   @jobs[at] = Job { ..job, due: @today + job.every_days, round: job.round + 1 }
 }
 
@@ -124,9 +124,10 @@ fn Model.take_back(edit self, client: TestClient, who: Int) {
   if not is_allowed { return }
 
   _ = @deeds.remove(at)
-  if @deeds[at..].all(later => later.job != deed.job) {
-    @jobs[deed.job] = Job { ..@jobs[deed.job], due: deed.was_due, round: deed.round }
-  }
+  if @deeds[at..].all(later => later.job != deed.job) { @jobs[deed.job].round = deed.round }
+
+  last_done = @deeds.last_where(it => it.job == deed.job)?.day
+  @jobs[deed.job].due = if last_done is some(day) { day + @jobs[deed.job].every_days } else { 1 }
 }
 
 // Ann is the only organizer, so she stays.
