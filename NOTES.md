@@ -39,7 +39,7 @@ Points:
 - Being handed a chore doesn't reserve it. Whoever marks it done gets the points, even on a day that they're away.
 - A chore comes around again counting from the day that it's done. It earns no more for being late.
 - A chore can be done early, by up to half of its days, so a weekly one by 3 days and a daily one not at all.
-- Taking back a mark takes back its points. If the chore has no later mark left, the chore gets its old due date again.
+- Taking back a mark takes back its points. If the chore has no later mark left, the chore gets its old due date again. Taking back several gives the same date in any order.
 - Changing or removing a chore leaves the points that it has already earned.
 - Your trips can't overlap. A date that you enter, for a trip or a chore, can be from 14 days ago to two years ahead.
 - The first organizer sets up the house, which moves them in, before they can invite anyone.

@@ -21,7 +21,7 @@ Open http://127.0.0.1:8081, sign in with those two settings, and set up the hous
 **Every change that the server can save** (src/state.stet, src/rules.stet), which is also checked as it's made:
 - Each time that a chore comes around, it holds at most one mark, so only one housemate has its points. It can't be marked more than half of its days early, and is next due counting from the day that it's done.
 - You only earn points for yourself, and just what the chore is worth. Your total is the sum of your marks.
-- A mark keeps its chore's title and due date. Taking back a chore's latest mark restores that date, and taking back an earlier one doesn't open its round again.
+- A mark keeps its chore's title and due date. Taking back a chore's latest mark restores that date, and taking back an earlier one passes the date on to the chore's next mark, without opening a round again. A mark changes in no other way.
 - Only you or an organizer can take back your mark, and only you can change your trips. Either takes living here, and neither can be changed for a day that's more than 14 days before today.
 - Once the house is set up, no change sets its date back, not even a new time zone.
 - You move yourself in, and are moved out, as of today. A newcomer has no gaps, and moving back in adds just the days in between.
@@ -34,6 +34,7 @@ Open http://127.0.0.1:8081, sign in with those two settings, and set up the hous
 
 The rest is only tested, by `stet test --thorough --scripts`, which also compares the server with a plain model of the house (src/model.tests). That includes:
 - Working out today's date from the house's time zone. The proofs take the server's clock as given, and setting it back reopens settled days.
+- That after several marks are taken back, in any order, the chore is due counting from the last that's left. Only each step is proved.
 - That the lowest id belongs to whoever was invited first.
 - That the other changes which should be allowed are accepted, and save what was asked for, and what each refusal says.
 - That trips don't overlap, dates are within reach, and titles and names aren't repeated.

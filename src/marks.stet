@@ -7,6 +7,7 @@ import ../share/days { Span }
 import ./access { Viewer }
 import ./chores
 import ./facts
+import ./rules
 import ./state { Mark, SavedChore, State }
 
 // A round can be marked, taken back and marked again, so this also says who marked it, and when.
@@ -80,30 +81,44 @@ export mutation take_back(user: User, now: Now, edit db: State, seen: Seen<Recei
 
   seen.check_unchanged(Receipt(key, mark))
 
+  restore_due_date(edit db, key.0, key.1, mark.was_due)
   db.marks.remove(key)
   db.points.put(mark.person_id, db.points_of(mark.person_id) - mark.points)
+}
 
-  // If the chore has been done again since, then it isn't due.
-  if db.chores.get(key.0) is some(saved) and is_latest(db, key.0, key.1, saved.round) {
-    db.chores.put(key.0, SavedChore {
-      chore: Chore { ..saved.chore, due: mark.was_due },
-      round: key.1,
-    })
+// If the chore has been done again since, it only gets this date once that's taken back too.
+fn restore_due_date(edit db: State, id: Str, round: Int, due: Date) {
+  require db.marks.has((id, round))
+
+  saved = db.chores.get(id) else return
+  if not (0 <= round < saved.round) { panic("a mark is for one of its chore's past rounds") }
+  following = next_mark(db, id, round, saved.round)
+
+  // The rules will find the same two marks to be next to each other.
+  prove rules.next_marked_round(db, id, round, saved.round) == following?.0
+  if following is some((later, next)) {
+    prove rules.previous_marked_round(db, id, later) == round
+    db.marks.put((id, later), Mark { ..next, was_due: due })
+  } else {
+    db.chores.put(id, SavedChore { chore: Chore { ..saved.chore, due }, round })
   }
 }
 
-// A later round may have had its mark taken back already.
-fn is_latest(db: State, id: Str, round: Int, open_round: Int) -> Bool {
-  claim result
-    == (round < open_round
-      and every later in round + 1..open_round { db.marks.row((id, later)) is none })
-
-  if round >= open_round { return false }
-  for later in round + 1..open_round {
-    if db.marks.has((id, later)) { return false }
+// Returns the mark with its round. The rounds in between have had theirs taken back already.
+fn next_mark(db: State, id: Str, round: Int, open_round: Int) -> (Int, Mark)? {
+  claim if result is some((later, mark)) {
+    round < later < open_round and identical(db.marks.row((id, later)), some(mark))
   }
 
-  true
+  claim every skipped in round + 1..(result?.0 else open_round) {
+    db.marks.row((id, skipped)) is none
+  }
+
+  for later in round + 1..open_round {
+    if db.marks.get((id, later)) is some(mark) { return (later, mark) }
+  }
+
+  none
 }
 
 pub data Month { month: YearMonth, entries: List<Entry> }

@@ -3,7 +3,7 @@ import time { Date }
 import server/private_rows { Private, Reader }
 import ../share/chore { Chore }
 import ../share/days { Span }
-import ./state { SavedTrip, State }
+import ./state { Mark, SavedTrip, State }
 
 // An earlier or a later date would change someone's days at home.
 pub fn moving_in_is_honest(before: State, after: State, user_id: Str, today: Date) -> Bool {
@@ -74,29 +74,70 @@ pub fn only_latest_marks_reopen(before: State, after: State) -> Bool {
   after.marks.all_changes(before.marks, ((id, round), _, new_mark) => {
     if new_mark is not none { return true }
     was = before.chores.get(id) else return true
-    is_latest = round < was.round and not has_mark_between(before, id, round, was.round)
+    is_latest = round < was.round and next_marked_round(before, id, round, was.round) is none
     after.chores.get(id)?.round == if is_latest { round } else { was.round }
   })
 }
 
-fn has_mark_between(db: State, chore_id: Str, earlier: Int, later: Int) -> Bool {
-  claim result == any round in earlier + 1..later { db.marks.row((chore_id, round)) is not none }
-
-  for round in earlier + 1..later {
-    if db.marks.has((chore_id, round)) { return true }
-  }
-
-  false
+// Otherwise the chore could come due counting from a mark that's gone.
+pub fn due_dates_are_passed_on(before: State, after: State) -> Bool {
+  after.marks.all_changes(before.marks, ((id, round), old_mark, new_mark) => {
+    (some(gone), none) = (old_mark, new_mark) else return true
+    open_round = before.chores.get(id)?.round else return true
+    next = next_marked_round(before, id, round, open_round) else return true
+    after.marks.get((id, next))?.was_due == gone.was_due
+  })
 }
 
-// A new mark is for the round that its chore was on, and ends that round. It's never replaced.
+pub fn marks_only_inherit_dates(before: State, after: State) -> Bool {
+  after.marks.all_changes(before.marks, ((id, round), old_mark, new_mark) => {
+    (some(was), some(now)) = (old_mark, new_mark) else return true
+    previous = previous_marked_round(before, id, round) else return false
+    not after.marks.has((id, previous)) and now == Mark { ..was, was_due: now.was_due }
+  })
+}
+
+pub fn previous_marked_round(db: State, chore_id: Str, round: Int) -> Int? {
+  claim if result is some(previous) {
+    0 <= previous < round and db.marks.row((chore_id, previous)) is not none
+  }
+
+  claim every earlier in 0..round {
+    if db.marks.row((chore_id, earlier)) is not none {
+      result is some(previous) and earlier <= previous
+    }
+  }
+
+  for earlier in reverse 0..round {
+    if db.marks.has((chore_id, earlier)) { return earlier }
+  }
+
+  none
+}
+
+pub fn next_marked_round(db: State, chore_id: Str, round: Int, open_round: Int) -> Int? {
+  claim if result is some(next) {
+    round < next < open_round and db.marks.row((chore_id, next)) is not none
+  }
+
+  claim every later in round + 1..open_round {
+    if db.marks.row((chore_id, later)) is not none { result is some(next) and next <= later }
+  }
+
+  for later in round + 1..open_round {
+    if db.marks.has((chore_id, later)) { return later }
+  }
+
+  none
+}
+
+// A new mark is for the round that its chore was on, and ends that round.
 pub fn each_round_is_marked_once(before: State, after: State, today: Date) -> Bool {
   after.marks.all_changes(before.marks, (key, old_mark, new_mark) => {
-    if new_mark is none { return true }
+    if new_mark is none or old_mark is not none { return true }
     was = before.chores.get(key.0) else return false
     now = after.chores.get(key.0) else return false
-    old_mark is none
-      and was.round == key.1
+    was.round == key.1
       and was.chore.can_be_done(today)
       and now.round > was.round
       and now.chore.due == days.after(today, was.chore.every_days)
@@ -104,8 +145,8 @@ pub fn each_round_is_marked_once(before: State, after: State, today: Date) -> Bo
 }
 
 pub fn new_marks_are_honest(before: State, after: State, user_id: Str, today: Date) -> Bool {
-  after.marks.all_changes(before.marks, (key, _, new_mark) => {
-    mark = new_mark else return true
+  after.marks.all_changes(before.marks, (key, old_mark, new_mark) => {
+    (none, some(mark)) = (old_mark, new_mark) else return true
     chore = before.chores.get(key.0)?.chore else return false
     mark.person_id == user_id
       and before.lives_here(user_id)

@@ -25,7 +25,7 @@ pub data House { settings: Settings, held_at: Date? = none }
 pub data SavedChore { chore: Chore, round: Int = 0 }
 
 // One housemate's word that they did one round of a chore. It keeps the chore's title and points,
-// which may change later, and its due date, in case the mark is taken back.
+// which may change later, and when the chore would be due without it, in case it's taken back.
 pub data Mark {
   person_id: Text,
   title: Text,
@@ -171,6 +171,18 @@ pub State is saved_state.Stored {
     )
     proved require kept_reopening
 
+    kept_due_dates = tx.keeps_rule(
+      "a mark that's taken back passes its due date on to the chore's next mark",
+      rules.due_dates_are_passed_on(before, after),
+    )
+    proved require kept_due_dates
+
+    kept_marks_as_made = tx.keeps_rule(
+      "a mark never changes, except by being passed a due date",
+      rules.marks_only_inherit_dates(before, after),
+    )
+    proved require kept_marks_as_made
+
     kept_one_mark = tx.keeps_rule(
       "a chore earns its points once each time that it comes around",
       rules.each_round_is_marked_once(before, after, today),
@@ -185,7 +197,8 @@ pub State is saved_state.Stored {
 
     kept_old_marks = tx.keeps_rule(
       "only you or an organizer can take back your mark, and only until it's settled",
-      marks.all_old_rows(before.marks, mark => {
+      marks.all_changes(before.marks, (_, old_mark, new_mark) => {
+        (some(mark), none) = (old_mark, new_mark) else return true
         is_mine = is_housemate and mark.person_id == tx.user_id
         (is_organizer or is_mine) and not days.is_settled(mark.day, today)
       }),

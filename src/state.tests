@@ -216,6 +216,7 @@ fn done_twice() -> State {
 fn may_take_back(user_id: Str, marked: Int, round: Int, due: Int, points: Points) -> Bool {
   is_allowed_in(done_twice(), user_id, db => {
     put_mark(edit db, ("bins", marked), none)
+    if marked == 0 { put_mark(edit db, ("bins", 1), mark_by("bo")) }
     set_bins(edit db, round, due, points: points)
   })
 }
@@ -229,6 +230,31 @@ test may_take_back {
   "bo", 0, 2, 27, 2  => true
   "bo", 0, 2, 20, 2  => false
   "bo", 0, 0, 20, 2  => false
+}
+
+test "a mark that's taken back passes its due date on to the chore's next mark, and nothing else" {
+  for next in [
+    mark_by("bo"),
+    Mark { ..mark_by("bo"), was_due: march(21) },
+    Mark { ..mark_by("bo"), was_due: march(99) },
+    mark_by("ann"),
+    mark_by("bo", day: 19),
+    mark_by("bo", points: 9),
+  ] {
+    is_kept = is_allowed_in(done_twice(), "ann", db => {
+      put_mark(edit db, ("bins", 0), none)
+      put_mark(edit db, ("bins", 1), next)
+    })
+
+    expect is_kept == (next == mark_by("bo"))
+  }
+}
+
+test "a mark's due date can't change while the mark before it stays" {
+  expect not is_allowed_in(done_twice(), each("ann", "bo"), db => {
+    if each(true, false) { put_mark(edit db, ("mop", 1), none) }
+    put_mark(edit db, ("bins", 1), mark_by("bo"))
+  })
 }
 
 test "a mark is the latest once those after it have been taken back" {
