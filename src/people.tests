@@ -87,6 +87,21 @@ test "an organizer can move out another, even the first, but not themselves" {
   })
 }
 
+test "a promotion that's confirmed after someone has been moved out is refused" with test_tabs {
+  play(() => {
+    (ann, bo, _) = (organizer(), moved_in("Bo"), moved_in("Cy"))
+    ann.send(Server.people.set_role(id_of(ann, "Bo"), :organizer))
+    tab = ann.open_tab("/house")
+    tab.click("Change Cy")
+    tab.click("Make an organizer")
+    bo.send(Server.people.move_out(id_of(bo, "Cy")))
+    tab.click("Make organizer")
+    bo.send(Server.people.let_back_in(id_of(bo, "Cy")))
+    expect not signed_in("Cy").send(Server.house.me()).is_organizer
+    expect tab.is_visible("Cy has been moved out. Let them back in first.")
+  })
+}
+
 test "an invitation that's withdrawn no longer works" {
   play(() => {
     (ann, since) = (organizer(), checkpoint())
