@@ -102,6 +102,45 @@ test "a promotion that's confirmed after someone has been moved out is refused" 
   })
 }
 
+type Step = promote | demote | move_out | let_back_in | arrive
+
+// A screen that's out of date can send any of these at any time.
+test "someone is an organizer just if they were made one since they were last let in" (
+  steps: [Step; 12],
+) {
+  set_time_limit(2m)
+  play(() => {
+    (ann, _) = (organizer(), moved_in("Bo"))
+    id = id_of(ann, "Bo")
+    var status = Status.living_here, role = Role.housemate
+    for step in steps {
+      match step {
+        :promote | :demote => {
+          given = if step is :promote { Role.organizer } else { Role.housemate }
+          _ = ann.post_call(Server.people.set_role(id, given))
+          if status is not :moved_out { role = given }
+        }
+        :move_out => {
+          ann.send(Server.people.move_out(id))
+          status = :moved_out
+          role = :housemate
+        }
+        :let_back_in => {
+          ann.send(Server.people.let_back_in(id))
+          if status is :moved_out { status = :expected }
+        }
+        :arrive => if status is :expected {
+          signed_in("Bo").send(Server.house.move_in("Bo"))
+          status = :living_here
+        }
+      }
+
+      bo = copy ann.send(Server.people.list())[1]
+      expect (bo.status, bo.role) == (status, role)
+    }
+  })
+}
+
 test "an invitation that's withdrawn no longer works" {
   play(() => {
     (ann, since) = (organizer(), checkpoint())
