@@ -43,5 +43,5 @@ Points:
 - Changing or removing a chore leaves the points that it has already earned.
 - Your trips can't overlap. A date that you enter, for a trip or a chore, can be from 14 days ago to two years ahead.
 - The first organizer sets up the house, which moves them in, before they can invite anyone.
-- Moving someone out ends their role as an organizer. If they're let back in, they keep their points, and the days in between count as days away.
+- Moving someone out ends their role as an organizer, and they can't be given a role while they're out. If they're let back in, they keep their points, and the days in between count as days away.
 - No two chores can have the same title, and no two housemates, past or present, the same name.

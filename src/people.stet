@@ -75,7 +75,12 @@ export mutation withdraw(staff: Staff, edit db: State, edit tx: Tx, id: Text) {
 }
 
 export mutation set_role(staff: Staff, edit db: State, edit tx: Tx, id: Text, role: Role) {
-  members.set_role(edit tx, id, role.rank(), access.over_accounts(db, tx, staff), database)
+  permission = access.over_accounts(db, tx, staff)
+  if access.accounts(db, staff, tx.members).any(member => member.id == id and member.disabled) {
+    fail calls.invalid("{db.name_of(id)} has been moved out. Let them back in first.")
+  }
+
+  members.set_role(edit tx, id, role.rank(), permission, database)
 }
 
 // They're signed out and handed no more chores, and what they've done stays in the history.
