@@ -71,6 +71,15 @@ test "days that are entered after they've passed are marked, and only those" {
   })
 }
 
+test "a trip that was put in the wrong month isn't marked as late once it's been corrected" {
+  play(() => {
+    ann = organizer()
+    go_away(ann, -3, 27)
+    change_first_trip(ann, 25, 27)
+    expect own_trips(ann)[0].backdated_on is none
+  })
+}
+
 test "settled days can't be added or removed, but a long trip can still be cut short" {
   play(() => {
     (ann, bo) = (organizer(), moved_in("Bo"))
