@@ -84,8 +84,8 @@ fn save(edit db: State, viewer: Viewer, id: Str, trip: Trip, today: Date) {
   backdated_on = if is_backdated { some(today) } else { was?.backdated_on }
   stored = Private(viewer.id, SavedTrip { trip, backdated_on })
 
-  // The rule about settled days will read back just the days that were checked above.
-  prove rules.days_of(stored, private_rows.read_as(viewer.id)) == trip.days
+  // The rules will read back just what was checked above.
+  prove rules.trip_in(stored, private_rows.read_as(viewer.id)) == SavedTrip { trip, backdated_on }
   db.trips.put((viewer.id, id), stored)
 }
 

@@ -157,7 +157,22 @@ pub fn new_marks_are_honest(before: State, after: State, user_id: Str, today: Da
   })
 }
 
-pub fn days_of(row: Private<SavedTrip>?, reader: Reader) -> Span? {
+pub fn lateness_is_honest(was: SavedTrip?, now: SavedTrip, today: Date) -> Bool {
+  span = now.trip.days
+  if now.backdated_on is some(day) and day <= span.first { return false }
+  if has_new_past_days(was?.trip.days, span, today) { return now.backdated_on == today }
+  entered = was?.backdated_on else return now.backdated_on is none
+  now.backdated_on == entered or (now.backdated_on is none and entered <= span.first)
+}
+
+fn has_new_past_days(was: Span?, now: Span, today: Date) -> Bool {
+  if now.first >= today { return false }
+  earlier = was else return true
+  now.first < earlier.first
+    or (earlier.last < now.last and time.days_between(earlier.last, today) > 1)
+}
+
+pub fn trip_in(row: Private<SavedTrip>?, reader: Reader) -> SavedTrip? {
   stored = try row
-  stored.read(reader)?.trip.days
+  stored.read(reader)
 }

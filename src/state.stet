@@ -216,13 +216,23 @@ pub State is saved_state.Stored {
       trips.all_changes(before.trips, (key, was, now) => {
         reader = private_rows.read_as(key.0)
         days.keeps_settled_days(
-          rules.days_of(was, reader),
-          rules.days_of(now, reader),
+          rules.trip_in(was, reader)?.trip.days,
+          rules.trip_in(now, reader)?.trip.days,
           days.last_settled_day(today),
         )
       }),
     )
     proved require kept_settled_trips
+
+    kept_lateness = tx.keeps_rule(
+      "a trip that gains past days is marked as late, until it no longer begins before that date",
+      trips.all_changes(before.trips, (key, was, now) => {
+        reader = private_rows.read_as(key.0)
+        saved = rules.trip_in(now, reader) else return true
+        rules.lateness_is_honest(rules.trip_in(was, reader), saved, today)
+      }),
+    )
+    proved require kept_lateness
   }
 
   // These are proved too, and a new release tests them on the rows that it starts with.

@@ -26,7 +26,12 @@ fn with_gaps(gaps: [(Int, Int)]) -> Housemate {
 }
 
 fn put_trip(edit db: State, user_id: Str, first: Int, last: Int) {
-  db.trips.put((user_id, "trip"), Private(user_id, SavedTrip { trip: in_march(first, last) }))
+  put_dated_trip(edit db, user_id, first, last, if first < 20 { some(20) } else { none })
+}
+
+fn put_dated_trip(edit db: State, user_id: Str, first: Int, last: Int, late_on: Int?) {
+  saved = SavedTrip { trip: in_march(first, last), backdated_on: late_on.map(march) }
+  db.trips.put((user_id, "trip"), Private(user_id, saved))
 }
 
 fn mark_by(person_id: Str, day: Int = 20, points: Points = 2) -> Mark {
@@ -303,6 +308,26 @@ test "days away can't be changed once they're settled" {
   expect not is_allowed("cy", db => put_trip(edit db, "cy", 5, 9))
   expect not is_allowed("bo", db => put_trip(edit db, "bo", 3, 4))
   expect not is_allowed("bo", db => db.trips.remove(("bo", "trip")))
+}
+
+// Changes a trip of Cy's that's from the 10th to the 18th.
+fn may_mark_late(was_late_on: Int?, first: Int, last: Int, late_on: Int?) -> Bool {
+  var before = sample_state()
+  put_dated_trip(edit before, "cy", 10, 18, was_late_on)
+  is_allowed_in(before, "cy", db => put_dated_trip(edit db, "cy", first, last, late_on))
+}
+
+test may_mark_late {
+  none, 9, 18, 20    => true
+  none, 9, 18, none  => false
+  none, 10, 19, none => false
+  none, 11, 18, none => true
+  none, 11, 18, 20   => false
+  12, 9, 18, 12      => false
+  12, 11, 18, 12     => true
+  12, 11, 18, none   => false
+  12, 12, 18, 12     => false
+  12, 12, 18, none   => true
 }
 
 test "a trip belongs to the person that it's saved under" {
