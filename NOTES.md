@@ -42,6 +42,7 @@ Points:
 - Taking back a mark takes back its points. If the chore has no later mark left, the chore gets its old due date again. Taking back several gives the same date in any order.
 - Changing or removing a chore leaves the points that it has already earned.
 - Your trips can't overlap. A date that you enter, for a trip or a chore, can be from 14 days ago to two years ahead.
+- A trip is shown as entered late, with the date, when it's given a day that has already passed. That stays for as long as the trip begins before that date.
 - The first organizer sets up the house, which moves them in, before they can invite anyone.
 - Moving someone out ends their role as an organizer, and they can't be given a role while they're out. If they're let back in, they keep their points, and the days in between count as days away.
 - No two chores can have the same title, and no two housemates, past or present, the same name.

@@ -23,6 +23,7 @@ Open http://127.0.0.1:8081, sign in with those two settings, and set up the hous
 - You only earn points for yourself, and just what the chore is worth. Your total is the sum of your marks.
 - A mark keeps its chore's title and due date. Taking back a chore's latest mark restores that date, and taking back an earlier one passes the date on to the chore's next mark, without opening a round again. A mark changes in no other way.
 - Only you or an organizer can take back your mark, and only you can change your trips. Either takes living here, and neither can be changed for a day that's more than 14 days before today.
+- A trip that's given a day before today is marked as entered late, and no other becomes so. It keeps that mark just while it begins before the day that it was entered.
 - Once the house is set up, no change sets its date back, not even a new time zone.
 - You move yourself in, and are moved out, as of today. A newcomer has no gaps, and moving back in adds just the days in between.
 - Only an organizer who lives here can add, remove or edit a chore, move someone out, or change the settings.

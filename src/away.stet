@@ -71,6 +71,10 @@ pub fn trips_of(db: State, viewer: Viewer, person_id: Str) -> List<ListedTrip> {
 // Adds a trip, or replaces the one that has this id.
 fn save(edit db: State, viewer: Viewer, id: Str, trip: Trip, today: Date) {
   claim if succeeds { facts.trip(db, viewer.id, id)?.trip == trip }
+  claim if succeeds and facts.trip(db, viewer.id, id) is some(saved) {
+    rules.lateness_is_honest(facts.trip(old db, viewer.id, id), saved, today)
+  }
+
   claim db.trips.differs_only_at(old db.trips, (viewer.id, id))
 
   was = access.trip(db, viewer, viewer.id, id)
@@ -80,8 +84,7 @@ fn save(edit db: State, viewer: Viewer, id: Str, trip: Trip, today: Date) {
     fail calls.invalid("You're already away on some of those days. Edit that trip instead.")
   }
 
-  is_backdated = adds_past_days(was?.trip.days, trip.days, today)
-  backdated_on = if is_backdated { some(today) } else { was?.backdated_on }
+  backdated_on = when_backdated(was, trip.days, today)
   stored = Private(viewer.id, SavedTrip { trip, backdated_on })
 
   // The rules will read back just what was checked above.
@@ -97,7 +100,17 @@ fn check_settled_days(was: Span?, now: Span?, today: Date) {
   }
 }
 
+fn when_backdated(was: SavedTrip?, now: Span, today: Date) -> Date? {
+  if adds_past_days(was?.trip.days, now, today) { return today }
+  earlier = try was?.backdated_on
+  if now.first < earlier { earlier } else { none }
+}
+
 fn adds_past_days(was: Span?, now: Span, today: Date) -> Bool {
+  claim if days.keeps_settled_days(was, now, days.last_settled_day(today)) {
+    result == rules.has_new_past_days(was, now, today)
+  }
+
   recent = days.last_settled_day(today).through(days.after(today, -1))
   recent.any(day => now.has(day) and was?.has(day) != true)
 }

@@ -165,7 +165,7 @@ pub fn lateness_is_honest(was: SavedTrip?, now: SavedTrip, today: Date) -> Bool 
   now.backdated_on == entered or (now.backdated_on is none and entered <= span.first)
 }
 
-fn has_new_past_days(was: Span?, now: Span, today: Date) -> Bool {
+pub fn has_new_past_days(was: Span?, now: Span, today: Date) -> Bool {
   if now.first >= today { return false }
   earlier = was else return true
   now.first < earlier.first
