@@ -1,5 +1,5 @@
 import test_tabs { css }
-import server/scenarios { TestClient, move_clock }
+import server/scenarios { TestClient, move_clock, wait }
 import ./house { moved_in, march, organizer }
 import ./main { play }
 
@@ -164,5 +164,21 @@ test "a trip can be edited until its last day is settled, and older ones are a c
     expect tab.count(css(".earlier li")) == 6
     tab.click("Show all 7")
     expect tab.texts(css(".earlier small")).last() == "Mar 1 · 1 day"
+  })
+}
+
+test "you can go on editing a trip when someone else's pushes it off the short list"
+    with test_tabs {
+  play(() => {
+    (ann, bo) = (organizer(), moved_in("Bo"))
+    for day in 3..=8 { go_away(ann, day, day) }
+    tab = ann.open_tab("/away")
+    tab.click("Edit Mar 8")
+    tab.type("Last day away", "2027-03-12")
+    go_away(bo, 2, 2)
+    wait(20s)
+    expect tab.is_visible("Save")
+    tab.click("Save")
+    expect own_trips(ann).last()?.trip == in_march(8, 12) and not tab.is_visible("Save")
   })
 }
