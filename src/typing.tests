@@ -1,0 +1,49 @@
+// Each screen follows the house's changes, and none of those may disturb a form that's in use.
+import test_tabs
+import server/scenarios { move_clock, wait }
+import ./away { go_away }
+import ./chores { add_chore }
+import ./house { moved_in, organizer }
+import ./main { play }
+import ./marks { mark_done }
+import ./people { id_of }
+
+with scenarios, test_tabs
+
+table Form    | address: Str | opener: Str?  | field: Str {
+  new_trip    | "/away"      | "Add a trip"  | "Note (optional)"
+  todays_trip | "/away"      | "Edit Mar 1"  | "Note (optional)"
+  sixth_trip  | "/away"      | "Edit Mar 6"  | "Note (optional)"
+  new_chore   | "/chores"    | "Add a chore" | "Note (optional)"
+  saved_chore | "/chores"    | "Edit Bins"   | "Note (optional)"
+  invitation  | "/house"     | none          | "Their name"
+  settings    | "/house"     | none          | "House name"
+  own_name    | "/account"   | none          | "Your name"
+}
+
+type Event = trip_added | chore_done | moves | midnight
+
+test "what you've typed in a form stays there, whatever happens in the house meanwhile" {
+  set_time_limit(5m)
+  (form, event) = (each(Form.all), each(Event.all))
+  play(() => {
+    (ann, bo) = (organizer(), moved_in("Bo"))
+    add_chore(ann, "Bins", 2)
+    for day in 1..=6 { go_away(ann, day, day) }
+    tab = ann.open_tab(form.address)
+    if form.opener is some(button) { tab.click(button) }
+    tab.type(form.field, "Half typed")
+    match event {
+      :trip_added => go_away(bo, 2, 2)
+      :chore_done => _ = mark_done(bo, "Bins")
+      :moves => {
+        _ = moved_in("Cy")
+        ann.send(Server.people.move_out(id_of(ann, "Bo")))
+      }
+      :midnight => move_clock(24h)
+    }
+
+    wait(2m)
+    expect tab.value(form.field) == "Half typed"
+  })
+}
