@@ -39,6 +39,7 @@ view AwayScreen() at "/away" in Shell {
   live coming = @rows.filter(row => row.listed.trip.days.last >= @me.today)
   live past = @rows.filter(row => row.listed.trip.days.last < @me.today).reversed()
   var is_adding = false
+  var edited_id: Text? = none
 
   <title>"Days away"</title>
   <header>
@@ -57,6 +58,7 @@ view AwayScreen() at "/away" in Shell {
       empty="Nobody has a trip planned."
       rows={@coming}
       today={@me.today}
+      on.choose={@edited_id = value}
       class="planned"
     />
     <TripList
@@ -64,22 +66,28 @@ view AwayScreen() at "/away" in Shell {
       empty="No earlier trips."
       rows={@past}
       today={@me.today}
+      on.choose={@edited_id = value}
       class="earlier"
     />
   </div>
   if @is_adding {
     <NewTripDialog today={@me.today} on.close={@is_adding = false}/>
   }
+
+  // This isn't in the trip's row, which can leave its list while someone is typing.
+  if @rows.first_where(row => row.listed.id == @edited_id) is some(edited) {
+    <TripEditor listed={edited.listed} on.close={@edited_id = none}/>
+  }
 }
 
-view TripList(title: Str, empty: Str, rows: [Row], today: Date, ...section) {
+view TripList(title: Str, empty: Str, rows: [Row], today: Date, on.choose: Text, ...section) {
   var limit = 6
 
   <section ...>
     <h2>{title}</h2>
     if rows.is_empty() { <p class="muted">{empty}</p> }
     <ul class="list">
-      for at, row in rows if at < @limit key row.listed.id { <TripRow row={row} today={today}/> }
+      for at, row in rows if at < @limit key row.listed.id { <TripRow row={row} today={today} on.choose={on.choose(row.listed.id)}/> }
     </ul>
     if rows.size > @limit {
       <button class="link" on.click={@limit = rows.size}>"Show all {rows.size}"</button>
@@ -87,10 +95,9 @@ view TripList(title: Str, empty: Str, rows: [Row], today: Date, ...section) {
   </section>
 }
 
-view TripRow(row: Row, today: Date) {
+view TripRow(row: Row, today: Date, on.choose) {
   live trip = row.listed.trip
   live dates = dates_of(@trip.days, today)
-  var is_editing = false
 
   <li>
     <Avatar name={row.name}/>
@@ -104,12 +111,9 @@ view TripRow(row: Row, today: Date) {
       <span class="badge warning">"Entered late, {short_date(day, today)}"</span>
     }
     if row.is_mine and not days.is_settled(@trip.days.last, today) {
-      <button class="ghost icon" aria-label="Edit {@dates}" on.click={@is_editing = true}>
+      <button class="ghost icon" aria-label="Edit {@dates}" on.click={on.choose()}>
         <Icon name={icons.pencil}/>
       </button>
-    }
-    if @is_editing {
-      <TripEditor listed={row.listed} on.close={@is_editing = false}/>
     }
   </li>
 }
