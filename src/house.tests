@@ -63,6 +63,16 @@ test "two housemates can't go by one name" {
   })
 }
 
+test "a stray space or a pasted invisible character doesn't make a new name or title" {
+  play(() => {
+    (ann, bo) = (organizer(), invited("Bo"))
+    add_chore(ann, "Wash up", 2)
+    expect add_chore(ann, "Wash  up", 2) fails e and e.message.contains("on the list already")
+    expect bo.send(Server.house.move_in("Ann\u{200b}")) fails e
+      and e.message.contains("Add an initial")
+  })
+}
+
 test "a day begins at midnight in the house's time zone, which has to be a real one" {
   play(() => {
     auckland = Settings { ..elm_street, zone: "Pacific/Auckland" }
