@@ -45,4 +45,4 @@ Points:
 - A trip is shown as entered late, with the date, when it's given a day that has already passed. That stays for as long as the trip begins before that date.
 - The first organizer sets up the house, which moves them in, before they can invite anyone.
 - Moving someone out ends their role as an organizer, and they can't be given a role while they're out. If they're let back in, they keep their points, and the days in between count as days away.
-- No two chores can have the same title, and no two housemates, past or present, the same name.
+- No two chores can have the same title, and no two housemates, past or present, the same name. Capitals, extra spaces and invisible characters don't make one different.

@@ -1,10 +1,10 @@
 // The house's list of chores, which organizers keep.
 import calls { Edit, Seen }
-import unicode
 import server/backend { Now, Tx, User }
 import ../share/chore { Chore }
 import ./access
 import ./dates
+import ./names
 import ./state { SavedChore, State }
 
 pub data ListedChore { key id: Text, chore: Chore }
@@ -55,7 +55,7 @@ pub fn find(db: State, id: Str) -> SavedChore {
 // A chore that was listed twice could earn its points twice.
 fn check_title(db: State, id: Str, title: Str) {
   for row in db.chores.all() {
-    if row.key() != id and unicode.name_key(row.value().chore.title) == unicode.name_key(title) {
+    if row.key() != id and names.are_alike(row.value().chore.title, title) {
       fail calls.invalid("That chore is on the list already.", field: "title")
     }
   }

@@ -2,12 +2,12 @@
 import calls { Edit }
 import time { Date }
 import tzdata
-import unicode
 import server/backend { Now, Staff, Tx, User }
 import ../share/settings { Settings }
 import ./access
 import ./account { UserName }
 import ./housemate { Housemate }
+import ./names
 import ./state { House, State }
 
 // What anyone with an account may know, even before they move in.
@@ -74,7 +74,7 @@ fn add_housemate(edit db: State, tx: Tx, name: UserName) {
 // With two Sams, each would think that the other had been handed the bins.
 fn save_name(edit db: State, user_id: Str, name: UserName) {
   others = db.housemates.all().keys().filter(id => id != user_id)
-  if others.any(id => unicode.name_key(db.name_of(id)) == unicode.name_key(name)) {
+  if others.any(id => names.are_alike(db.name_of(id), name)) {
     fail calls.invalid("That name has been used in this house. Add an initial, or use a nickname.")
   }
 
