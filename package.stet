@@ -10,6 +10,7 @@ limits src/main.stet
 
   // These would get around src/access.stet, or the proofs of the rules in src/state.stet.
   nobody may use members.allowed_by_app
+  nobody may use members.as_self
   nobody may use members.Members.by_name
   nobody may use members.Members.any_by_name
   nobody may use saved_state.Tx.skip_proof
