@@ -89,6 +89,7 @@ pub fn due_dates_are_passed_on(before: State, after: State) -> Bool {
   })
 }
 
+// `due_dates_are_passed_on` says which date it has to be.
 pub fn marks_only_inherit_dates(before: State, after: State) -> Bool {
   after.marks.all_changes(before.marks, ((id, round), old_mark, new_mark) => {
     (some(was), some(now)) = (old_mark, new_mark) else return true
@@ -157,6 +158,7 @@ pub fn new_marks_are_honest(before: State, after: State, user_id: Str, today: Da
   })
 }
 
+// Past days can't be added without the house being shown, and nobody is shown as late unfairly.
 pub fn lateness_is_honest(was: SavedTrip?, now: SavedTrip, today: Date) -> Bool {
   span = now.trip.days
   if now.backdated_on is some(day) and day <= span.first { return false }

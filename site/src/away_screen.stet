@@ -87,7 +87,9 @@ view TripList(title: Str, empty: Str, rows: [Row], today: Date, on.choose: Text,
     <h2>{title}</h2>
     if rows.is_empty() { <p class="muted">{empty}</p> }
     <ul class="list">
-      for at, row in rows if at < @limit key row.listed.id { <TripRow row={row} today={today} on.choose={on.choose(row.listed.id)}/> }
+      for at, row in rows if at < @limit key row.listed.id {
+        <TripRow row={row} today={today} on.choose={on.choose(row.listed.id)}/>
+      }
     </ul>
     if rows.size > @limit {
       <button class="link" on.click={@limit = rows.size}>"Show all {rows.size}"</button>
