@@ -1,11 +1,15 @@
 # Notes
 
 ## Open questions for the owner
+- **Should the house see a trip that was removed?** Today it leaves no trace. So someone who is next up can say that they're away today, wait until others have done the chores, and remove the trip. They stay next up, and gain no points. We could keep showing a trip that was removed or shortened after it began.
+- **Should a chore that's done on a day away count in full?** Today it earns its points and adds no day at home, so calling a day at home "away" always helps your figure. We could refuse such a mark, but that would also refuse one made on the morning that you leave.
+- **Should taking back a mark undo an organizer's later change of date?** Today it does. If an organizer puts a chore off after it's marked, the housemate who marked it can bring back the old date for 14 days. We could keep the organizer's date.
 - **Should one person get every chore that's due on the same day?** The brief says that each goes to whoever has *earned* the fewest points per day at home, so by default they do, and the rest are handed out again after each one that's done. An organizer can choose to spread them out instead. A chore then counts toward its taker's points while the next is being handed out.
 - **Should old points fade?** They don't. Points and days count from the day that someone moved in, so a newcomer starts at zero and is first in line, and their figure moves faster than an old hand's.
 - **How late may days away be entered?** Entering them afterward raises your points per day, but people forget. We allow 14 days, and show the house that they were entered late.
 - **Can an organizer live elsewhere, as a landlord does?** Not today. An organizer is a housemate, and is handed chores like anyone else. Someone can be given the role before they arrive, but it does nothing until they move in.
 - **Is it enough that someone who is invited moves themselves in?** They need no further approval, so the house is only hidden from them until they choose to. If the name that they pick is refused, they also learn that a housemate has used it.
+- **Do names need guarding against tricks?** They're only guarded against slips. Someone who tries can still pick a name that looks blank, or looks like another's, as with a Cyrillic А, and only they can change it. We could let organizers rename people.
 
 ## Rules that must always hold
 Who may see and do what:
@@ -29,6 +33,7 @@ Points:
 - Only an organizer can add or remove a chore, or change what it's worth or how often it comes around.
 - Nobody can change your days away but you.
 - Apart from your trips, your only days away are those between moving out and moving back in.
+- No change to the house sets its date back.
 - Days away and chores done are settled after 14 days, and nobody can change them then.
 
 ## Other rules that you'd notice

@@ -21,26 +21,26 @@ Open http://127.0.0.1:8081, sign in with those two settings, and set up the hous
 **Every change that the server can save** (src/state.stet, src/rules.stet), which is also checked as it's made:
 - Each time that a chore comes around, it holds at most one mark, so only one housemate has its points. It can't be marked more than half of its days early, and is next due counting from the day that it's done.
 - You only earn points for yourself, and just what the chore is worth. Your total is the sum of your marks.
-- A mark keeps its chore's title and due date. Taking back a chore's latest mark restores that date, and taking back an earlier one passes the date on to the chore's next mark, without opening a round again. A mark changes in no other way.
+- A mark keeps its chore's title and due date. Taking back a chore's latest mark restores that date, even if an organizer has set another since, and taking back an earlier one passes the date on to the chore's next mark, without opening a round again. A mark changes in no other way.
 - Only you or an organizer can take back your mark, and only you can change your trips. Either takes living here, and neither can be changed for a day that's more than 14 days before today.
-- A trip that's given a day before today is marked as entered late, and no other becomes so. It keeps that mark just while it begins before the day that it was entered.
+- A trip that's given a day before today is saved as entered late today, and no other becomes late. An edit keeps that date just if the trip still begins before it.
 - Once the house is set up, no change sets its date back, not even a new time zone.
 - You move yourself in, and are moved out, as of today. A newcomer has no gaps, and moving back in adds just the days in between.
 - Only an organizer who lives here can add, remove or edit a chore, move someone out, or change the settings.
 
 **Who is answered, and who is refused** (src/privacy.stet, src/access.stet, src/marks.stet):
-- Someone who doesn't live here is refused the board, the figures, the chores, the trips and the history, in the same words whatever is saved. Of what's saved, `house.me` tells them only the settings and their own name. A new query isn't covered until it's listed in src/privacy.stet.
+- Someone who doesn't live here is refused the board, the figures, the chores, the trips and the history, in the same words whatever is saved. Of what's saved, `house.me` tells them only the settings and their own name. A new query is only tested until it's listed in src/privacy.stet.
 - The two functions that list the accounts and give permission to change them refuse an organizer who doesn't live here. The compiler checks that the library's calls for those are made nowhere else, and that, apart from the rules, only one function can read a saved trip.
 - A housemate's mark is accepted, and earns its points, just when the chore is as they saw it, its round has no mark, and it isn't too soon.
 
 The rest is only tested, by `stet test --thorough --scripts`, which also compares the server with a plain model of the house (src/model.tests). That includes:
-- Working out today's date from the house's time zone. The proofs take the server's clock as given, and setting it back reopens settled days.
+- Working out today's date from the house's time zone. The proofs take that date as given, and setting the server's clock back reopens settled days.
 - That after several marks are taken back, in any order, the chore is due counting from the last that's left. Only each step is proved.
 - That the lowest id belongs to whoever was invited first.
 - That the other changes which should be allowed are accepted, and save what was asked for, and what each refusal says.
 - That trips don't overlap, dates are within reach, and titles and names aren't repeated.
 - What's in the history, the chore list and the calendar of trips.
-- That visitors are refused, that someone who is moved out loses their role and can't sign in until they're let back in, and that a refused change gives away no trip or email address.
+- That visitors are refused, that someone who is moved out loses their role and can't sign in or be given one until they're let back in, and that a refused change gives away no trip or email address.
 - Everything on the screens, and what happens with races, lost replies and restarts.
 
 ## Finding your way
