@@ -1,15 +1,7 @@
 # Notes
 
 ## Open questions for the owner
-- **Should the house see a trip that was removed?** Today it leaves no trace. So someone who is next up can say that they're away today, wait until others have done the chores, and remove the trip. They stay next up, and gain no points. We could keep showing a trip that was removed or shortened after it began.
-- **Should a chore that's done on a day away count in full?** Today it earns its points and adds no day at home, so calling a day at home "away" always helps your figure. We could refuse such a mark, but that would also refuse one made on the morning that you leave.
-- **Should taking back a mark undo an organizer's later change of date?** Today it does. If an organizer puts a chore off after it's marked, the housemate who marked it can bring back the old date for 14 days. We could keep the organizer's date.
-- **Should one person get every chore that's due on the same day?** The brief says that each goes to whoever has *earned* the fewest points per day at home, so by default they do, and the rest are handed out again after each one that's done. An organizer can choose to spread them out instead. A chore then counts toward its taker's points while the next is being handed out.
-- **Should old points fade?** They don't. Points and days count from the day that someone moved in, so a newcomer starts at zero and is first in line, and their figure moves faster than an old hand's.
-- **How late may days away be entered?** Entering them afterward raises your points per day, but people forget. We allow 14 days, and show the house that they were entered late.
-- **Can an organizer live elsewhere, as a landlord does?** Not today. An organizer is a housemate, and is handed chores like anyone else. Someone can be given the role before they arrive, but it does nothing until they move in.
-- **Is it enough that someone who is invited moves themselves in?** They need no further approval, so the house is only hidden from them until they choose to. If the name that they pick is refused, they also learn that a housemate has used it.
-- **Do names need guarding against tricks?** They're only guarded against slips. Someone who tries can still pick a name that looks blank, or looks like another's, as with a Cyrillic А, and only they can change it. We could let organizers rename people.
+None.
 
 ## Rules that must always hold
 Who may see and do what:
@@ -24,13 +16,16 @@ Handing out chores:
 - Nobody is handed a chore while they're away.
 - Days away never count as days at home.
 - A neglected chore appears only once, however late it is.
+- A chore on set days is only ever due on one of them, whatever is marked, missed, taken back or edited.
+- A chore that's skipped if missed is never overdue, and skipping changes nobody's points.
 - Everyone sees the same choices, and the figures behind them.
 
 Points:
 - If two housemates mark the same chore done at once, only one gets the points.
+- Unless an organizer edits it, no chore holds two marks made on the same day.
 - You only earn points for yourself, and you get just what the chore was worth when you did it.
 - Your points are the sum of the chores that you've done.
-- Only an organizer can add or remove a chore, or change what it's worth or how often it comes around.
+- Only an organizer can add or remove a chore, or change what it's worth, how often it comes around, its set days or whether it's skipped.
 - Nobody can change your days away but you.
 - Apart from your trips, your only days away are those between moving out and moving back in.
 - No change to the house sets its date back.
@@ -39,15 +34,28 @@ Points:
 ## Other rules that you'd notice
 - A server holds one house. A day begins at midnight in the house's time zone, wherever you are. If an organizer picks a zone where the date is earlier, the house keeps its date until that zone catches up.
 - The day that you move in counts as a day at home, and so does today. Both ends of a trip count as days away.
+- Points don't fade. They and the days at home count from moving in, so a newcomer starts at zero.
 - Points per day are compared exactly, and not as they're rounded on the screen. A tie goes to whoever has spent more days at home, and then to whoever was invited first.
 - Chores are handed out longest overdue first, and then biggest first. If everyone is away, they wait.
-- Being handed a chore doesn't reserve it. Whoever marks it done gets the points, even on a day that they're away.
-- A chore comes around again counting from the day that it's done. It earns no more for being late.
-- A chore can be done early, by up to half of its days, so a weekly one by 3 days and a daily one not at all.
-- Taking back a mark takes back its points. If the chore has no later mark left, the chore gets its old due date again. Taking back several gives the same date in any order.
-- Changing or removing a chore leaves the points that it has already earned.
+- With "Spread them out", each due chore counts toward its taker's points while the next is handed out. With "Go by points earned", they all go to one person, and are handed out again after each that's done. Setting up a house starts with "Spread them out" chosen, and a house keeps its setting until an organizer changes it.
+- Being handed a chore doesn't reserve it. Whoever marks it done gets all its points, even on a day that they're away, which stays a day away.
+- A chore either counts from the day that it's done, which is the default, or keeps to set days (below). An organizer can switch it either way. It earns no more for being late.
+- A chore that counts from the day that it's done can be done early by up to half of its days, so a weekly one by 3 days and a daily one not at all.
+- Taking back a mark takes back its points. If the chore has no later mark left, the chore gets its old due date again, even if an organizer has set another since. Taking back several gives the same date in any order.
+- Changing or removing a chore leaves the points that it has already earned. Editing only its title, note or points never moves it.
 - Your trips can't overlap. A date that you enter, for a trip or a chore, can be from 14 days ago to two years ahead.
 - A trip is shown as entered late, with the date, when it's given a day that has already passed. That stays for as long as the trip begins before that date.
-- The first organizer sets up the house, which moves them in, before they can invite anyone.
+- A trip that's removed leaves no trace, even if it had begun.
+- The first organizer sets up the house, which moves them in, before they can invite anyone. Organizers live here, and are handed chores like anyone else.
+- An invitation is approval enough, so whoever has one moves themselves in. If the name that they pick is refused, they learn that it's been used.
 - Moving someone out ends their role as an organizer, and they can't be given a role while they're out. If they're let back in, they keep their points, and the days in between count as days away.
-- No two chores can have the same title, and no two housemates, past or present, the same name. Capitals, extra spaces and invisible characters don't make one different.
+- No two chores can have the same title, and no two housemates, past or present, the same name. Capitals, extra spaces and invisible characters don't make one different. That only guards against slips, so a name can be made to look blank, or like another's, on purpose.
+
+Chores on set days:
+- Set days are one or more weekdays, every 1 to 4 weeks. Weeks run Monday to Sunday, and are counted, forward and back, from the week of the chore's due date.
+- A due date that isn't a chosen weekday is refused. The refusal names the next date that is one, in whichever week, since the weeks would be counted from that date.
+- Once it's done, the chore is next due on the first set day after both today and the date that it was due. It pays once, however many set days were missed.
+- It can be done early by up to half, rounded down, of the days to its due date from the later of two days: the set day before that date, and the day of its latest mark that hasn't been taken back. That includes a mark from before it had set days.
+- If it's missed, it stays due and shows how late it is, unless the organizer has chosen to skip it. Then, whenever its due date is past, even one that was just entered, it's due on the first set day from today on. Every screen shows that date, and any edit starts from it.
+- If taking back a mark returns a date that's no longer a set day, the chore gets the first set day after it. Skipping then applies.
+- The chore list gives set days in words, says which chores are skipped if missed, and sorts "How often" by the average days between turns. The form shows the first three set days from the due date on.
