@@ -149,6 +149,24 @@ test "the first organizer sets up the house, and a newcomer moves in" with test_
   })
 }
 
+test "a new house spreads chores out, unless its organizer chooses not to" with test_tabs {
+  is_untouched = each(true, false)
+  play(() => {
+    ann = signed_in("Ann")
+    tab = ann.open_tab("/")
+    tab.type("Your name", "Ann")
+    tab.type("House name", "The Burrow")
+    if not is_untouched { tab.click(css("input[value=earned_only]")) }
+    tab.click("Set up the house")
+    _ = moved_in("Bo")
+    add_chore(ann, "Bath", 6)
+    add_chore(ann, "Bins", 2)
+    expect ann.open_tab("/").texts(css(".handout h2, .taker > p strong"))
+      == ["Bath", "You", "Bins", if is_untouched { "Bo" } else { "You" }]
+    expect ann.open_tab("/house").is_checked(css("input[value=spread_out]")) == is_untouched
+  })
+}
+
 test "an organizer chooses to spread chores out" with test_tabs {
   play(() => {
     ann = organizer()

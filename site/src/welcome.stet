@@ -24,8 +24,10 @@ pub view Welcome() {
 }
 
 view SetUpForm() {
-  var draft =
-    Draft<Settings>.blank().preset((edit new) => new.zone.set(locale.zone_name() else "UTC"))
+  var draft = Draft<Settings>.blank().preset((edit new) => {
+    new.zone.set(locale.zone_name() else "UTC")
+    new.sharing.set(:spread_out)
+  })
 
   <h1>"Set up your house"</h1>
   <p class="muted">"Next you'll list the chores and invite your housemates."</p>
