@@ -1,5 +1,7 @@
 // What a chore is. A form shows the message that follows each `where`.
 import time { Date }
+import ./days
+import ./set_days { SetDays }
 
 pub type Title = Text
   where not it.is_blank() and it.char_count() <= 60, "Name the chore, in up to 60 characters."
@@ -9,18 +11,56 @@ pub type Points = Int where 1 <= it <= 100, "Choose from 1 to 100 points."
 pub type Interval = Int where 1 <= it <= 365, "Choose from 1 to 365 days."
 
 // A chore has one due date, and not a row for each time that it came around, so it can't pile up.
-pub data Chore { title: Title, note: Note = "", points: Points, every_days: Interval, due: Date }
+pub data Chore {
+  title: Title,
+  note: Note = "",
+  points: Points,
+  every_days: Interval,  // This only counts while the chore has no set days.
+  due: Date,
+  set_days: SetDays? = none,
+}
 
-// One time that a chore comes around, which is what a housemate marks done.
-pub data Turn { chore_id: Text, round: Int, chore: Chore }
+pub fn Chore.can_be_due_on(self, day: Date) -> Bool { @set_days?.has(day, @due) else true }
+
+pub fn Chore.due_after_done(self, today: Date) -> Date {
+  claim if @set_days is none { time.days_between(today, result) == @every_days }
+  claim if @set_days is not none {
+    today < result and @due < result and @can_be_due_on(result) and every day: Date {
+      if today < day and @due < day and @can_be_due_on(day) { result <= day }
+    }
+  }
+
+  chosen = @set_days else return days.after(today, @every_days)
+  chosen.first_after(max(today, @due), @due)
+}
+
+// One time that a chore comes around, which is what a housemate marks done. `last_done` is the day
+// of the chore's latest mark that hasn't been taken back.
+pub data Turn { chore_id: Text, round: Int, chore: Chore, last_done: Date? }
+
+pub fn Turn.can_be_done(self, today: Date) -> Bool { @chore.can_be_done(today, @last_done) }
 
 // It helps to do Sunday's chore on Saturday, but doing a monthly one every day would just be a way
 // to collect points.
-pub fn Chore.can_be_done(self, today: Date) -> Bool {
-  claim result == (2 * time.days_between(today, @due) <= @every_days)
+pub fn Chore.can_be_done(self, today: Date, last_done: Date?) -> Bool {
+  spec twice_early = 2 * time.days_between(today, @due)
+  claim if @set_days is none { result == (twice_early <= @every_days) }
+  claim if @set_days is some(chosen) and today < @due {
+    result == (twice_early <= time.days_between(chosen.last_before(@due), @due)
+      and if last_done is some(day) { twice_early <= time.days_between(day, @due) })
+  }
 
-  // A chore that has just been done can't be done again that day.
-  claim if time.days_between(today, @due) == @every_days { not result }
+  // Nobody is handed a chore that they can't mark done.
+  claim if @due <= today { result }
 
-  time.days_between(today, @due) <= @every_days / 2
+  if @due <= today { return true }
+  early = time.days_between(today, @due)
+  chosen = @set_days else return early <= @every_days / 2
+  previous = chosen.last_before(@due)
+  early <= time.days_between(max(previous, last_done else previous), @due) / 2
+}
+
+// A chore that has just been done can't be done again that day.
+pub proof fn is_done_once_a_day(chore: Chore, today: Date) {
+  claim not Chore { ..chore, due: chore.due_after_done(today) }.can_be_done(today, today)
 }

@@ -14,7 +14,7 @@ fn away(name: Str) -> Standing {
 
 fn daily(title: Str, points: Int, days_late: Int = 0) -> Turn {
   chore = Chore { title, points, every_days: 1, due: days.after(today, -days_late) }
-  Turn { chore_id: title, round: 0, chore }
+  Turn { chore_id: title, round: 0, chore, last_done: none }
 }
 
 fn takers(turns: [Turn], everyone: [Standing], sharing: Sharing = :earned_only) -> List<Text> {

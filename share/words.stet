@@ -1,5 +1,6 @@
 // How the screens put numbers and dates into words.
 import time { Date }
+import ./set_days { SetDays, weekday_of }
 
 pub fn points(count: Int) -> Text { count.with_noun("point", "points") }
 pub fn days(count: Int) -> Text { count.with_noun("day", "days") }
@@ -20,6 +21,13 @@ pub fn when_due(due: Date, today: Date) -> Text {
     ahead if ahead > 0 => "In {days(ahead)}"
     ahead => "{days(-ahead)} late"
   }
+}
+
+// The weeks would be counted from whichever date is entered, so the next that fits is in any week.
+pub fn wrong_weekday(chosen: SetDays, due: Date) -> Text {
+  next = SetDays { ..chosen, every_weeks: 1 }.first_after(due, due)
+  named = "{weekday_of(next).label}, {time.month_names[next.month - 1]} {next.day}"
+  "That's a {weekday_of(due).label}, which isn't one of the chosen days. The next is {named}."
 }
 
 expect [1, 3, 7, 14].map(how_often) == ["Every day", "Every 3 days", "Every week", "Every 2 weeks"]

@@ -6,6 +6,7 @@ import ../share/days { Span }
 import ../share/rota { Handout, Sharing }
 import ../share/standing { Standing }
 import ./access
+import ./chores
 import ./facts
 import ./figures
 import ./house
@@ -63,13 +64,13 @@ export query today(user: User, now: Now, db: State) -> Board {
 fn open_turns(db: State) -> List<Turn> {
   db.chores.all()
     .to_list()
-    .map(((id, saved)) => Turn { chore_id: id, round: saved.round, chore: saved.chore })
+    .map(((id, saved)) => chores.open_turn(db, id, saved))
 }
 
 // Each saved chore is either due or coming, and both lists are in order.
 spec fn has_the_saved_chores(db: State, board: Board) -> Bool {
   saved = db.chores.entries()
-    .map(((id, row)) => Turn { chore_id: id, round: row.round, chore: row.chore })
+    .map(((id, row)) => Turn { chore_id: id, round: row.round, chore: row.chore, last_done: db.last_done(id, row.round) })
   is_permutation(board.due.map(it => it.turn), saved.filter(turn => turn.chore.due <= board.today))
     and is_permutation(board.coming, saved.filter(turn => turn.chore.due > board.today))
     and rota.are_in_order(board.due)

@@ -1,7 +1,8 @@
 // The house's list of chores, which organizers keep.
 import calls { Edit, Seen }
 import server/backend { Now, Tx, User }
-import ../share/chore { Chore }
+import ../share/chore { Chore, Turn }
+import ../share/words
 import ./access
 import ./dates
 import ./names
@@ -19,6 +20,7 @@ export mutation add(user: User, edit db: State, edit tx: Tx, chore: Chore) -> Te
   id = tx.new_id()
   check_title(db, id, chore.title)
   dates.check_in_reach(chore.due, db.today(tx.now))
+  check_weekday(chore)
   db.chores.insert(id, SavedChore { chore })
   id
 }
@@ -37,6 +39,7 @@ export mutation change(
 
   // A long-neglected chore may keep its date.
   if chore.due != saved.chore.due { dates.check_in_reach(chore.due, db.today(now)) }
+  check_weekday(chore)
   db.chores.put(id, SavedChore { ..saved, chore })
   chore
 }
@@ -50,6 +53,17 @@ export mutation remove(user: User, edit db: State, seen: Seen<ListedChore>) {
 
 pub fn find(db: State, id: Str) -> SavedChore {
   db.chores.get(id) else fail calls.not_found("That chore has been removed from the list.")
+}
+
+pub fn open_turn(db: State, id: Str, saved: SavedChore) -> Turn {
+  SavedChore { chore, round } = saved
+  Turn { chore_id: id, round, chore, last_done: db.last_done(id, round) }
+}
+
+fn check_weekday(chore: Chore) {
+  if chore.set_days is some(chosen) and not chore.can_be_due_on(chore.due) {
+    fail calls.invalid(words.wrong_weekday(chosen, chore.due), field: "due")
+  }
 }
 
 // A chore that was listed twice could earn its points twice.

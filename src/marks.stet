@@ -35,10 +35,11 @@ export mutation add(user: User, now: Now, edit db: State, seen: Seen<Turn>) -> R
   }
 
   (viewer, today, id) = (access.viewer(db, user), db.today(now), seen.value.chore_id)
-  SavedChore { chore, round } = chores.find(db, id)
+  turn = chores.open_turn(db, id, chores.find(db, id))
+  Turn { chore, round, .. } = turn
   check_unmarked(db, viewer.id, seen.value)
-  seen.check_unchanged(Turn { chore_id: id, round, chore })
-  if not chore.can_be_done(today) {
+  seen.check_unchanged(turn)
+  if not turn.can_be_done(today) {
     fail calls.invalid("It's too soon to do “{chore.title}” again.")
   }
 
@@ -51,7 +52,7 @@ export mutation add(user: User, now: Now, edit db: State, seen: Seen<Turn>) -> R
     was_due: chore.due,
   }
 
-  next = Chore { ..chore, due: days.after(today, chore.every_days) }
+  next = Chore { ..chore, due: chore.due_after_done(today) }
   db.marks.insert((id, round), mark)
   db.points.put(viewer.id, db.points_of(viewer.id) + chore.points)
   db.chores.put(id, SavedChore { chore: next, round: round + 1 })
@@ -61,7 +62,8 @@ export mutation add(user: User, now: Now, edit db: State, seen: Seen<Turn>) -> R
 spec fn is_open(db: State, turn: Turn, today: Date) -> Bool {
   db.chores.row(turn.chore_id) == SavedChore { chore: turn.chore, round: turn.round }
     and db.marks.row((turn.chore_id, turn.round)) is none
-    and turn.chore.can_be_done(today)
+    and turn.last_done == db.last_done(turn.chore_id, turn.round)
+    and turn.can_be_done(today)
 }
 
 // Changes are made one at a time, so of two people who press at once, the second is stopped here.

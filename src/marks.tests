@@ -9,9 +9,15 @@ import ./main { play }
 
 with scenarios
 
+pub fn on_board(member: TestClient, title: Str) -> Turn {
+  shown = member.send(Server.board.today())
+  [turn] = (shown.due.map(it => it.turn) + shown.coming).filter(it => it.chore.title == title)
+    else panic("a chore is on the board once")
+  turn
+}
+
 fn turn_of(member: TestClient, title: Str, round: Int) -> Seen<Turn> {
-  item = listed(member, title)
-  Seen.of(Turn { chore_id: item.id, round, chore: item.chore })
+  Seen.of(Turn { ..on_board(member, title), round })
 }
 
 pub fn mark_done(member: TestClient, title: Str, round: Int = 0) -> Seen<Receipt> {

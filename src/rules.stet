@@ -139,9 +139,9 @@ pub fn each_round_is_marked_once(before: State, after: State, today: Date) -> Bo
     was = before.chores.get(key.0) else return false
     now = after.chores.get(key.0) else return false
     was.round == key.1
-      and was.chore.can_be_done(today)
+      and was.chore.can_be_done(today, before.last_done(key.0, was.round))
       and now.round > was.round
-      and now.chore.due == days.after(today, was.chore.every_days)
+      and now.chore.due == was.chore.due_after_done(today)
   })
 }
 

@@ -77,6 +77,20 @@ pub fn State.lives_here(self, user_id: Str) -> Bool {
   @housemates.get(user_id) is some(person) and person.moved_out is none
 }
 
+// The day of a chore's latest mark, given the round that it's on. A mark that's taken back is gone.
+pub fn State.last_done(self, chore_id: Str, open_round: Int) -> Date? {
+  claim (result is none) == every round in 0..open_round { @marks.row((chore_id, round)) is none }
+  claim if result is some(day) {
+    any round in 0..open_round {
+      @marks.row((chore_id, round))?.day == day
+        and every later in round + 1..open_round { @marks.row((chore_id, later)) is none }
+    }
+  }
+
+  round = try rules.previous_marked_round(self, chore_id, open_round)
+  @marks.get((chore_id, round))?.day
+}
+
 // The ids of those who live here, in the order that they were invited.
 pub fn State.residents(self) -> List<Text> {
   claim every id: Text { result.has(id) == @lives_here(id) }

@@ -1,5 +1,6 @@
 // These tests break each rule on purpose. The mutations never do, so nothing else would notice if a
 // rule were weakened or removed.
+import ../share/set_days { SetDays }
 import ./away { in_march }
 import ./house { elm_street, march }
 
@@ -184,6 +185,36 @@ test "a mark is never replaced, and a chore can't be marked too soon" {
     mark = Mark { ..mark_by("ann"), was_due: march(due) }
     expect is_allowed_in(not_due, "ann", db => do_bins(edit db, mark)) == is_in_time
   }
+}
+
+const every_other_monday = SetDays { weekdays: [:monday], every_weeks: 2 }
+
+fn set_bin_days(edit db: State, round: Int, due: Int, chosen: SetDays = every_other_monday) {
+  chore = Chore { ..bins(), due: march(due), set_days: chosen }
+  db.chores.put("bins", SavedChore { chore, round })
+}
+
+// Bo marks the bins on Saturday the 20th.
+fn may_mark_on_set_days(last_done: Int?, due: Int, next_due: Int) -> Bool {
+  var before = sample_state()
+  put_mark(edit before, ("bins", 0), last_done.map(day => mark_by("cy", day: day)))
+  set_bin_days(edit before, 2, due)
+  is_allowed_in(before, "bo", db => {
+    put_mark(edit db, ("bins", 2), Mark { ..mark_by("bo"), was_due: march(due) })
+    set_bin_days(edit db, 3, next_due)
+  })
+}
+
+test may_mark_on_set_days {
+  none, 1, 29  => true
+  none, 1, 15  => false
+  none, 1, 22  => false
+  none, 1, 43  => false
+  none, 22, 36 => true
+  none, 22, 22 => false
+  none, 29, 43 => false
+  18, 22, 36   => true
+  19, 22, 36   => false
 }
 
 test "not even an organizer can change a chore's round without its mark" {

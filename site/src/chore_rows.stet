@@ -59,7 +59,7 @@ pub view ComingRow(turn: Turn, today: Date) {
     <div class="titled">
       <strong>{turn.chore.title}</strong><small>{summary(turn.chore)}</small>
     </div>
-    if turn.chore.can_be_done(today) {
+    if turn.can_be_done(today) {
       <DoneButton turn={turn} class="small"><Icon name={icons.check}/>"Did it early"</DoneButton>
     }
     <DueBadge due={turn.chore.due} today={today}/>

@@ -16,7 +16,7 @@ data Row { id: Text, title: Text, note: Text, points: Int, every_days: Int, due:
 Row is fields.Fields
 
 fn Row.new(id: Str, chore: Chore) -> Row {
-  Chore { title, note, points, every_days, due } = chore
+  Chore { title, note, points, every_days, due, set_days: _ } = chore
   Row { id, title, note, points, every_days, due }
 }
 

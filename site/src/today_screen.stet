@@ -69,7 +69,7 @@ view ComingUp(shown: Board) {
     <ul class="list">
       // A chore that can be done early is always listed, since this is the place to mark it.
       for at, turn in shown.coming
-          if at < most_coming_shown or turn.chore.can_be_done(shown.today)
+          if at < most_coming_shown or turn.can_be_done(shown.today)
           key "{turn.chore_id}/{turn.round}" {
         <ComingRow turn={turn} today={shown.today}/>
       }

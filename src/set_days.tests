@@ -1,0 +1,129 @@
+// Scenes about chores that keep to set days. Each starts on Monday, March 1.
+import calls { Seen }
+import tasks
+import time { Date }
+import server/scenarios { TestClient, move_clock }
+import ../share/chore { Chore }
+import ../share/set_days { SetDays }
+import ./board
+import ./chores { add_chore, edit_chore, listed }
+import ./figures
+import ./house { march, moved_in, organizer }
+import ./main { play }
+import ./marks { Receipt, on_board }
+
+with scenarios
+
+const tuesdays = SetDays { weekdays: [:tuesday] }
+const every_other_friday = SetDays { weekdays: [:friday], every_weeks: 2 }
+const twice_every_other_week = SetDays { weekdays: [:monday, :thursday], every_weeks: 2 }
+
+fn add_on(ann: TestClient, chosen: SetDays, due: Int = 2, title: Str = "Bins") {
+  chore = Chore { title, points: 2, every_days: 7, due: march(due), set_days: chosen }
+  _ = ann.send(Server.chores.add(chore))
+}
+
+fn change_days(member: TestClient, chosen: SetDays?, due: Int) {
+  edit_chore(member, "Bins", bins => { bins = Chore { ..bins, set_days: chosen, due: march(due) } })
+}
+
+fn wait_until(member: TestClient, day: Int) {
+  move_clock(24h * time.days_between(member.send(Server.house.me()).today, march(day)))
+}
+
+fn mark_on(member: TestClient, day: Int) -> Seen<Receipt> {
+  wait_until(member, day)
+  Seen.of(member.send(Server.marks.add(Seen.of(on_board(member, "Bins")))))
+}
+
+fn expect_too_soon(member: TestClient, day: Int) {
+  expect mark_on(member, day) fails e and e.message == "It's too soon to do “Bins” again."
+}
+
+fn bins_due(member: TestClient) -> Date {
+  due = listed(member, "Bins").chore.due
+  expect on_board(member, "Bins").chore.due == due
+  due
+}
+
+fn due_after_mark(member: TestClient, day: Int) -> Date {
+  _ = mark_on(member, day)
+  bins_due(member)
+}
+
+fn earned(member: TestClient) -> List<Int> {
+  member.send(Server.figures.everyone()).map(it => it.earned)
+}
+
+test "a chore keeps its weekday when it's done late, and then early" {
+  play(() => {
+    ann = organizer()
+    add_on(ann, tuesdays)
+    expect due_after_mark(ann, 4) == march(9)
+    expect_too_soon(ann, 6)
+    expect due_after_mark(ann, 7) == march(16)
+    expect_too_soon(ann, 12)
+    expect due_after_mark(ann, 13) == march(23)
+  })
+}
+
+test "a neglected chore appears once, and pays once when two housemates mark it at once" {
+  play(() => {
+    (ann, bo) = (organizer(), moved_in("Bo"))
+    add_on(ann, tuesdays)
+    wait_until(ann, 22)
+    expect ann.send(Server.board.today()).due.map(it => it.turn.chore.due) == [march(2)]
+
+    (pair, marking) = ([ann, bo], Server.marks.add(Seen.of(on_board(ann, "Bins"))))
+    replies = simulate(only: [], () => tasks.map_index(2, i => pair[i].post_call(marking)))
+    expect replies.count(reply => reply.contains("has already marked")) == 1
+    expect earned(ann).sorted() == [0, 2] and bins_due(ann) == march(23)
+    expect_too_soon(ann, 22)
+    expect due_after_mark(ann, 23) == march(30)
+  })
+}
+
+test "a chore keeps to two days of every other week" {
+  play(() => {
+    ann = organizer()
+    add_on(ann, twice_every_other_week, due: 4)
+    expect_too_soon(ann, 2)
+    expect due_after_mark(ann, 3) == march(15)
+    expect_too_soon(ann, 9)
+    expect due_after_mark(ann, 10) == march(18)
+  })
+}
+
+test "a due date that isn't a chosen weekday is refused, naming the next that is, in any week" {
+  play(() => {
+    ann = organizer()
+    expect add_on(ann, twice_every_other_week, due: 3) fails e
+      and e.message
+        == "That's a Wednesday, which isn't one of the chosen days. The next is Thursday, March 4."
+    expect add_on(ann, twice_every_other_week, due: 5) fails e
+      and e.message.ends_with("Monday, March 8.")
+
+    add_on(ann, tuesdays, due: 30)
+    expect change_days(ann, every_other_friday, 30) fails e
+      and e.message.ends_with("Friday, April 2.")
+
+    // There's no next date to name after this one.
+    last_date = Date { year: 9999, month: 12, day: 31 }
+    expect edit_chore(ann, "Bins", bins => { bins.due = last_date }) fails e
+      and e.message.contains("two years")
+  })
+}
+
+test "an organizer, and nobody else, switches a chore to set days and back" {
+  play(() => {
+    (ann, bo) = (organizer(), moved_in("Bo"))
+    add_chore(ann, "Bins", 2, due: 2)
+    expect due_after_mark(bo, 4) == march(11)
+    expect change_days(bo, tuesdays, 9) fails e and e.message == "Only an organizer can do that."
+    change_days(ann, tuesdays, 9)
+    expect_too_soon(bo, 6)  // The mark from before the switch counts.
+    expect due_after_mark(bo, 10) == march(16)
+    change_days(ann, none, 16)
+    expect due_after_mark(bo, 17) == march(24)
+  })
+}
