@@ -22,6 +22,14 @@ pub data Chore {
 
 pub fn Chore.can_be_due_on(self, day: Date) -> Bool { @set_days?.has(day, @due) else true }
 
+// Returns `start`, unless the chore has set days and that isn't one of them.
+pub fn Chore.first_due_from(self, start: Date) -> Date {
+  claim start <= result and @can_be_due_on(result)
+  claim every day: Date { if start <= day and @can_be_due_on(day) { result <= day } }
+
+  @set_days?.first_from(start, @due) else start
+}
+
 pub fn Chore.due_after_done(self, today: Date) -> Date {
   claim if @set_days is none { time.days_between(today, result) == @every_days }
   claim if @set_days is not none {

@@ -102,7 +102,8 @@ fn restore_due_date(edit db: State, id: Str, round: Int, due: Date) {
     prove rules.previous_marked_round(db, id, later) == round
     db.marks.put((id, later), Mark { ..next, was_due: due })
   } else {
-    db.chores.put(id, SavedChore { chore: Chore { ..saved.chore, due }, round })
+    chore = Chore { ..saved.chore, due: saved.chore.first_due_from(due) }
+    db.chores.put(id, SavedChore { chore, round })
   }
 }
 

@@ -52,7 +52,7 @@ pub fn chores_only_change_round(before: State, after: State) -> Bool {
 }
 
 // A chore only moves on a round for a new mark. It only goes back to the round of a mark that's
-// being taken back, and is then due as it was before that mark.
+// being taken back, and is then due as it was before that mark, or on its next set day.
 pub fn rounds_follow_marks(before: State, after: State) -> Bool {
   after.chores.all_changes(before.chores, (id, old_row, new_row) => {
     now = new_row else return true
@@ -64,8 +64,17 @@ pub fn rounds_follow_marks(before: State, after: State) -> Bool {
         and after.marks.has((id, was.round))
     }
 
-    before.marks.get((id, now.round))?.was_due == now.chore.due
-      and not after.marks.has((id, now.round))
+    mark = before.marks.get((id, now.round)) else return false
+    now.chore.due == was.chore.first_due_from(mark.was_due) and not after.marks.has((id, now.round))
+  })
+}
+
+// Weeks are counted from the due date, so a date in the wrong week would change the set days.
+pub fn new_rounds_keep_to_set_days(before: State, after: State) -> Bool {
+  after.chores.all_changes(before.chores, (_, old_row, new_row) => {
+    (some(was), some(now)) = (old_row, new_row) else return true
+    now.round == was.round
+      or (now.chore.set_days == was.chore.set_days and was.chore.can_be_due_on(now.chore.due))
   })
 }
 

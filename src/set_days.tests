@@ -127,3 +127,38 @@ test "an organizer, and nobody else, switches a chore to set days and back" {
     expect due_after_mark(bo, 17) == march(24)
   })
 }
+
+test "a mark that's taken back after an edit gives the first set day from its old date on" {
+  play(() => {
+    ann = organizer()
+    add_on(ann, tuesdays)
+    receipt = mark_on(ann, 2)
+    wait_until(ann, 3)
+    change_days(ann, every_other_friday, 19)
+    ann.send(Server.marks.take_back(receipt))
+    expect bins_due(ann) == march(5) and earned(ann) == [0]
+  })
+}
+
+test "a mark that's been taken back doesn't limit how early a chore is done" {
+  play(() => {
+    ann = organizer()
+    add_on(ann, tuesdays, due: 9)
+    ann.send(Server.marks.take_back(mark_on(ann, 6)))
+    expect due_after_mark(ann, 6) == march(16) and earned(ann) == [2]
+  })
+}
+
+test "taking back an earlier mark doesn't let a chore be marked twice in a day" {
+  play(() => {
+    ann = organizer()
+    add_on(ann, tuesdays)
+    earlier = mark_on(ann, 2)
+    latest = mark_on(ann, 15)
+    ann.send(Server.marks.take_back(earlier))
+    expect bins_due(ann) == march(16)
+    expect_too_soon(ann, 15)
+    ann.send(Server.marks.take_back(latest))
+    expect bins_due(ann) == march(2)
+  })
+}

@@ -179,6 +179,12 @@ pub State is saved_state.Stored {
     )
     proved require kept_rounds
 
+    kept_set_days = tx.keeps_rule(
+      "marking a chore, or taking that back, never changes its set days",
+      rules.new_rounds_keep_to_set_days(before, after),
+    )
+    proved require kept_set_days
+
     kept_reopening = tx.keeps_rule(
       "taking back a mark opens its round again just if it was the chore's latest",
       rules.only_latest_marks_reopen(before, after),
@@ -261,6 +267,12 @@ pub State is saved_state.Stored {
     )
     kept_totals = checks.keeps_rule("your points are the sum of your marks", points_add_up)
     proved require kept_totals
+
+    kept_weekdays = checks.keeps_rule(
+      "a chore on set days is due on one of them",
+      after.chores.all_new_values(before.chores, row => row.chore, it => it.can_be_due_on(it.due)),
+    )
+    proved require kept_weekdays
 
     // Otherwise nobody could read the trip, and its days would count as days at home.
     kept_owners = checks.keeps_rule(

@@ -1,6 +1,6 @@
 // These tests break each rule on purpose. The mutations never do, so nothing else would notice if a
 // rule were weakened or removed.
-import ../share/set_days { SetDays }
+import ../share/set_days { SetDays, Weeks }
 import ./away { in_march }
 import ./house { elm_street, march }
 
@@ -266,6 +266,31 @@ test may_take_back {
   "bo", 0, 2, 27, 2  => true
   "bo", 0, 2, 20, 2  => false
   "bo", 0, 0, 20, 2  => false
+}
+
+test "a chore on set days is due on one of them" {
+  expect is_allowed("ann", db => set_bin_days(edit db, 0, 22))
+  expect not is_allowed("ann", db => set_bin_days(edit db, 0, 23))
+}
+
+// The mark's old date was Sunday the 21st, and the set days are now the 15th, the 29th and
+// April 12.
+fn may_take_back_on_set_days(due: Int, every_weeks: Weeks) -> Bool {
+  var before = done_twice()
+  set_bin_days(edit before, 2, 43)
+  is_allowed_in(before, "ann", db => {
+    put_mark(edit db, ("bins", 1), none)
+    set_bin_days(edit db, 1, due, chosen: SetDays { ..every_other_monday, every_weeks })
+  })
+}
+
+test may_take_back_on_set_days {
+  29, 2 => true
+  29, 1 => false
+  15, 2 => false
+  21, 2 => false
+  22, 2 => false
+  43, 2 => false
 }
 
 test "a mark that's taken back passes its due date on to the chore's next mark, and nothing else" {

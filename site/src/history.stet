@@ -78,7 +78,7 @@ view TakeBackButton(entry: Entry) {
     skip if running
 
     question = "Take back “{entry.title}”?"
-    detail = "{entry.name} loses {words.points(entry.points)}. Unless it's been done since, it's due as it was before."
+    detail = "{entry.name} loses {words.points(entry.points)}. Unless it's been done since, it's due as it was before, though a chore on set days may move on to the next one."
     if await dialog.confirm(question, detail, accept: "Take it back", is_destructive: true) {
       await Server.marks.take_back(@decision.seen)
     }
