@@ -30,6 +30,21 @@ pub fn Chore.first_due_from(self, start: Date) -> Date {
   @set_days?.first_from(start, @due) else start
 }
 
+pub fn Chore.is_skipped_if_missed(self) -> Bool { @set_days?.if_missed is some(:skipped) }
+
+// Skipping is worked out whenever a saved chore is read, so nothing has to run at midnight.
+pub fn Chore.as_of(self, today: Date) -> Chore {
+  claim result == Chore { ..self, due: result.due }
+  claim if @set_days is some(chosen) and chosen.if_missed is :skipped and @due < today {
+    result.due == @first_due_from(today)
+  } else {
+    result.due == @due
+  }
+
+  is_skipped = @is_skipped_if_missed() and @due < today
+  Chore { ..self, due: if is_skipped { @first_due_from(today) } else { @due } }
+}
+
 pub fn Chore.due_after_done(self, today: Date) -> Date {
   claim if @set_days is none { time.days_between(today, result) == @every_days }
   claim if @set_days is not none {

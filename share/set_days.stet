@@ -19,10 +19,11 @@ pub type Weekdays = List<Weekday>
     "Choose one or more days of the week."
 
 pub type Weeks = Int where 1 <= it <= 4, "Choose from 1 to 4 weeks."
+pub type IfMissed = stays_due | skipped
 
 // Weeks are counted from the week of a chore's due date, which the methods take as `due`. Any other
 // set day picks the same weeks, so there's no first date to save.
-pub data SetDays { weekdays: Weekdays, every_weeks: Weeks = 1 }
+pub data SetDays { weekdays: Weekdays, every_weeks: Weeks = 1, if_missed: IfMissed = :stays_due }
 
 pub fn SetDays.has(self, day: Date, due: Date) -> Bool {
   @weekdays.has(weekday_of(day)) and (week_of(day) - week_of(due)) % @every_weeks == 0

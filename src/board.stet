@@ -33,7 +33,7 @@ export query today(user: User, now: Now, db: State) -> Board {
   claim if succeeds and db.house is some(saved) {
     identical(
       result.due,
-      rota.hand_out(open_turns(db), result.everyone, result.today, saved.settings.sharing),
+      rota.hand_out(open_turns(db, result.today), result.everyone, result.today, saved.settings.sharing),
     )
   }
 
@@ -44,9 +44,16 @@ export query today(user: User, now: Now, db: State) -> Board {
 
   claim if succeeds { are_different_chores(result.due.map(it => it.turn)) }
 
+  // A chore that's skipped if missed is never overdue.
+  claim if succeeds {
+    every it in result.due {
+      if it.turn.chore.set_days?.if_missed is some(:skipped) { it.turn.chore.due == result.today }
+    }
+  }
+
   (viewer, date) = (access.viewer(db, user), db.today(now))
   everyone = figures.standings(db, viewer, date)
-  turns = open_turns(db)
+  turns = open_turns(db, date)
   due = rota.hand_out(turns, everyone, date, house.settings_of(db).sharing)
   prove are_different_chores(turns)
   proof no_chore_is_repeated(turns, due, date)
@@ -61,16 +68,16 @@ export query today(user: User, now: Now, db: State) -> Board {
   }
 }
 
-fn open_turns(db: State) -> List<Turn> {
+fn open_turns(db: State, date: Date) -> List<Turn> {
   db.chores.all()
     .to_list()
-    .map(((id, saved)) => chores.open_turn(db, id, saved))
+    .map(((id, saved)) => chores.open_turn(db, id, saved, date))
 }
 
 // Each saved chore is either due or coming, and both lists are in order.
 spec fn has_the_saved_chores(db: State, board: Board) -> Bool {
   saved = db.chores.entries()
-    .map(((id, row)) => Turn { chore_id: id, round: row.round, chore: row.chore, last_done: db.last_done(id, row.round) })
+    .map(((id, row)) => Turn { chore_id: id, round: row.round, chore: row.chore.as_of(board.today), last_done: db.last_done(id, row.round) })
   is_permutation(board.due.map(it => it.turn), saved.filter(turn => turn.chore.due <= board.today))
     and is_permutation(board.coming, saved.filter(turn => turn.chore.due > board.today))
     and rota.are_in_order(board.due)

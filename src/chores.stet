@@ -1,5 +1,6 @@
 // The house's list of chores, which organizers keep.
 import calls { Edit, Seen }
+import time { Date }
 import server/backend { Now, Tx, User }
 import ../share/chore { Chore, Turn }
 import ../share/words
@@ -10,9 +11,10 @@ import ./state { SavedChore, State }
 
 pub data ListedChore { key id: Text, chore: Chore }
 
-export query list(user: User, db: State) -> List<ListedChore> {
+export query list(user: User, now: Now, db: State) -> List<ListedChore> {
   _ = access.viewer(db, user)
-  db.chores.all().map(row => ListedChore { id: row.key(), chore: row.value().chore })
+  today = db.today(now)
+  db.chores.all().map(row => ListedChore { id: row.key(), chore: row.value().chore.as_of(today) })
 }
 
 export mutation add(user: User, edit db: State, edit tx: Tx, chore: Chore) -> Text {
@@ -33,21 +35,22 @@ export mutation change(
   typed: Edit<Chore>,
 ) -> Chore {
   access.check_organizer(db, user)
-  saved = find(db, id)
-  chore = typed.over(saved.chore)
+  (saved, today) = (find(db, id), db.today(now))
+  shown = saved.chore.as_of(today)
+  chore = typed.over(shown)
   check_title(db, id, chore.title)
 
   // A long-neglected chore may keep its date.
-  if chore.due != saved.chore.due { dates.check_in_reach(chore.due, db.today(now)) }
+  if chore.due != shown.due { dates.check_in_reach(chore.due, today) }
   check_weekday(chore)
   db.chores.put(id, SavedChore { ..saved, chore })
-  chore
+  chore.as_of(today)
 }
 
-export mutation remove(user: User, edit db: State, seen: Seen<ListedChore>) {
+export mutation remove(user: User, now: Now, edit db: State, seen: Seen<ListedChore>) {
   access.check_organizer(db, user)
   id = seen.value.id
-  seen.check_unchanged(ListedChore { id, chore: find(db, id).chore })
+  seen.check_unchanged(ListedChore { id, chore: find(db, id).chore.as_of(db.today(now)) })
   db.chores.remove(id)
 }
 
@@ -55,9 +58,9 @@ pub fn find(db: State, id: Str) -> SavedChore {
   db.chores.get(id) else fail calls.not_found("That chore has been removed from the list.")
 }
 
-pub fn open_turn(db: State, id: Str, saved: SavedChore) -> Turn {
+pub fn open_turn(db: State, id: Str, saved: SavedChore, today: Date) -> Turn {
   SavedChore { chore, round } = saved
-  Turn { chore_id: id, round, chore, last_done: db.last_done(id, round) }
+  Turn { chore_id: id, round, chore: chore.as_of(today), last_done: db.last_done(id, round) }
 }
 
 fn check_weekday(chore: Chore) {

@@ -35,7 +35,7 @@ export mutation add(user: User, now: Now, edit db: State, seen: Seen<Turn>) -> R
   }
 
   (viewer, today, id) = (access.viewer(db, user), db.today(now), seen.value.chore_id)
-  turn = chores.open_turn(db, id, chores.find(db, id))
+  turn = chores.open_turn(db, id, chores.find(db, id), today)
   Turn { chore, round, .. } = turn
   check_unmarked(db, viewer.id, seen.value)
   seen.check_unchanged(turn)
@@ -60,7 +60,9 @@ export mutation add(user: User, now: Now, edit db: State, seen: Seen<Turn>) -> R
 }
 
 spec fn is_open(db: State, turn: Turn, today: Date) -> Bool {
-  db.chores.row(turn.chore_id) == SavedChore { chore: turn.chore, round: turn.round }
+  saved = db.chores.row(turn.chore_id) else return false
+  turn.chore == saved.chore.as_of(today)
+    and turn.round == saved.round
     and db.marks.row((turn.chore_id, turn.round)) is none
     and turn.last_done == db.last_done(turn.chore_id, turn.round)
     and turn.can_be_done(today)

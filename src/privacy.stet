@@ -17,7 +17,7 @@ fn ask(user: User, now: Now, db: State, query: Query) {
   match query {
     :away => _ = away.everyone(user, db)
     :board => _ = board.today(user, now, db)
-    :chores => _ = chores.list(user, db)
+    :chores => _ = chores.list(user, now, db)
     :figures => _ = figures.everyone(user, now, db)
     :history(month) => _ = marks.history(user, now, db, month)
   }

@@ -147,10 +147,11 @@ pub fn each_round_is_marked_once(before: State, after: State, today: Date) -> Bo
     if new_mark is none or old_mark is not none { return true }
     was = before.chores.get(key.0) else return false
     now = after.chores.get(key.0) else return false
+    chore = was.chore.as_of(today)
     was.round == key.1
-      and was.chore.can_be_done(today, before.last_done(key.0, was.round))
+      and chore.can_be_done(today, before.last_done(key.0, was.round))
       and now.round > was.round
-      and now.chore.due == was.chore.due_after_done(today)
+      and now.chore.due == chore.due_after_done(today)
   })
 }
 
@@ -163,7 +164,7 @@ pub fn new_marks_are_honest(before: State, after: State, user_id: Str, today: Da
       and mark.day == today
       and mark.points == chore.points
       and mark.title == chore.title
-      and mark.was_due == chore.due
+      and mark.was_due == chore.as_of(today).due
   })
 }
 

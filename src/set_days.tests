@@ -1,10 +1,12 @@
 // Scenes about chores that keep to set days. Each starts on Monday, March 1.
-import calls { Seen }
+import calls { Edit, Seen }
 import tasks
 import time { Date }
-import server/scenarios { TestClient, move_clock }
+import server/scenarios { TestClient, kill, move_clock, start }
 import ../share/chore { Chore }
 import ../share/set_days { SetDays }
+import ./account { signed_in }
+import ./away { go_away }
 import ./board
 import ./chores { add_chore, edit_chore, listed }
 import ./figures
@@ -15,6 +17,7 @@ import ./marks { Receipt, on_board }
 with scenarios
 
 const tuesdays = SetDays { weekdays: [:tuesday] }
+const skipped_tuesdays = SetDays { ..tuesdays, if_missed: :skipped }
 const every_other_friday = SetDays { weekdays: [:friday], every_weeks: 2 }
 const twice_every_other_week = SetDays { weekdays: [:monday, :thursday], every_weeks: 2 }
 
@@ -160,5 +163,94 @@ test "taking back an earlier mark doesn't let a chore be marked twice in a day" 
     expect_too_soon(ann, 15)
     ann.send(Server.marks.take_back(latest))
     expect bins_due(ann) == march(2)
+  })
+}
+
+test "a skipped chore moves on while nobody looks, and an edit starts from its new date" {
+  play(() => {
+    var ann = organizer()
+    add_on(ann, skipped_tuesdays)
+    go_away(ann, 2, 2)
+    wait_until(ann, 2)
+    expect ann.send(Server.board.today()).due.map(it => it.taker is none) == [true]
+
+    expect_too_soon(ann, 3)
+    expect ann.send(Server.board.today()).coming.map(it => it.chore.due) == [march(9)]
+    expect earned(ann) == [0]
+
+    kill()
+    move_clock(24h * 34)
+    start([])
+    ann = signed_in("Ann")
+    shown = ann.send(Server.board.today())
+    expect shown.today == march(37) and bins_due(ann) == march(37)
+    expect shown.due[0].person()?.name == "Ann"
+
+    edit_chore(ann, "Bins", bins => { bins.set_days = tuesdays })
+    expect bins_due(ann) == march(37)
+    wait_until(ann, 38)
+    expect bins_due(ann) == march(37)
+  })
+}
+
+test "a chore is skipped if its mark is taken back after its day" {
+  (day, due) = each((2, 2), (3, 9))
+  play(() => {
+    ann = organizer()
+    add_on(ann, skipped_tuesdays)
+    receipt = mark_on(ann, 2)
+    wait_until(ann, day)
+    ann.send(Server.marks.take_back(receipt))
+    expect bins_due(ann) == march(due) and earned(ann) == [0]
+  })
+}
+
+test "a past date is skipped as soon as it's entered, or an organizer chooses skipping" {
+  play(() => {
+    (ann, bo) = (organizer(), moved_in("Bo"))
+    skipped_fridays = SetDays { ..every_other_friday, if_missed: :skipped }
+    add_on(ann, skipped_fridays, due: -2)
+    expect bins_due(ann) == march(12)
+
+    change_days(ann, tuesdays, -5)
+    expect bins_due(ann) == march(-5)
+    expect change_days(bo, skipped_tuesdays, -5) fails e and e.kind is :forbidden
+    late = listed(ann, "Bins")
+    skipping = Edit.of(late.chore, Chore { ..late.chore, set_days: skipped_tuesdays })
+    expect ann.send(Server.chores.change(late.id, skipping)).due == march(2)
+    expect bins_due(ann) == march(2)
+  })
+}
+
+test "editing only the title, note or points never moves a chore, however long it's been missed" {
+  (chosen, due) = each((tuesdays, 2), (skipped_tuesdays, 23))
+  play(() => {
+    ann = organizer()
+    add_on(ann, chosen)
+    wait_until(ann, 20)
+    edit_chore(ann, "Bins", it => { it = Chore { ..it, title: "Trash", note: "Both", points: 3 } })
+    expect listed(ann, "Trash").chore.due == march(due)
+  })
+}
+
+test "a chore that has been skipped is marked, taken back and removed by the date that's shown" {
+  play(() => {
+    ann = organizer()
+    add_on(ann, skipped_tuesdays)
+    stale = Server.marks.add(Seen.of(on_board(ann, "Bins")))
+    expect_too_soon(ann, 5)
+    wait_until(ann, 6)
+    expect ann.send(stale) fails e and e.code == "changed_elsewhere"
+    receipt = mark_on(ann, 6)
+    expect bins_due(ann) == march(16)
+
+    change_days(ann, tuesdays, 16)
+    ann.send(Server.marks.take_back(receipt))
+    expect bins_due(ann) == march(9)
+
+    change_days(ann, skipped_tuesdays, 9)
+    wait_until(ann, 10)
+    ann.send(Server.chores.remove(Seen.of(listed(ann, "Bins"))))
+    expect ann.send(Server.chores.list()).is_empty()
   })
 }

@@ -21,7 +21,8 @@ pub type UserName = Text
 // `held_at` is the date that the house had reached, if a new time zone would have set it back.
 pub data House { settings: Settings, held_at: Date? = none }
 
-// `round` counts the times that the chore has come around, starting from 0.
+// `round` counts the times that the chore has come around, starting from 0, but not those that were
+// skipped. Nor does skipping change the saved due date, so read that through `Chore.as_of`.
 pub data SavedChore { chore: Chore, round: Int = 0 }
 
 // One housemate's word that they did one round of a chore. It keeps the chore's title and points,
