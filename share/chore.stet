@@ -20,6 +20,11 @@ pub data Chore {
   set_days: SetDays? = none,
 }
 
+pub fn Chore.average_days_between(self) -> F64 {
+  chosen = @set_days else return F64(@every_days)
+  F64(7 * chosen.every_weeks) / F64(chosen.weekdays.size)
+}
+
 pub fn Chore.can_be_due_on(self, day: Date) -> Bool { @set_days?.has(day, @due) else true }
 
 // Returns `start`, unless the chore has set days and that isn't one of them.

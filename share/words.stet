@@ -1,11 +1,21 @@
 // How the screens put numbers and dates into words.
 import time { Date }
-import ./set_days { SetDays, weekday_of }
+import ./chore { Chore }
+import ./set_days { SetDays, Weekday, weekday_of }
 
 pub fn points(count: Int) -> Text { count.with_noun("point", "points") }
 pub fn days(count: Int) -> Text { count.with_noun("day", "days") }
 
-pub fn how_often(every_days: Int) -> Text {
+pub fn how_often(chore: Chore) -> Text {
+  chosen = chore.set_days else return interval(chore.every_days)
+  var names = Weekday.all.filter(day => chosen.weekdays.has(day)).map(day => day.label)
+  last = names.pop() else panic("at least one weekday is chosen")
+  listed: Text = if names.is_empty() { last } else { "{names.join(", ")} and {last}" }
+  if chosen.every_weeks == 1 { return "Every {listed}" }
+  "Every {chosen.every_weeks} weeks on {listed}"
+}
+
+pub fn interval(every_days: Int) -> Text {
   match every_days {
     1 => "Every day"
     7 => "Every week"
@@ -30,4 +40,4 @@ pub fn wrong_weekday(chosen: SetDays, due: Date) -> Text {
   "That's a {weekday_of(due).label}, which isn't one of the chosen days. The next is {named}."
 }
 
-expect [1, 3, 7, 14].map(how_often) == ["Every day", "Every 3 days", "Every week", "Every 2 weeks"]
+expect [1, 3, 7, 14].map(interval) == ["Every day", "Every 3 days", "Every week", "Every 2 weeks"]

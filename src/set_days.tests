@@ -1,8 +1,9 @@
 // Scenes about chores that keep to set days. Each starts on Monday, March 1.
 import calls { Edit, Seen }
 import tasks
+import test_tabs { css }
 import time { Date }
-import server/scenarios { TestClient, kill, move_clock, start }
+import server/scenarios { TestClient, kill, move_clock, start, wait }
 import ../share/chore { Chore }
 import ../share/set_days { SetDays }
 import ./account { signed_in }
@@ -252,5 +253,63 @@ test "a chore that has been skipped is marked, taken back and removed by the dat
     wait_until(ann, 10)
     ann.send(Server.chores.remove(Seen.of(listed(ann, "Bins"))))
     expect ann.send(Server.chores.list()).is_empty()
+  })
+}
+
+// ## Through the page
+
+test "the list gives set days in words, and sorts by the average days between turns"
+    with test_tabs {
+  play(() => {
+    ann = organizer()
+    add_on(ann, twice_every_other_week, due: 4, title: "Stairs")
+    add_on(ann, SetDays { ..every_other_friday, if_missed: :skipped }, due: 5, title: "Recycling")
+    add_on(ann, SetDays { weekdays: [:tuesday, :friday] }, title: "Plants")
+    add_on(ann, SetDays { weekdays: [:sunday, :tuesday, :monday] }, title: "Litter")
+    for count in [8, 4, 3, 2] { add_chore(ann, "Room {count}", 1, every_days: count) }
+    tab = moved_in("Bo").open_tab("/chores")
+    tab.click("How often")
+    expect tab.texts(css("td:nth-child(3) .titled > *")) == [
+      "Every 2 days",
+      "Every Monday, Tuesday and Sunday",
+      "Every 3 days",
+      "Every Tuesday and Friday",
+      "Every 4 days",
+      "Every 2 weeks on Monday and Thursday",
+      "Every 8 days",
+      "Every 2 weeks on Friday",
+      "Skipped if missed",
+    ]
+  })
+}
+
+test "at midnight, an open screen shows one missed chore as late, and skips another"
+    with test_tabs {
+  play(() => {
+    ann = organizer()
+    add_on(ann, tuesdays, title: "Stairs")
+    add_on(ann, skipped_tuesdays)
+    wait_until(ann, 2)
+    tab = ann.open_tab(each("/", "/chores"))
+    expect tab.texts(css(".due")) == ["Due today", "Due today"]
+    wait_until(ann, 3)
+    wait(2m)
+    expect tab.texts(css(".due")) == ["1 day late", "In 6 days"]
+    wait_until(ann, 22)
+    tab.reload()
+    expect tab.texts(css(".due")) == ["20 days late", "Tomorrow"]
+  })
+}
+
+test "the button to do a chore early allows for its latest mark" with test_tabs {
+  play(() => {
+    ann = organizer()
+    add_on(ann, tuesdays)
+    _ = mark_on(ann, 4)
+    wait_until(ann, 6)
+    expect not ann.open_tab("/").is_visible("Mark Bins done")
+    wait_until(ann, 7)
+    ann.open_tab("/").click("Mark Bins done")
+    expect bins_due(ann) == march(16)
   })
 }

@@ -11,20 +11,29 @@ import ./chore_forms { ChoreEditor, NewChoreDialog }
 import ./layout { Shell }
 import ./parts { DueBadge }
 
-data Row { id: Text, title: Text, note: Text, points: Int, every_days: Int, due: Date }
+data Row {
+  id: Text,
+  title: Text,
+  note: Text,
+  points: Int,
+  how_often: Text,
+  average_days: F64,
+  is_skipped_if_missed: Bool,
+  due: Date,
+}
 
 Row is fields.Fields
 
 fn Row.new(id: Str, chore: Chore) -> Row {
-  Chore { title, note, points, every_days, due, set_days: _ } = chore
-  Row { id, title, note, points, every_days, due }
+  Chore { title, note, points, every_days: _, due, set_days: _ } = chore
+  Row { id, title, note, points, how_often: words.how_often(chore), average_days: chore.average_days_between(), is_skipped_if_missed: chore.is_skipped_if_missed(), due }
 }
 
 fn columns(is_organizer: Bool) -> List<data_table.Column> {
   var shown: List<data_table.Column> = [
     data_table.column("title", "Chore", cell_class: "wrap"),
     data_table.column("points", "Points"),
-    data_table.column("every_days", "How often"),
+    data_table.column("average_days", "How often", cell_class: "wrap"),
     data_table.column("due", "Next due", numeric: true),
   ]
   if is_organizer { shown.push(data_table.actions_column("Edit")) }
@@ -44,7 +53,7 @@ view ChoresScreen() at "/chores" in Shell {
   <header>
     <hgroup>
       <h1>"Chores"</h1>
-      <p>"Each one comes around again, counting from the day that it's done."</p>
+      <p>"Each one keeps to set days of the week, or counts from the day that it's done."</p>
     </hgroup>
     if @me.is_organizer {
       <button class="primary" on.click={@is_adding = true}>
@@ -57,7 +66,10 @@ view ChoresScreen() at "/chores" in Shell {
       match field {
         "title" => <div class="titled"><strong>{row.title}</strong><small>{row.note}</small></div>
         "points" => "{row.points}"
-        "every_days" => "{words.how_often(row.every_days)}"
+        "average_days" => <div class="titled">
+          <span>{row.how_often}</span>
+          if row.is_skipped_if_missed { <small>"Skipped if missed"</small> }
+        </div>
         "due" => <DueBadge due={row.due} today={@me.today}/>
         else => <button
           class="ghost icon"
