@@ -75,6 +75,12 @@ main section { border-top-color: var(--border) }
 /* Forms */
 .pair { display: grid; grid-template-columns: repeat(auto-fit, minmax(10rem, 1fr)); gap: 1rem }
 .choices { display: grid; gap: 0.75rem }
+.weekdays { display: grid; grid-template-columns: repeat(auto-fit, minmax(2.25rem, 1fr)); gap: 0.25rem }
+.weekdays label { display: flex; flex-direction: column; align-items: center; gap: 0.25rem; padding-block: 0.5rem; border: 1px solid var(--border); border-radius: 0.5rem; font-size: 0.8125rem }
+.weekdays label:has(:checked) { border-color: var(--primary); font-weight: 600 }
+.first-days { --gap: 0.375rem; display: grid; gap: var(--gap) }
+.first-days p { margin: 0 }
+.pair:has(.field-error) + .first-days:has(.warning) { display: none } /* They would say the same. */
 .apart { margin-inline-end: auto }
 .ideas { --gap: 0.375rem }
 .ideas button { border-radius: 1rem }

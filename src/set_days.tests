@@ -1,7 +1,7 @@
 // Scenes about chores that keep to set days. Each starts on Monday, March 1.
 import calls { Edit, Seen }
 import tasks
-import test_tabs { css }
+import test_tabs { BrowserTab, css }
 import time { Date }
 import server/scenarios { TestClient, kill, move_clock, start, wait }
 import ../share/chore { Chore }
@@ -115,6 +115,21 @@ test "a due date that isn't a chosen weekday is refused, naming the next that is
     last_date = Date { year: 9999, month: 12, day: 31 }
     expect edit_chore(ann, "Bins", bins => { bins.due = last_date }) fails e
       and e.message.contains("two years")
+  })
+}
+
+test "the server refuses no weekday at all, 0 weeks and 5 weeks, whatever a page sends" {
+  play(() => {
+    ann = organizer()
+    for (chosen, status) in [
+      (`{"weekdays":[],"every_weeks":2}`, 400),
+      (`{"weekdays":["monday"],"every_weeks":0}`, 400),
+      (`{"weekdays":["monday"],"every_weeks":5}`, 400),
+      (`{"weekdays":["monday"],"every_weeks":4}`, 200),
+    ] {
+      body = `{"chore":{"title":"Bins","points":2,"every_days":7,"due":"2027-03-01","set_days":?}}`
+      expect ann.post("/_calls/chores/add", body.replace("?", chosen)).status() == status
+    }
   })
 }
 
@@ -311,5 +326,118 @@ test "the button to do a chore early allows for its latest mark" with test_tabs 
     wait_until(ann, 7)
     ann.open_tab("/").click("Mark Bins done")
     expect bins_due(ann) == march(16)
+  })
+}
+
+fn start_adding_bins(ann: TestClient) -> BrowserTab {
+  tab = ann.open_tab("/chores")
+  tab.click("Add a chore")
+  tab.type("What needs doing", "Bins")
+  tab.type("Effort points", "2")
+  expect tab.attribute("After it's done", "aria-pressed") == "true"
+  tab.click("On set days")
+  tab
+}
+
+test "an organizer adds a chore on set days, after two slips, and sees its first three"
+    with test_tabs {
+  play(() => {
+    ann = organizer()
+    tab = start_adding_bins(ann)
+    tab.click("Add chore")
+    expect tab.texts(css(".field-error")) == ["Choose one or more days of the week."]
+
+    for day in ["Monday", "Thursday"] { tab.click(day) }
+    tab.type(css("dialog select"), "Every 2 weeks")
+    tab.type("Next due on", "2027-03-03")
+    expect tab.has_text(css(".first-days"), "The next is Thursday, March 4.")
+    tab.click("Add chore")
+    expect tab.has_text(css(".field-error"), "The next is Thursday, March 4.")
+
+    tab.type("Next due on", "2027-03-04")
+    expect tab.texts(css(".first-days .badge")) == ["Thu, Mar 4", "Mon, Mar 15", "Thu, Mar 18"]
+    tab.click("Add chore")
+    expect listed(ann, "Bins").chore.set_days == twice_every_other_week
+      and bins_due(ann) == march(4)
+  })
+}
+
+test "a refused date is mended by choosing its weekday, or by giving up set days" with test_tabs {
+  (target, how_often) =
+    each(("Monday", "Every Monday and Friday"), ("After it's done", "Every week"))
+  play(() => {
+    tab = start_adding_bins(organizer())
+    for step in ["Friday", "Add chore", target, "Add chore"] { tab.click(step) }
+    expect tab.texts(css("tbody td:nth-child(3)")) == [how_often]
+  })
+}
+
+test "a date at either end of the calendar doesn't break the form" with test_tabs {
+  (typed, refusal) = each(
+    ("0001-01-05", "Enter the year in full."),
+    ("1000-01-03", "Choose a date that's no more than 14 days ago."),
+    ("9999-12-31", "Choose a date within the next two years."),
+  )
+  play(() => {
+    tab = start_adding_bins(organizer())
+    tab.click("Friday")
+    tab.type("Next due on", typed)
+    tab.click("Add chore")
+    expect tab.is_visible(refusal)
+  })
+}
+
+test "an organizer switches a saved chore to set days in the form, and back" with test_tabs {
+  play(() => {
+    ann = organizer()
+    add_chore(ann, "Bins", 2, every_days: 5, due: 2)
+    (tab, original) = (ann.open_tab("/chores"), listed(ann, "Bins"))
+    for target in ["Edit Bins", "On set days", "Tuesday", "Skip to the next set day", "Save"] {
+      tab.click(target)
+    }
+
+    expect tab.is_visible("Every Tuesday") and tab.is_visible("Skipped if missed")
+    expect listed(ann, "Bins").chore.set_days == skipped_tuesdays
+
+    // Fields that have been hidden again don't stop the form, though no day is chosen in them.
+    for target in ["Edit Bins", "Tuesday", "After it's done", "Save"] { tab.click(target) }
+
+    expect listed(ann, "Bins") == original
+  })
+}
+
+test "an edit that's open when its chore is skipped goes on from the new date" with test_tabs {
+  play(() => {
+    ann = organizer()
+    add_on(ann, skipped_tuesdays)
+    wait_until(ann, 2)
+    tab = ann.open_tab("/chores")
+    tab.click("Edit Bins")
+    tab.click("It stays due until it's done")
+    wait_until(ann, 3)
+    wait(2m)
+    expect tab.value("Next due on") == "2027-03-09"
+    tab.click("Save")  // This press is stopped, to point out the new date.
+    tab.click("Save")
+    expect listed(ann, "Bins").chore.set_days == tuesdays and bins_due(ann) == march(9)
+  })
+}
+
+test "a switch that isn't saved yet stays in the form when a housemate marks the chore"
+    with test_tabs {
+  had_set_days = each(true, false)
+  play(() => {
+    (ann, bo) = (organizer(), moved_in("Bo"))
+    if had_set_days { add_on(ann, tuesdays) } else { add_chore(ann, "Bins", 2, every_days: 8) }
+    tab = ann.open_tab("/chores")
+    tab.click("Edit Bins")
+    tab.click(if had_set_days { "After it's done" } else { "On set days" })
+    if not had_set_days { tab.click("Tuesday") }
+    _ = mark_on(bo, 1)
+    wait(1m)
+    tab.click("Save")  // This press is stopped, to point out the new date.
+    tab.click("Save")
+    expect (listed(ann, "Bins").chore.set_days is none) == had_set_days
+      and bins_due(ann) == march(9)
   })
 }

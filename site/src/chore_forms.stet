@@ -6,6 +6,7 @@ import widgets/dialog
 import ../../share/chore { Chore, Interval, Points, Title }
 import ../../src/chores { ListedChore }
 import ./layout { Field }
+import ./schedule_fields { ScheduleFields }
 
 // Common chores, which fill in the form and give a new house a feel for the points.
 data Idea { key title: Title, points: Points, every_days: Interval }
@@ -46,7 +47,7 @@ pub view NewChoreDialog(today: Date, listed: [ListedChore], on.close) {
           <button type="button" class="small" on.click={fill_in(idea)}>{idea.title}</button>
         }
       </div>
-      <ChoreFields draft={edit @draft}/>
+      <ChoreFields draft={edit @draft} today={today}/>
       <footer>
         <button type="button" on.click={on.close()}>"Cancel"</button>
         <button class="primary">"Add chore"</button>
@@ -55,7 +56,7 @@ pub view NewChoreDialog(today: Date, listed: [ListedChore], on.close) {
   </dialog.Dialog>
 }
 
-pub view ChoreEditor(listed: ListedChore, on.close) {
+pub view ChoreEditor(listed: ListedChore, today: Date, on.close) {
   live decision = calls.deciding_on(listed)
   var draft = Draft.of(listed.chore)
 
@@ -79,7 +80,7 @@ pub view ChoreEditor(listed: ListedChore, on.close) {
       }
     >
       <h2>"Edit chore"</h2>
-      <ChoreFields draft={edit @draft}/>
+      <ChoreFields draft={edit @draft} today={today}/>
       <footer>
         <button type="button" class="ghost danger apart" on.click={remove()}>"Remove chore"</button>
         <button type="button" on.click={on.close()}>"Cancel"</button>
@@ -89,18 +90,15 @@ pub view ChoreEditor(listed: ListedChore, on.close) {
   </dialog.Dialog>
 }
 
-view ChoreFields(edit draft: Draft<Chore>) {
+view ChoreFields(edit draft: Draft<Chore>, today: Date) {
   <Field label="What needs doing" value={edit @draft.title} required autofocus/>
   <Field label="Note (optional)" value={edit @draft.note} placeholder="What counts as done?"/>
-  <div class="pair">
-    <Field
-      label="Effort points"
-      type="number"
-      value={edit @draft.points}
-      hint="Try one for every 5 minutes."
-      required
-    />
-    <Field label="Days until it's due again" type="number" value={edit @draft.every_days} required/>
-  </div>
-  <Field label="Next due on" type="date" value={edit @draft.due} required/>
+  <Field
+    label="Effort points"
+    type="number"
+    value={edit @draft.points}
+    hint="Try one for every 5 minutes."
+    required
+  />
+  <ScheduleFields draft={edit @draft} today={today}/>
 }

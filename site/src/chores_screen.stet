@@ -87,6 +87,6 @@ view ChoresScreen() at "/chores" in Shell {
     <NewChoreDialog today={@me.today} listed={@listed} on.close={@is_adding = false}/>
   }
   if @listed.first_where(item => item.id == @edited_id) is some(item) {
-    <ChoreEditor listed={item} on.close={@edited_id = none}/>
+    <ChoreEditor listed={item} today={@me.today} on.close={@edited_id = none}/>
   }
 }
