@@ -4,10 +4,11 @@ import calls { Seen }
 import sim
 import server/scenarios { TestClient, move_clock }
 import ../share/rota { Sharing }
+import ../share/set_days { SetDays, Weekday }
 import ../share/settings { Settings }
 import ./account { signed_in }
 import ./away { go_away, remove_first_trip }
-import ./chores { add_chore }
+import ./chores { add_chore, edit_chore }
 import ./house { elm_street, march, moved_in, organizer }
 import ./main { play }
 import ./marks { Receipt, mark_done }
@@ -19,7 +20,21 @@ with scenarios
 const names: List<Text> = ["Ann", "Bo", "Cy"]
 
 data Person { lives_here: Bool = true, trips: List<(Int, Int)> = [], days_lived: List<Int> = [1] }
-data Job { title: Text, points: Int, every_days: Int, due: Int = 1, round: Int = 0 }
+
+// Weekday 0 is Monday, and the weeks are counted from `monday` until the next edit.
+data Calendar { weekdays: List<Int>, weeks: Int, monday: Int, is_skipped: Bool }
+
+data Job {
+  title: Text,
+  points: Int,
+  every_days: Int,
+  calendar: Calendar? = none,
+  due: Int = 1,
+  round: Int = 0,
+  old_dates: List<(Int, Int)> = [],  // each round that was marked, and when it was due
+  is_edited: Bool = false,
+}
+
 data Deed { who: Int, job: Int, round: Int, day: Int, receipt: Seen<Receipt> }
 
 data Model {
@@ -67,6 +82,36 @@ test "the server accepts, refuses and hands out just what a plain model does" (
   })
 }
 
+// With just one chore, its marks, misses and edits meet far more often.
+test "a chore on set days is due just when a plain model says" (may_edit: Bool, _run: u64) {
+  set_time_limit(5m)
+  play(() => {
+    var model = Model {
+      sharing: :spread_out,
+      jobs: [Job { title: "Bins", points: 2, every_days: 3 }],
+    }
+
+    var clients = [organizer(), moved_in("Bo"), moved_in("Cy")]
+    add_chore(clients[0], "Bins", 2, every_days: 3)
+    model.reschedule(clients[0])
+
+    for _ in 0..50 {
+      who = Sim.below(3)
+      match Sim.below(if may_edit { 11 } else { 9 }) {
+        0..=2 => model.pass_days(edit clients, [1, 1, 2, 4, 13][Sim.below(5)])
+        3..=6 => model.mark(clients[who], who)
+        7 | 8 => model.take_back(clients[who], who)
+        else => model.reschedule(clients[0])
+      }
+
+      expect shown_to(clients[who]) == model.board()
+      if not may_edit {
+        expect Set.of(model.deeds.map(it => it.day)).size == model.deeds.size
+      }
+    }
+  })
+}
+
 // ## The steps, which are each taken on the server and in the model
 
 fn Model.pass_days(edit self, edit clients: [TestClient], count: Int) {
@@ -82,7 +127,38 @@ fn Model.pass_days(edit self, edit clients: [TestClient], count: Int) {
     for edit person in @people {
       if person.lives_here { person.days_lived.push(@today) }
     }
+
+    for edit job in @jobs { job.move_to(job.due, @today) }
   }
+}
+
+// Gives the first chore a new date, and usually new set days.
+fn Model.reschedule(edit self, ann: TestClient) {
+  due = @today - 14 + Sim.below(30)
+  weekday = (due - 1).floor_mod(7)
+  others = List.filled_by(Sim.below(4), _ => Sim.below(7))
+  drawn = Calendar {
+    weekdays: [0, 1, 2, 3, 4, 5, 6].filter(it => it == weekday or others.has(it)),
+    weeks: 1 + Sim.below(4),
+    monday: due - weekday,
+    is_skipped: Sim.below(2) == 0,
+  }
+
+  chosen = SetDays {
+    weekdays: drawn.weekdays.map(it => Weekday.all[it]),
+    every_weeks: drawn.weeks,
+    if_missed: if drawn.is_skipped { :skipped } else { :stays_due },
+  }
+
+  has_set_days = Sim.below(5) < 4
+  edit_chore(ann, @jobs[0].title, chore => {
+    chore.due = march(due)
+    chore.set_days = if has_set_days { some(chosen) } else { none }
+  })
+
+  @jobs[0].calendar = if has_set_days { some(drawn) } else { none }
+  @jobs[0].is_edited = true
+  @jobs[0].move_to(due, @today)
 }
 
 fn Model.add_trip(edit self, client: TestClient, who: Int) {
@@ -105,14 +181,18 @@ fn Model.remove_trip(edit self, client: TestClient, who: Int) {
 fn Model.mark(edit self, client: TestClient, who: Int) {
   at = Sim.below(@jobs.size)
   job = copy @jobs[at]
-  if not @people[who].lives_here or 2 * (job.due - @today) > job.every_days {
+  last_done = @deeds.last_where(it => it.job == at)?.day
+  if not @people[who].lives_here or 2 * (job.due - @today) > job.days_in_turn(last_done) {
     expect not is_accepted(() => { _ = mark_done(client, job.title, round: job.round) })
     return
   }
 
   receipt = mark_done(client, job.title, round: job.round)
   @deeds.push(Deed { who, job: at, round: job.round, day: @today, receipt })
-  @jobs[at] = Job { ..job, due: @today + job.every_days, round: job.round + 1 }
+  @jobs[at].old_dates.push((job.round, job.due))
+  @jobs[at].round += 1
+  earliest = if job.calendar is none { @today + job.every_days } else { max(@today, job.due) + 1 }
+  @jobs[at].move_to(earliest, @today)
 }
 
 fn Model.take_back(edit self, client: TestClient, who: Int) {
@@ -124,10 +204,18 @@ fn Model.take_back(edit self, client: TestClient, who: Int) {
   if not is_allowed { return }
 
   _ = @deeds.remove(at)
-  if @deeds[at..].all(later => later.job != deed.job) { @jobs[deed.job].round = deed.round }
+  last_left = @deeds.last_where(it => it.job == deed.job)
+  edit job = @jobs[deed.job]
+  if @deeds[at..].all(later => later.job != deed.job) {
+    job.round = deed.round
+    kept = job.old_dates.count(((round, _)) => round <= (last_left?.round else -1))
+    job.move_to(job.old_dates[kept].1, @today)
+    job.old_dates.truncate(kept)
+  }
 
-  last_done = @deeds.last_where(it => it.job == deed.job)?.day
-  @jobs[deed.job].due = if last_done is some(day) { day + @jobs[deed.job].every_days } else { 1 }
+  if not job.is_edited {
+    expect job.due == if last_left is some(last) { last.day + job.every_days } else { 1 }
+  }
 }
 
 // Ann is the only organizer, so she stays.
@@ -155,7 +243,26 @@ fn is_accepted(call: fn() fails calls.CallError) -> Bool {
   true
 }
 
-// ## The board, as a line for each housemate and then one for each chore that's due
+// ## Set days
+
+fn Calendar.has(self, day: Int) -> Bool { @weekdays.has((day - @monday).floor_mod(7 * @weeks)) }
+
+// Makes the chore due on that day, or as soon after it as it may be.
+fn Job.move_to(edit self, day: Int, today: Int) {
+  @due = day
+  calendar = @calendar else return
+  while not calendar.has(@due) or (calendar.is_skipped and @due < today) { @due += 1 }
+}
+
+// It can be done early by half of these.
+fn Job.days_in_turn(self, last_done: Int?) -> Int {
+  calendar = @calendar else return @every_days
+  var since = @due - 1
+  while not calendar.has(since) and last_done != since { since -= 1 }
+  @due - since
+}
+
+// ## The board, as a line for each housemate and then one for each chore
 
 fn shown_to(client: TestClient) -> List<Text> {
   board = client.send(Server.board.today())
@@ -163,6 +270,7 @@ fn shown_to(client: TestClient) -> List<Text> {
     + board.due.map(
       it => "{it.turn.chore.title} {it.turn.chore.due} {it.person()?.name else "waits"}"
     )
+    + board.coming.map(it => "{it.chore.title} {it.chore.due}")
 }
 
 fn Model.board(self) -> List<Text> {
@@ -181,7 +289,8 @@ fn Model.board(self) -> List<Text> {
     if @sharing is :spread_out and taker is some(who) { points[who] += job.points }
   }
 
-  lines
+  coming = @jobs.filter(it => it.due > @today).sorted_by(it => it.due)
+  lines + coming.map(job => "{job.title} {march(job.due)}")
 }
 
 fn Person.is_away(self, day: Int) -> Bool { @trips.any(((first, last)) => first <= day <= last) }
