@@ -33,7 +33,12 @@ export query today(user: User, now: Now, db: State) -> Board {
   claim if succeeds and db.house is some(saved) {
     identical(
       result.due,
-      rota.hand_out(open_turns(db, result.today), result.everyone, result.today, saved.settings.sharing),
+      rota.hand_out(
+        open_turns(db, result.today),
+        result.everyone,
+        result.today,
+        saved.settings.sharing,
+      ),
     )
   }
 
@@ -69,15 +74,18 @@ export query today(user: User, now: Now, db: State) -> Board {
 }
 
 fn open_turns(db: State, date: Date) -> List<Turn> {
-  db.chores.all()
-    .to_list()
-    .map(((id, saved)) => chores.open_turn(db, id, saved, date))
+  db.chores.all().to_list().map(((id, saved)) => chores.open_turn(db, id, saved, date))
 }
 
 // Each saved chore is either due or coming, and both lists are in order.
 spec fn has_the_saved_chores(db: State, board: Board) -> Bool {
-  saved = db.chores.entries()
-    .map(((id, row)) => Turn { chore_id: id, round: row.round, chore: row.chore.as_of(board.today), last_done: db.last_done(id, row.round) })
+  saved = db.chores.entries().map(((id, row)) => Turn {
+    chore_id: id,
+    round: row.round,
+    chore: row.chore.as_of(board.today),
+    last_done: db.last_done(id, row.round),
+  })
+
   is_permutation(board.due.map(it => it.turn), saved.filter(turn => turn.chore.due <= board.today))
     and is_permutation(board.coming, saved.filter(turn => turn.chore.due > board.today))
     and rota.are_in_order(board.due)

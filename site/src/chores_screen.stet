@@ -26,7 +26,16 @@ Row is fields.Fields
 
 fn Row.new(id: Str, chore: Chore) -> Row {
   Chore { title, note, points, every_days: _, due, set_days: _ } = chore
-  Row { id, title, note, points, how_often: words.how_often(chore), average_days: chore.average_days_between(), is_skipped_if_missed: chore.is_skipped_if_missed(), due }
+  Row {
+    id,
+    title,
+    note,
+    points,
+    how_often: words.how_often(chore),
+    average_days: chore.average_days_between(),
+    is_skipped_if_missed: chore.is_skipped_if_missed(),
+    due,
+  }
 }
 
 fn columns(is_organizer: Bool) -> List<data_table.Column> {

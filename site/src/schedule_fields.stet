@@ -22,8 +22,16 @@ pub view ScheduleFields(edit draft: Draft<Chore>, today: Date) {
   <fieldset>
     <legend>"When it comes around"</legend>
     <div class="segmented">
-      <button type="button" aria-pressed={not @has_set_days} on.click={@draft.set_days.switch(false)}>"After it's done"</button>
-      <button type="button" aria-pressed={@has_set_days} on.click={choose_set_days()}>"On set days"</button>
+      <button
+        type="button"
+        aria-pressed={not @has_set_days}
+        on.click={@draft.set_days.switch(false)}
+      >
+        "After it's done"
+      </button>
+      <button type="button" aria-pressed={@has_set_days} on.click={choose_set_days()}>
+        "On set days"
+      </button>
     </div>
   </fieldset>
   if @has_set_days { <WeekdaysField chosen={edit @draft.set_days.weekdays}/> }
@@ -33,12 +41,19 @@ pub view ScheduleFields(edit draft: Draft<Chore>, today: Date) {
         <label>
           "How often"
           <select value={edit @draft.set_days.every_weeks}>
-            for weeks in 1..=4 { <option value="{weeks}">{words.interval(7 * weeks)}</option> }
+            for weeks in 1..=4 {
+              <option value="{weeks}">{words.interval(7 * weeks)}</option>
+            }
           </select>
         </label>
       </div>
     } else {
-      <Field label="Days until it's due again" type="number" value={edit @draft.every_days} required/>
+      <Field
+        label="Days until it's due again"
+        type="number"
+        value={edit @draft.every_days}
+        required
+      />
     }
     <Field label="Next due on" type="date" value={edit @draft.due} required/>
   </div>
@@ -60,7 +75,12 @@ view WeekdaysField(edit chosen: Draft<Weekdays>) {
     <div class="weekdays">
       for weekday in Weekday.all {
         <label>
-          <input type="checkbox" value={weekday.name} aria-label={weekday.label} checked={edit @chosen}/>
+          <input
+            type="checkbox"
+            value={weekday.name}
+            aria-label={weekday.label}
+            checked={edit @chosen}
+          />
           {weekday.label.first_bytes(3)}
         </label>
       }
@@ -88,7 +108,11 @@ view FirstDays(chosen: SetDays, due: Date, today: Date) {
 view MissedField(edit chosen: Draft<IfMissed>) {
   <fieldset class="choices">
     <legend>"If it's missed"</legend>
-    <label><input type="radio" value="stays_due" checked={edit @chosen}/>"It stays due until it's done"</label>
-    <label><input type="radio" value="skipped" checked={edit @chosen}/>"Skip to the next set day"</label>
+    <label>
+      <input type="radio" value="stays_due" checked={edit @chosen}/>"It stays due until it's done"
+    </label>
+    <label>
+      <input type="radio" value="skipped" checked={edit @chosen}/>"Skip to the next set day"
+    </label>
   </fieldset>
 }
