@@ -30,7 +30,9 @@ pub fn Chore.can_be_due_on(self, day: Date) -> Bool { @set_days?.has(day, @due) 
 // Returns `start`, unless the chore has set days and that isn't one of them.
 pub fn Chore.first_due_from(self, start: Date) -> Date {
   claim start <= result and @can_be_due_on(result)
-  claim every day: Date { if start <= day and @can_be_due_on(day) { result <= day } }
+  claim every day: Date {
+    if start <= day and @can_be_due_on(day) { result <= day }
+  }
 
   @set_days?.first_from(start, @due) else start
 }
@@ -45,6 +47,8 @@ pub fn Chore.as_of(self, today: Date) -> Chore {
   } else {
     result.due == @due
   }
+
+  claim every day: Date { result.can_be_due_on(day) == @can_be_due_on(day) }
 
   is_skipped = @is_skipped_if_missed() and @due < today
   Chore { ..self, due: if is_skipped { @first_due_from(today) } else { @due } }
@@ -74,9 +78,14 @@ pub fn Chore.can_be_done(self, today: Date, last_done: Date?) -> Bool {
   spec twice_early = 2 * time.days_between(today, @due)
   claim if @set_days is none { result == (twice_early <= @every_days) }
   claim if @set_days is some(chosen) and today < @due {
-    result == (twice_early <= time.days_between(chosen.last_before(@due), @due)
-      and if last_done is some(day) { twice_early <= time.days_between(day, @due) })
+    result
+      == (twice_early <= time.days_between(chosen.last_before(@due), @due)
+        and if last_done is some(day) { twice_early <= time.days_between(day, @due) })
   }
+
+  // A chore that has just been done can't be done again that day.
+  claim if @set_days is none and time.days_between(today, @due) == @every_days { not result }
+  claim if @set_days is not none and last_done == today and today < @due { not result }
 
   // Nobody is handed a chore that they can't mark done.
   claim if @due <= today { result }
@@ -84,11 +93,6 @@ pub fn Chore.can_be_done(self, today: Date, last_done: Date?) -> Bool {
   if @due <= today { return true }
   early = time.days_between(today, @due)
   chosen = @set_days else return early <= @every_days / 2
-  previous = chosen.last_before(@due)
-  early <= time.days_between(max(previous, last_done else previous), @due) / 2
-}
-
-// A chore that has just been done can't be done again that day.
-pub proof fn is_done_once_a_day(chore: Chore, today: Date) {
-  claim not Chore { ..chore, due: chore.due_after_done(today) }.can_be_done(today, today)
+  if last_done is some(day) and early > time.days_between(day, @due) / 2 { return false }
+  early <= time.days_between(chosen.last_before(@due), @due) / 2
 }

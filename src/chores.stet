@@ -12,9 +12,16 @@ import ./state { SavedChore, State }
 pub data ListedChore { key id: Text, chore: Chore }
 
 export query list(user: User, now: Now, db: State) -> List<ListedChore> {
+  spec saved = db.chores.entries()
+  claim if succeeds {
+    result.size == saved.size and every at, item in result {
+      item.id == saved[at].0 and item.chore == saved[at].1.chore.as_of(db.today(now))
+    }
+  }
+
   _ = access.viewer(db, user)
   today = db.today(now)
-  db.chores.all().map(row => ListedChore { id: row.key(), chore: row.value().chore.as_of(today) })
+  db.chores.all().to_list().map(((id, row)) => ListedChore { id, chore: row.chore.as_of(today) })
 }
 
 export mutation add(user: User, edit db: State, edit tx: Tx, chore: Chore) -> Text {

@@ -34,6 +34,13 @@ export mutation add(user: User, now: Now, edit db: State, seen: Seen<Turn>) -> R
     db.points.row(user.id) == ((old db).points.row(user.id) else 0) + seen.value.chore.points
   }
 
+  // Nobody can then mark that chore again the same day, whatever they send. Rounds start from 0.
+  claim if succeeds and seen.value.round >= 0 {
+    every again: Turn {
+      if again.chore_id == seen.value.chore_id { not is_open(db, again, (old db).today(now)) }
+    }
+  }
+
   (viewer, today, id) = (access.viewer(db, user), db.today(now), seen.value.chore_id)
   turn = chores.open_turn(db, id, chores.find(db, id), today)
   Turn { chore, round, .. } = turn
@@ -53,6 +60,8 @@ export mutation add(user: User, now: Now, edit db: State, seen: Seen<Turn>) -> R
   }
 
   next = Chore { ..chore, due: chore.due_after_done(today) }
+  prove next.as_of(today) == next
+  prove not next.can_be_done(today, today)
   db.marks.insert((id, round), mark)
   db.points.put(viewer.id, db.points_of(viewer.id) + chore.points)
   db.chores.put(id, SavedChore { chore: next, round: round + 1 })
