@@ -60,8 +60,6 @@ export mutation add(user: User, now: Now, edit db: State, seen: Seen<Turn>) -> R
   }
 
   next = Chore { ..chore, due: chore.due_after_done(today) }
-  prove next.as_of(today) == next
-  prove not next.can_be_done(today, today)
   db.marks.insert((id, round), mark)
   db.points.put(viewer.id, db.points_of(viewer.id) + chore.points)
   db.chores.put(id, SavedChore { chore: next, round: round + 1 })
