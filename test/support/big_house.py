@@ -55,8 +55,14 @@ def fill_house():
     call("house/set_up", my_name="Ann", house=dict(name="Manor", zone="UTC", sharing="spread_out"))
     today = datetime.date.fromisoformat(call("house/me")["today"])
     for number in range(CHORES):
-        due = str(today - datetime.timedelta(number % 10))
-        call("chores/add", chore=dict(title=f"Room {number}", points=3, every_days=7, due=due))
+        due = today - datetime.timedelta(number % 10)
+        chore = dict(title=f"Room {number}", points=3, every_days=7, due=str(due))
+        call("chores/add", chore=chore)
+
+        # These have the furthest to skip, so none of them is due.
+        missed = due - datetime.timedelta(1)
+        days = dict(weekdays=[f"{missed:%A}".lower()], every_weeks=4, if_missed="skipped")
+        call("chores/add", chore=chore | dict(title=f"Bin {number}", due=str(missed), set_days=days))
     for number in range(TRIPS):
         day = str(today + datetime.timedelta(2 + 2 * number))
         call("away/add", trip=dict(days=dict(first=day, last=day)))
@@ -72,4 +78,5 @@ with tempfile.TemporaryDirectory() as folder:
     with server(f"{folder}/data"):
         board = call("board/today")
         assert len(board["due"]) == CHORES - 1
+        assert len(board["coming"]) == CHORES + 1
         assert [person["earned"] for person in board["everyone"]] == [3]
