@@ -26,6 +26,11 @@ pub type IfMissed = stays_due | skipped
 pub data SetDays { weekdays: Weekdays, every_weeks: Weeks = 1, if_missed: IfMissed = :stays_due }
 
 pub fn SetDays.has(self, day: Date, due: Date) -> Bool {
+  // The other claims all rest on this, so it's said a second way.
+  spec since_monday = time.days_between(due, day) + due.weekday() - 1
+  claim result
+    == any weekday in @weekdays { since_monday.floor_mod(7 * @every_weeks) == Int(weekday) }
+
   @weekdays.has(weekday_of(day)) and (week_of(day) - week_of(due)) % @every_weeks == 0
 }
 
