@@ -1,7 +1,7 @@
 # Notes
 
 ## Open questions for the owner
-None.
+- **Should a refused weekday name a date that can be entered?** It names the next chosen weekday after the date that was typed, as the ticket says. If a chore is weeks late when its days are changed, that can be more than 14 days ago, and is then refused as too old. We could name the first one that's within reach.
 
 ## Rules that must always hold
 Who may see and do what:

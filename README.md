@@ -1,27 +1,34 @@
 # Fair Share
 
-A chore list for one shared house. Each due chore goes to whoever is home and has earned the fewest points per day at home, and everyone can see the figures. An organizer lists the chores and invites the housemates, who mark chores done and enter their days away. NOTES.md has the rules in full.
+A chore list for one shared house. Each due chore goes to whoever is home and has earned the fewest points per day at home, and everyone can see the figures. An organizer lists the chores and invites the housemates, who mark chores done and enter their days away. A chore either counts from the day that it's done, or keeps to set days of the week, and can then be skipped if it's missed. NOTES.md has the rules in full.
 
     ADMIN_EMAIL=you@example.com ADMIN_PASSWORD=a-long-password stet run --watch
 
 Open http://127.0.0.1:8081, sign in with those two settings, and set up the house. The server starts without them too, but has no organizer until it's given them. `stet run` prints each invitation's link in the terminal, while a built server needs the mail settings below, or SMTP=log. `stet run` and the tests need Node 22.15 or later.
 
 ## What's proved, and what's tested
-`stet prove --thorough` proves the three lists below. Each proof is about calls that don't panic, and takes the word of Stet's libraries for what's stored and who is signed in.
+`stet prove --thorough` proves the four lists below. Each proof is about calls that don't panic, and takes the word of Stet's libraries for what's stored and who is signed in.
+
+**Set days** (share/set_days.stet, share/chore.stet, src/chores.stet):
+- A chore's set days are just its chosen weekdays, in every so many weeks, counted both ways from the Monday of its due date's week.
+- If it's skipped when missed, and its saved date has passed, it's due on the first set day from today on. Any other chore is due on its saved date. The chore list has each saved chore with that date, and that's the due date in the lists below.
 
 **Today's board,** as the server returns it from the saved chores, trips, moves and points (src/board.stet, src/facts.stet):
 - It has figures for just those who live here, once each, with their own points. The Figures screen is sent the same ones.
 - Someone is away exactly when one of their trips, or a gap between moving out and back in, covers today. Their days at home are exactly the days from moving in until today that none of those covers.
-- Each chore that's due appears exactly once, however late it is, with the longest overdue first and then the biggest. All the others are listed as coming, soonest first.
+- Each chore that's due appears exactly once, however late it is, with the longest overdue first and then the biggest. All the others are listed as coming, soonest first. One that's skipped if missed is never overdue.
 - Each goes to someone who lives here and isn't away, and nobody at home has fewer points per day at home. A tie goes to whoever has more days at home, and then to the lowest id. A chore only waits if nobody is home.
 - The figures that come with a chore are the ones that it was chosen by. In a house that spreads chores out, they add just the points of the earlier chores that each person took. Otherwise they add nothing.
 - Once the house is set up, every housemate gets a board, and any two who ask at the same moment get the same choices and figures.
 - The function that puts people in line for the screens loses nobody, orders them by the same rule with those away last, and starts with whoever is chosen.
 
 **Every change that the server can save** (src/state.stet, src/rules.stet), which is also checked as it's made:
-- Each time that a chore comes around, it holds at most one mark, so only one housemate has its points. It can't be marked more than half of its days early, and is next due counting from the day that it's done.
+- Each time that a chore comes around, it holds at most one mark, so only one housemate has its points.
+- A chore with no set days can't be marked more than half of its days early, and is next due counting from the day that it's done.
+- A chore on set days can't be marked early by more than half of the days to its due date from the set day before, or from its latest mark if that's later. It's next due on the first set day after both today and its due date.
+- Such a chore is always due on a chosen weekday. Marking it, or taking that back, never changes its set days or moves it into the other weeks.
 - You only earn points for yourself, and just what the chore is worth. Your total is the sum of your marks.
-- A mark keeps its chore's title and due date. Taking back a chore's latest mark restores that date, even if an organizer has set another since, and taking back an earlier one passes the date on to the chore's next mark, without opening a round again. A mark changes in no other way.
+- A mark keeps its chore's title and due date. Taking back a chore's latest mark restores that date, even if an organizer has set another since, or the first set day after it if it's no longer one. Taking back an earlier one passes the date on to the chore's next mark, without opening a round again. A mark changes in no other way.
 - Only you or an organizer can take back your mark, and only you can change your trips. Either takes living here, and neither can be changed for a day that's more than 14 days before today.
 - A trip that's given a day before today is saved as entered late today, and no other becomes late. An edit keeps that date just if the trip still begins before it.
 - Once the house is set up, no change sets its date back, not even a new time zone.
@@ -31,24 +38,27 @@ Open http://127.0.0.1:8081, sign in with those two settings, and set up the hous
 **Who is answered, and who is refused** (src/privacy.stet, src/access.stet, src/marks.stet):
 - Someone who doesn't live here is refused the board, the figures, the chores, the trips and the history, in the same words whatever is saved. Of what's saved, `house.me` tells them only the settings and their own name. A new query is only tested until it's listed in src/privacy.stet.
 - The two functions that list the accounts and give permission to change them refuse an organizer who doesn't live here. The compiler checks that the library's calls for those are made nowhere else, and that, apart from the rules, only one function can read a saved trip.
-- A housemate's mark is accepted, and earns its points, just when the chore is as they saw it, its round has no mark, and it isn't too soon.
+- A housemate's mark is accepted, and earns its points, just when the chore is as they saw it, its round has no mark, and it isn't too soon. That leaves a chore which nobody can mark again that day, given that its rounds count from 0.
 
 The rest is only tested, by `stet test --thorough --scripts`, which also compares the server with a plain model of the house (src/model.tests). That includes:
 - Working out today's date from the house's time zone. The proofs take that date as given, and setting the server's clock back reopens settled days.
-- That after several marks are taken back, in any order, the chore is due counting from the last that's left. Only each step is proved.
+- That after several marks are taken back, in any order, the chore is due as if they hadn't been made. Only each step is proved.
+- That, unless it's edited, a chore never holds two marks from one day, even when marks are taken back in between.
+- That an edit starts from the date that's shown, and that editing a title, a note or points doesn't move a chore.
+- That the search for a set day always ends.
 - That the lowest id belongs to whoever was invited first.
 - That the other changes which should be allowed are accepted, and save what was asked for, and what each refusal says.
 - That trips don't overlap, dates are within reach, and titles and names aren't repeated.
-- What's in the history, the chore list and the calendar of trips.
+- What's in the history and the calendar of trips.
 - That visitors are refused, that someone who is moved out loses their role and can't sign in or be given one until they're let back in, and that a refused change gives away no trip or email address.
 - Everything on the screens, and what happens with races, lost replies and restarts.
 
 ## Finding your way
-- share/ has the plain types and the arithmetic. Start with rota.stet, standing.stet and days.stet.
+- share/ has the plain types and the arithmetic. Start with rota.stet, standing.stet, days.stet and chore.stet.
 - src/ is the server. state.stet has what's saved and the rules for changing it, and access.stet says who may see and do what. facts.stet and privacy.stet are only for the proofs.
 - site/ is the page, which starts in site/src/app.stet.
 
-The page uses Stet's look, data tables, dialogs, toasts, menus, tooltips and combobox. The calendar and the bars are drawings and not tables, so they're plain CSS. Today's chores, the trips and the people are lists with nothing to sort by, so they leave out extra/data_table. The screens are links and not widgets/tabs, so that each has an address.
+The page uses Stet's look, data tables, dialogs, toasts, menus, tooltips and combobox. The calendar and the bars are drawings and not tables, so they're plain CSS. Today's chores, the trips and the people are lists with nothing to sort by, so they leave out extra/data_table. The screens are links and not widgets/tabs, so that each has an address. A chore's weekdays are checkboxes and not the combobox's MultiSelect, since all seven fit on a phone and need no typing.
 
 ## Putting it online
 For a hosting service, run `stet release --verify --target x86_64-linux-gnu` and then `stet deploy docker`, which adds a Dockerfile and out/backup. Ship everything in out/, and give it these settings. `stet doc DEPLOY BACKUPS` has the rest.
