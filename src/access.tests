@@ -1,9 +1,11 @@
 import server/access_test { Customer }
 import server/scenarios { anonymous }
 import server/two_worlds
+import ../share/chore { Chore }
+import ../share/set_days { SetDays, Weekday }
 import ./account { signed_in }
 import ./away { go_away, in_march }
-import ./chores { add_chore }
+import ./chores { add_chore, edit_chore }
 import ./house { moved_in, march, organizer }
 import ./main { play }
 import ./marks { mark_done }
@@ -79,6 +81,17 @@ fn set_up_people(name: Str) -> Customer {
   _ = mark_done(member, "Feed the {name}")
   _ = member.send(Server.marks.history(march(1).year_month()))
   go_away(member, 3, 5)
+  all_week = SetDays { weekdays: Weekday.all, if_missed: :skipped }
+  walk = Chore {
+    title: "Walk the {name}",
+    points: 2,
+    every_days: 1,
+    due: march(1),
+    set_days: all_week,
+  }
+
+  _ = ann.send(Server.chores.add(walk))
+  edit_chore(ann, walk.title, it => { it.set_days = SetDays { ..all_week, every_weeks: 2 } })
   signed_out = invited("old-{name}")
   expect signed_out.post("/_calls/sign_out", "").status() == 204
   Customer {
