@@ -1,7 +1,7 @@
 # Notes
 
 ## Open questions for the owner
-- **Should a refused weekday name a date that can be entered?** It names the next chosen weekday after the date that was typed, as the ticket says. If a chore is weeks late when its days are changed, that can be more than 14 days ago, and is then refused as too old. We could name the first one that's within reach.
+- **Should an edit let a chore be marked for yesterday twice?** The ticket offers "I did it yesterday" for any chore that's due, but a daily one that was marked yesterday is due today, and no chore may hold two marks from one day. So it's refused whenever the chore has a mark dated yesterday. That rule would allow a second after an organizer's edit, but we refuse it then too.
 
 ## Rules that must always hold
 Who may see and do what:
@@ -17,12 +17,13 @@ Handing out chores:
 - Days away never count as days at home.
 - A neglected chore appears only once, however late it is.
 - A chore on set days is only ever due on one of them, whatever is marked, missed, taken back or edited.
-- A chore that's skipped if missed is never overdue, and skipping changes nobody's points.
+- A chore that's skipped if missed is never overdue, whatever is marked or taken back, and skipping changes nobody's points.
 - Everyone sees the same choices, and the figures behind them.
 
 Points:
 - If two housemates mark the same chore done at once, only one gets the points.
-- Unless an organizer edits it, no chore holds two marks made on the same day.
+- Unless an organizer edits it, no chore holds two marks made on the same day. A mark for yesterday counts as made yesterday.
+- Everyone who lives here can tell which marks were entered a day late, and no other mark is shown that way.
 - You only earn points for yourself, and you get just what the chore was worth when you did it.
 - Your points are the sum of the chores that you've done.
 - Only an organizer can add or remove a chore, or change what it's worth, how often it comes around, its set days or whether it's skipped.
@@ -53,9 +54,18 @@ Points:
 
 Chores on set days:
 - Set days are one or more weekdays, every 1 to 4 weeks. Weeks run Monday to Sunday, and are counted, forward and back, from the week of the chore's due date.
-- A due date that isn't a chosen weekday is refused. The refusal names the next date that is one, in whichever week, since the weeks would be counted from that date.
+- A due date that isn't a chosen weekday is refused. The refusal names the next date that is one and can be entered, in whichever week, since the weeks would be counted from that date. If that would be over two years ahead, it says so instead.
 - Once it's done, the chore is next due on the first set day after both today and the date that it was due. It pays once, however many set days were missed.
 - It can be done early by up to half, rounded down, of the days to its due date from the later of two days: the set day before that date, and the day of its latest mark that hasn't been taken back. That includes a mark from before it had set days.
 - If it's missed, it stays due and shows how late it is, unless the organizer has chosen to skip it. Then, whenever its due date is past, even one that was just entered, it's due on the first set day from today on. Every screen shows that date, and any edit starts from it.
 - If taking back a mark returns a date that's no longer a set day, the chore gets the first set day after it. Skipping then applies.
 - The chore list gives set days in words, says which chores are skipped if missed, and sorts "How often" by the average days between turns. The form shows the first three set days from the due date on.
+- A chore on all seven weekdays of every week reads "Every day". On the Today screen, a due chore that's skipped if missed says so.
+
+"I did it yesterday":
+- It's offered on the Today screen for a chore that's due or late, or whose turn yesterday was missed and skipped, unless the chore has a mark dated yesterday. Such a skipped chore is listed however many others are coming up. Nobody can go back further than yesterday, by the house's date.
+- The mark counts as made yesterday. The next due date and the 14 days for taking it back count from then. The history lists it under that date as "Entered a day late", and "Done today" leaves it out.
+- It earns what the chore is worth when it's entered, even for someone who was away yesterday or hadn't moved in. The limit on being early doesn't stop it, if the chore is due today.
+- If yesterday's turn was skipped, the mark is for that turn, and the chore stays due when it was, even if that's today. The turn can still be marked after today's has been, or after an edit. If an edit has made the chore late, it's marked like any late chore.
+- A mark for a skipped turn counts as earlier than today's, whichever was entered first. So taking back today's makes the chore due again.
+- A turn whose mark is taken back counts as skipped only if the chore had no later mark by then, or the turn was skipped before it was marked.
