@@ -1,6 +1,7 @@
 // How the screens put numbers and dates into words.
 import time { Date }
 import ./chore { Chore }
+import ./days { last_settled_day, max_days_ahead }
 import ./set_days { SetDays, Weekday, weekday_of }
 
 pub fn points(count: Int) -> Text { count.with_noun("point", "points") }
@@ -34,9 +35,14 @@ pub fn when_due(due: Date, today: Date) -> Text {
 }
 
 // The weeks would be counted from whichever date is entered, so the next that fits is in any week.
-pub fn wrong_weekday(chosen: SetDays, due: Date) -> Text {
-  next = SetDays { ..chosen, every_weeks: 1 }.first_after(due, due)
-  named = "{weekday_of(next).label}, {time.month_names[next.month - 1]} {next.day}"
+pub fn wrong_weekday(chosen: SetDays, due: Date, today: Date) -> Text {
+  next = SetDays { ..chosen, every_weeks: 1 }.first_after(max(due, last_settled_day(today)), due)
+  named: Text = if time.days_between(today, next) > max_days_ahead {
+    "more than two years ahead"
+  } else {
+    "{weekday_of(next).label}, {time.month_names[next.month - 1]} {next.day}"
+  }
+
   "That's a {weekday_of(due).label}, which isn't one of the chosen days. The next is {named}."
 }
 

@@ -26,10 +26,10 @@ export query list(user: User, now: Now, db: State) -> List<ListedChore> {
 
 export mutation add(user: User, edit db: State, edit tx: Tx, chore: Chore) -> Text {
   access.check_organizer(db, user)
-  id = tx.new_id()
+  (id, today) = (tx.new_id(), db.today(tx.now))
   check_title(db, id, chore.title)
-  dates.check_in_reach(chore.due, db.today(tx.now))
-  check_weekday(chore)
+  dates.check_in_reach(chore.due, today)
+  check_weekday(chore, today)
   db.chores.insert(id, SavedChore { chore })
   id
 }
@@ -49,7 +49,7 @@ export mutation change(
 
   // A long-neglected chore may keep its date.
   if chore.due != shown.due { dates.check_in_reach(chore.due, today) }
-  check_weekday(chore)
+  check_weekday(chore, today)
   db.chores.put(id, SavedChore { ..saved, chore })
   chore.as_of(today)
 }
@@ -70,9 +70,9 @@ pub fn open_turn(db: State, id: Str, saved: SavedChore, today: Date) -> Turn {
   Turn { chore_id: id, round, chore: chore.as_of(today), last_done: db.last_done(id, round) }
 }
 
-fn check_weekday(chore: Chore) {
+fn check_weekday(chore: Chore, today: Date) {
   if chore.set_days is some(chosen) and not chore.can_be_due_on(chore.due) {
-    fail calls.invalid(words.wrong_weekday(chosen, chore.due), field: "due")
+    fail calls.invalid(words.wrong_weekday(chosen, chore.due, today), field: "due")
   }
 }
 

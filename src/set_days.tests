@@ -118,6 +118,35 @@ test "a due date that isn't a chosen weekday is refused, naming the next that is
   })
 }
 
+test "a refused weekday names the next that isn't too long ago to enter" with test_tabs {
+  (today, named) = each((29, 19), (33, 19), (34, 26))
+  play(() => {
+    (ann, fridays) = (organizer(), SetDays { weekdays: [:friday] })
+    add_on(ann, tuesdays)
+    wait_until(ann, today)
+    (again, advice) = (signed_in("Ann"), "The next is Friday, March {named}.")
+    expect change_days(again, fridays, 2) fails e and e.message.ends_with(advice)
+
+    tab = again.open_tab("/chores")
+    for target in ["Edit Bins", "Friday", "Tuesday"] { tab.click(target) }
+    expect tab.has_text(css(".first-days"), advice)
+
+    change_days(again, fridays, named)
+    expect bins_due(again) == march(named)
+  })
+}
+
+test "a refused weekday says so if the next is over two years ahead" {
+  play(() => {
+    (ann, last_in_reach) = (organizer(), 732)  // Thursday, March 1, 2029
+    expect add_on(ann, every_other_friday, due: last_in_reach - 1) fails e
+      and e.message.ends_with("The next is more than two years ahead.")
+    expect add_on(ann, twice_every_other_week, due: last_in_reach - 1) fails e
+      and e.message.ends_with("The next is Thursday, March 1.")
+    add_on(ann, twice_every_other_week, due: last_in_reach)
+  })
+}
+
 test "the server refuses no weekday at all, 0 weeks and 5 weeks, whatever a page sends" {
   play(() => {
     ann = organizer()

@@ -93,7 +93,7 @@ view FirstDays(chosen: SetDays, due: Date, today: Date) {
   if time.days_between(today, due) > days.max_days_ahead {
     <p class="warning">"That's more than two years away."</p>
   } else if not chosen.has(due, due) {
-    <p class="warning">{words.wrong_weekday(chosen, due)}</p>
+    <p class="warning">{words.wrong_weekday(chosen, due, today)}</p>
   } else {
     second = chosen.first_after(due, due)
     <p>"First three set days"</p>
