@@ -9,6 +9,7 @@ pub fn days(count: Int) -> Text { count.with_noun("day", "days") }
 
 pub fn how_often(chore: Chore) -> Text {
   chosen = chore.set_days else return interval(chore.every_days)
+  if chosen.weekdays.size == 7 and chosen.every_weeks == 1 { return interval(1) }
   var names = Weekday.all.filter(day => chosen.weekdays.has(day)).map(day => day.label)
   last = names.pop() else panic("at least one weekday is chosen")
   listed: Text = if names.is_empty() { last } else { "{names.join(", ")} and {last}" }

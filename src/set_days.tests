@@ -5,7 +5,7 @@ import test_tabs { BrowserTab, css }
 import time { Date }
 import server/scenarios { TestClient, kill, move_clock, start, wait }
 import ../share/chore { Chore }
-import ../share/set_days { SetDays }
+import ../share/set_days { SetDays, Weekday }
 import ./account { signed_in }
 import ./away { go_away }
 import ./board
@@ -324,6 +324,32 @@ test "the list gives set days in words, and sorts by the average days between tu
       "Every 2 weeks on Friday",
       "Skipped if missed",
     ]
+  })
+}
+
+test "only all seven weekdays of every week are listed as every day" with test_tabs {
+  play(() => {
+    ann = organizer()
+    add_on(ann, SetDays { weekdays: Weekday.all }, due: 1, title: "Cat")
+    add_on(ann, SetDays { weekdays: Weekday.all[..6] }, due: 2, title: "Mail")
+    add_on(ann, SetDays { weekdays: Weekday.all, every_weeks: 2 }, due: 3, title: "Dog")
+    expect ann.open_tab("/chores").texts(css("tbody td:nth-child(3)")) == [
+      "Every day",
+      "Every Monday, Tuesday, Wednesday, Thursday, Friday and Saturday",
+      "Every 2 weeks on Monday, Tuesday, Wednesday, Thursday, Friday, Saturday and Sunday",
+    ]
+  })
+}
+
+test "the Today screen says which due chores are skipped if missed" with test_tabs {
+  play(() => {
+    ann = organizer()
+    add_chore(ann, "Bathroom", 6, due: 2)
+    add_on(ann, skipped_tuesdays)
+    add_on(ann, tuesdays, title: "Stairs")
+    wait_until(ann, 2)
+    expect ann.open_tab("/").texts(css(".handout .titled :is(h2, small)"))
+      == ["Bathroom", "6 points", "Bins", "2 points", "Skipped if missed", "Stairs", "2 points"]
   })
 }
 

@@ -23,6 +23,7 @@ pub view HandoutCard(handout: Handout, my_id: Str, today: Date) {
         <DueBadge due={@details.due} today={today}/>
       </div>
       <small>{summary(@details)}</small>
+      if @details.is_skipped_if_missed() { <small>"Skipped if missed"</small> }
     </div>
     <DoneButton turn={handout.turn} class.primary={@is_mine}>
       <Icon name={icons.check}/>
