@@ -66,6 +66,13 @@ pub fn Chore.due_after_done(self, today: Date) -> Date {
   chosen.first_after(max(today, @due), @due)
 }
 
+// The day that a mark is for. There's no way to ask for an earlier one.
+pub type DoneOn = today | yesterday
+
+pub fn DoneOn.date(self, today: Date) -> Date {
+  if self is :today { today } else { days.after(today, -1) }
+}
+
 // One time that a chore comes around, which is what a housemate marks done. `last_done` is the day
 // of the chore's latest mark that hasn't been taken back.
 pub data Turn { chore_id: Text, round: Int, chore: Chore, last_done: Date? }

@@ -20,6 +20,7 @@ pub data Board {
   due: List<Handout>,
   coming: List<Turn>,  // soonest first
   done: List<Entry>,   // newest first
+  open_for_yesterday: List<Text>,  // the ids of the chores that can be marked for yesterday
 }
 
 export query today(user: User, now: Now, db: State) -> Board {
@@ -70,6 +71,7 @@ export query today(user: User, now: Now, db: State) -> Board {
     due,
     coming: turns.filter(turn => turn.chore.due > date).sorted_by(turn => turn.chore.due),
     done: marks.entries(db, viewer, Span { first: date, last: date }, date),
+    open_for_yesterday: db.chores.all().keys().filter(id => db.can_mark_yesterday(id, date)),
   }
 }
 

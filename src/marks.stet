@@ -2,7 +2,7 @@
 import calls { Seen }
 import time { Date, YearMonth }
 import server/backend { Now, User }
-import ../share/chore { Chore, Turn }
+import ../share/chore { Chore, DoneOn, Turn }
 import ../share/days { Span }
 import ./access { Viewer }
 import ./chores
@@ -23,10 +23,17 @@ pub data Entry {
   name: Text,
   title: Text,
   points: Int,
+  is_entered_late: Bool,
   may_take_back: Bool,
 }
 
-export mutation add(user: User, now: Now, edit db: State, seen: Seen<Turn>) -> Receipt {
+export mutation add(
+  user: User,
+  now: Now,
+  edit db: State,
+  seen: Seen<Turn>,
+  done_on: DoneOn = :today,
+) -> Receipt {
   // The rules would be kept by refusing everyone, so this says that the first to press is paid.
   claim succeeds
     == (facts.is_resident(old db, user.id) and is_open(old db, seen.value, (old db).today(now)))
@@ -46,20 +53,19 @@ export mutation add(user: User, now: Now, edit db: State, seen: Seen<Turn>) -> R
   Turn { chore, round, .. } = turn
   check_unmarked(db, viewer.id, seen.value)
   seen.check_unchanged(turn)
-  if not turn.can_be_done(today) {
-    fail calls.invalid("It's too soon to do “{chore.title}” again.")
-  }
+  check_in_time(db, turn, done_on, today)
 
   mark = Mark {
     person_id: viewer.id,
     title: chore.title,
     points: chore.points,
-    day: today,
+    day: done_on.date(today),
     time: now,
     was_due: chore.due,
+    timing: if done_on is :today { :same_day } else { :day_late },
   }
 
-  next = Chore { ..chore, due: chore.due_after_done(today) }
+  next = Chore { ..chore, due: chore.due_after_done(mark.day) }
   db.marks.insert((id, round), mark)
   db.points.put(viewer.id, db.points_of(viewer.id) + chore.points)
   db.chores.put(id, SavedChore { chore: next, round: round + 1 })
@@ -80,6 +86,17 @@ fn check_unmarked(db: State, viewer_id: Str, turn: Turn) {
   mark = db.marks.get((turn.chore_id, turn.round)) else return
   who = if mark.person_id == viewer_id { "You've" } else { "{db.name_of(mark.person_id)} has" }
   fail calls.invalid("{who} already marked “{mark.title}” done, and got the points.")
+}
+
+fn check_in_time(db: State, turn: Turn, done_on: DoneOn, today: Date) {
+  title = turn.chore.title
+  if done_on is :today {
+    if not turn.can_be_done(today) { fail calls.invalid("It's too soon to do “{title}” again.") }
+  } else if db.has_mark_on(turn.chore_id, done_on.date(today)) {
+    fail calls.invalid("“{title}” is already marked as done yesterday.")
+  } else if not db.can_mark_yesterday(turn.chore_id, today) {
+    fail calls.invalid("“{title}” isn't due, and wasn't skipped yesterday.")
+  }
 }
 
 export mutation take_back(user: User, now: Now, edit db: State, seen: Seen<Receipt>) {
@@ -146,12 +163,13 @@ export query history(user: User, now: Now, db: State, month: YearMonth?) -> Mont
 // What was done on these days, newest first.
 pub fn entries(db: State, viewer: Viewer, span: Span, today: Date) -> List<Entry> {
   rows = db.marks.all_by(it => it.day).from(span.first).through(span.last).to_list()
-  rows.sorted_by(((_, mark)) => mark.time).reversed().map(((key, mark)) => Entry {
+  rows.sorted_by(((_, mark)) => (mark.day, mark.time)).reversed().map(((key, mark)) => Entry {
     receipt: Receipt(key, mark),
     day: mark.day,
     name: db.name_of(mark.person_id),
     title: mark.title,
     points: mark.points,
+    is_entered_late: mark.done_on() is :yesterday,
     may_take_back: access.take_back_refusal(viewer, mark, today) is none,
   })
 }

@@ -144,14 +144,19 @@ pub fn next_marked_round(db: State, chore_id: Str, round: Int, open_round: Int) 
 // A new mark is for the round that its chore was on, and ends that round.
 pub fn each_round_is_marked_once(before: State, after: State, today: Date) -> Bool {
   after.marks.all_changes(before.marks, (key, old_mark, new_mark) => {
-    if new_mark is none or old_mark is not none { return true }
+    (none, some(mark)) = (old_mark, new_mark) else return true
     was = before.chores.get(key.0) else return false
     now = after.chores.get(key.0) else return false
     chore = was.chore.as_of(today)
+    is_in_time = match mark.done_on() {
+      :today => chore.can_be_done(today, before.last_done(key.0, was.round))
+      :yesterday => before.can_mark_yesterday(key.0, today)
+    }
+
     was.round == key.1
-      and chore.can_be_done(today, before.last_done(key.0, was.round))
+      and is_in_time
       and now.round > was.round
-      and now.chore.due == chore.due_after_done(today)
+      and now.chore.due == chore.due_after_done(mark.day)
   })
 }
 
@@ -161,7 +166,7 @@ pub fn new_marks_are_honest(before: State, after: State, user_id: Str, today: Da
     chore = before.chores.get(key.0)?.chore else return false
     mark.person_id == user_id
       and before.lives_here(user_id)
-      and mark.day == today
+      and mark.day == mark.done_on().date(today)
       and mark.points == chore.points
       and mark.title == chore.title
       and mark.was_due == chore.as_of(today).due

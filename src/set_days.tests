@@ -17,21 +17,21 @@ import ./marks { Receipt, on_board }
 
 with scenarios
 
-const tuesdays = SetDays { weekdays: [:tuesday] }
-const skipped_tuesdays = SetDays { ..tuesdays, if_missed: :skipped }
+pub const tuesdays = SetDays { weekdays: [:tuesday] }
+pub const skipped_tuesdays = SetDays { ..tuesdays, if_missed: :skipped }
 const every_other_friday = SetDays { weekdays: [:friday], every_weeks: 2 }
 const twice_every_other_week = SetDays { weekdays: [:monday, :thursday], every_weeks: 2 }
 
-fn add_on(ann: TestClient, chosen: SetDays, due: Int = 2, title: Str = "Bins") {
+pub fn add_on(ann: TestClient, chosen: SetDays, due: Int = 2, title: Str = "Bins") {
   chore = Chore { title, points: 2, every_days: 7, due: march(due), set_days: chosen }
   _ = ann.send(Server.chores.add(chore))
 }
 
-fn change_days(member: TestClient, chosen: SetDays?, due: Int) {
+pub fn change_days(member: TestClient, chosen: SetDays?, due: Int) {
   edit_chore(member, "Bins", bins => { bins = Chore { ..bins, set_days: chosen, due: march(due) } })
 }
 
-fn wait_until(member: TestClient, day: Int) {
+pub fn wait_until(member: TestClient, day: Int) {
   move_clock(24h * time.days_between(member.send(Server.house.me()).today, march(day)))
 }
 
@@ -55,7 +55,7 @@ fn due_after_mark(member: TestClient, day: Int) -> Date {
   bins_due(member)
 }
 
-fn earned(member: TestClient) -> List<Int> {
+pub fn earned(member: TestClient) -> List<Int> {
   member.send(Server.figures.everyone()).map(it => it.earned)
 }
 

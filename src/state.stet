@@ -6,7 +6,7 @@ import server/members
 import server/private_rows { Private }
 import server/saved_state
 import server/store
-import ../share/chore { Chore, Points }
+import ../share/chore { Chore, DoneOn, Points }
 import ../share/days
 import ../share/settings { Settings }
 import ../share/trip { Trip }
@@ -25,21 +25,32 @@ pub data House { settings: Settings, held_at: Date? = none }
 // skipped. Nor does skipping change the saved due date, so read that through `Chore.as_of`.
 pub data SavedChore { chore: Chore, round: Int = 0 }
 
+// Whether a mark was entered on the day that the chore was done.
+pub type Timing = same_day | day_late
+
 // One housemate's word that they did one round of a chore. It keeps the chore's title and points,
 // which may change later, and when the chore would be due without it, in case it's taken back.
 pub data Mark {
   person_id: Text,
   title: Text,
   points: Points,
-  day: Date,
-  time: Moment,
+  day: Date,     // when the chore was done
+  time: Moment,  // when the mark was entered
   was_due: Date,
+  timing: Timing = :same_day,
 }
 
-pub data MarkIndexes { day: store.Index<Date> }
+pub fn Mark.done_on(self) -> DoneOn {
+  if @timing is :same_day { :today } else { :yesterday }
+}
+
+pub data MarkIndexes { day: store.Index<Date>, chore_and_day: store.Index<(Text, Date)> }
 
 pub MarkIndexes is store.Indexes<(Text, Int), Mark> {
-  fn add_keys(edit self, _key: (Text, Int), mark: Mark) { @day.add(mark.day) }
+  fn add_keys(edit self, key: (Text, Int), mark: Mark) {
+    @day.add(mark.day)
+    @chore_and_day.add((key.0, mark.day))
+  }
 }
 
 // `backdated_on` is when the trip was last given days that had already passed.
@@ -90,6 +101,16 @@ pub fn State.last_done(self, chore_id: Str, open_round: Int) -> Date? {
 
   round = try rules.previous_marked_round(self, chore_id, open_round)
   @marks.get((chore_id, round))?.day
+}
+
+pub fn State.has_mark_on(self, chore_id: Str, day: Date) -> Bool {
+  @marks.count_by(it => it.chore_and_day, (chore_id, day)) > 0
+}
+
+// A daily chore that was marked yesterday is due today, and mustn't be paid for yesterday again.
+pub fn State.can_mark_yesterday(self, chore_id: Str, today: Date) -> Bool {
+  saved = @chores.get(chore_id) else return false
+  saved.chore.as_of(today).due <= today and not @has_mark_on(chore_id, DoneOn.yesterday.date(today))
 }
 
 // The ids of those who live here, in the order that they were invited.

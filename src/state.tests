@@ -187,6 +187,25 @@ test "a mark is never replaced, and a chore can't be marked too soon" {
   }
 }
 
+// On the 20th, Bo marks the bins as done on `day`.
+fn may_mark_as_done_on(last_done: Int?, due: Int, day: Int, timing: Timing, next_due: Int) -> Bool {
+  var before = sample_state()
+  put_mark(edit before, ("bins", 0), last_done.map(it => mark_by("cy", day: it)))
+  set_bins(edit before, 1, due)
+  mark = Mark { ..mark_by("bo", day: day), was_due: march(due), timing }
+  is_allowed_in(before, "bo", db => do_bins(edit db, mark, round: 1, next_due: next_due))
+}
+
+test may_mark_as_done_on {
+  18, 20, 19, :day_late, 26   => true
+  19, 20, 19, :day_late, 26   => false
+  none, 21, 19, :day_late, 26 => false
+  none, 20, 19, :day_late, 27 => false
+  none, 20, 19, :same_day, 26 => false
+  none, 20, 20, :day_late, 27 => false
+  none, 20, 18, :day_late, 25 => false
+}
+
 const every_other_monday = SetDays { weekdays: [:monday], every_weeks: 2 }
 
 fn set_bin_days(edit db: State, round: Int, due: Int, chosen: SetDays = every_other_monday) {

@@ -1,0 +1,151 @@
+// Scenes about marking a chore for yesterday. Each starts on Monday, March 1.
+import calls { Seen }
+import tasks
+import time { Date }
+import server/scenarios { TestClient, kill, move_clock, start }
+import ../share/chore { DoneOn }
+import ../share/settings { Settings }
+import ./account { signed_in }
+import ./board
+import ./chores { add_chore, listed }
+import ./house { elm_street, march, moved_in, organizer }
+import ./main { play }
+import ./marks { Receipt, on_board }
+import ./set_days { add_on, earned, skipped_tuesdays, wait_until }
+
+with scenarios
+
+fn mark(member: TestClient, title: Str, done_on: DoneOn) -> Seen<Receipt> {
+  Seen.of(member.send(Server.marks.add(Seen.of(on_board(member, title)), done_on: done_on)))
+}
+
+fn take_back(member: TestClient, receipt: Seen<Receipt>) {
+  member.send(Server.marks.take_back(receipt))
+}
+
+fn due(member: TestClient, title: Str) -> Date { on_board(member, title).chore.due }
+
+fn is_offered(member: TestClient, title: Str) -> Bool {
+  member.send(Server.board.today()).open_for_yesterday.has(listed(member, title).id)
+}
+
+const not_due = "isn't due, and wasn't skipped yesterday."
+const marked_already = "is already marked as done yesterday."
+
+fn expect_refused(member: TestClient, title: Str, reason: Str) {
+  expect not is_offered(member, title)
+  expect mark(member, title, :yesterday) fails e and e.message == "“{title}” {reason}"
+}
+
+// The history of the month that this day is in.
+fn history(member: TestClient, day: Int = 1) -> List<Text> {
+  entries = member.send(Server.marks.history(march(day).year_month())).entries
+  entries.map(it => "{it.title} {it.day}{if it.is_entered_late { " late" } else { "" }}")
+}
+
+test "a late chore that's marked for yesterday counts from then, even after a restart" {
+  play(() => {
+    (ann, bo) = (organizer(), moved_in("Bo"))
+    add_chore(ann, "Bathroom", 6, due: 2)
+    add_chore(ann, "Mop", 1)
+    wait_until(ann, 4)
+    _ = mark(ann, "Mop", :today)
+    receipt = mark(bo, "Bathroom", :yesterday)
+    kill()
+    start([])
+    expect earned(ann) == [1, 6] and due(ann, "Bathroom") == march(10)
+    expect history(ann) == ["Mop 2027-03-04", "Bathroom 2027-03-03 late"]
+    expect history(bo) == history(ann)
+    expect ann.send(Server.board.today()).done.map(it => it.title) == ["Mop"]
+
+    take_back(bo, receipt)
+    expect earned(ann) == [1, 0] and due(ann, "Bathroom") == march(2)
+  })
+}
+
+test "last night's dishes don't use up today's turn, and are paid once" {
+  play(() => {
+    ann = organizer()
+    add_chore(ann, "Dishes", 2, every_days: 1)
+    wait_until(ann, 2)
+    _ = mark(ann, "Dishes", :yesterday)
+    expect earned(ann) == [2] and due(ann, "Dishes") == march(2)
+    expect ann.send(Server.board.today()).due[0].person()?.name == "Ann"
+    expect_refused(ann, "Dishes", marked_already)
+
+    _ = mark(ann, "Dishes", :today)
+    wait_until(ann, 3)
+    expect_refused(ann, "Dishes", marked_already)
+    wait_until(ann, 4)
+    expect is_offered(ann, "Dishes") and earned(ann) == [4]
+  })
+}
+
+test "a chore that isn't due can't be marked for yesterday, nor one that was skipped before then" {
+  play(() => {
+    ann = organizer()
+    add_on(ann, skipped_tuesdays)
+    add_on(ann, skipped_tuesdays, due: 9, title: "Glass")
+    add_chore(ann, "Mop", 1, due: 4)
+    wait_until(ann, 3)
+    for title in ["Glass", "Mop"] { expect_refused(ann, title, not_due) }
+    wait_until(ann, 4)
+    expect_refused(ann, "Bins", not_due)
+  })
+}
+
+test "a mark for yesterday takes today's turn, if none was skipped" {
+  play(() => {
+    ann = organizer()
+    add_on(ann, skipped_tuesdays)
+    wait_until(ann, 2)
+    _ = mark(ann, "Bins", :yesterday)
+    expect history(ann) == ["Bins 2027-03-01 late"] and due(ann, "Bins") == march(9)
+    wait_until(ann, 3)
+    expect_refused(ann, "Bins", not_due)
+  })
+}
+
+test "a mark for the month's last day is in that month, and is settled 14 days after it" {
+  day = each(45, 46)  // April 14 and 15
+  play(() => {
+    add_chore(organizer(), "Bathroom", 6, due: 2)
+    move_clock(24h * 31)
+    ann = signed_in("Ann")
+    receipt = mark(ann, "Bathroom", :yesterday)
+    expect history(ann) == ["Bathroom 2027-03-31 late"] and history(ann, day: 32).is_empty()
+    expect due(ann, "Bathroom") == march(38)
+
+    wait_until(ann, day)
+    if day == 45 {
+      take_back(ann, receipt)
+    } else {
+      expect take_back(ann, receipt) fails e and e.message.ends_with("so it's settled.")
+    }
+  })
+}
+
+test "yesterday goes by the house's date" {
+  play(() => {
+    ann = organizer(house: Settings { ..elm_street, zone: "Pacific/Kiritimati" })  // It's 23:00.
+    add_chore(ann, "Bathroom", 6)
+    move_clock(2h)
+    _ = mark(ann, "Bathroom", :yesterday)
+    expect history(ann) == ["Bathroom 2027-03-01 late"]
+  })
+}
+
+test "of housemates who mark a chore at once, for either day, just one gets the points" {
+  play(() => {
+    racers = [organizer(), moved_in("Bo"), moved_in("Cy")]
+    add_chore(racers[0], "Dishes", 2, every_days: 1)
+    wait_until(racers[0], 2)
+    seen = Seen.of(on_board(racers[0], "Dishes"))
+    replies = simulate(only: [], () => tasks.map_index(3, i => {
+      racers[i].post_call(Server.marks.add(seen, done_on: if i == 0 { :today } else { :yesterday }))
+    }))
+
+    expect replies.count(reply => reply.contains("has already marked")) == 2
+    expect earned(racers[0]).sorted() == [0, 0, 2]
+  })
+}
