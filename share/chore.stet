@@ -54,6 +54,11 @@ pub fn Chore.as_of(self, today: Date) -> Chore {
   Chore { ..self, due: if is_skipped { @first_due_from(today) } else { @due } }
 }
 
+// Whether one of a saved chore's turns fell on that past day, and was skipped.
+pub fn Chore.was_skipped_on(self, day: Date) -> Bool {
+  @is_skipped_if_missed() and @due <= day and @can_be_due_on(day)
+}
+
 pub fn Chore.due_after_done(self, today: Date) -> Date {
   claim if @set_days is none { time.days_between(today, result) == @every_days }
   claim if @set_days is not none {

@@ -50,7 +50,7 @@ export mutation change(
   // A long-neglected chore may keep its date.
   if chore.due != shown.due { dates.check_in_reach(chore.due, today) }
   check_weekday(chore, today)
-  db.chores.put(id, SavedChore { ..saved, chore })
+  db.chores.put(id, SavedChore { ..saved.as_of(today), chore })
   chore.as_of(today)
 }
 
@@ -66,7 +66,7 @@ pub fn find(db: State, id: Str) -> SavedChore {
 }
 
 pub fn open_turn(db: State, id: Str, saved: SavedChore, today: Date) -> Turn {
-  SavedChore { chore, round } = saved
+  SavedChore { chore, round, .. } = saved
   Turn { chore_id: id, round, chore: chore.as_of(today), last_done: db.last_done(id, round) }
 }
 

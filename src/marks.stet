@@ -49,7 +49,8 @@ export mutation add(
   }
 
   (viewer, today, id) = (access.viewer(db, user), db.today(now), seen.value.chore_id)
-  turn = chores.open_turn(db, id, chores.find(db, id), today)
+  saved = chores.find(db, id)
+  turn = chores.open_turn(db, id, saved, today)
   Turn { chore, round, .. } = turn
   check_unmarked(db, viewer.id, seen.value)
   seen.check_unchanged(turn)
@@ -62,13 +63,14 @@ export mutation add(
     day: done_on.date(today),
     time: now,
     was_due: chore.due,
-    timing: if done_on is :today { :same_day } else { :day_late },
+    timing: saved.timing_of_mark(done_on, today),
   }
 
-  next = Chore { ..chore, due: chore.due_after_done(mark.day) }
+  due = if mark.timing is :skipped_turn { chore.due } else { chore.due_after_done(mark.day) }
+  next = SavedChore { ..saved.as_of(today), chore: Chore { ..chore, due }, round: round + 1 }
   db.marks.insert((id, round), mark)
   db.points.put(viewer.id, db.points_of(viewer.id) + chore.points)
-  db.chores.put(id, SavedChore { chore: next, round: round + 1 })
+  db.chores.put(id, next)
   Receipt((id, round), mark)
 }
 
@@ -109,13 +111,13 @@ export mutation take_back(user: User, now: Now, edit db: State, seen: Seen<Recei
 
   seen.check_unchanged(Receipt(key, mark))
 
-  restore_due_date(edit db, key.0, key.1, mark.was_due)
+  restore_due_date(edit db, key.0, key.1, mark.was_due, db.today(now))
   db.marks.remove(key)
   db.points.put(mark.person_id, db.points_of(mark.person_id) - mark.points)
 }
 
 // If the chore has been done again since, it only gets this date once that's taken back too.
-fn restore_due_date(edit db: State, id: Str, round: Int, due: Date) {
+fn restore_due_date(edit db: State, id: Str, round: Int, due: Date, today: Date) {
   require db.marks.has((id, round))
 
   saved = db.chores.get(id) else return
@@ -129,7 +131,7 @@ fn restore_due_date(edit db: State, id: Str, round: Int, due: Date) {
     db.marks.put((id, later), Mark { ..next, was_due: due })
   } else {
     chore = Chore { ..saved.chore, due: saved.chore.first_due_from(due) }
-    db.chores.put(id, SavedChore { chore, round })
+    db.chores.put(id, SavedChore { ..saved.as_of(today), chore, round })
   }
 }
 

@@ -78,6 +78,14 @@ pub fn new_rounds_keep_to_set_days(before: State, after: State) -> Bool {
   })
 }
 
+pub fn skips_are_honest(before: State, after: State, today: Date) -> Bool {
+  after.chores.all_changes(before.chores, (_, old_row, new_row) => {
+    now = new_row else return true
+    was = old_row else return now.skipped_on is none
+    now.skipped_on == was.as_of(today).skipped_on
+  })
+}
+
 // Taking back a chore's latest mark opens that round again, and taking back an earlier one doesn't.
 pub fn only_latest_marks_reopen(before: State, after: State) -> Bool {
   after.marks.all_changes(before.marks, ((id, round), _, new_mark) => {
@@ -155,8 +163,9 @@ pub fn each_round_is_marked_once(before: State, after: State, today: Date) -> Bo
 
     was.round == key.1
       and is_in_time
+      and mark.timing == was.timing_of_mark(mark.done_on(), today)
       and now.round > was.round
-      and now.chore.due == chore.due_after_done(mark.day)
+      and now.chore.due == if mark.timing is :skipped_turn { chore.due } else { chore.due_after_done(mark.day) }
   })
 }
 

@@ -23,10 +23,30 @@ pub data House { settings: Settings, held_at: Date? = none }
 
 // `round` counts the times that the chore has come around, starting from 0, but not those that were
 // skipped. Nor does skipping change the saved due date, so read that through `Chore.as_of`.
-pub data SavedChore { chore: Chore, round: Int = 0 }
+// A mark or an edit saves the date that's shown, so `skipped_on` remembers a turn that had been
+// skipped the day before, which can still be marked.
+pub data SavedChore { chore: Chore, round: Int = 0, skipped_on: Date? = none }
 
-// Whether a mark was entered on the day that the chore was done.
-pub type Timing = same_day | day_late
+pub fn SavedChore.as_of(self, today: Date) -> SavedChore {
+  yesterday = DoneOn.yesterday.date(today)
+  skipped_on = if @chore.was_skipped_on(yesterday) { some(yesterday) } else { @skipped_on }
+  SavedChore { ..self, chore: @chore.as_of(today), skipped_on }
+}
+
+// If an edit has made the chore late since, it's no longer skipped.
+pub fn SavedChore.was_skipped_yesterday(self, today: Date) -> Bool {
+  current = @as_of(today)
+  current.skipped_on == DoneOn.yesterday.date(today) and current.chore.due >= today
+}
+
+pub fn SavedChore.timing_of_mark(self, done_on: DoneOn, today: Date) -> Timing {
+  if done_on is :today { return :same_day }
+  if @was_skipped_yesterday(today) { :skipped_turn } else { :day_late }
+}
+
+// Whether a mark was entered on the day that the chore was done. One for a skipped turn was a day
+// late too, but didn't take the turn that was open.
+pub type Timing = same_day | day_late | skipped_turn
 
 // One housemate's word that they did one round of a chore. It keeps the chore's title and points,
 // which may change later, and when the chore would be due without it, in case it's taken back.
@@ -110,7 +130,8 @@ pub fn State.has_mark_on(self, chore_id: Str, day: Date) -> Bool {
 // A daily chore that was marked yesterday is due today, and mustn't be paid for yesterday again.
 pub fn State.can_mark_yesterday(self, chore_id: Str, today: Date) -> Bool {
   saved = @chores.get(chore_id) else return false
-  saved.chore.as_of(today).due <= today and not @has_mark_on(chore_id, DoneOn.yesterday.date(today))
+  (saved.chore.as_of(today).due <= today or saved.was_skipped_yesterday(today))
+    and not @has_mark_on(chore_id, DoneOn.yesterday.date(today))
 }
 
 // The ids of those who live here, in the order that they were invited.
@@ -206,6 +227,12 @@ pub State is saved_state.Stored {
       rules.new_rounds_keep_to_set_days(before, after),
     )
     proved require kept_set_days
+
+    kept_skips = tx.keeps_rule(
+      "a turn that was skipped yesterday is remembered, and none is made up",
+      rules.skips_are_honest(before, after, today),
+    )
+    proved require kept_skips
 
     kept_reopening = tx.keeps_rule(
       "taking back a mark opens its round again just if it was the chore's latest",

@@ -236,6 +236,36 @@ test may_mark_on_set_days {
   19, 22, 36   => false
 }
 
+// The bins are skipped if they're missed on a Friday, such as the 19th.
+fn friday_bins(round: Int, due: Int, skipped_on: Int?) -> SavedChore {
+  fridays = SetDays { weekdays: [:friday], if_missed: :skipped }
+  chore = Chore { ..bins(), due: march(due), set_days: fridays }
+  SavedChore { chore, round, skipped_on: skipped_on.map(march) }
+}
+
+fn may_mark_friday(saved_due: Int, timing: Timing, next_due: Int, skipped_on: Int?) -> Bool {
+  var before = sample_state()
+  before.chores.put("bins", friday_bins(0, saved_due, none))
+  is_allowed_in(before, "bo", db => {
+    put_mark(edit db, ("bins", 0), Mark { ..mark_by("bo", day: 19), was_due: march(26), timing })
+    db.chores.put("bins", friday_bins(1, next_due, skipped_on))
+  })
+}
+
+test may_mark_friday {
+  19, :skipped_turn, 26, 19   => true
+  19, :skipped_turn, 33, 19   => false
+  19, :day_late, 33, 19       => false
+  19, :skipped_turn, 26, none => false
+  26, :skipped_turn, 26, none => false
+}
+
+test "not even an organizer can make up a skipped turn" {
+  id = each("bins", "new")
+  expect is_allowed("ann", db => db.chores.put(id, friday_bins(0, 26, none)))
+  expect not is_allowed("ann", db => db.chores.put(id, friday_bins(0, 26, 19)))
+}
+
 test "not even an organizer can change a chore's round without its mark" {
   expect is_allowed("ann", db => set_bins(edit db, 0, 27))
   expect not is_allowed("ann", db => db.chores.put("new", SavedChore { chore: bins(), round: 1 }))

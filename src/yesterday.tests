@@ -4,14 +4,15 @@ import tasks
 import time { Date }
 import server/scenarios { TestClient, kill, move_clock, start }
 import ../share/chore { DoneOn }
+import ../share/set_days { SetDays }
 import ../share/settings { Settings }
 import ./account { signed_in }
 import ./board
-import ./chores { add_chore, listed }
+import ./chores { add_chore, edit_chore, listed }
 import ./house { elm_street, march, moved_in, organizer }
 import ./main { play }
 import ./marks { Receipt, on_board }
-import ./set_days { add_on, earned, skipped_tuesdays, wait_until }
+import ./set_days as scenes { add_on, change_days, earned, skipped_tuesdays, tuesdays, wait_until }
 
 with scenarios
 
@@ -147,5 +148,96 @@ test "of housemates who mark a chore at once, for either day, just one gets the 
 
     expect replies.count(reply => reply.contains("has already marked")) == 2
     expect earned(racers[0]).sorted() == [0, 0, 2]
+  })
+}
+
+// ## Skipped turns
+
+// Returns Ann, on the Tuesday after the plants were missed.
+fn missed_plants() -> TestClient {
+  ann = organizer()
+  add_on(
+    ann,
+    SetDays { ..skipped_tuesdays, weekdays: [:monday, :tuesday] },
+    due: 1,
+    title: "Plants",
+  )
+  wait_until(ann, 2)
+  ann
+}
+
+test "forgotten bins are marked, taken back and marked again, however many weeks were skipped" {
+  tuesday = each(2, 16)
+  play(() => {
+    ann = organizer()
+    add_on(ann, skipped_tuesdays)
+    wait_until(ann, tuesday + 1)
+    for _ in 0..2 {
+      expect is_offered(ann, "Bins")
+      receipt = mark(ann, "Bins", :yesterday)
+      expect earned(ann) == [2] and due(ann, "Bins") == march(tuesday + 7)
+      expect_refused(ann, "Bins", marked_already)
+      take_back(ann, receipt)
+      expect earned(ann) == [0] and due(ann, "Bins") == march(tuesday + 7)
+    }
+
+    wait_until(ann, tuesday + 2)
+    expect_refused(ann, "Bins", not_due)
+  })
+}
+
+test "no turn was skipped if it was done early, or it's the wrong week" {
+  play(() => {
+    ann = organizer()
+    add_on(ann, skipped_tuesdays)
+    add_on(ann, SetDays { ..skipped_tuesdays, every_weeks: 2 }, due: -5, title: "Glass")
+    _ = mark(ann, "Bins", :today)
+    wait_until(ann, 3)
+    for title in ["Bins", "Glass"] { expect_refused(ann, title, not_due) }
+  })
+}
+
+test "a mark for yesterday is for the skipped turn, though another is due today" {
+  play(() => {
+    ann = missed_plants()
+    _ = mark(ann, "Plants", :yesterday)
+    expect due(ann, "Plants") == march(2)
+    expect_refused(ann, "Plants", marked_already)
+  })
+}
+
+test "a mark for today that's taken back doesn't lose the skipped turn" {
+  play(() => {
+    ann = missed_plants()
+    take_back(ann, mark(ann, "Plants", :today))
+    _ = mark(ann, "Plants", :yesterday)
+    expect due(ann, "Plants") == march(2)
+  })
+}
+
+test "an edit doesn't lose the skipped turn, whose mark only moves a chore that's been made late" {
+  (chosen, entered, next) = each((skipped_tuesdays, 9, 9), (tuesdays, 16, 16), (tuesdays, 2, 9))
+  play(() => {
+    ann = organizer()
+    add_on(ann, skipped_tuesdays)
+    wait_until(ann, 3)
+    edit_chore(ann, "Bins", bins => { bins.note = "Both" })
+    change_days(ann, chosen, entered)
+    _ = mark(ann, "Bins", :yesterday)
+    expect due(ann, "Bins") == march(next)
+  })
+}
+
+test "a skipped turn is marked after today's, which doesn't come due again" {
+  play(() => {
+    ann = missed_plants()
+    _ = mark(ann, "Plants", :today)
+    expect is_offered(ann, "Plants")
+    _ = mark(ann, "Plants", :yesterday)
+    expect history(ann) == ["Plants 2027-03-02", "Plants 2027-03-01 late"]
+    expect due(ann, "Plants") == march(8)
+    expect_refused(ann, "Plants", marked_already)
+    wait_until(ann, 3)
+    expect_refused(ann, "Plants", marked_already)
   })
 }
