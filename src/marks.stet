@@ -111,26 +111,34 @@ export mutation take_back(user: User, now: Now, edit db: State, seen: Seen<Recei
 
   seen.check_unchanged(Receipt(key, mark))
 
-  restore_due_date(edit db, key.0, key.1, mark.was_due, db.today(now))
+  restore_due_date(edit db, key.0, key.1, mark, db.today(now))
   db.marks.remove(key)
   db.points.put(mark.person_id, db.points_of(mark.person_id) - mark.points)
 }
 
 // If the chore has been done again since, it only gets this date once that's taken back too.
-fn restore_due_date(edit db: State, id: Str, round: Int, due: Date, today: Date) {
+fn restore_due_date(edit db: State, id: Str, round: Int, gone: Mark, today: Date) {
   require db.marks.has((id, round))
 
   saved = db.chores.get(id) else return
   if not (0 <= round < saved.round) { panic("a mark is for one of its chore's past rounds") }
   following = next_mark(db, id, round, saved.round)
+  chore = Chore { ..saved.chore, due: saved.chore.first_due_from(gone.was_due) }
 
   // The rules will find the same two marks to be next to each other.
   prove rules.next_marked_round(db, id, round, saved.round) == following?.0
   if following is some((later, next)) {
     prove rules.previous_marked_round(db, id, later) == round
-    db.marks.put((id, later), Mark { ..next, was_due: due })
+    if next.counts_before(gone) {
+      if next_mark(db, id, later, saved.round) is some((last, mark)) {
+        db.marks.put((id, last), Mark { ..mark, was_due: gone.was_due })
+      } else {
+        db.chores.put(id, SavedChore { ..saved.as_of(today), chore })
+      }
+    }
+
+    db.marks.put((id, later), Mark { ..next, was_due: gone.was_due })
   } else {
-    chore = Chore { ..saved.chore, due: saved.chore.first_due_from(due) }
     db.chores.put(id, SavedChore { ..saved.as_of(today), chore, round })
   }
 }

@@ -43,11 +43,12 @@ fn gains_days_between(was: [Span], now: [Span], left_on: Date, back_on: Date) ->
 }
 
 // All that has happened to a chore is that it has a new round, and the due date that goes with it.
-// `rounds_follow_marks` says when that may be.
+// `rounds_follow_marks` says when that may be, and `due_dates_are_passed_on` when a date comes alone.
 pub fn chores_only_change_round(before: State, after: State) -> Bool {
-  after.chores.all_changes(before.chores, (_, old_row, new_row) => {
+  after.chores.all_changes(before.chores, (id, old_row, new_row) => {
     (some(was), some(now)) = (old_row, new_row) else return false
-    now.round != was.round and now.chore == Chore { ..was.chore, due: now.chore.due }
+    (now.round != was.round or follows_overtaken_mark(before, after, id, was.round))
+      and now.chore == Chore { ..was.chore, due: now.chore.due }
   })
 }
 
@@ -100,9 +101,17 @@ pub fn only_latest_marks_reopen(before: State, after: State) -> Bool {
 pub fn due_dates_are_passed_on(before: State, after: State) -> Bool {
   after.marks.all_changes(before.marks, ((id, round), old_mark, new_mark) => {
     (some(gone), none) = (old_mark, new_mark) else return true
-    open_round = before.chores.get(id)?.round else return true
-    next = next_marked_round(before, id, round, open_round) else return true
-    after.marks.get((id, next))?.was_due == gone.was_due
+    was = before.chores.get(id) else return true
+    next = next_marked_round(before, id, round, was.round) else return true
+    if after.marks.get((id, next))?.was_due != gone.was_due { return false }
+    if before.marks.get((id, next))?.counts_before(gone) != true { return true }
+
+    // That mark isn't a later one, so the date goes on to whatever comes after it.
+    if next_marked_round(before, id, next, was.round) is some(later) {
+      return after.marks.get((id, later))?.was_due == gone.was_due
+    }
+
+    after.chores.get(id)?.chore == Chore { ..was.chore, due: was.chore.first_due_from(gone.was_due) }
   })
 }
 
@@ -111,8 +120,23 @@ pub fn marks_only_inherit_dates(before: State, after: State) -> Bool {
   after.marks.all_changes(before.marks, ((id, round), old_mark, new_mark) => {
     (some(was), some(now)) = (old_mark, new_mark) else return true
     previous = previous_marked_round(before, id, round) else return false
-    not after.marks.has((id, previous)) and now == Mark { ..was, was_due: now.was_due }
+    (not after.marks.has((id, previous)) or follows_overtaken_mark(before, after, id, round))
+      and now == Mark { ..was, was_due: now.was_due }
   })
+}
+
+// Whether the last mark before this round had overtaken one that's now being taken back.
+fn follows_overtaken_mark(before: State, after: State, chore_id: Str, round: Int) -> Bool {
+  previous = previous_marked_round(before, chore_id, round) else return false
+  overtaken = overtaken_round(before, chore_id, previous) else return false
+  not after.marks.has((chore_id, overtaken))
+}
+
+// The round of the previous mark, if this round's counts as made before it.
+pub fn overtaken_round(db: State, chore_id: Str, round: Int) -> Int? {
+  previous = try previous_marked_round(db, chore_id, round)
+  mark = try db.marks.get((chore_id, round))
+  if mark.counts_before(try db.marks.get((chore_id, previous))) { previous } else { none }
 }
 
 pub fn previous_marked_round(db: State, chore_id: Str, round: Int) -> Int? {

@@ -64,6 +64,11 @@ pub fn Mark.done_on(self) -> DoneOn {
   if @timing is :same_day { :today } else { :yesterday }
 }
 
+// Marks go in the order of their rounds, except that a skipped turn can be marked after today's.
+pub fn Mark.counts_before(self, previous: Mark) -> Bool {
+  @timing is :skipped_turn and @day < previous.day
+}
+
 pub data MarkIndexes { day: store.Index<Date>, chore_and_day: store.Index<(Text, Date)> }
 
 pub MarkIndexes is store.Indexes<(Text, Int), Mark> {
@@ -114,13 +119,13 @@ pub fn State.last_done(self, chore_id: Str, open_round: Int) -> Date? {
   claim (result is none) == every round in 0..open_round { @marks.row((chore_id, round)) is none }
   claim if result is some(day) {
     any round in 0..open_round {
-      @marks.row((chore_id, round))?.day == day
+      @marks.row((chore_id, rules.overtaken_round(self, chore_id, round) else round))?.day == day
         and every later in round + 1..open_round { @marks.row((chore_id, later)) is none }
     }
   }
 
   round = try rules.previous_marked_round(self, chore_id, open_round)
-  @marks.get((chore_id, round))?.day
+  @marks.get((chore_id, rules.overtaken_round(self, chore_id, round) else round))?.day
 }
 
 pub fn State.has_mark_on(self, chore_id: Str, day: Date) -> Bool {

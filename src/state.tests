@@ -367,6 +367,39 @@ test "a mark's due date can't change while the mark before it stays" {
   })
 }
 
+// Bo takes back his mark of the 20th, after which one for the 19th was entered. `due` is the date
+// that then goes to the chore, or to a third mark.
+fn may_pass_date_on(timing: Timing, has_third: Bool, due: Int) -> Bool {
+  var before = done_twice()
+  second = Mark { ..mark_by("bo", day: 19), timing }
+  put_mark(edit before, ("bins", 1), Mark { ..second, was_due: march(27) })
+  if has_third {
+    do_bins(edit before, Mark { ..mark_by("bo"), was_due: march(27) }, round: 2)
+  }
+
+  is_allowed_in(before, "bo", db => {
+    put_mark(edit db, ("bins", 0), none)
+    put_mark(edit db, ("bins", 1), second)
+    if has_third {
+      put_mark(edit db, ("bins", 2), Mark { ..mark_by("bo"), was_due: march(due) })
+    } else {
+      set_bins(edit db, 2, due)
+    }
+  })
+}
+
+test "a due date is passed on beyond the next mark just if that's for an earlier, skipped turn" {
+  (has_third, due) = (each(true, false), each(20, 27, 99))
+  expect may_pass_date_on(:skipped_turn, has_third, due) == (due == 20)
+  expect may_pass_date_on(:day_late, has_third, due) == (due == 27)
+}
+
+test "a skipped turn's mark doesn't let a due date change while the mark before it stays" {
+  var before = done_twice()
+  put_mark(edit before, ("bins", 1), Mark { ..mark_by("bo", day: 19), timing: :skipped_turn })
+  expect not is_allowed_in(before, "bo", db => set_bins(edit db, 2, 20))
+}
+
 test "a mark is the latest once those after it have been taken back" {
   var before = done_twice()
   put_mark(edit before, ("bins", 1), none)

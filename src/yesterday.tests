@@ -241,3 +241,35 @@ test "a skipped turn is marked after today's, which doesn't come due again" {
     expect_refused(ann, "Plants", marked_already)
   })
 }
+
+test "the marks for today and a skipped turn are made, and taken back, in either order" {
+  (is_today_first, first_back) = (each(true, false), each(DoneOn.all))
+  play(() => {
+    ann = missed_plants()
+    order: List<DoneOn> = if is_today_first { [:today, :yesterday] } else { [:yesterday, :today] }
+    var made = order.map(done_on => (done_on, mark(ann, "Plants", done_on)))
+    expect on_board(ann, "Plants").last_done == march(2)
+
+    made.sort_by(it => it.0 != first_back)
+    take_back(ann, made[0].1)
+    expect due(ann, "Plants") == march(if first_back is :today { 2 } else { 8 })
+    expect is_offered(ann, "Plants") == (first_back is :yesterday)
+
+    take_back(ann, made[1].1)
+    expect due(ann, "Plants") == march(2) and is_offered(ann, "Plants") and earned(ann) == [0]
+  })
+}
+
+test "a skipped turn's mark doesn't hold up the date of one that it was entered after" {
+  is_oldest_first = each(true, false)
+  play(() => {
+    ann = missed_plants()
+    var receipts: List<Seen<Receipt>> = [mark(ann, "Plants", :today)]
+    _ = mark(ann, "Plants", :yesterday)
+    wait_until(ann, 8)
+    receipts.insert(if is_oldest_first { 1 } else { 0 }, mark(ann, "Plants", :today))
+    edit_chore(ann, "Plants", plants => { plants.set_days = tuesdays })
+    for receipt in receipts { take_back(ann, receipt) }
+    expect due(ann, "Plants") == march(2)
+  })
+}
