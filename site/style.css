@@ -36,6 +36,10 @@ main section { border-top-color: var(--border) }
 .taker { grid-column: 1 / -1; font-size: 0.875rem }
 .taker > p { margin: 0; overflow-wrap: anywhere }
 .taker > button { flex: none }
+.handout > .yesterday { grid-column: 1 / -1; justify-self: end }
+.skipped { flex-wrap: wrap }
+.skipped > .titled { flex: 1 }
+.skipped > .row { flex-basis: 100% }
 .why { width: 58rem; font-size: var(--font-size) }
 .why > .stack { min-width: 0 }
 .why .heading { display: flex; align-items: start; justify-content: space-between; gap: 1rem }

@@ -18,9 +18,9 @@ pub data Board {
   my_id: Text,
   everyone: List<Standing>,
   due: List<Handout>,
-  coming: List<Turn>,  // soonest first
-  done: List<Entry>,   // newest first
-  open_for_yesterday: List<Text>,  // the ids of the chores that can be marked for yesterday
+  coming: List<Turn>,             // soonest first
+  done: List<Entry>,              // newest first
+  open_for_yesterday: Set<Text>,  // the ids of the chores that can be marked for yesterday
 }
 
 export query today(user: User, now: Now, db: State) -> Board {
@@ -71,7 +71,9 @@ export query today(user: User, now: Now, db: State) -> Board {
     due,
     coming: turns.filter(turn => turn.chore.due > date).sorted_by(turn => turn.chore.due),
     done: marks.entries(db, viewer, Span { first: date, last: date }, date),
-    open_for_yesterday: db.chores.all().keys().filter(id => db.can_mark_yesterday(id, date)),
+    open_for_yesterday: Set.of(
+      db.chores.all().keys().filter(id => db.can_mark_yesterday(id, date))
+    ),
   }
 }
 

@@ -43,7 +43,8 @@ fn gains_days_between(was: [Span], now: [Span], left_on: Date, back_on: Date) ->
 }
 
 // All that has happened to a chore is that it has a new round, and the due date that goes with it.
-// `rounds_follow_marks` says when that may be, and `due_dates_are_passed_on` when a date comes alone.
+// `rounds_follow_marks` says when that may be, and `due_dates_are_passed_on` when a date comes
+// alone.
 pub fn chores_only_change_round(before: State, after: State) -> Bool {
   after.chores.all_changes(before.chores, (id, old_row, new_row) => {
     (some(was), some(now)) = (old_row, new_row) else return false
@@ -111,7 +112,8 @@ pub fn due_dates_are_passed_on(before: State, after: State) -> Bool {
       return after.marks.get((id, later))?.was_due == gone.was_due
     }
 
-    after.chores.get(id)?.chore == Chore { ..was.chore, due: was.chore.first_due_from(gone.was_due) }
+    after.chores.get(id)?.chore
+      == Chore { ..was.chore, due: was.chore.first_due_from(gone.was_due) }
   })
 }
 
@@ -189,7 +191,8 @@ pub fn each_round_is_marked_once(before: State, after: State, today: Date) -> Bo
       and is_in_time
       and mark.timing == was.timing_of_mark(mark.done_on(), today)
       and now.round > was.round
-      and now.chore.due == if mark.timing is :skipped_turn { chore.due } else { chore.due_after_done(mark.day) }
+      and now.chore.due
+        == if mark.timing is :skipped_turn { chore.due } else { chore.due_after_done(mark.day) }
   })
 }
 

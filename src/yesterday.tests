@@ -1,8 +1,9 @@
 // Scenes about marking a chore for yesterday. Each starts on Monday, March 1.
 import calls { Seen }
 import tasks
+import test_tabs { css }
 import time { Date }
-import server/scenarios { TestClient, kill, move_clock, start }
+import server/scenarios { TestClient, kill, move_clock, start, wait }
 import ../share/chore { DoneOn }
 import ../share/set_days { SetDays }
 import ../share/settings { Settings }
@@ -271,5 +272,70 @@ test "a skipped turn's mark doesn't hold up the date of one that it was entered 
     edit_chore(ann, "Plants", plants => { plants.set_days = tuesdays })
     for receipt in receipts { take_back(ann, receipt) }
     expect due(ann, "Plants") == march(2)
+  })
+}
+
+// ## Through the page
+
+test "one press marks a chore for yesterday, with Undo, and everyone sees that it was late"
+    with test_tabs {
+  play(() => {
+    (ann, bo) = (organizer(), moved_in("Bo"))
+    add_chore(ann, "Bathroom", 6, due: 2)
+    add_chore(ann, "Mop", 1, due: 3)
+    wait_until(ann, 3)
+    _ = mark(bo, "Mop", :today)
+    wait_until(ann, 4)
+    tab = ann.open_tab("/")
+    expect tab.texts(css(".yesterday")) == ["I did it yesterday"]
+    tab.click("I did it yesterday: Bathroom")
+    expect tab.is_visible("You earned 6 points for “Bathroom” yesterday.")
+    expect tab.count(css(".handout, .done-today")) == 0
+    expect bo.open_tab("/figures").texts(css(".history :is(td:first-child, .titled > *)"))
+      == ["Bathroom", "Mar 3, 2027", "Entered a day late", "Mop", "Mar 3, 2027"]
+
+    tab.click("Undo")
+    expect tab.is_visible("2 days late") and earned(ann) == [0, 1]
+  })
+}
+
+test "a chore that was skipped yesterday is listed, however many are coming sooner" with test_tabs {
+  play(() => {
+    ann = organizer()
+    add_on(ann, skipped_tuesdays)
+    for room in 1..=7 { add_chore(ann, "{room}", 1, every_days: 1, due: 8) }
+    wait_until(ann, 3)
+    (tab, titles) = (ann.open_tab("/"), css(".coming strong"))
+    expect tab.texts(titles) == ["1", "2", "3", "4", "5", "6", "Bins"]
+    expect tab.count(css(".yesterday")) == 1 and tab.is_visible("Skipped yesterday")
+    tab.click("I did it yesterday: Bins")
+    expect tab.count(titles) == 6 and earned(ann) == [2]
+    tab.click("Undo")
+    expect tab.is_visible("I did it yesterday: Bins") and earned(ann) == [0]
+
+    // This press is made before midnight, and arrives after it.
+    tab.set_network(:late_request(2s))
+    tab.click("I did it yesterday: Bins")
+    wait_until(ann, 4)
+    expect scenarios.becomes_true(10s, () => tab.is_visible("“Bins” {not_due}"))
+    wait(2m)
+    expect tab.count(titles) == 6
+  })
+}
+
+test "marking for today is still one press, on a page that was left open" with test_tabs {
+  is_caught_up = each(true, false)
+  play(() => {
+    ann = organizer()
+    add_chore(ann, "Dishes", 2, every_days: 1)
+    _ = mark(ann, "Dishes", :today)
+    wait_until(ann, 2)
+    tab = ann.open_tab("/")
+    expect not tab.is_visible("I did it yesterday: Dishes")
+    wait_until(ann, 3)
+    wait(2m)
+    if is_caught_up { tab.click("I did it yesterday: Dishes") }
+    tab.click("Mark Dishes done")
+    expect tab.texts(css(".done-today strong")) == ["Dishes"]
   })
 }

@@ -1,17 +1,17 @@
-// A chore on the first screen, with its button to mark it done.
+// A chore on the first screen, with its buttons to mark it done.
 import avatar { Avatar }
 import calls { Seen }
 import icons { Icon }
 import time { Date }
 import widgets/toasts
-import ../../share/chore { Chore, Turn }
+import ../../share/chore { Chore, DoneOn, Turn }
 import ../../share/rota { Handout }
 import ../../share/words
 import ../../src/marks { Receipt }
 import ./parts { DueBadge }
 import ./why_dialog { WhyDialog, short_reason }
 
-pub view HandoutCard(handout: Handout, my_id: Str, today: Date) {
+pub view HandoutCard(handout: Handout, my_id: Str, today: Date, offers_yesterday: Bool) {
   live details = handout.turn.chore
   live is_mine = handout.person()?.id == my_id
   var is_explaining = false
@@ -52,11 +52,12 @@ pub view HandoutCard(handout: Handout, my_id: Str, today: Date) {
         <p class="muted">"Everyone is away, so this waits."</p>
       }
     </div>
+    if offers_yesterday { <YesterdayButton turn={handout.turn}/> }
   </li>
 }
 
-pub view ComingRow(turn: Turn, today: Date) {
-  <li>
+pub view ComingRow(turn: Turn, today: Date, offers_yesterday: Bool) {
+  <li class.skipped={offers_yesterday}>
     <div class="titled">
       <strong>{turn.chore.title}</strong><small>{summary(turn.chore)}</small>
     </div>
@@ -64,6 +65,11 @@ pub view ComingRow(turn: Turn, today: Date) {
       <DoneButton turn={turn} class="small"><Icon name={icons.check}/>"Did it early"</DoneButton>
     }
     <DueBadge due={turn.chore.due} today={today}/>
+    if offers_yesterday {
+      <div class="row">
+        <small class="muted">"Skipped yesterday"</small><YesterdayButton turn={turn}/>
+      </div>
+    }
   </li>
 }
 
@@ -72,14 +78,24 @@ fn summary(details: Chore) -> Text {
   if details.note.is_blank() { worth } else { "{worth} · {details.note}" }
 }
 
-view DoneButton(turn: Turn, children: view(), ...button) {
+view YesterdayButton(turn: Turn) {
+  <DoneButton turn={turn} done_on={:yesterday} class="small yesterday">
+    "I did it yesterday"
+  </DoneButton>
+}
+
+view DoneButton(turn: Turn, done_on: DoneOn = :today, children: view(), ...button) {
   live decision = calls.deciding_on(turn)
+  live title = turn.chore.title
 
   <button
-    aria-label="Mark {turn.chore.title} done"
+    aria-label={
+      if done_on is :today { "Mark {@title} done" } else { "I did it yesterday: {@title}" }
+    }
     on.click={
-      news = "You earned {words.points(turn.chore.points)} for “{turn.chore.title}”."
-      receipt = await Server.marks.add(@decision.seen)
+      suffix = if done_on is :today { "" } else { " yesterday" }
+      news = "You earned {words.points(turn.chore.points)} for “{@title}”{suffix}."
+      receipt = await Server.marks.add(@decision.seen, done_on: done_on)
       offer_undo(news, receipt)
     }
     ...

@@ -62,7 +62,10 @@ pub view History(entries: [Entry], month: YearMonth, is_latest: Bool, on.month: 
           "entry.name" => <div class="person">
             <Avatar name={entry.name} class="wide-only"/><span class="name">{entry.name}</span>
           </div>
-          "entry.day" => "{locale.date(entry.day)}"
+          "entry.day" => <div class="titled">
+            <span>"{locale.date(entry.day)}"</span>
+            if entry.is_entered_late { <small>"Entered a day late"</small> }
+          </div>
           "actions" => if entry.may_take_back { <TakeBackButton entry={entry}/> }
           else => "{@table.cell_text(row, field)}"
         }

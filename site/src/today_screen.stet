@@ -29,7 +29,12 @@ view TodayScreen() at "/" in Shell {
       } else {
         <ul class="handouts" aria-label="Due">
           for it in @mine + @others key "{it.turn.chore_id}/{it.turn.round}" {
-            <HandoutCard handout={it} my_id={@shown.my_id} today={@shown.today}/>
+            <HandoutCard
+              handout={it}
+              my_id={@shown.my_id}
+              today={@shown.today}
+              offers_yesterday={@shown.open_for_yesterday.has(it.turn.chore_id)}
+            />
           }
         </ul>
       }
@@ -67,11 +72,17 @@ view ComingUp(shown: Board) {
   <section class="coming">
     <h2>"Coming up"</h2>
     <ul class="list">
-      // A chore that can be done early is always listed, since this is the place to mark it.
+      // A chore that can be marked is always listed, since this is the place to do that.
       for at, turn in shown.coming
-          if at < most_coming_shown or turn.can_be_done(shown.today)
+          if at < most_coming_shown
+            or turn.can_be_done(shown.today)
+            or shown.open_for_yesterday.has(turn.chore_id)
           key "{turn.chore_id}/{turn.round}" {
-        <ComingRow turn={turn} today={shown.today}/>
+        <ComingRow
+          turn={turn}
+          today={shown.today}
+          offers_yesterday={shown.open_for_yesterday.has(turn.chore_id)}
+        />
       }
     </ul>
   </section>
