@@ -16,7 +16,7 @@ pub fn on_board(member: TestClient, title: Str) -> Turn {
   turn
 }
 
-fn turn_of(member: TestClient, title: Str, round: Int) -> Seen<Turn> {
+pub fn turn_of(member: TestClient, title: Str, round: Int) -> Seen<Turn> {
   Seen.of(Turn { ..on_board(member, title), round })
 }
 

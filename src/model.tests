@@ -11,7 +11,7 @@ import ./away { go_away, remove_first_trip }
 import ./chores { add_chore, edit_chore }
 import ./house { elm_street, march, moved_in, organizer }
 import ./main { play }
-import ./marks { Receipt, mark_done }
+import ./marks { Receipt, mark_done, turn_of }
 import ./people { id_of }
 import ./board
 
@@ -32,10 +32,19 @@ data Job {
   due: Int = 1,
   round: Int = 0,
   old_dates: List<(Int, Int)> = [],  // each round that was marked, and when it was due
+  skipped: List<Int> = [],           // the days whose turns were missed and skipped
   is_edited: Bool = false,
 }
 
-data Deed { who: Int, job: Int, round: Int, day: Int, receipt: Seen<Receipt> }
+data Deed {
+  who: Int,
+  job: Int,
+  round: Int,
+  day: Int,
+  receipt: Seen<Receipt>,
+  is_late: Bool = false,
+  was_skipped: Bool = false,
+}
 
 data Model {
   sharing: Sharing,
@@ -68,12 +77,13 @@ test "the server accepts, refuses and hands out just what a plain model does" (
 
     for _ in 0..50 {
       who = Sim.below(3)
-      match Sim.below(10) {
+      match Sim.below(12) {
         0 | 1 => model.pass_days(edit clients, [1, 1, 2, 4, 13][Sim.below(5)])
         2 | 3 => model.add_trip(clients[who], who)
         4 => model.remove_trip(clients[who], who)
         5 | 6 | 7 => model.mark(clients[who], who)
         8 => model.take_back(clients[who], who)
+        9 | 10 => model.mark_yesterday(clients[who], who)
         else => model.move_out_or_in(edit clients, who)
       }
 
@@ -97,10 +107,11 @@ test "a chore on set days is due just when a plain model says" (may_edit: Bool, 
 
     for _ in 0..50 {
       who = Sim.below(3)
-      match Sim.below(if may_edit { 11 } else { 9 }) {
+      match Sim.below(if may_edit { 14 } else { 12 }) {
         0..=2 => model.pass_days(edit clients, [1, 1, 2, 4, 13][Sim.below(5)])
         3..=6 => model.mark(clients[who], who)
         7 | 8 => model.take_back(clients[who], who)
+        9..=11 => model.mark_yesterday(clients[who], who)
         else => model.reschedule(clients[0])
       }
 
@@ -108,6 +119,35 @@ test "a chore on set days is due just when a plain model says" (may_edit: Bool, 
       if not may_edit {
         expect Set.of(model.deeds.map(it => it.day)).size == model.deeds.size
       }
+    }
+  })
+}
+
+// A chore that's skipped every day has a turn to catch up on far more often.
+test "marks for yesterday and today meet as a plain model says" (_run: u64) {
+  set_time_limit(5m)
+  play(() => {
+    all_week = Calendar { weekdays: [0, 1, 2, 3, 4, 5, 6], weeks: 1, monday: 1, is_skipped: true }
+    var model = Model {
+      sharing: :spread_out,
+      jobs: [Job { title: "Cat", points: 2, every_days: 1 }],
+    }
+
+    var clients = [organizer(), moved_in("Bo"), moved_in("Cy")]
+    add_chore(clients[0], "Cat", 2, every_days: 1)
+    model.set_calendar(clients[0], all_week, 1)
+
+    for _ in 0..50 {
+      who = Sim.below(3)
+      match Sim.below(7) {
+        0 => model.pass_days(edit clients, 1 + Sim.below(2))
+        1 | 2 => model.mark(clients[who], who)
+        3 | 4 => model.mark_yesterday(clients[who], who)
+        else => model.take_back(clients[0], 0)
+      }
+
+      expect shown_to(clients[who]) == model.board()
+      expect Set.of(model.deeds.map(it => it.day)).size == model.deeds.size
     }
   })
 }
@@ -144,19 +184,22 @@ fn Model.reschedule(edit self, ann: TestClient) {
     is_skipped: Sim.below(2) == 0,
   }
 
-  chosen = SetDays {
-    weekdays: drawn.weekdays.map(it => Weekday.all[it]),
-    every_weeks: drawn.weeks,
-    if_missed: if drawn.is_skipped { :skipped } else { :stays_due },
-  }
+  @set_calendar(ann, if Sim.below(5) < 4 { some(drawn) } else { none }, due)
+}
 
-  has_set_days = Sim.below(5) < 4
-  edit_chore(ann, @jobs[0].title, chore => {
-    chore.due = march(due)
-    chore.set_days = if has_set_days { some(chosen) } else { none }
+fn Model.set_calendar(edit self, ann: TestClient, calendar: Calendar?, due: Int) {
+  chosen = calendar.map(given => SetDays {
+    weekdays: given.weekdays.map(it => Weekday.all[it]),
+    every_weeks: given.weeks,
+    if_missed: if given.is_skipped { :skipped } else { :stays_due },
   })
 
-  @jobs[0].calendar = if has_set_days { some(drawn) } else { none }
+  edit_chore(ann, @jobs[0].title, chore => {
+    chore.due = march(due)
+    chore.set_days = chosen
+  })
+
+  @jobs[0].calendar = calendar
   @jobs[0].is_edited = true
   @jobs[0].move_to(due, @today)
 }
@@ -181,18 +224,50 @@ fn Model.remove_trip(edit self, client: TestClient, who: Int) {
 fn Model.mark(edit self, client: TestClient, who: Int) {
   at = Sim.below(@jobs.size)
   job = copy @jobs[at]
-  last_done = @deeds.last_where(it => it.job == at)?.day
+  last_done = @deeds.filter(it => it.job == at).map(it => it.day).max()
   if not @people[who].lives_here or 2 * (job.due - @today) > job.days_in_turn(last_done) {
     expect not is_accepted(() => { _ = mark_done(client, job.title, round: job.round) })
     return
   }
 
   receipt = mark_done(client, job.title, round: job.round)
-  @deeds.push(Deed { who, job: at, round: job.round, day: @today, receipt })
-  @jobs[at].old_dates.push((job.round, job.due))
-  @jobs[at].round += 1
-  earliest = if job.calendar is none { @today + job.every_days } else { max(@today, job.due) + 1 }
-  @jobs[at].move_to(earliest, @today)
+  @record(Deed { who, job: at, round: job.round, day: @today, receipt })
+}
+
+fn Model.mark_yesterday(edit self, client: TestClient, who: Int) {
+  at = Sim.below(@jobs.size)
+  (job, day) = (copy @jobs[at], @today - 1)
+  if not @people[who].lives_here or not @offers_yesterday(at) {
+    expect not is_accepted(() => { _ = send_yesterday(client, job) })
+    return
+  }
+
+  (receipt, was_skipped) = (send_yesterday(client, job), job.skipped.has(day) and job.due > day)
+  @record(Deed { who, job: at, round: job.round, day, receipt, is_late: true, was_skipped })
+}
+
+fn send_yesterday(client: TestClient, job: Job) -> Seen<Receipt> {
+  Seen.of(client.send(Server.marks.add(turn_of(client, job.title, job.round), done_on: :yesterday)))
+}
+
+fn Model.offers_yesterday(self, at: Int) -> Bool {
+  (@jobs[at].due <= @today or @jobs[at].skipped.has(@today - 1))
+    and not @deeds.any(it => it.job == at and it.day == @today - 1)
+}
+
+fn Model.record(edit self, deed: Deed) {
+  @deeds.push(deed)
+  edit job = @jobs[deed.job]
+  job.old_dates.push((job.round, job.due))
+  job.round += 1
+  if deed.was_skipped { return }
+  earliest = if job.calendar is none {
+    deed.day + job.every_days
+  } else {
+    max(deed.day, job.due) + 1
+  }
+
+  job.move_to(earliest, @today)
 }
 
 fn Model.take_back(edit self, client: TestClient, who: Int) {
@@ -206,10 +281,20 @@ fn Model.take_back(edit self, client: TestClient, who: Int) {
   _ = @deeds.remove(at)
   last_left = @deeds.last_where(it => it.job == deed.job)
   edit job = @jobs[deed.job]
-  if @deeds[at..].all(later => later.job != deed.job) {
+  previous = @deeds[..at].last_where(it => it.job == deed.job)
+  kept = job.old_dates.count(((round, _)) => round <= (previous?.round else -1))
+  old_date = job.old_dates[kept].1
+  entered_since = @deeds[at..].filter(it => it.job == deed.job)
+  made_before = entered_since.filter(it => it.was_skipped and it.day < deed.day)
+  if made_before.size == entered_since.size {
+    job.move_to(old_date, @today)
+  } else if made_before.first()?.round == entered_since[0].round {
+    next = job.old_dates.count(((round, _)) => round <= entered_since[0].round)
+    job.old_dates[next].1 = old_date
+  }
+
+  if entered_since.is_empty() {
     job.round = deed.round
-    kept = job.old_dates.count(((round, _)) => round <= (last_left?.round else -1))
-    job.move_to(job.old_dates[kept].1, @today)
     job.old_dates.truncate(kept)
   }
 
@@ -251,7 +336,10 @@ fn Calendar.has(self, day: Int) -> Bool { @weekdays.has((day - @monday).floor_mo
 fn Job.move_to(edit self, day: Int, today: Int) {
   @due = day
   calendar = @calendar else return
-  while not calendar.has(@due) or (calendar.is_skipped and @due < today) { @due += 1 }
+  while not calendar.has(@due) or (calendar.is_skipped and @due < today) {
+    if calendar.has(@due) { @skipped.push(@due) }
+    @due += 1
+  }
 }
 
 // It can be done early by half of these.
@@ -262,7 +350,7 @@ fn Job.days_in_turn(self, last_done: Int?) -> Int {
   @due - since
 }
 
-// ## The board, as a line for each housemate and then one for each chore
+// ## The board, as a line for each housemate and then some for the chores and this month's marks
 
 fn shown_to(client: TestClient) -> List<Text> {
   board = client.send(Server.board.today())
@@ -271,6 +359,11 @@ fn shown_to(client: TestClient) -> List<Text> {
       it => "{it.turn.chore.title} {it.turn.chore.due} {it.person()?.name else "waits"}"
     )
     + board.coming.map(it => "{it.chore.title} {it.chore.due}")
+    + client.send(Server.chores.list())
+      .map(it => "yesterday: {board.open_for_yesterday.has(it.id)}")
+    + client.send(Server.marks.history(none)).entries
+      .reversed()
+      .map(it => "{it.title} {it.day} late: {it.is_entered_late}")
 }
 
 fn Model.board(self) -> List<Text> {
@@ -290,7 +383,12 @@ fn Model.board(self) -> List<Text> {
   }
 
   coming = @jobs.filter(it => it.due > @today).sorted_by(it => it.due)
-  lines + coming.map(job => "{job.title} {march(job.due)}")
+  for job in coming { lines.push("{job.title} {march(job.due)}") }
+  for at in 0..@jobs.size { lines.push("yesterday: {@offers_yesterday(at)}") }
+  this_month = @deeds.filter(it => march(it.day).year_month() == march(@today).year_month())
+  lines + this_month
+    .sorted_by(it => it.day)
+    .map(it => "{@jobs[it.job].title} {march(it.day)} late: {it.is_late}")
 }
 
 fn Person.is_away(self, day: Int) -> Bool { @trips.any(((first, last)) => first <= day <= last) }
