@@ -50,6 +50,13 @@ pub fn Chore.as_of(self, today: Date) -> Chore {
 
   claim every day: Date { result.can_be_due_on(day) == @can_be_due_on(day) }
 
+  // The turns that were skipped are just those that the due date has moved past.
+  claim every day: Date {
+    if day < today {
+      @was_skipped_on(day) == (@due <= day < result.due and @can_be_due_on(day))
+    }
+  }
+
   is_skipped = @is_skipped_if_missed() and @due < today
   Chore { ..self, due: if is_skipped { @first_due_from(today) } else { @due } }
 }
@@ -75,6 +82,8 @@ pub fn Chore.due_after_done(self, today: Date) -> Date {
 pub type DoneOn = today | yesterday
 
 pub fn DoneOn.date(self, today: Date) -> Date {
+  claim time.days_between(result, today) == if self is :yesterday { 1 } else { 0 }
+
   if self is :today { today } else { days.after(today, -1) }
 }
 

@@ -57,6 +57,13 @@ export query today(user: User, now: Now, db: State) -> Board {
     }
   }
 
+  // `marks.add` goes by the same test, so the page offers just what the server would allow.
+  claim if succeeds {
+    every id: Text {
+      result.open_for_yesterday.has(id) == db.can_mark_yesterday(id, result.today)
+    }
+  }
+
   (viewer, date) = (access.viewer(db, user), db.today(now))
   everyone = figures.standings(db, viewer, date)
   turns = open_turns(db, date)

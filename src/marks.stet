@@ -36,16 +36,35 @@ export mutation add(
 ) -> Receipt {
   // The rules would be kept by refusing everyone, so this says that the first to press is paid.
   claim succeeds
-    == (facts.is_resident(old db, user.id) and is_open(old db, seen.value, (old db).today(now)))
+    == (facts.is_resident(old db, user.id)
+      and is_open(old db, seen.value, done_on, (old db).today(now)))
   claim if succeeds {
     db.points.row(user.id) == ((old db).points.row(user.id) else 0) + seen.value.chore.points
   }
 
-  // Nobody can then mark that chore again the same day, whatever they send. Rounds start from 0.
-  claim if succeeds and seen.value.round >= 0 {
+  // Nobody can then mark that chore for today again, whatever they send. Rounds start from 0.
+  claim if succeeds and done_on is :today and seen.value.round >= 0 {
     every again: Turn {
-      if again.chore_id == seen.value.chore_id { not is_open(db, again, (old db).today(now)) }
+      if again.chore_id == seen.value.chore_id {
+        not is_open(db, again, :today, (old db).today(now))
+      }
     }
+  }
+
+  // A mark for yesterday is never the chore's second from that day.
+  claim if succeeds and done_on is :yesterday {
+    every other: Int {
+      (old db).marks.row((seen.value.chore_id, other))?.day != done_on.date((old db).today(now))
+    }
+  }
+
+  // The mark is saved as late just if it's for yesterday, and never leaves the chore overdue.
+  claim if succeeds {
+    db.marks.row((seen.value.chore_id, seen.value.round)) is some(made)
+      and made.day == done_on.date((old db).today(now))
+      and (made.timing is :same_day) == (done_on is :today)
+      and db.chores.row(seen.value.chore_id) is some(row)
+      and row.chore.due >= (old db).today(now)
   }
 
   (viewer, today, id) = (access.viewer(db, user), db.today(now), seen.value.chore_id)
@@ -55,6 +74,7 @@ export mutation add(
   check_unmarked(db, viewer.id, seen.value)
   seen.check_unchanged(turn)
   check_in_time(db, turn, done_on, today)
+  if not chore.can_be_due_on(chore.due) { panic("a chore is only ever due on one of its set days") }
 
   mark = Mark {
     person_id: viewer.id,
@@ -68,19 +88,24 @@ export mutation add(
 
   due = if mark.timing is :skipped_turn { chore.due } else { chore.due_after_done(mark.day) }
   next = SavedChore { ..saved.as_of(today), chore: Chore { ..chore, due }, round: round + 1 }
+  prove next.chore.can_be_due_on(due)
   db.marks.insert((id, round), mark)
   db.points.put(viewer.id, db.points_of(viewer.id) + chore.points)
   db.chores.put(id, next)
   Receipt((id, round), mark)
 }
 
-spec fn is_open(db: State, turn: Turn, today: Date) -> Bool {
+spec fn is_open(db: State, turn: Turn, done_on: DoneOn, today: Date) -> Bool {
   saved = db.chores.row(turn.chore_id) else return false
   turn.chore == saved.chore.as_of(today)
     and turn.round == saved.round
     and db.marks.row((turn.chore_id, turn.round)) is none
     and turn.last_done == db.last_done(turn.chore_id, turn.round)
-    and turn.can_be_done(today)
+    and if done_on is :today {
+      turn.can_be_done(today)
+    } else {
+      db.can_mark_yesterday(turn.chore_id, today)
+    }
 }
 
 // Changes are made one at a time, so of two people who press at once, the second is stopped here.
@@ -172,8 +197,17 @@ export query history(user: User, now: Now, db: State, month: YearMonth?) -> Mont
 
 // What was done on these days, newest first.
 pub fn entries(db: State, viewer: Viewer, span: Span, today: Date) -> List<Entry> {
+  claim every entry in result {
+    db.marks.row((entry.receipt.chore_id, entry.receipt.round)) is some(saved)
+      and entry.day == saved.day
+      and entry.is_entered_late == (saved.timing is not :same_day)
+  }
+
   rows = db.marks.all_by(it => it.day).from(span.first).through(span.last).to_list()
-  rows.sorted_by(((_, mark)) => (mark.day, mark.time)).reversed().map(((key, mark)) => Entry {
+  prove every row in rows { identical(db.marks.row(row.0), some(row.1)) }
+  newest_first = rows.sorted_by(((_, mark)) => (mark.day, mark.time)).reversed()
+  prove every row in newest_first { identical(db.marks.row(row.0), some(row.1)) }
+  newest_first.map(((key, mark)) => Entry {
     receipt: Receipt(key, mark),
     day: mark.day,
     name: db.name_of(mark.person_id),

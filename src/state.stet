@@ -129,11 +129,24 @@ pub fn State.last_done(self, chore_id: Str, open_round: Int) -> Date? {
 }
 
 pub fn State.has_mark_on(self, chore_id: Str, day: Date) -> Bool {
+  claim result == any round: Int { @marks.row((chore_id, round))?.day == day }
+
   @marks.count_by(it => it.chore_and_day, (chore_id, day)) > 0
 }
 
 // A daily chore that was marked yesterday is due today, and mustn't be paid for yesterday again.
 pub fn State.can_mark_yesterday(self, chore_id: Str, today: Date) -> Bool {
+  claim every day: Date {
+    if time.days_between(day, today) == 1 {
+      result
+        == (@chores.row(chore_id) is some(row)
+          and (row.chore.as_of(today).due <= today
+            or row.chore.was_skipped_on(day)
+            or row.skipped_on == day)
+          and every round: Int { @marks.row((chore_id, round))?.day != day })
+    }
+  }
+
   saved = @chores.get(chore_id) else return false
   (saved.chore.as_of(today).due <= today or saved.was_skipped_yesterday(today))
     and not @has_mark_on(chore_id, DoneOn.yesterday.date(today))
