@@ -8,7 +8,7 @@ import ./away { go_away, in_march }
 import ./chores { add_chore, edit_chore }
 import ./house { moved_in, march, organizer }
 import ./main { play }
-import ./marks { mark_done }
+import ./marks { mark_done, turn_of }
 import ./people { id_of, invited, promoted_early }
 
 with scenarios
@@ -91,6 +91,7 @@ fn set_up_people(name: Str) -> Customer {
   }
 
   _ = ann.send(Server.chores.add(walk))
+  _ = member.send(Server.marks.add(turn_of(member, walk.title, 0), done_on: :yesterday))
   edit_chore(ann, walk.title, it => { it.set_days = SetDays { ..all_week, every_weeks: 2 } })
   signed_out = invited("old-{name}")
   expect signed_out.post("/_calls/sign_out", "").status() == 204

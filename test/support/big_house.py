@@ -75,8 +75,16 @@ with tempfile.TemporaryDirectory() as folder:
         with ThreadPoolExecutor(RACERS) as pool:
             assert sum(pool.map(wins, [first] * RACERS)) == 1
 
+        board = call("board/today")
+        skipped = [turn for turn in board["coming"] if turn["chore_id"] in board["open_for_yesterday"]]
+        assert len(skipped) == CHORES // 10
+        for turn in skipped:
+            call("marks/add", seen=turn, done_on="yesterday")
+
     with server(f"{folder}/data"):
         board = call("board/today")
         assert len(board["due"]) == CHORES - 1
         assert len(board["coming"]) == CHORES + 1
-        assert [person["earned"] for person in board["everyone"]] == [3]
+        assert [person["earned"] for person in board["everyone"]] == [3 + 3 * len(skipped)]
+        assert len(board["open_for_yesterday"]) == CHORES - 1
+        assert len(board["done"]) == 1
