@@ -68,4 +68,4 @@ Chores on set days:
 - It earns what the chore is worth when it's entered, even for someone who was away yesterday or hadn't moved in. The limit on being early doesn't stop it, if the chore is due today.
 - If yesterday's turn was skipped, the mark is for that turn, and the chore stays due when it was, even if that's today. The turn can still be marked after today's has been, or after an edit. If an edit has made the chore late, it's marked like any late chore.
 - A mark for a skipped turn counts as earlier than today's, whichever was entered first. So taking back today's makes the chore due again.
-- A turn whose mark is taken back counts as skipped only if the chore had no later mark by then, or the turn was skipped before it was marked.
+- If a skipped turn's mark is taken back that day, it can be marked again. A turn that was marked in time and is then taken back only counts as skipped once the chore has no later mark.

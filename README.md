@@ -1,13 +1,13 @@
 # Fair Share
 
-A chore list for one shared house. Each due chore goes to whoever is home and has earned the fewest points per day at home, and everyone can see the figures. An organizer lists the chores and invites the housemates, who mark chores done and enter their days away. A chore either counts from the day that it's done, or keeps to set days of the week, and can then be skipped if it's missed. NOTES.md has the rules in full.
+A chore list for one shared house. Each due chore goes to whoever is home and has earned the fewest points per day at home, and everyone can see the figures. An organizer lists the chores and invites the housemates, who mark chores done and enter their days away. A chore either counts from the day that it's done, or keeps to set days of the week, and can then be skipped if it's missed. Someone who forgot to mark a chore can say that they did it yesterday. NOTES.md has the rules in full.
 
     ADMIN_EMAIL=you@example.com ADMIN_PASSWORD=a-long-password stet run --watch
 
 Open http://127.0.0.1:8081, sign in with those two settings, and set up the house. The server starts without them too, but has no organizer until it's given them. `stet run` prints each invitation's link in the terminal, while a built server needs the mail settings below, or SMTP=log. `stet run` and the tests need Node 22.15 or later.
 
 ## What's proved, and what's tested
-`stet prove --thorough` proves the four lists below. Each proof is about calls that don't panic, and takes the word of Stet's libraries for what's stored and who is signed in.
+`stet prove --thorough` proves the five lists below. Each proof is about calls that don't panic, and takes the word of Stet's libraries for what's stored and who is signed in.
 
 **Set days** (share/set_days.stet, share/chore.stet, src/chores.stet):
 - A chore's set days are just its chosen weekdays, in every so many weeks, counted both ways from the Monday of its due date's week.
@@ -24,21 +24,27 @@ Open http://127.0.0.1:8081, sign in with those two settings, and set up the hous
 
 **Every change that the server can save** (src/state.stet, src/rules.stet), which is also checked as it's made:
 - Each time that a chore comes around, it holds at most one mark, so only one housemate has its points.
-- A chore with no set days can't be marked more than half of its days early, and is next due counting from the day that it's done.
-- A chore on set days can't be marked early by more than half of the days to its due date from the set day before, or from its latest mark if that's later. It's next due on the first set day after both today and its due date.
+- A chore with no set days can't be marked for today more than half of its days early, and is next due counting from the day that it's done.
+- A chore on set days can't be marked for today if that's early by more than half of the days to its due date from the set day before, or from its latest mark if that's later. It's next due on the first set day after both the day that it's done and its due date, unless the mark is for a skipped turn (below).
 - Such a chore is always due on a chosen weekday. Marking it, or taking that back, never changes its set days or moves it into the other weeks.
 - You only earn points for yourself, and just what the chore is worth. Your total is the sum of your marks.
-- A mark keeps its chore's title and due date. Taking back a chore's latest mark restores that date, even if an organizer has set another since, or the first set day after it if it's no longer one. Taking back an earlier one passes the date on to the chore's next mark, without opening a round again. A mark changes in no other way.
+- A mark keeps its chore's title and due date. Taking back a chore's latest mark restores that date, even if an organizer has set another since, or the first set day after it if it's no longer one. Taking back an earlier one passes the date on to the chore's next mark, without opening a round again. If that next mark is for a turn that was skipped on an earlier day, the date also goes to the mark after it, or else to the chore. A mark changes in no other way.
 - Only you or an organizer can take back your mark, and only you can change your trips. Either takes living here, and neither can be changed for a day that's more than 14 days before today.
 - A trip that's given a day before today is saved as entered late today, and no other becomes late. An edit keeps that date just if the trip still begins before it.
 - Once the house is set up, no change sets its date back, not even a new time zone.
 - You move yourself in, and are moved out, as of today. A newcomer has no gaps, and moving back in adds just the days in between.
 - Only an organizer who lives here can add, remove or edit a chore, move someone out, or change the settings.
 
+**Marks for yesterday** (src/state.stet, src/rules.stet, src/marks.stet):
+- A chore is open for yesterday just when it has no mark dated yesterday, and either it's due or late, or its turn yesterday was skipped. The board names just those chores.
+- No mark, take-back or edit loses a turn that was skipped yesterday. An edit or a take-back that gives the chore a past date can make one.
+- A mark for yesterday is dated yesterday and saved as late, and any other is dated today and isn't. Each entry that's made for the history has its mark's date, and is flagged as late just if its mark is.
+- A mark for a skipped turn leaves the chore due when it was, unless an edit has made it late. No mark leaves a chore overdue.
+
 **Who is answered, and who is refused** (src/privacy.stet, src/access.stet, src/marks.stet):
 - Someone who doesn't live here is refused the board, the figures, the chores, the trips and the history, in the same words whatever is saved. Of what's saved, `house.me` tells them only the settings and their own name. A new query is only tested until it's listed in src/privacy.stet.
 - The two functions that list the accounts and give permission to change them refuse an organizer who doesn't live here. The compiler checks that the library's calls for those are made nowhere else, and that, apart from the rules, only one function can read a saved trip.
-- A housemate's mark is accepted, and earns its points, just when the chore is as they saw it, its round has no mark, and it isn't too soon. That leaves a chore which nobody can mark again that day, given that its rounds count from 0.
+- A housemate's mark is accepted, and earns its points, just when the chore is as they saw it, its round has no mark, and it isn't too soon, or for yesterday, the chore is open for that. A mark for today leaves a chore which nobody can mark for today again, given that its rounds count from 0.
 
 The rest is only tested, by `stet test --thorough --scripts`, which also compares the server with a plain model of the house (src/model.tests). That includes:
 - Working out today's date from the house's time zone. The proofs take that date as given, and setting the server's clock back reopens settled days.
@@ -49,7 +55,8 @@ The rest is only tested, by `stet test --thorough --scripts`, which also compare
 - That the lowest id belongs to whoever was invited first.
 - That the other changes which should be allowed are accepted, and save what was asked for, and what each refusal says.
 - That trips don't overlap, dates are within reach, and titles and names aren't repeated.
-- What's in the history and the calendar of trips.
+- Which marks are in the history and "Done today", and in what order, and what's in the calendar of trips.
+- That a chore's latest mark is found by date, when a skipped turn was marked after today's.
 - That visitors are refused, that someone who is moved out loses their role and can't sign in or be given one until they're let back in, and that a refused change gives away no trip or email address.
 - Everything on the screens, and what happens with races, lost replies and restarts.
 
@@ -58,7 +65,7 @@ The rest is only tested, by `stet test --thorough --scripts`, which also compare
 - src/ is the server. state.stet has what's saved and the rules for changing it, and access.stet says who may see and do what. facts.stet and privacy.stet are only for the proofs.
 - site/ is the page, which starts in site/src/app.stet.
 
-The page uses Stet's look, data tables, dialogs, toasts, menus, tooltips and combobox. The calendar and the bars are drawings and not tables, so they're plain CSS. Today's chores, the trips and the people are lists with nothing to sort by, so they leave out extra/data_table. The screens are links and not widgets/tabs, so that each has an address. A chore's weekdays are checkboxes and not the combobox's MultiSelect, since all seven fit on a phone and need no typing.
+The page uses Stet's look, data tables, dialogs, toasts, menus, tooltips and combobox. The calendar and the bars are drawings and not tables, so they're plain CSS. Today's chores, the trips and the people are lists with nothing to sort by, so they leave out extra/data_table. The screens are links and not widgets/tabs, so that each has an address. A chore's weekdays are checkboxes and not the combobox's MultiSelect, since all seven fit on a phone and need no typing. "I did it yesterday" is a button and not in a menu, where it would be the only item.
 
 ## Putting it online
 For a hosting service, run `stet release --verify --target x86_64-linux-gnu` and then `stet deploy docker`, which adds a Dockerfile and out/backup. Ship everything in out/, and give it these settings. `stet doc DEPLOY BACKUPS` has the rest.

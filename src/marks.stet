@@ -154,6 +154,8 @@ fn restore_due_date(edit db: State, id: Str, round: Int, gone: Mark, today: Date
   prove rules.next_marked_round(db, id, round, saved.round) == following?.0
   if following is some((later, next)) {
     prove rules.previous_marked_round(db, id, later) == round
+
+    // Such a mark isn't a later one, so the date also goes to whatever comes after it.
     if next.counts_before(gone) {
       if next_mark(db, id, later, saved.round) is some((last, mark)) {
         db.marks.put((id, last), Mark { ..mark, was_due: gone.was_due })
