@@ -40,6 +40,14 @@ pub fn SavedChore.was_skipped_yesterday(self, today: Date) -> Bool {
 }
 
 pub fn SavedChore.timing_of_mark(self, done_on: DoneOn, today: Date) -> Timing {
+  // The rules and `marks.add` both call this. A skipped turn comes first, even if one is due today.
+  claim every day: Date {
+    if done_on is :yesterday and time.days_between(day, today) == 1 {
+      (result is :skipped_turn)
+        == ((@chore.was_skipped_on(day) or @skipped_on == day) and @chore.as_of(today).due >= today)
+    }
+  }
+
   if done_on is :today { return :same_day }
   if @was_skipped_yesterday(today) { :skipped_turn } else { :day_late }
 }
