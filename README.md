@@ -7,7 +7,7 @@ A chore list for one shared house. Each due chore goes to whoever is home and ha
 Open http://127.0.0.1:8081, sign in with those two settings, and set up the house. The server starts without them too, but has no organizer until it's given them. `stet run` prints each invitation's link in the terminal, while a built server needs the mail settings below, or SMTP=log. `stet run` and the tests need Node 22.15 or later.
 
 ## What's proved, and what's tested
-`stet prove --thorough` proves the five lists below. Each proof is about calls that don't panic, and takes the word of Stet's libraries for what's stored and who is signed in.
+`stet prove --thorough` proves the five lists below. Each proof is about calls that don't panic, and takes the word of Stet's libraries for what's stored and who is signed in. A *mark* says that someone did a chore, and a *turn* is one time that the chore comes around.
 
 **Set days** (share/set_days.stet, share/chore.stet, src/chores.stet):
 - A chore's set days are just its chosen weekdays, in every so many weeks, counted both ways from the Monday of its due date's week.
@@ -23,12 +23,14 @@ Open http://127.0.0.1:8081, sign in with those two settings, and set up the hous
 - The function that puts people in line for the screens loses nobody, orders them by the same rule with those away last, and starts with whoever is chosen.
 
 **Every change that the server can save** (src/state.stet, src/rules.stet), which is also checked as it's made:
-- Each time that a chore comes around, it holds at most one mark, so only one housemate has its points.
-- A chore with no set days can't be marked for today more than half of its days early, and is next due counting from the day that it's done.
-- A chore on set days can't be marked for today if that's early by more than half of the days to its due date from the set day before, or from its latest mark if that's later. It's next due on the first set day after both the day that it's done and its due date, unless the mark is for a skipped turn (below).
-- Such a chore is always due on a chosen weekday. Marking it, or taking that back, never changes its set days or moves it into the other weeks.
+- If two housemates mark a chore from the same board, only one gets the points. A turn should also pay only once, but that isn't proved for one that was skipped: if an edit makes it due again, it can pay twice (REVIEWS.md, bug 1).
+- A chore can't be marked for today more than half of its days early. For one on set days, those are the days to its due date from the set day before, or from its latest mark if that's later.
+- A chore is next due counting from the day that it's done. One on set days is next due on the first of them after both that day and its due date. Neither applies to a mark for a skipped turn (below).
+- A chore on set days is always due on a chosen weekday. Marking it, or taking that back, never changes its set days or moves it into the other weeks.
 - You only earn points for yourself, and just what the chore is worth. Your total is the sum of your marks.
-- A mark keeps its chore's title and due date. Taking back a chore's latest mark restores that date, even if an organizer has set another since, or the first set day after it if it's no longer one. Taking back an earlier one passes the date on to the chore's next mark, without opening a round again. If that next mark is for a turn that was skipped on an earlier day, the date also goes to the mark after it, or else to the chore. A mark changes in no other way.
+- A mark remembers its chore's title and when it was due. Taking back the mark that was entered last restores that date, even if an organizer has set another since. If that date is no longer a set day, the chore gets the next one.
+- Taking back any other mark passes its date on to the mark that was entered next. If that one is for a turn that was skipped on an earlier day, the date also goes to the mark after it, or else to the chore. A mark changes in no other way.
+- Those two go by the order in which marks were entered. A skipped turn's mark should count as earlier than today's even if it was entered after, but that's only partly proved, and can go wrong after an edit (REVIEWS.md, bugs 2 and 3).
 - Only you or an organizer can take back your mark, and only you can change your trips. Either takes living here, and neither can be changed for a day that's more than 14 days before today.
 - A trip that's given a day before today is saved as entered late today, and no other becomes late. An edit keeps that date just if the trip still begins before it.
 - Once the house is set up, no change sets its date back, not even a new time zone.
@@ -36,19 +38,19 @@ Open http://127.0.0.1:8081, sign in with those two settings, and set up the hous
 - Only an organizer who lives here can add, remove or edit a chore, move someone out, or change the settings.
 
 **Marks for yesterday** (src/state.stet, src/rules.stet, src/marks.stet):
-- A chore is open for yesterday just when it has no mark dated yesterday, and either it's due or late, or its turn yesterday was skipped. The board names just those chores.
-- No mark, take-back or edit loses a turn that was skipped yesterday. An edit or a take-back that gives the chore a past date can make one.
-- A mark for yesterday is dated yesterday and saved as late, and any other is dated today and isn't. Each entry that's made for the history has its mark's date, and is flagged as late just if its mark is.
+- A chore can be marked for yesterday just when it has no mark dated yesterday, and either it's due or late, or its turn yesterday was skipped. The board names just those chores.
+- No mark, take-back or edit loses a turn that was skipped yesterday. If an edit or a take-back gives the chore a past date, yesterday's turn can become a skipped one.
+- A mark for yesterday is dated yesterday, and any other is dated today. The history that the server sends gives each mark that date, and flags just the marks for yesterday as entered late.
 - A mark for a skipped turn leaves the chore due when it was, unless an edit has made it late. No mark leaves a chore overdue.
 
 **Who is answered, and who is refused** (src/privacy.stet, src/access.stet, src/marks.stet):
 - Someone who doesn't live here is refused the board, the figures, the chores, the trips and the history, in the same words whatever is saved. Of what's saved, `house.me` tells them only the settings and their own name. A new query is only tested until it's listed in src/privacy.stet.
 - The two functions that list the accounts and give permission to change them refuse an organizer who doesn't live here. The compiler checks that the library's calls for those are made nowhere else, and that, apart from the rules, only one function can read a saved trip.
-- A housemate's mark is accepted, and earns its points, just when the chore is as they saw it, its round has no mark, and it isn't too soon, or for yesterday, the chore is open for that. A mark for today leaves a chore which nobody can mark for today again, given that its rounds count from 0.
+- A housemate's mark is accepted, and earns its points, just when the chore is as they saw it, nobody has marked it first, and the rules above allow a mark for that day. Straight after a mark for today, nobody can mark that chore for today again.
 
 The rest is only tested, by `stet test --thorough --scripts`, which also compares the server with a plain model of the house (src/model.tests). That includes:
 - Working out today's date from the house's time zone. The proofs take that date as given, and setting the server's clock back reopens settled days.
-- That after several marks are taken back, in any order, the chore is due as if they hadn't been made. Only each step is proved.
+- That taking back several marks gives the same due date in any order. Only each step is proved, and REVIEWS.md's bug 3 is a case where it doesn't.
 - That, unless it's edited, a chore never holds two marks from one day, even when marks are taken back in between.
 - That an edit starts from the date that's shown, and that editing a title, a note or points doesn't move a chore.
 - That the search for a set day always ends.
