@@ -32,3 +32,30 @@ README.md or NOTES.md allows each of these, or doesn't rule it out. Each was see
 - **Just after midnight, "yesterday" can be the date that's on the screen,** until the page catches up, within a minute. The mark is accepted with that date.
 - **Setting the server's clock back reopens settled marks,** which can then be taken back.
 - **A housemate can take a name that looks like another's,** such as "Аnn" with a Cyrillic А.
+
+## 2027-01-08, of 739aa1d (accounts, trips and the other screens)
+This looked where the review above didn't. The code hasn't changed since then, so its four bugs are still open.
+
+**Tried** in scenes: invitations that are repeated, expire, have odd addresses, or wait 30 hours for the mail relay; one trip edited in two tabs, and a chore edited while it's marked; moving out and back in with a page open; a page that's offline at midnight or outlives a restart; browsers in far time zones; and the history's pages, months and search. **Tried** on the built server: odd names, each form of SITE_URL, restarts with other ADMIN_EMAILs, two organizers demoting each other at once, and 41 housemates with 300 due chores and 3,730 trips (Today opened in 0.7 s). **Tried** in Chromium: an invitation from its link to moving in, over plain HTTP as nas.lan; Back after signing out; double clicks and taps; a press just as someone else's mark moves the list; all 598 time zone names; and Away, Chores, Figures, House and "Why?" on a phone, with long names. **Not tried:** out/backup, since `stet deploy docker` needs a tool that wasn't installed.
+
+I saw no lost data, wrong points or wrong choice of housemate. Both bugs are minor, and are in what a screen shows.
+
+### Bugs, worst first
+5. **On a phone, a trip that was entered late loses its dates.**
+   - Input: on March 20, 2027, Bo enters a trip for March 10 to 14, and opens Away on a screen that's 360 pixels wide.
+   - Right: "Mar 10 to Mar 14 · 5 days". NOTES.md says that a housemate sees "everyone's days away", and this line is the only place where the screen shows them in words.
+   - Seen: "Mar 10 to …", beside the whole of "Entered late, Mar 20". At 390 pixels, a late trip from last year reads "Dec 27, 2026 to …".
+6. **Searching the history for a day can give the whole month.**
+   - Input: Dishes is worth 2, and is marked every day from March 1 to 20, 2027. On Figures, search for "Mar 7", which is how the Day column begins that date.
+   - Right: the mark of March 7, and perhaps March 17's. "Mar 12" does give "1 chore, worth 2 points".
+   - Seen: every mark, and "20 chores, worth 40 points". "Mar 2", "Mar 3" and "Mar 20" do the same.
+
+### For the owner to decide
+README.md or NOTES.md allows each of these, or doesn't rule it out. Each was seen.
+- **An organizer who is moved out can come back through their own invitation.** Bo invites a second address, and Ann moves him out. Three days later its link still works, and the new account moves in and sees when Ann will be away. Ann can withdraw it first, but isn't told who sent it.
+- **Making a chore less frequent lets it pay again at once.** Bo does a weekly chore for 6 points, and Ann changes it to every 14 days. It stays due in 7, so he's offered "Did it early" that same day, and has 12.
+- **Shortening a trip leaves no trace either.** Bo is away from March 2 to 15, so he can't be handed anything. On March 16 he cuts that to one day. He gets 13 days at home back, and the trip has no badge.
+- **A slip in the time zone can't be undone.** On Monday at 11:00 UTC, Ann picks Pacific/Kiritimati and changes straight back. It's Tuesday in the house from then, and Monday's bins have been skipped.
+- **Moving out the wrong person can't be undone after the next day.** Bo is moved out on March 3 and is back on March 6. March 4 and 5 count as days away, though he was home, and nobody can edit them.
+- **An invitation that has expired still reads "Invited",** and its menu only offers to withdraw it. Filling in the form again does send a new one.
+- **SMTP=log stops working once other machines can reach the server,** as with README.md's settings for a local network. Every invitation is then refused with "This site can't send email yet", so a house with no mail relay can't add anyone. README.md offers SMTP=log for a built server without saying so.
