@@ -1,7 +1,7 @@
 import calls { Edit }
 import tasks
 import test_tabs { css }
-import server/scenarios { TestClient, anonymous, checkpoint, move_clock }
+import server/scenarios { TestClient, anonymous, checkpoint, kill, move_clock, start }
 import ../share/settings { Settings }
 import ./account { email_of, mailed_code, signed_in }
 import ./board
@@ -27,6 +27,28 @@ pub fn promoted_early(name: Str) -> TestClient {
   (ann, newcomer) = (signed_in("Ann"), invited(name))
   ann.send(Server.people.set_role(id_of(ann, name), :organizer))
   newcomer
+}
+
+// Returns a housemate whom Ann has made an organizer.
+fn promoted(name: Str) -> TestClient {
+  newcomer = promoted_early(name)
+  newcomer.send(Server.house.move_in(name))
+  newcomer
+}
+
+// Returns the code in the link that they're mailed.
+fn send_invitation(sender: TestClient, name: Str) -> Text {
+  since = checkpoint()
+  sender.send(Server.people.invite(name, email_of(name)))
+  mailed_code(name, since)
+}
+
+fn accepts(code: Str) -> Bool {
+  anonymous().post_call(Server.reset.set_password(code, "a-password")).status() < 300
+}
+
+fn listed_names(asker: TestClient) -> List<Text> {
+  asker.send(Server.people.list()).map(it => it.name)
 }
 
 pub fn id_of(asker: TestClient, name: Str) -> Text {
@@ -148,6 +170,29 @@ test "an invitation that's withdrawn no longer works" {
     code = mailed_code("Bo", since)
     ann.send(Server.people.withdraw(id_of(ann, "Bo")))
     expect anonymous().send(Server.reset.set_password(code, "a-password")) fails _
+  })
+}
+
+test "moving someone out withdraws the open invitations that they were the last to send"
+    with test_tabs {
+  play(() => {
+    (ann, bo) = (organizer(), promoted("Bo"))
+    [di, ed, _] = ["Di", "Ed", "Flo"].map(name => send_invitation(bo, name)) else panic("three")
+    expect accepts(ed)
+    flo = send_invitation(ann, "Flo")
+    kill()
+    start([])
+
+    tab = ann.open_tab("/house")
+    for target in ["Change Bo", "Move out"] { tab.click(target) }
+    asked = tab.texts(css("dialog p"))
+    tab.click("Move them out")
+    ann.send(Server.people.let_back_in(id_of(ann, "Bo")))
+    expect not accepts(di) and listed_names(ann) == ["Ann", "Bo", "Ed", "Flo"]
+    expect asked[0].starts_with("Their invitation to Di will be withdrawn. They'll be signed out")
+
+    signed_in("Ed").send(Server.house.move_in("Ed"))
+    expect accepts(flo) and accepts(send_invitation(ann, "Di"))
   })
 }
 
