@@ -1,4 +1,5 @@
 import calls { Edit }
+import sim
 import tasks
 import test_tabs { css }
 import server/scenarios { TestClient, anonymous, checkpoint, kill, move_clock, start }
@@ -193,6 +194,79 @@ test "moving someone out withdraws the open invitations that they were the last 
 
     signed_in("Ed").send(Server.house.move_in("Ed"))
     expect accepts(flo) and accepts(send_invitation(ann, "Di"))
+  })
+}
+
+data Link { guest: Text, sender: Text, code: Text, is_accepted: Bool = false }
+
+// Each generated `_run` gives the test another run, in which it draws other steps.
+test "a link works just while it's the newest, and its sender hasn't been moved out" (_run: u64) {
+  set_time_limit(5m)
+  play(() => {
+    (ann, _, _) = (organizer(), promoted("Bo"), promoted("Cy"))
+    var codes = List<Text>(), links = List<Link>()
+    for _ in 0..30 {
+      (sender, guest) = (sim.one_of(["Ann", "Bo", "Cy"]), sim.one_of(["Di", "Ed", "Flo", "Gus"]))
+      is_open = links.any(it => it.guest == guest and not it.is_accepted)
+      match Sim.below(8) {
+        0..=2 => if is_open or links.all(it => it.guest != guest) {
+          if is_open {
+            ann.send(Server.people.set_role(id_of(ann, guest), :housemate))
+          }
+
+          link = Link { guest, sender, code: send_invitation(signed_in(sender), guest) }
+          codes.push(link.code)
+          links = links.filter(it => it.guest != guest) + [link]
+        }
+        3 => if not codes.is_empty() {
+          code = sim.one_of(codes)
+          expect accepts(code) == links.any(it => it.code == code and not it.is_accepted)
+          for edit link in links { link.is_accepted = link.is_accepted or link.code == code }
+        }
+
+        // No screen offers this, but any organizer can ask the server for it.
+        4 => if is_open {
+          signed_in(sender).send(Server.people.set_role(id_of(ann, guest), :organizer))
+        }
+        else => if sender != "Ann" {
+          id = id_of(ann, sender)
+          if Sim.below(2) == 0 { ann.send(Server.people.set_role(id, :housemate)) }
+          ann.send(Server.people.move_out(id))
+          links.retain(it => it.sender != sender or it.is_accepted)
+          ann.send(Server.people.let_back_in(id))
+          signed_in(sender).send(Server.house.move_in(sender))
+          ann.send(Server.people.set_role(id, :organizer))
+        }
+      }
+
+      expect listed_names(ann)[3..].sorted() == links.map(it => it.guest).sorted()
+    }
+
+    for code in codes {
+      expect accepts(code) == links.any(it => it.code == code and not it.is_accepted)
+    }
+  })
+}
+
+test "nobody is left invited by someone who is moved out at that moment" {
+  head_start = each(0ms, 1ms, 5ms, 1s)
+  play(() => {
+    simulate(only: [], () => {
+      (ann, bo) = (organizer(), promoted("Bo"))
+      (code, moving_out) = (send_invitation(bo, "Di"), Server.people.move_out(id_of(ann, "Bo")))
+      worked = tasks.map_index(3, i => {
+        if i == 0 { return accepts(code) }
+        if i == 1 {
+          return bo.post_call(Server.people.invite("Ed", email_of("Ed"))).status() == 200
+        }
+
+        scenarios.wait(head_start)
+        ann.post_call(moving_out).status() == 200
+      })
+
+      expect worked[2] and listed_names(ann).size == if worked[0] { 3 } else { 2 }
+      expect ann.send(Server.people.list()).all(it => it.status is not :invited)
+    })
   })
 }
 
