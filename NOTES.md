@@ -10,6 +10,7 @@ Who may see and do what:
 - A **housemate** sees the chores, everyone's days away, what everyone has done, and the figures. They mark chores done, take back their own marks, and enter their own days away.
 - An **organizer** is a housemate who also lists the chores, changes the house's settings, invites people, moves them out, makes other organizers, and can take back anyone's mark. Only organizers see email addresses.
 - Someone who has **moved out** sees and does nothing.
+- No invitation can be accepted after its sender has been moved out, apart from the old ones that README.md describes.
 
 Handing out chores:
 - A due chore goes to whoever is at home and has earned the fewest points per day at home.
@@ -50,6 +51,7 @@ Points:
 - The first organizer sets up the house, which moves them in, before they can invite anyone. Organizers live here, and are handed chores like anyone else.
 - An invitation is approval enough, so whoever has one moves themselves in. If the name that they pick is refused, they learn that it's been used.
 - Moving someone out ends their role as an organizer, and they can't be given a role while they're out. If they're let back in, they keep their points, and the days in between count as days away.
+- Moving someone out also withdraws each unaccepted invitation that they were the last to send, and letting them back in doesn't restore it. The confirmation names those people first. If another has been invited since it opened, nothing is done, and the organizer is told to try again.
 - No two chores can have the same title, and no two housemates, past or present, the same name. Capitals, extra spaces and invisible characters don't make one different. That only guards against slips, so a name can be made to look blank, or like another's, on purpose.
 
 Chores on set days:

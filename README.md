@@ -6,6 +6,8 @@ A chore list for one shared house. Each due chore goes to whoever is home and ha
 
 Open http://127.0.0.1:8081, sign in with those two settings, and set up the house. The server starts without them too, but has no organizer until it's given them. `stet run` prints each invitation's link in the terminal, while a built server needs the mail settings below, or SMTP=log. `stet run` and the tests need Node 22.15 or later.
 
+Moving someone out withdraws the open invitations that they were the last to send. That has two limits. An invitation that has been accepted stays, even if its owner hasn't moved in. So does one that was sent before the app began to save senders, in January 2027, unless it has been sent again since. So after moving out an organizer, look on the House screen for anyone that you don't know.
+
 ## What's proved, and what's tested
 `stet prove --thorough` proves the five lists below. Each proof is about calls that don't panic, and takes the word of Stet's libraries for what's stored and who is signed in. A *mark* says that someone did a chore, and a *turn* is one time that the chore comes around.
 

@@ -7,12 +7,15 @@ import ./set_days { SetDays, Weekday, weekday_of }
 pub fn points(count: Int) -> Text { count.with_noun("point", "points") }
 pub fn days(count: Int) -> Text { count.with_noun("day", "days") }
 
+pub fn list(names: [Text]) -> Text {
+  if names.size < 2 { return names.join("") }
+  "{names[..names.size - 1].join(", ")} and {names[names.size - 1]}"
+}
+
 pub fn how_often(chore: Chore) -> Text {
   chosen = chore.set_days else return interval(chore.every_days)
   if chosen.weekdays.size == 7 and chosen.every_weeks == 1 { return interval(1) }
-  var names = Weekday.all.filter(day => chosen.weekdays.has(day)).map(day => day.label)
-  last = names.pop() else panic("at least one weekday is chosen")
-  listed: Text = if names.is_empty() { last } else { "{names.join(", ")} and {last}" }
+  listed = list(Weekday.all.filter(day => chosen.weekdays.has(day)).map(day => Text(day.label)))
   if chosen.every_weeks == 1 { return "Every {listed}" }
   "Every {chosen.every_weeks} weeks on {listed}"
 }

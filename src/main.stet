@@ -11,6 +11,7 @@ import server/config
 import server/earlier_pages
 import server/http
 import server/members
+import server/password_reset
 import server/private_rows
 import server/saved_state
 import ./access
@@ -26,6 +27,9 @@ claim never uses private_rows.read_as except [access.trip, state.State.rules]
 // package.stet rules out the library's other ways to do those.
 claim never uses members.as_staff except [access.over_accounts]
 claim never uses members.Members.list except [access.accounts]
+
+// An invitation that was sent any other way would have no saved sender, and would outlast them.
+claim never uses password_reset.invite except [people.Invitation.save]
 
 fn main() {
   system.private_file_modes()  // so that this machine's other users can't read what it saves

@@ -30,7 +30,15 @@ pub fn add_first_organizer() {
 // Someone who is `expected` can sign in, and has yet to move in.
 pub type Status = invited | expected | living_here | moved_out
 
-pub data Person { key id: Text, name: Text, email: Text, role: Role, status: Status, is_me: Bool }
+pub data Person {
+  key id: Text,
+  name: Text,
+  email: Text,
+  role: Role,
+  status: Status,
+  is_me: Bool,
+  invited_by: Text?,  // the id of whoever last sent their invitation, until they accept it
+}
 
 export query list(staff: Staff) -> List<Person> {
   db = database.state()
@@ -41,6 +49,7 @@ export query list(staff: Staff) -> List<Person> {
     role: roles.with_rank(member.role),
     status: status_of(member.disabled, member.invited, db.lives_here(member.id)),
     is_me: member.id == staff.id,
+    invited_by: if member.invited { db.invited_by.get(member.id) } else { none },
   })
 }
 
@@ -65,13 +74,21 @@ Invitation is backend.Change {
   fn save(self, staff: Staff, edit db: State, edit tx: Tx) {
     member = password_reset.invite(edit tx, @email, access.over_accounts(db, tx, staff), database)
     db.names.put(member.id, @name)
+    db.invited_by.put(member.id, tx.user_id)
   }
 }
 
-// Removes someone who hasn't accepted, which ends their link and frees their address.
 export mutation withdraw(staff: Staff, edit db: State, edit tx: Tx, id: Text) {
-  members.withdraw_invitation(edit tx, id, access.over_accounts(db, tx, staff), database)
+  remove_invitee(edit db, edit tx, id, access.over_accounts(db, tx, staff))
+}
+
+// Removes someone who hasn't accepted, which ends their link and frees their address.
+fn remove_invitee(edit db: State, edit tx: Tx, id: Str, permission: members.Permission) {
+  // They may have been made an organizer already, and one organizer can't remove another.
+  members.set_role(edit tx, id, Role.housemate.rank(), permission, database)
+  members.withdraw_invitation(edit tx, id, permission, database)
   db.names.remove(id)
+  db.invited_by.remove(id)
 }
 
 export mutation set_role(staff: Staff, edit db: State, edit tx: Tx, id: Text, role: Role) {
@@ -83,11 +100,30 @@ export mutation set_role(staff: Staff, edit db: State, edit tx: Tx, id: Text, ro
   members.set_role(edit tx, id, role.rank(), permission, database)
 }
 
-// They're signed out and handed no more chores, and what they've done stays in the history.
-export mutation move_out(staff: Staff, edit db: State, edit tx: Tx, id: Text) {
+// They're signed out and handed no more chores, and what they've done stays in the history. The
+// invitations that they left open are withdrawn, or they could come back by one of those. If there
+// was a confirmation, `named` has the ids of the invitees that it named.
+export mutation move_out(
+  staff: Staff,
+  edit db: State,
+  edit tx: Tx,
+  id: Text,
+  named: List<Text>? = none,
+) {
   permission = access.over_accounts(db, tx, staff)
   if id == tx.user_id {
     fail calls.forbidden("Ask another organizer to move you out.")
+  }
+
+  still_invited = access.accounts(db, staff, tx.members).filter(it => it.invited).map(it => it.id)
+  for invitee in db.invited_by.all_with_key(it => it.sender, id).keys() {
+    if not still_invited.has(invitee) {
+      db.invited_by.remove(invitee)
+    } else if named is some(ids) and not ids.has(invitee) {
+      fail calls.invalid("{db.name_of(id)} has just invited {db.name_of(invitee)}. Try again.")
+    } else {
+      remove_invitee(edit db, edit tx, invitee, permission)
+    }
   }
 
   members.set_role(edit tx, id, Role.housemate.rank(), permission, database)

@@ -197,6 +197,23 @@ test "moving someone out withdraws the open invitations that they were the last 
   })
 }
 
+test "an invitation isn't withdrawn until the confirmation has named it" with test_tabs {
+  play(() => {
+    (ann, bo) = (organizer(), promoted("Bo"))
+    for name in ["Di", "Ed"] { _ = send_invitation(bo, name) }
+    tab = ann.open_tab("/house")
+    for target in ["Change Bo", "Move out"] { tab.click(target) }
+    _ = send_invitation(bo, "Flo")
+    tab.click("Move them out")
+    expect tab.is_visible("Bo has just invited Flo. Try again.") and listed_names(bo).size == 5
+
+    for target in ["Change Bo", "Move out"] { tab.click(target) }
+    expect tab.has_text(css("dialog"), "Their invitations to Di, Ed and Flo will be withdrawn.")
+    tab.click("Move them out")
+    expect tab.texts(css(".people strong")) == ["Ann", "Bo"]
+  })
+}
+
 data Link { guest: Text, sender: Text, code: Text, is_accepted: Bool = false }
 
 // Each generated `_run` gives the test another run, in which it draws other steps.

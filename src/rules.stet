@@ -42,6 +42,20 @@ fn gains_days_between(was: [Span], now: [Span], left_on: Date, back_on: Date) ->
     and time.days_between(gap.last, back_on) == 1
 }
 
+pub fn invitations_follow_senders(
+  before: State,
+  after: State,
+  user_id: Str,
+  is_organizer: Bool,
+) -> Bool {
+  after.invited_by.all_changes(before.invited_by, (_, _, sender) => {
+    is_organizer and (sender is none or sender == user_id)
+  })
+    and after.housemates.all_changes(before.housemates, (id, _, _) => {
+      after.lives_here(id) or after.invited_by.count_by(it => it.sender, id) == 0
+    })
+}
+
 // All that has happened to a chore is that it has a new round, and the due date that goes with it.
 // `rounds_follow_marks` says when that may be, and `due_dates_are_passed_on` when a date comes
 // alone.

@@ -89,6 +89,12 @@ pub MarkIndexes is store.Indexes<(Text, Int), Mark> {
 // `backdated_on` is when the trip was last given days that had already passed.
 pub data SavedTrip { trip: Trip, backdated_on: Date? = none }
 
+pub data InvitationIndexes { sender: store.Index<Text> }
+
+pub InvitationIndexes is store.Indexes<Text, Text> {
+  fn add_keys(edit self, _invitee_id: Text, sender_id: Text) { @sender.add(sender_id) }
+}
+
 pub type State {
   pub house: House? = none,  // This is none until an organizer has set the house up.
 
@@ -96,6 +102,10 @@ pub type State {
   pub names: store.Table<Text, UserName> = store.Table(),
   pub housemates: store.Table<Text, Housemate> = store.Table(),  // by user id
   pub chores: store.Table<Text, SavedChore> = store.Table(),     // by id
+
+  // The id of whoever last invited someone, by that person's id. Their account says whether they've
+  // accepted.
+  pub invited_by: store.Table<Text, Text, store.InMemory, InvitationIndexes> = store.Table(),
 
   // By chore id and round, so there's only room for one mark each time that a chore comes around.
   pub marks: store.Table<(Text, Int), Mark, store.InMemory, MarkIndexes> = store.Table(),
@@ -192,7 +202,7 @@ pub State is saved_state.Stored {
   // ones.
   fn rules(before: State, after: State, edit tx: saved_state.Tx) {
     // A new table won't compile until it's listed here, as a reminder to give it a rule.
-    State { house, names, housemates: _, chores: _, marks, points: _, trips } = after
+    State { house, names, housemates: _, chores: _, invited_by: _, marks, points: _, trips } = after
     today = after.today(tx.now)
 
     // This reads `after`, since the first organizer sets up the house and moves in at once.
@@ -235,6 +245,12 @@ pub State is saved_state.Stored {
       rules.gaps_are_honest(before, after, today),
     )
     proved require kept_gaps
+
+    kept_invitations = tx.keeps_rule(
+      "an invitation is saved under the organizer who sent it, and ends when they're moved out",
+      rules.invitations_follow_senders(before, after, tx.user_id, is_organizer),
+    )
+    proved require kept_invitations
 
     kept_chores = tx.keeps_rule(
       "only an organizer can change the chores",

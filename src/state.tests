@@ -117,6 +117,21 @@ test "only an organizer can move you out, and only you can move back in" {
   expect not is_allowed("ann", db => db.housemates.put("ann", gone))
 }
 
+test "an invitation is saved under the organizer who sent it, and ends when they're moved out" {
+  expect is_allowed("ann", db => db.invited_by.put("di", "ann"))
+  expect not is_allowed(each("ann", "bo"), db => db.invited_by.put("di", "bo"))
+  expect not is_allowed("flo", db => db.invited_by.put("di", "flo"))
+
+  var before = sample_state()
+  before.invited_by.put("di", "bo")
+  expect not is_allowed_in(before, "bo", db => db.invited_by.remove("di"))
+  is_ended = each(true, false)
+  expect is_ended == is_allowed_in(before, "ann", db => {
+    db.housemates.put("bo", Housemate { moved_in: march(1), moved_out: march(20) })
+    if is_ended { db.invited_by.remove("di") }
+  })
+}
+
 test "a newcomer has no gaps, and hasn't moved out" {
   newcomer = each(
     Housemate { ..with_gaps([(20, 22)]), moved_in: march(20) },

@@ -3,9 +3,11 @@ import avatar { Avatar }
 import icons { Icon }
 import widgets/dialog
 import widgets/menus { Menu, MenuItem }
+import ../../share/words
 import ../../src/people { Person }
 
-pub view PersonRow(person: Person) {
+// `invitees` have yet to accept an invitation from this person.
+pub view PersonRow(person: Person, invitees: [Person]) {
   <li tabindex="-1">
     <Avatar name={person.name}/>
     <div class="titled"><strong>{person.name}</strong><small>{person.email}</small></div>
@@ -16,11 +18,11 @@ pub view PersonRow(person: Person) {
       :moved_out => <span class="badge">"Moved out"</span>
       :living_here => {}
     }
-    if not person.is_me { <PersonMenu person={person}/> }
+    if not person.is_me { <PersonMenu person={person} invitees={invitees}/> }
   </li>
 }
 
-view PersonMenu(person: Person) {
+view PersonMenu(person: Person, invitees: [Person]) {
   <Menu aria-label="Change {person.name}" class="ghost icon">
     view label() { <Icon name={icons.ellipsis}/> }
     match person.status {
@@ -38,7 +40,7 @@ view PersonMenu(person: Person) {
         } else {
           <MenuItem on.click={promote(person)}>"Make an organizer"</MenuItem>
         }
-        <MenuItem on.click={move_out(person)}>"Move out"</MenuItem>
+        <MenuItem on.click={move_out(person, invitees)}>"Move out"</MenuItem>
       }
     }
   </Menu>
@@ -53,17 +55,23 @@ action promote(person: Person) {
   }
 }
 
-action move_out(person: Person) {
+action move_out(person: Person, invitees: List<Person>) {
   skip if running
 
   detail =
     "They'll be signed out and handed no more chores. What they've done stays in the history."
   if await dialog.confirm(
     "Move {person.name} out?",
-    detail,
+    withdrawal_notice(invitees) + detail,
     accept: "Move them out",
     is_destructive: true,
   ) {
-    await Server.people.move_out(person.id)
+    await Server.people.move_out(person.id, named: invitees.map(it => it.id))
   }
+}
+
+fn withdrawal_notice(invitees: [Person]) -> Text {
+  if invitees.is_empty() { return "" }
+  noun = if invitees.size == 1 { "invitation" } else { "invitations" }
+  "Their {noun} to {words.list(invitees.map(it => it.name))} will be withdrawn. "
 }
