@@ -275,6 +275,65 @@ test "a skipped turn's mark doesn't hold up the date of one that it was entered 
   })
 }
 
+fn stop_skipping(ann: TestClient, title: Str, due: Int? = none) {
+  edit_chore(ann, title, chore => {
+    chore.set_days = chore.set_days.map(it => SetDays { ..it, if_missed: :stays_due })
+    if due is some(day) { chore.due = march(day) }
+  })
+}
+
+// Returns the receipts for today's mark and yesterday's.
+fn mark_both_days(ann: TestClient, is_today_first: Bool) -> (Seen<Receipt>, Seen<Receipt>) {
+  first = mark(ann, "Plants", if is_today_first { :today } else { :yesterday })
+  second = mark(ann, "Plants", if is_today_first { :yesterday } else { :today })
+  if is_today_first { (first, second) } else { (second, first) }
+}
+
+test "taking back a skipped turn's mark leaves the organizer's date, while today's mark stands" {
+  is_today_first = each(true, false)
+  play(() => {
+    ann = missed_plants()
+    (todays, yesterdays) = mark_both_days(ann, is_today_first)
+    edit_chore(ann, "Plants", plants => { plants.due = march(22) })
+    take_back(ann, yesterdays)
+    expect due(ann, "Plants") == march(22)
+    take_back(ann, todays)
+    expect due(ann, "Plants") == march(2)
+  })
+}
+
+test "taking back the marks on either side of a skipped turn's gives one date, in any order" {
+  (is_today_first, is_oldest_first) = (each(true, false), each(true, false))
+  play(() => {
+    ann = missed_plants()
+    oldest = mark(ann, "Plants", :today)
+    wait_until(ann, 9)
+    (todays, yesterdays) = mark_both_days(ann, is_today_first)
+    stop_skipping(ann, "Plants")
+    take_back(ann, if is_oldest_first { oldest } else { todays })
+    take_back(ann, if is_oldest_first { todays } else { oldest })
+    expect due(ann, "Plants") == march(9)
+    take_back(ann, yesterdays)
+    expect due(ann, "Plants") == march(2)
+  })
+}
+
+test "an older mark that's taken back before a skipped turn is marked doesn't get past it either" {
+  play(() => {
+    ann = missed_plants()
+    oldest = mark(ann, "Plants", :today)
+    wait_until(ann, 9)
+    todays = mark(ann, "Plants", :today)
+    take_back(ann, oldest)
+    yesterdays = mark(ann, "Plants", :yesterday)
+    stop_skipping(ann, "Plants")
+    take_back(ann, todays)
+    expect due(ann, "Plants") == march(9)
+    take_back(ann, yesterdays)
+    expect due(ann, "Plants") == march(2)
+  })
+}
+
 // ## Through the page
 
 test "one press marks a chore for yesterday, with Undo, and everyone sees that it was late"
