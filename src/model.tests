@@ -24,6 +24,9 @@ data Person { lives_here: Bool = true, trips: List<(Int, Int)> = [], days_lived:
 // Weekday 0 is Monday, and the weeks are counted from `monday` until the next edit.
 data Calendar { weekdays: List<Int>, weeks: Int, monday: Int, is_skipped: Bool }
 
+// When a chore was due before one of its marks, which may have been taken back since.
+data OldDate { due: Int, entered: Int, standing_round: Int? }
+
 data Job {
   title: Text,
   points: Int,
@@ -31,8 +34,8 @@ data Job {
   calendar: Calendar? = none,
   due: Int = 1,
   round: Int = 0,
-  old_dates: List<(Int, Int)> = [],  // each round that was marked, and when it was due
-  skipped: List<Int> = [],           // the days whose turns were missed and skipped
+  old_dates: List<OldDate> = [],  // in the order that the marks count
+  skipped: List<Int> = [],        // the days whose turns were missed and skipped
   is_edited: Bool = false,
 }
 
@@ -124,7 +127,7 @@ test "a chore on set days is due just when a plain model says" (may_edit: Bool, 
 }
 
 // A chore that's skipped every day has a turn to catch up on far more often.
-test "marks for yesterday and today meet as a plain model says" (_run: u64) {
+test "marks for yesterday and today meet as a plain model says" (may_edit: Bool, _run: u64) {
   set_time_limit(5m)
   play(() => {
     all_week = Calendar { weekdays: [0, 1, 2, 3, 4, 5, 6], weeks: 1, monday: 1, is_skipped: true }
@@ -139,15 +142,22 @@ test "marks for yesterday and today meet as a plain model says" (_run: u64) {
 
     for _ in 0..50 {
       who = Sim.below(3)
-      match Sim.below(7) {
+      match Sim.below(if may_edit { 9 } else { 7 }) {
         0 => model.pass_days(edit clients, 1 + Sim.below(2))
         1 | 2 => model.mark(clients[who], who)
         3 | 4 => model.mark_yesterday(clients[who], who)
-        else => model.take_back(clients[0], 0)
+        5 | 6 => model.take_back(clients[0], 0)
+        else => model.set_calendar(
+          clients[0],
+          Calendar { ..all_week, is_skipped: Sim.below(2) == 0 },
+          model.today - 1 + Sim.below(3),
+        )
       }
 
       expect shown_to(clients[who]) == model.board()
-      expect Set.of(model.deeds.map(it => it.day)).size == model.deeds.size
+      if not may_edit {
+        expect Set.of(model.deeds.map(it => it.day)).size == model.deeds.size
+      }
     }
   })
 }
@@ -258,9 +268,10 @@ fn Model.offers_yesterday(self, at: Int) -> Bool {
 fn Model.record(edit self, deed: Deed) {
   @deeds.push(deed)
   edit job = @jobs[deed.job]
-  job.old_dates.push((job.round, job.due))
+  made = OldDate { due: job.due, entered: @today, standing_round: job.round }
   job.round += 1
-  if deed.was_skipped { return }
+  if deed.was_skipped { return job.put_first_today(made) }
+  job.old_dates.push(made)
   earliest = if job.calendar is none {
     deed.day + job.every_days
   } else {
@@ -268,6 +279,14 @@ fn Model.record(edit self, deed: Deed) {
   }
 
   job.move_to(earliest, @today)
+}
+
+// A skipped turn's mark counts as earlier than today's, and leaves no earlier turn open.
+fn Job.put_first_today(edit self, made: OldDate) {
+  at = @old_dates.find_where(it => it.entered == made.entered) else return @old_dates.push(made)
+  due = @old_dates[at].due
+  @old_dates[at].due = max(due, made.entered)
+  @old_dates.insert(at, OldDate { ..made, due })
 }
 
 fn Model.take_back(edit self, client: TestClient, who: Int) {
@@ -281,22 +300,14 @@ fn Model.take_back(edit self, client: TestClient, who: Int) {
   _ = @deeds.remove(at)
   last_left = @deeds.last_where(it => it.job == deed.job)
   edit job = @jobs[deed.job]
-  previous = @deeds[..at].last_where(it => it.job == deed.job)
-  kept = job.old_dates.count(((round, _)) => round <= (previous?.round else -1))
-  old_date = job.old_dates[kept].1
-  entered_since = @deeds[at..].filter(it => it.job == deed.job)
-  made_before = entered_since.filter(it => it.was_skipped and it.day < deed.day)
-  if made_before.size == entered_since.size {
-    job.move_to(old_date, @today)
-  } else if made_before.first()?.round == entered_since[0].round {
-    next = job.old_dates.count(((round, _)) => round <= entered_since[0].round)
-    job.old_dates[next].1 = old_date
+  if not @deeds[at..].any(it => it.job == deed.job) { job.round = deed.round }
+  for edit date in job.old_dates {
+    if date.standing_round == deed.round { date.standing_round = none }
   }
 
-  if entered_since.is_empty() {
-    job.round = deed.round
-    job.old_dates.truncate(kept)
-  }
+  kept = (job.old_dates.find_last_where(it => it.standing_round is not none) else -1) + 1
+  if kept < job.old_dates.size { job.move_to(job.old_dates[kept].due, @today) }
+  job.old_dates.truncate(kept)
 
   if not job.is_edited {
     expect job.due == if last_left is some(last) { last.day + job.every_days } else { 1 }
