@@ -19,6 +19,7 @@ Handing out chores:
 - A neglected chore appears only once, however late it is.
 - A chore on set days is only ever due on one of them, whatever is marked, missed, taken back or edited.
 - A chore that's skipped if missed is never overdue, whatever is marked or taken back, and skipping changes nobody's points.
+- Taking back several marks gives the same due date in any order.
 - Everyone sees the same choices, and the figures behind them.
 
 Points:
@@ -43,7 +44,7 @@ Points:
 - Being handed a chore doesn't reserve it. Whoever marks it done gets all its points, even on a day that they're away, which stays a day away.
 - A chore either counts from the day that it's done, which is the default, or keeps to set days (below). An organizer can switch it either way. It earns no more for being late.
 - A chore that counts from the day that it's done can be done early by up to half of its days, so a weekly one by 3 days and a daily one not at all.
-- Taking back a mark takes back its points. If the chore has no later mark left, the chore gets its old due date again, even if an organizer has set another since. Taking back several gives the same date in any order.
+- Taking back a mark takes back its points. If the chore has no later mark left, the chore gets its old due date again, even if an organizer has set another since.
 - Changing or removing a chore leaves the points that it has already earned. Editing only its title, note or points never moves it.
 - Your trips can't overlap. A date that you enter, for a trip or a chore, can be from 14 days ago to two years ahead.
 - A trip is shown as entered late, with the date, when it's given a day that has already passed. That stays for as long as the trip begins before that date.
@@ -69,5 +70,5 @@ Chores on set days:
 - The mark counts as made yesterday. The next due date and the 14 days for taking it back count from then. The history lists it under that date as "Entered a day late", and "Done today" leaves it out.
 - It earns what the chore is worth when it's entered, even for someone who was away yesterday or hadn't moved in. The limit on being early doesn't stop it, if the chore is due today.
 - If yesterday's turn was skipped, the mark is for that turn, and the chore stays due when it was, even if that's today. The turn can still be marked after today's has been, or after an edit. If an edit has made the chore late, it's marked like any late chore.
-- A mark for a skipped turn counts as earlier than today's, whichever was entered first. So taking back today's makes the chore due again.
+- A mark for a skipped turn counts as earlier than today's, whichever was entered first. So taking back today's makes the chore due again, for a day after the skipped turn, and taking back the skipped turn's leaves the date alone while today's stands.
 - If a skipped turn's mark is taken back that day, it can be marked again. A turn that was marked in time and is then taken back only counts as skipped once the chore has no later mark.

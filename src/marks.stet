@@ -148,26 +148,42 @@ fn restore_due_date(edit db: State, id: Str, round: Int, gone: Mark, today: Date
   saved = db.chores.get(id) else return
   if not (0 <= round < saved.round) { panic("a mark is for one of its chore's past rounds") }
   following = next_mark(db, id, round, saved.round)
-  chore = Chore { ..saved.chore, due: saved.chore.first_due_from(gone.was_due) }
 
   // The rules will find the same two marks to be next to each other.
   prove rules.next_marked_round(db, id, round, saved.round) == following?.0
-  if following is some((later, next)) {
-    prove rules.previous_marked_round(db, id, later) == round
 
-    // Such a mark isn't a later one, so the date also goes to whatever comes after it.
-    if next.counts_before(gone) {
-      if next_mark(db, id, later, saved.round) is some((last, mark)) {
-        db.marks.put((id, last), Mark { ..mark, was_due: gone.was_due })
-      } else {
-        db.chores.put(id, SavedChore { ..saved.as_of(today), chore })
-      }
-    }
-
-    db.marks.put((id, later), Mark { ..next, was_due: gone.was_due })
-  } else {
-    db.chores.put(id, SavedChore { ..saved.as_of(today), chore, round })
+  // If it was entered after a later mark, that one has the old date already.
+  has_overtaken = rules.overtaken_round(db, id, round) is not none
+  (later, next) = following else {
+    due = if has_overtaken { saved.chore.as_of(today).due } else { gone.old_dates().due }
+    return db.chores.put(id, SavedChore { ..due_from(saved, due, today), round })
   }
+
+  if has_overtaken { return }
+  prove rules.previous_marked_round(db, id, later) == round
+
+  // Such a mark isn't a later one, so whatever comes after it gets a date too.
+  if next.counts_before(gone) {
+    due = date_beyond(next, gone, rules.previous_mark(db, id, round))
+    if next_mark(db, id, later, saved.round) is some((last, mark)) {
+      db.marks.put((id, last), mark.inheriting(gone, due))
+    } else {
+      db.chores.put(id, due_from(saved, due, today))
+    }
+  }
+
+  db.marks.put((id, later), next.inheriting(gone, gone.old_dates().due))
+}
+
+fn due_from(saved: SavedChore, start: Date, today: Date) -> SavedChore {
+  chore = Chore { ..saved.chore, due: saved.chore.first_due_from(start) }
+  SavedChore { ..saved.as_of(today), chore }
+}
+
+// If a skipped turn's mark counts just before the one that's gone, no earlier date gets past it.
+fn date_beyond(skipped: Mark, gone: Mark, previous: Mark?) -> Date {
+  if previous is some(between) and skipped.counts_before(between) { return gone.old_dates().due }
+  max(gone.old_dates().due_that_day, skipped.entered_on())
 }
 
 // Returns the mark with its round. The rounds in between have had theirs taken back already.

@@ -68,8 +68,9 @@ pub fn chores_only_change_round(before: State, after: State) -> Bool {
 }
 
 // A chore only moves on a round for a new mark. It only goes back to the round of a mark that's
-// being taken back, and is then due as it was before that mark, or on its next set day.
-pub fn rounds_follow_marks(before: State, after: State) -> Bool {
+// being taken back, and is then due as it was before that mark, or on its next set day. But it keeps
+// its date if that mark had overtaken another, since a later one is then left.
+pub fn rounds_follow_marks(before: State, after: State, today: Date) -> Bool {
   after.chores.all_changes(before.chores, (id, old_row, new_row) => {
     now = new_row else return true
     was = old_row else return now.round == 0
@@ -81,7 +82,9 @@ pub fn rounds_follow_marks(before: State, after: State) -> Bool {
     }
 
     mark = before.marks.get((id, now.round)) else return false
-    now.chore.due == was.chore.first_due_from(mark.was_due) and not after.marks.has((id, now.round))
+    is_latest = overtaken_round(before, id, now.round) is none
+    due = if is_latest { mark.old_dates().due } else { was.chore.as_of(today).due }
+    now.chore.due == was.chore.first_due_from(due) and not after.marks.has((id, now.round))
   })
 }
 
@@ -118,16 +121,25 @@ pub fn due_dates_are_passed_on(before: State, after: State) -> Bool {
     (some(gone), none) = (old_mark, new_mark) else return true
     was = before.chores.get(id) else return true
     next = next_marked_round(before, id, round, was.round) else return true
-    if after.marks.get((id, next))?.was_due != gone.was_due { return false }
-    if before.marks.get((id, next))?.counts_before(gone) != true { return true }
+    heir = before.marks.get((id, next)) else return false
 
-    // That mark isn't a later one, so the date goes on to whatever comes after it.
-    if next_marked_round(before, id, next, was.round) is some(later) {
-      return after.marks.get((id, later))?.was_due == gone.was_due
+    // The mark that it had overtaken is the next to count, and has its date already.
+    if overtaken_round(before, id, round) is not none { return after.marks.get((id, next)) == heir }
+    if after.marks.get((id, next)) != heir.inheriting(gone, gone.old_dates().due) { return false }
+    if not heir.counts_before(gone) { return true }
+
+    // That mark isn't a later one, so whatever comes after it gets a date too.
+    due = if previous_mark(before, id, round) is some(previous) and heir.counts_before(previous) {
+      gone.old_dates().due
+    } else {
+      max(gone.old_dates().due_that_day, heir.entered_on())
     }
 
-    after.chores.get(id)?.chore
-      == Chore { ..was.chore, due: was.chore.first_due_from(gone.was_due) }
+    if next_marked_round(before, id, next, was.round) is some(later) {
+      return after.marks.get((id, later)) == before.marks.get((id, later))?.inheriting(gone, due)
+    }
+
+    after.chores.get(id)?.chore == Chore { ..was.chore, due: was.chore.first_due_from(due) }
   })
 }
 
@@ -137,7 +149,7 @@ pub fn marks_only_inherit_dates(before: State, after: State) -> Bool {
     (some(was), some(now)) = (old_mark, new_mark) else return true
     previous = previous_marked_round(before, id, round) else return false
     (not after.marks.has((id, previous)) or follows_overtaken_mark(before, after, id, round))
-      and now == Mark { ..was, was_due: now.was_due }
+      and now == Mark { ..was, inherited: now.inherited }
   })
 }
 
@@ -153,6 +165,10 @@ pub fn overtaken_round(db: State, chore_id: Str, round: Int) -> Int? {
   previous = try previous_marked_round(db, chore_id, round)
   mark = try db.marks.get((chore_id, round))
   if mark.counts_before(try db.marks.get((chore_id, previous))) { previous } else { none }
+}
+
+pub fn previous_mark(db: State, chore_id: Str, round: Int) -> Mark? {
+  db.marks.get((chore_id, try previous_marked_round(db, chore_id, round)))
 }
 
 pub fn previous_marked_round(db: State, chore_id: Str, round: Int) -> Int? {
@@ -220,6 +236,7 @@ pub fn new_marks_are_honest(before: State, after: State, user_id: Str, today: Da
       and mark.points == chore.points
       and mark.title == chore.title
       and mark.was_due == chore.as_of(today).due
+      and mark.inherited is none
   })
 }
 

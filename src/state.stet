@@ -57,7 +57,7 @@ pub fn SavedChore.timing_of_mark(self, done_on: DoneOn, today: Date) -> Timing {
 pub type Timing = same_day | day_late | skipped_turn
 
 // One housemate's word that they did one round of a chore. It keeps the chore's title and points,
-// which may change later, and when the chore would be due without it, in case it's taken back.
+// which may change later, and when the chore was due, in case it's taken back.
 pub data Mark {
   person_id: Text,
   title: Text,
@@ -66,6 +66,28 @@ pub data Mark {
   time: Moment,  // when the mark was entered
   was_due: Date,
   timing: Timing = :same_day,
+  inherited: OldDates? = none,  // from the marks just before it that have been taken back
+}
+
+// When a chore would be due without a mark. `due_that_day` leaves out what came from marks that
+// were entered on earlier days, since a skipped turn's mark may count between those and this one.
+pub data OldDates { due: Date, due_that_day: Date }
+
+pub fn Mark.old_dates(self) -> OldDates {
+  @inherited else OldDates { due: @was_due, due_that_day: @was_due }
+}
+
+// This mark, once an earlier one has been taken back and has left it that due date.
+pub fn Mark.inheriting(self, gone: Mark, due: Date) -> Mark {
+  first_that_day = if gone.entered_on() == @entered_on() { gone } else { self }
+  Mark {
+    ..self,
+    inherited: OldDates { due, due_that_day: first_that_day.old_dates().due_that_day },
+  }
+}
+
+pub fn Mark.entered_on(self) -> Date {
+  if @timing is :same_day { @day } else { days.after(@day, 1) }
 }
 
 pub fn Mark.done_on(self) -> DoneOn {
@@ -260,7 +282,7 @@ pub State is saved_state.Stored {
 
     kept_rounds = tx.keeps_rule(
       "a chore's round only changes with its marks, and going back restores its due date",
-      rules.rounds_follow_marks(before, after),
+      rules.rounds_follow_marks(before, after, today),
     )
     proved require kept_rounds
 

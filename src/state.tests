@@ -299,8 +299,11 @@ test "not even an organizer can change a chore's round without its mark" {
 }
 
 test "a mark keeps its chore's title and due date" {
-  forged =
-    each(Mark { ..mark_by("bo"), was_due: march(99) }, Mark { ..mark_by("bo"), title: "Roof" })
+  forged = each(
+    Mark { ..mark_by("bo"), was_due: march(99) },
+    Mark { ..mark_by("bo"), inherited: old_dates(99, 99) },
+    Mark { ..mark_by("bo"), title: "Roof" },
+  )
   expect not is_allowed("bo", db => do_bins(edit db, forged))
 }
 
@@ -312,11 +315,20 @@ fn done_twice() -> State {
   db
 }
 
+fn old_dates(due: Int, due_that_day: Int) -> OldDates {
+  OldDates { due: march(due), due_that_day: march(due_that_day) }
+}
+
+// The second of those marks, once the first has been taken back.
+fn heir() -> Mark {
+  Mark { ..mark_by("bo"), was_due: march(21), inherited: old_dates(20, 20) }
+}
+
 // Takes back one of those marks, and leaves the bins with this round, due date and points.
 fn may_take_back(user_id: Str, marked: Int, round: Int, due: Int, points: Points) -> Bool {
   is_allowed_in(done_twice(), user_id, db => {
     put_mark(edit db, ("bins", marked), none)
-    if marked == 0 { put_mark(edit db, ("bins", 1), mark_by("bo")) }
+    if marked == 0 { put_mark(edit db, ("bins", 1), heir()) }
     set_bins(edit db, round, due, points: points)
   })
 }
@@ -359,26 +371,28 @@ test may_take_back_on_set_days {
 
 test "a mark that's taken back passes its due date on to the chore's next mark, and nothing else" {
   for next in [
-    mark_by("bo"),
-    Mark { ..mark_by("bo"), was_due: march(21) },
-    Mark { ..mark_by("bo"), was_due: march(99) },
-    mark_by("ann"),
-    mark_by("bo", day: 19),
-    mark_by("bo", points: 9),
+    heir(),
+    Mark { ..heir(), inherited: none },
+    Mark { ..heir(), inherited: old_dates(99, 20) },
+    Mark { ..heir(), inherited: old_dates(20, 21) },
+    Mark { ..heir(), was_due: march(20) },
+    Mark { ..heir(), person_id: "ann" },
+    Mark { ..heir(), day: march(19) },
+    Mark { ..heir(), points: 9 },
   ] {
     is_kept = is_allowed_in(done_twice(), "ann", db => {
       put_mark(edit db, ("bins", 0), none)
       put_mark(edit db, ("bins", 1), next)
     })
 
-    expect is_kept == (next == mark_by("bo"))
+    expect is_kept == (next == heir())
   }
 }
 
 test "a mark's due date can't change while the mark before it stays" {
   expect not is_allowed_in(done_twice(), each("ann", "bo"), db => {
     if each(true, false) { put_mark(edit db, ("mop", 1), none) }
-    put_mark(edit db, ("bins", 1), mark_by("bo"))
+    put_mark(edit db, ("bins", 1), heir())
   })
 }
 
@@ -386,17 +400,18 @@ test "a mark's due date can't change while the mark before it stays" {
 // that then goes to the chore, or to a third mark.
 fn may_pass_date_on(timing: Timing, has_third: Bool, due: Int) -> Bool {
   var before = done_twice()
-  second = Mark { ..mark_by("bo", day: 19), timing }
-  put_mark(edit before, ("bins", 1), Mark { ..second, was_due: march(27) })
-  if has_third {
-    do_bins(edit before, Mark { ..mark_by("bo"), was_due: march(27) }, round: 2)
-  }
+  second = Mark { ..mark_by("bo", day: 19), was_due: march(27), timing }
+  third = Mark { ..mark_by("bo"), was_due: march(27) }
+  put_mark(edit before, ("bins", 1), second)
+  if has_third { do_bins(edit before, third, round: 2) }
 
   is_allowed_in(before, "bo", db => {
     put_mark(edit db, ("bins", 0), none)
-    put_mark(edit db, ("bins", 1), second)
+    put_mark(edit db, ("bins", 1), Mark { ..second, inherited: old_dates(20, 20) })
     if has_third {
-      put_mark(edit db, ("bins", 2), Mark { ..mark_by("bo"), was_due: march(due) })
+      if due != 27 {
+        put_mark(edit db, ("bins", 2), Mark { ..third, inherited: old_dates(due, 20) })
+      }
     } else {
       set_bins(edit db, 2, due)
     }
@@ -407,6 +422,32 @@ test "a due date is passed on beyond the next mark just if that's for an earlier
   (has_third, due) = (each(true, false), each(20, 27, 99))
   expect may_pass_date_on(:skipped_turn, has_third, due) == (due == 20)
   expect may_pass_date_on(:day_late, has_third, due) == (due == 27)
+}
+
+// Bo's mark of the 20th has inherited the 6th, and one for a skipped turn was entered after it.
+fn overtaken(due_that_day: Int) -> State {
+  var db = done_twice()
+  put_mark(edit db, ("bins", 0), Mark { ..mark_by("bo"), inherited: old_dates(6, due_that_day) })
+  put_mark(edit db, ("bins", 1), Mark { ..mark_by("bo", day: 19), timing: :skipped_turn })
+  db
+}
+
+test "taking back a skipped turn's mark leaves the due date, while one that it overtook stays" {
+  due = each(6, 20, 27)
+  expect (due == 27) == is_allowed_in(overtaken(20), "bo", db => {
+    put_mark(edit db, ("bins", 1), none)
+    set_bins(edit db, 1, due)
+  })
+}
+
+test "no date from before a skipped turn gets past its mark" {
+  (due_that_day, due) = (each(19, 20, 21), each(6, 19, 20, 21))
+  before = overtaken(due_that_day)
+  expect (due == max(due_that_day, 20)) == is_allowed_in(before, "bo", db => {
+    put_mark(edit db, ("bins", 0), none)
+    _ = db.marks.update(("bins", 1), mark => { mark.inherited = old_dates(6, due_that_day) })
+    set_bins(edit db, 2, due)
+  })
 }
 
 test "a skipped turn's mark doesn't let a due date change while the mark before it stays" {
