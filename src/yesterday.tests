@@ -275,6 +275,18 @@ test "a skipped turn's mark doesn't hold up the date of one that it was entered 
   })
 }
 
+test "today's mark still limits how early a chore is done, after an edit and one for yesterday" {
+  play(() => {
+    ann = organizer()
+    add_on(ann, tuesdays, due: 9)
+    wait_until(ann, 8)
+    _ = mark(ann, "Bins", :today)
+    change_days(ann, tuesdays, 2)
+    _ = mark(ann, "Bins", :yesterday)
+    expect mark(ann, "Bins", :today) fails e and e.message.contains("too soon")
+  })
+}
+
 fn stop_skipping(ann: TestClient, title: Str, due: Int? = none) {
   edit_chore(ann, title, chore => {
     chore.set_days = chore.set_days.map(it => SetDays { ..it, if_missed: :stays_due })
