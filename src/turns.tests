@@ -99,6 +99,18 @@ test "taking back several marks gives the same due date in any order" (_run: u64
   }
 }
 
+test "a chore was last done on the latest day that it has a mark for" (_run: u64) {
+  set_time_limit(2m)
+  for _ in 0..20 {
+    var history = History()
+    for _ in 0..most_steps {
+      _ = history.run(draw_step(history.day))
+      expect history.db.last_done("cat", history.saved().round)
+        == history.db.marks.all().values().map(it => it.day).max()
+    }
+  }
+}
+
 test "it never matters whether a skipped turn was marked before today's or after it" (_run: u64) {
   set_time_limit(2m)
   for _ in 0..20 {
