@@ -159,13 +159,25 @@ pub fn State.last_done(self, chore_id: Str, open_round: Int) -> Date? {
   claim (result is none) == every round in 0..open_round { @marks.row((chore_id, round)) is none }
   claim if result is some(day) {
     any round in 0..open_round {
-      @marks.row((chore_id, rules.overtaken_round(self, chore_id, round) else round))?.day == day
+      @marks.row((chore_id, round)) is some(last)
+        and day == if last.timing is :same_day {
+          last.day
+        } else {
+          max(last.day, rules.previous_mark(self, chore_id, round)?.day else last.day)
+        }
         and every later in round + 1..open_round { @marks.row((chore_id, later)) is none }
     }
   }
 
   round = try rules.previous_marked_round(self, chore_id, open_round)
-  @marks.get((chore_id, rules.overtaken_round(self, chore_id, round) else round))?.day
+  last = try @marks.get((chore_id, round))
+
+  // A mark for yesterday can be entered after today's.
+  if last.done_on() is :yesterday and rules.previous_mark(self, chore_id, round) is some(previous) {
+    return max(last.day, previous.day)
+  }
+
+  last.day
 }
 
 pub fn State.has_mark_on(self, chore_id: Str, day: Date) -> Bool {
