@@ -346,6 +346,54 @@ test "an older mark that's taken back before a skipped turn is marked doesn't ge
   })
 }
 
+// ## Late chores
+
+const covered = "was late when it was marked done today, which covers yesterday too."
+
+test "a skipped turn that an edit has made late is paid once, for as long as its mark stands"
+    with test_tabs {
+  play(() => {
+    (ann, bo, cy) = (organizer(), moved_in("Bo"), moved_in("Cy"))
+    add_on(ann, skipped_tuesdays)
+    wait_until(ann, 3)
+    stop_skipping(ann, "Bins", due: 2)
+    receipt = mark(bo, "Bins", :today)
+    expect_refused(cy, "Bins", covered)
+    expect earned(ann) == [0, 2, 0] and due(ann, "Bins") == march(9)
+    tab = cy.open_tab("/")
+    expect tab.count(css(".yesterday")) == 0 and not tab.is_visible("Skipped yesterday")
+
+    take_back(bo, receipt)
+    tab.reload()
+    expect due(ann, "Bins") == march(2) and tab.is_visible("1 day late")
+    tab.click("I did it yesterday: Bins")
+    expect earned(ann) == [0, 0, 2] and due(ann, "Bins") == march(9)
+  })
+}
+
+test "today's mark covers yesterday's turn if that was late, and not if it was skipped" {
+  is_late = each(true, false)
+  play(() => {
+    (ann, bo, cy) = (missed_plants(), moved_in("Bo"), moved_in("Cy"))
+    if is_late { stop_skipping(ann, "Plants", due: 1) }
+    _ = mark(bo, "Plants", :today)
+    if is_late { expect_refused(cy, "Plants", covered) } else { _ = mark(cy, "Plants", :yesterday) }
+    expect earned(ann) == [0, 2, if is_late { 0 } else { 2 }] and due(ann, "Plants") == march(8)
+  })
+}
+
+test "a late chore that's marked and then made due again can only be marked for today" {
+  play(() => {
+    ann = organizer()
+    add_chore(ann, "Bathroom", 6, due: 2)
+    wait_until(ann, 4)
+    _ = mark(ann, "Bathroom", :today)
+    edit_chore(ann, "Bathroom", it => { it.due = march(4) })
+    expect_refused(ann, "Bathroom", covered)
+    expect mark(ann, "Bathroom", :today) succeeds
+  })
+}
+
 // ## Through the page
 
 test "one press marks a chore for yesterday, with Undo, and everyone sees that it was late"
