@@ -47,6 +47,7 @@ data Deed {
   receipt: Seen<Receipt>,
   is_late: Bool = false,
   was_skipped: Bool = false,
+  was_overdue: Bool = false,
 }
 
 data Model {
@@ -241,7 +242,14 @@ fn Model.mark(edit self, client: TestClient, who: Int) {
   }
 
   receipt = mark_done(client, job.title, round: job.round)
-  @record(Deed { who, job: at, round: job.round, day: @today, receipt })
+  @record(Deed {
+    who,
+    job: at,
+    round: job.round,
+    day: @today,
+    receipt,
+    was_overdue: job.due < @today,
+  })
 }
 
 fn Model.mark_yesterday(edit self, client: TestClient, who: Int) {
@@ -263,6 +271,7 @@ fn send_yesterday(client: TestClient, job: Job) -> Seen<Receipt> {
 fn Model.offers_yesterday(self, at: Int) -> Bool {
   (@jobs[at].due <= @today or @jobs[at].skipped.has(@today - 1))
     and not @deeds.any(it => it.job == at and it.day == @today - 1)
+    and not @deeds.any(it => it.job == at and it.day == @today and it.was_overdue)
 }
 
 fn Model.record(edit self, deed: Deed) {

@@ -5,6 +5,7 @@ import sim
 import time { Date }
 import server/backend
 import ../share/chore { Chore, DoneOn }
+import ../share/days
 import ../share/set_days { SetDays, Weekday }
 import ./chores
 import ./house { march }
@@ -96,6 +97,36 @@ test "taking back several marks gives the same due date in any order" (_run: u64
     var history = History(), dates = Map<List<Int>, Date>()
     for _ in 0..most_steps { _ = history.run(draw_step(history.day)) }
     expect_one_date(history, 0, edit dates)
+  }
+}
+
+// The days whose turns a mark has paid for, going only by the due dates before and after it. One
+// that doesn't move the chore is for the day before.
+fn turns_taken(before: History, after: History, done_on: DoneOn) -> List<Date> {
+  day = done_on.date(march(before.day))
+  if after.due() == before.due() { return [day] }
+  List.filled_by(
+    1 + max(0, time.days_between(before.due(), day)),
+    it => days.after(before.due(), it),
+  )
+}
+
+test "no turn is paid twice, unless an organizer has made it due again in between" (_run: u64) {
+  set_time_limit(2m)
+  for _ in 0..20 {
+    var history = History(), paid = List<(Date, Receipt)>()
+    for _ in 0..most_steps {
+      (before, step) = (copy history, draw_step(history.day))
+      if not history.run(step) { continue }
+      paid.retain(((_, receipt)) => history.receipts.has(receipt))
+      if step is :reschedule(chore) { paid.retain(((turn, _)) => turn < chore.due) }
+      if step is :mark(done_on) {
+        for turn in turns_taken(before, history, done_on) {
+          expect paid.all(it => it.0 != turn)
+          paid.push((turn, history.receipts[history.receipts.size - 1]))
+        }
+      }
+    }
   }
 }
 
