@@ -1,7 +1,7 @@
 # Notes
 
 ## Open questions for the owner
-- **Should an edit let a chore be marked for yesterday twice?** The ticket offers "I did it yesterday" for any chore that's due, but a daily one that was marked yesterday is due today, and no chore may hold two marks from one day. So it's refused whenever the chore has a mark dated yesterday. That rule would allow a second after an organizer's edit, but we refuse it then too.
+- **Should a mark on a late chore still cover yesterday once an organizer makes the chore due again?** The ticket says that it does while it stands, and also lets a turn that's made due again be paid again. We refuse the mark for yesterday, so that turn can only be marked for today.
 
 ## Rules that must always hold
 Who may see and do what:
@@ -26,7 +26,7 @@ Points:
 - If two housemates mark the same chore done at once, only one gets the points.
 - Unless an organizer edits it, no chore holds two marks made on the same day. A mark for yesterday counts as made yesterday.
 - Everyone who lives here can tell which marks were entered a day late, and no other mark is shown that way.
-- You only earn points for yourself, and you get just what the chore was worth when you did it.
+- You only earn points for yourself, and you get just what the chore was worth when you did it. Nobody else is paid for that turn, unless an organizer then makes it due again.
 - Your points are the sum of the chores that you've done.
 - Only an organizer can add or remove a chore, or change what it's worth, how often it comes around, its set days or whether it's skipped.
 - Nobody can change your days away but you.
@@ -66,9 +66,10 @@ Chores on set days:
 - A chore on all seven weekdays of every week reads "Every day". On the Today screen, a due chore that's skipped if missed says so.
 
 "I did it yesterday":
-- It's offered on the Today screen for a chore that's due or late, or whose turn yesterday was missed and skipped, unless the chore has a mark dated yesterday. Such a skipped chore is listed however many others are coming up. Nobody can go back further than yesterday, by the house's date.
+- It's offered on the Today screen for a chore that's due or late, or whose turn yesterday was missed and skipped, unless the chore has a mark dated yesterday, even from before an edit. Such a skipped chore is listed however many others are coming up. Nobody can go back further than yesterday, by the house's date.
+- While it stands, a mark that was made today on a late chore covers yesterday's turn too. So a mark for yesterday isn't offered, and is refused with that reason.
 - The mark counts as made yesterday. The next due date and the 14 days for taking it back count from then. The history lists it under that date as "Entered a day late", and "Done today" leaves it out.
 - It earns what the chore is worth when it's entered, even for someone who was away yesterday or hadn't moved in. The limit on being early doesn't stop it, if the chore is due today.
-- If yesterday's turn was skipped, the mark is for that turn, and the chore stays due when it was, even if that's today. The turn can still be marked after today's has been, or after an edit. If an edit has made the chore late, it's marked like any late chore.
+- If yesterday's turn was skipped, the mark is for that turn, and the chore stays due when it was, even if that's today. The turn can still be marked after today's has been, or after an edit. If an edit has made the chore late, it's marked like any late chore, and pays once.
 - A mark for a skipped turn counts as earlier than today's, whichever was entered first. So taking back today's makes the chore due again, for a day after the skipped turn, and taking back the skipped turn's leaves the date alone while today's stands.
 - If a skipped turn's mark is taken back that day, it can be marked again. A turn that was marked in time and is then taken back only counts as skipped once the chore has no later mark.

@@ -121,6 +121,8 @@ fn check_in_time(db: State, turn: Turn, done_on: DoneOn, today: Date) {
     if not turn.can_be_done(today) { fail calls.invalid("It's too soon to do “{title}” again.") }
   } else if db.has_mark_on(turn.chore_id, done_on.date(today)) {
     fail calls.invalid("“{title}” is already marked as done yesterday.")
+  } else if db.was_caught_up_on(turn.chore_id, today) {
+    fail calls.invalid("“{title}” was late when it was marked done today, which covers yesterday too.")
   } else if not db.can_mark_yesterday(turn.chore_id, today) {
     fail calls.invalid("“{title}” isn't due, and wasn't skipped yesterday.")
   }

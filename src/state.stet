@@ -160,11 +160,12 @@ pub fn State.last_done(self, chore_id: Str, open_round: Int) -> Date? {
   claim if result is some(day) {
     any round in 0..open_round {
       @marks.row((chore_id, round)) is some(last)
-        and day == if last.timing is :same_day {
-          last.day
-        } else {
-          max(last.day, rules.previous_mark(self, chore_id, round)?.day else last.day)
-        }
+        and day
+          == if last.timing is :same_day {
+            last.day
+          } else {
+            max(last.day, rules.previous_mark(self, chore_id, round)?.day else last.day)
+          }
         and every later in round + 1..open_round { @marks.row((chore_id, later)) is none }
     }
   }
@@ -186,6 +187,15 @@ pub fn State.has_mark_on(self, chore_id: Str, day: Date) -> Bool {
   @marks.count_by(it => it.chore_and_day, (chore_id, day)) > 0
 }
 
+// A mark on a late chore pays for every turn until then, including yesterday's.
+pub fn State.was_caught_up_on(self, chore_id: Str, day: Date) -> Bool {
+  claim result == any round: Int {
+    @marks.row((chore_id, round)) is some(mark) and mark.day == day and mark.was_due < day
+  }
+
+  @marks.all_with_key(it => it.chore_and_day, (chore_id, day)).values().any(it => it.was_due < day)
+}
+
 // A daily chore that was marked yesterday is due today, and mustn't be paid for yesterday again.
 pub fn State.can_mark_yesterday(self, chore_id: Str, today: Date) -> Bool {
   claim every day: Date {
@@ -195,13 +205,18 @@ pub fn State.can_mark_yesterday(self, chore_id: Str, today: Date) -> Bool {
           and (row.chore.as_of(today).due <= today
             or row.chore.was_skipped_on(day)
             or row.skipped_on == day)
-          and every round: Int { @marks.row((chore_id, round))?.day != day })
+          and every round: Int {
+            if @marks.row((chore_id, round)) is some(mark) {
+              mark.day != day and not (mark.day == today and mark.was_due <= day)
+            }
+          })
     }
   }
 
   saved = @chores.get(chore_id) else return false
   (saved.chore.as_of(today).due <= today or saved.was_skipped_yesterday(today))
     and not @has_mark_on(chore_id, DoneOn.yesterday.date(today))
+    and not @was_caught_up_on(chore_id, today)
 }
 
 // The ids of those who live here, in the order that they were invited.

@@ -221,6 +221,15 @@ test may_mark_as_done_on {
   none, 20, 18, :day_late, 25 => false
 }
 
+test "a mark on a late chore covers yesterday's turn" {
+  was_due = each(19, 20)
+  var before = sample_state()
+  do_bins(edit before, Mark { ..mark_by("cy"), was_due: march(was_due) }, next_due: 20)
+  mark = Mark { ..mark_by("bo", day: 19), timing: :day_late }
+  expect (was_due == 20)
+    == is_allowed_in(before, "bo", db => do_bins(edit db, mark, round: 1, next_due: 26))
+}
+
 const every_other_monday = SetDays { weekdays: [:monday], every_weeks: 2 }
 
 fn set_bin_days(edit db: State, round: Int, due: Int, chosen: SetDays = every_other_monday) {

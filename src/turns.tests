@@ -111,6 +111,15 @@ fn turns_taken(before: History, after: History, done_on: DoneOn) -> List<Date> {
   )
 }
 
+// A daily chore can be done the day before it's due, and is then due on the same day.
+fn first_turn(chore: Chore) -> Date {
+  if chore.set_days is none and chore.every_days == 1 {
+    days.after(chore.due, -1)
+  } else {
+    chore.due
+  }
+}
+
 test "no turn is paid twice, unless an organizer has made it due again in between" (_run: u64) {
   set_time_limit(2m)
   for _ in 0..20 {
@@ -119,7 +128,7 @@ test "no turn is paid twice, unless an organizer has made it due again in betwee
       (before, step) = (copy history, draw_step(history.day))
       if not history.run(step) { continue }
       paid.retain(((_, receipt)) => history.receipts.has(receipt))
-      if step is :reschedule(chore) { paid.retain(((turn, _)) => turn < chore.due) }
+      if step is :reschedule(chore) { paid.retain(((turn, _)) => turn < first_turn(chore)) }
       if step is :mark(done_on) {
         for turn in turns_taken(before, history, done_on) {
           expect paid.all(it => it.0 != turn)
