@@ -394,6 +394,20 @@ test "a late chore that's marked and then made due again can only be marked for 
   })
 }
 
+test "a turn that's been paid as skipped doesn't come back as late when other marks are taken back" {
+  has_earlier_mark = each(false, true)
+  play(() => {
+    ann = missed_plants()
+    if has_earlier_mark { _ = mark(ann, "Plants", :today) }
+    stop_skipping(ann, "Plants", due: 1)
+    (todays, mistaken) = mark_both_days(ann, false)
+    take_back(ann, mistaken)
+    _ = mark(ann, "Plants", :yesterday)
+    take_back(ann, todays)
+    expect due(ann, "Plants") == march(2)
+  })
+}
+
 // ## Through the page
 
 test "one press marks a chore for yesterday, with Undo, and everyone sees that it was late"
