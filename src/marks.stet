@@ -8,7 +8,7 @@ import ./access { Viewer }
 import ./chores
 import ./facts
 import ./rules
-import ./state { Mark, SavedChore, State }
+import ./state { Mark, OldDates, SavedChore, State }
 
 // A round can be marked, taken back and marked again, so this also says who marked it, and when.
 pub data Receipt { chore_id: Text, round: Int, person_id: Text, time: Moment }
@@ -89,10 +89,22 @@ export mutation add(
   due = if mark.timing is :skipped_turn { chore.due } else { chore.due_after_done(mark.day) }
   next = SavedChore { ..saved.as_of(today), chore: Chore { ..chore, due }, round: round + 1 }
   prove next.chore.can_be_due_on(due)
+  if mark.timing is :skipped_turn { forget_late_dates(edit db, id, today) }
   db.marks.insert((id, round), mark)
   db.points.put(viewer.id, db.points_of(viewer.id) + chore.points)
   db.chores.put(id, next)
   Receipt((id, round), mark)
+}
+
+// An edit between today's marks can leave one with a date that would bring the skipped turn back.
+// The first keeps its date, which is the one to restore if the skipped turn's mark goes too.
+fn forget_late_dates(edit db: State, id: Str, today: Date) {
+  keys = db.marks.all_with_key(it => it.chore_and_day, (id, today)).keys()
+  for at, key in keys {
+    if at > 0 and db.marks.get(key) is some(mark) and mark.old_dates().due < today {
+      db.marks.put(key, Mark { ..mark, inherited: OldDates { due: today, due_that_day: today } })
+    }
+  }
 }
 
 spec fn is_open(db: State, turn: Turn, done_on: DoneOn, today: Date) -> Bool {
@@ -164,9 +176,9 @@ fn restore_due_date(edit db: State, id: Str, round: Int, gone: Mark, today: Date
   if has_overtaken { return }
   prove rules.previous_marked_round(db, id, later) == round
 
-  // Such a mark isn't a later one, so whatever comes after it gets a date too.
+  // Such a mark isn't a later one, so whatever comes after it gets a date too, beyond its turn.
   if next.counts_before(gone) {
-    due = date_beyond(next, gone, rules.previous_mark(db, id, round))
+    due = max(gone.old_dates().due_that_day, next.entered_on())
     if next_mark(db, id, later, saved.round) is some((last, mark)) {
       db.marks.put((id, last), mark.inheriting(gone, due))
     } else {
@@ -180,12 +192,6 @@ fn restore_due_date(edit db: State, id: Str, round: Int, gone: Mark, today: Date
 fn due_from(saved: SavedChore, start: Date, today: Date) -> SavedChore {
   chore = Chore { ..saved.chore, due: saved.chore.first_due_from(start) }
   SavedChore { ..saved.as_of(today), chore }
-}
-
-// If a skipped turn's mark counts just before the one that's gone, no earlier date gets past it.
-fn date_beyond(skipped: Mark, gone: Mark, previous: Mark?) -> Date {
-  if previous is some(between) and skipped.counts_before(between) { return gone.old_dates().due }
-  max(gone.old_dates().due_that_day, skipped.entered_on())
 }
 
 // Returns the mark with its round. The rounds in between have had theirs taken back already.

@@ -294,7 +294,10 @@ fn Model.record(edit self, deed: Deed) {
 fn Job.put_first_today(edit self, made: OldDate) {
   at = @old_dates.find_where(it => it.entered == made.entered) else return @old_dates.push(made)
   due = @old_dates[at].due
-  for later in at..@old_dates.size { @old_dates[later].due = max(@old_dates[later].due, made.entered) }
+  for later in at..@old_dates.size {
+    @old_dates[later].due = max(@old_dates[later].due, made.entered)
+  }
+
   @old_dates.insert(at, OldDate { ..made, due })
 }
 

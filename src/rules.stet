@@ -3,7 +3,7 @@ import time { Date }
 import server/private_rows { Private, Reader }
 import ../share/chore { Chore }
 import ../share/days { Span }
-import ./state { Mark, SavedTrip, State }
+import ./state { Mark, OldDates, SavedTrip, State }
 
 // An earlier or a later date would change someone's days at home.
 pub fn moving_in_is_honest(before: State, after: State, user_id: Str, today: Date) -> Bool {
@@ -128,13 +128,8 @@ pub fn due_dates_are_passed_on(before: State, after: State) -> Bool {
     if after.marks.get((id, next)) != heir.inheriting(gone, gone.old_dates().due) { return false }
     if not heir.counts_before(gone) { return true }
 
-    // That mark isn't a later one, so whatever comes after it gets a date too.
-    due = if previous_mark(before, id, round) is some(previous) and heir.counts_before(previous) {
-      gone.old_dates().due
-    } else {
-      max(gone.old_dates().due_that_day, heir.entered_on())
-    }
-
+    // That mark isn't a later one, so whatever comes after it gets a date too, beyond its turn.
+    due = max(gone.old_dates().due_that_day, heir.entered_on())
     if next_marked_round(before, id, next, was.round) is some(later) {
       return after.marks.get((id, later)) == before.marks.get((id, later))?.inheriting(gone, due)
     }
@@ -143,14 +138,22 @@ pub fn due_dates_are_passed_on(before: State, after: State) -> Bool {
   })
 }
 
-// `due_dates_are_passed_on` says which date it has to be.
-pub fn marks_only_inherit_dates(before: State, after: State) -> Bool {
+// `due_dates_are_passed_on` says which date it has to be, unless a skipped turn is being marked.
+pub fn marks_only_inherit_dates(before: State, after: State, today: Date) -> Bool {
   after.marks.all_changes(before.marks, ((id, round), old_mark, new_mark) => {
     (some(was), some(now)) = (old_mark, new_mark) else return true
+    if now != Mark { ..was, inherited: now.inherited } { return false }
+    if before.chores.get(id) is some(row) and gains_skipped_turn(before, after, (id, row.round)) {
+      return was.day == today and now.inherited == OldDates { due: today, due_that_day: today }
+    }
+
     previous = previous_marked_round(before, id, round) else return false
-    (not after.marks.has((id, previous)) or follows_overtaken_mark(before, after, id, round))
-      and now == Mark { ..was, inherited: now.inherited }
+    not after.marks.has((id, previous)) or follows_overtaken_mark(before, after, id, round)
   })
+}
+
+fn gains_skipped_turn(before: State, after: State, key: (Text, Int)) -> Bool {
+  not before.marks.has(key) and after.marks.get(key)?.timing is some(:skipped_turn)
 }
 
 // Whether the last mark before this round had overtaken one that's now being taken back.

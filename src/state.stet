@@ -339,7 +339,7 @@ pub State is saved_state.Stored {
 
     kept_marks_as_made = tx.keeps_rule(
       "a mark never changes, except by being passed a due date",
-      rules.marks_only_inherit_dates(before, after),
+      rules.marks_only_inherit_dates(before, after, today),
     )
     proved require kept_marks_as_made
 

@@ -284,6 +284,19 @@ test may_mark_friday {
   26, :skipped_turn, 26, none => false
 }
 
+test "marking a skipped turn can move the old dates of today's marks to today, and no others" {
+  (day, due) = (each(18, 20), each(20, 21))
+  var before = sample_state()
+  before.chores.put("bins", friday_bins(1, 26, 19))
+  put_mark(edit before, ("bins", 0), mark_by("cy", day: day))
+  skipped = Mark { ..mark_by("bo", day: 19), was_due: march(26), timing: :skipped_turn }
+  expect (day == 20 and due == 20) == is_allowed_in(before, "bo", db => {
+    _ = db.marks.update(("bins", 0), mark => { mark.inherited = old_dates(due, due) })
+    put_mark(edit db, ("bins", 1), skipped)
+    db.chores.put("bins", friday_bins(2, 26, 19))
+  })
+}
+
 test "not even an organizer can make up a skipped turn" {
   id = each("bins", "new")
   expect is_allowed("ann", db => db.chores.put(id, friday_bins(0, 26, none)))

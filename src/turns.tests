@@ -100,24 +100,18 @@ test "taking back several marks gives the same due date in any order" (_run: u64
   }
 }
 
-// The days whose turns a mark has paid for, going only by the due dates before and after it. One
-// that doesn't move the chore is for the day before.
+// The days whose turns a mark has paid for, going by the due dates before and after it. One that
+// doesn't move the chore is for a skipped turn, or else has done a daily chore a day early.
 fn turns_taken(before: History, after: History, done_on: DoneOn) -> List<Date> {
   day = done_on.date(march(before.day))
-  if after.due() == before.due() { return [day] }
+  if after.due() == before.due() {
+    return if before.saved().skipped_on == day { [day] } else { [] }
+  }
+
   List.filled_by(
     1 + max(0, time.days_between(before.due(), day)),
     it => days.after(before.due(), it),
   )
-}
-
-// A daily chore can be done the day before it's due, and is then due on the same day.
-fn first_turn(chore: Chore) -> Date {
-  if chore.set_days is none and chore.every_days == 1 {
-    days.after(chore.due, -1)
-  } else {
-    chore.due
-  }
 }
 
 test "no turn is paid twice, unless an organizer has made it due again in between" (_run: u64) {
@@ -128,7 +122,7 @@ test "no turn is paid twice, unless an organizer has made it due again in betwee
       (before, step) = (copy history, draw_step(history.day))
       if not history.run(step) { continue }
       paid.retain(((_, receipt)) => history.receipts.has(receipt))
-      if step is :reschedule(chore) { paid.retain(((turn, _)) => turn < first_turn(chore)) }
+      if step is :reschedule(chore) { paid.retain(((turn, _)) => turn < chore.due) }
       if step is :mark(done_on) {
         for turn in turns_taken(before, history, done_on) {
           expect paid.all(it => it.0 != turn)
