@@ -408,6 +408,55 @@ test "a turn that's been paid as skipped doesn't come back as late when other ma
   })
 }
 
+// ## Yesterday's points
+
+// Returns Ann and Bo on March 4, when she has made the bathroom worth 10 and then 2, in place of 6.
+fn cheapened_bathroom() -> (TestClient, TestClient) {
+  (ann, bo) = (organizer(), moved_in("Bo"))
+  add_chore(ann, "Bathroom", 6, due: 2)
+  wait_until(ann, 4)
+  for points in [10, 2] {
+    edit_chore(ann, "Bathroom", it => { it.points = points })
+  }
+
+  (ann, bo)
+}
+
+test "a mark for yesterday earns what the chore was worth at the end of yesterday" {
+  (day, points) = each((4, 6), (5, 2))
+  play(() => {
+    (ann, bo) = cheapened_bathroom()
+    kill()
+    start([])
+    wait_until(ann, day)
+    _ = mark(bo, "Bathroom", :yesterday)
+    expect earned(ann) == [0, points]
+  })
+}
+
+test "a chore that was added today earns what it's worth now, even for yesterday" {
+  play(() => {
+    ann = organizer()
+    wait_until(ann, 4)
+    add_chore(ann, "Oven", 60, due: 4)
+    edit_chore(ann, "Oven", it => { it.points = 6 })
+    _ = mark(ann, "Oven", :yesterday)
+    expect earned(ann) == [6]
+  })
+}
+
+test "a chore's worth yesterday goes by the house's date" {
+  play(() => {
+    ann = organizer(house: Settings { ..elm_street, zone: "Pacific/Kiritimati" })  // It's 23:00.
+    add_chore(ann, "Bathroom", 9)
+    edit_chore(ann, "Bathroom", it => { it.points = 6 })
+    move_clock(2h)
+    edit_chore(ann, "Bathroom", it => { it.points = 2 })
+    _ = mark(ann, "Bathroom", :yesterday)
+    expect earned(ann) == [6]
+  })
+}
+
 // ## Through the page
 
 test "one press marks a chore for yesterday, with Undo, and everyone sees that it was late"
