@@ -30,6 +30,7 @@ data OldDate { due: Int, entered: Int, standing_round: Int? }
 data Job {
   title: Text,
   points: Int,
+  past_points: Map<Int, Int> = Map(),  // at the end of each day since it was added
   every_days: Int,
   calendar: Calendar? = none,
   due: Int = 1,
@@ -44,6 +45,7 @@ data Deed {
   job: Int,
   round: Int,
   day: Int,
+  points: Int,
   receipt: Seen<Receipt>,
   is_late: Bool = false,
   was_skipped: Bool = false,
@@ -81,13 +83,14 @@ test "the server accepts, refuses and hands out just what a plain model does" (
 
     for _ in 0..50 {
       who = Sim.below(3)
-      match Sim.below(12) {
+      match Sim.below(14) {
         0 | 1 => model.pass_days(edit clients, [1, 1, 2, 4, 13][Sim.below(5)])
         2 | 3 => model.add_trip(clients[who], who)
         4 => model.remove_trip(clients[who], who)
         5 | 6 | 7 => model.mark(clients[who], who)
         8 => model.take_back(clients[who], who)
         9 | 10 => model.mark_yesterday(clients[who], who)
+        11 | 12 => model.change_points(clients[0])
         else => model.move_out_or_in(edit clients, who)
       }
 
@@ -143,11 +146,12 @@ test "marks for yesterday and today meet as a plain model says" (may_edit: Bool,
 
     for _ in 0..50 {
       who = Sim.below(3)
-      match Sim.below(if may_edit { 9 } else { 7 }) {
+      match Sim.below(if may_edit { 11 } else { 7 }) {
         0 => model.pass_days(edit clients, 1 + Sim.below(2))
         1 | 2 => model.mark(clients[who], who)
         3 | 4 => model.mark_yesterday(clients[who], who)
         5 | 6 => model.take_back(clients[0], 0)
+        7 | 8 => model.change_points(clients[0])
         else => model.set_calendar(
           clients[0],
           Calendar { ..all_week, is_skipped: Sim.below(2) == 0 },
@@ -174,6 +178,7 @@ fn Model.pass_days(edit self, edit clients: [TestClient], count: Int) {
   }
 
   for _ in 0..count {
+    for edit job in @jobs { job.past_points[@today] = job.points }
     @today += 1
     for edit person in @people {
       if person.lives_here { person.days_lived.push(@today) }
@@ -181,6 +186,12 @@ fn Model.pass_days(edit self, edit clients: [TestClient], count: Int) {
 
     for edit job in @jobs { job.move_to(job.due, @today) }
   }
+}
+
+fn Model.change_points(edit self, ann: TestClient) {
+  (at, points) = (Sim.below(@jobs.size), 1 + Sim.below(9))
+  edit_chore(ann, @jobs[at].title, chore => { chore.points = points })
+  @jobs[at].points = points
 }
 
 // Gives the first chore a new date, and usually new set days.
@@ -247,6 +258,7 @@ fn Model.mark(edit self, client: TestClient, who: Int) {
     job: at,
     round: job.round,
     day: @today,
+    points: job.points,
     receipt,
     was_overdue: job.due < @today,
   })
@@ -261,7 +273,8 @@ fn Model.mark_yesterday(edit self, client: TestClient, who: Int) {
   }
 
   (receipt, was_skipped) = (send_yesterday(client, job), job.skipped.has(day) and job.due > day)
-  @record(Deed { who, job: at, round: job.round, day, receipt, is_late: true, was_skipped })
+  points = job.past_points.get(day) else job.points
+  @record(Deed { who, job: at, round: job.round, day, points, receipt, is_late: true, was_skipped })
 }
 
 fn send_yesterday(client: TestClient, job: Job) -> Seen<Receipt> {
@@ -386,13 +399,12 @@ fn shown_to(client: TestClient) -> List<Text> {
       .map(it => "yesterday: {board.open_for_yesterday.has(it.id)}")
     + client.send(Server.marks.history(none)).entries
       .reversed()
-      .map(it => "{it.title} {it.day} late: {it.is_entered_late}")
+      .map(it => "{it.title} {it.day} {it.points} late: {it.is_entered_late}")
 }
 
 fn Model.board(self) -> List<Text> {
   residents = [0, 1, 2].filter(who => @people[who].lives_here)
-  var points =
-    [0, 1, 2].map(who => @deeds.filter(it => it.who == who).sum(it => @jobs[it.job].points))
+  var points = [0, 1, 2].map(who => @deeds.filter(it => it.who == who).sum(it => it.points))
   days = @people.map(person => person.days_lived.count(day => not person.is_away(day)))
   var lines = residents.map(
     who => "{names[who]} {points[who]}/{days[who]} away: {@people[who].is_away(@today)}"
@@ -411,7 +423,7 @@ fn Model.board(self) -> List<Text> {
   this_month = @deeds.filter(it => march(it.day).year_month() == march(@today).year_month())
   lines + this_month
     .sorted_by(it => it.day)
-    .map(it => "{@jobs[it.job].title} {march(it.day)} late: {it.is_late}")
+    .map(it => "{@jobs[it.job].title} {march(it.day)} {it.points} late: {it.is_late}")
 }
 
 fn Person.is_away(self, day: Int) -> Bool { @trips.any(((first, last)) => first <= day <= last) }
