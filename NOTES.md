@@ -69,7 +69,8 @@ Chores on set days:
 - It's offered on the Today screen for a chore that's due or late, or whose turn yesterday was missed and skipped, unless the chore has a mark dated yesterday, even from before an edit. Such a skipped chore is listed however many others are coming up. Nobody can go back further than yesterday, by the house's date.
 - While it stands, a mark that was made today on a late chore covers yesterday's turn too. So a mark for yesterday isn't offered, and is refused with that reason.
 - The mark counts as made yesterday. The next due date and the 14 days for taking it back count from then. The history lists it under that date as "Entered a day late", and "Done today" leaves it out.
-- It earns what the chore is worth when it's entered, even for someone who was away yesterday or hadn't moved in. The limit on being early doesn't stop it, if the chore is due today.
+- It earns what the chore was worth at the end of yesterday, however often it's been edited today, and the button says how many points if that differs from today's. A chore that was added today earns what it's worth now.
+- It's open to someone who was away yesterday or hadn't moved in. The limit on being early doesn't stop it, if the chore is due today.
 - If yesterday's turn was skipped, the mark is for that turn, and the chore stays due when it was, even if that's today. The turn can still be marked after today's has been, or after an edit. If an edit has made the chore late, it's marked like any late chore, and pays once.
 - A mark for a skipped turn counts as earlier than today's, whichever was entered first. So taking back today's makes the chore due again, for a day after the skipped turn, and taking back the skipped turn's leaves the date alone while today's stands.
 - If a skipped turn's mark is taken back that day, it can be marked again. A turn that was marked in time and is then taken back only counts as skipped once the chore has no later mark.

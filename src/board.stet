@@ -1,7 +1,7 @@
 // Today's chores, and who should take each.
 import time { Date }
 import server/backend { Now, User }
-import ../share/chore { Turn }
+import ../share/chore { Points, Turn }
 import ../share/days { Span }
 import ../share/rota { Handout, Sharing }
 import ../share/standing { Standing }
@@ -20,7 +20,10 @@ pub data Board {
   due: List<Handout>,
   coming: List<Turn>,             // soonest first
   done: List<Entry>,              // newest first
-  open_for_yesterday: Set<Text>,  // the ids of the chores that can be marked for yesterday
+
+  // What each chore that can be marked for yesterday would earn, by its id. That's not in a Turn,
+  // since it can change at midnight, and the next press for today would then be stopped.
+  open_for_yesterday: Map<Text, Points>,
 }
 
 export query today(user: User, now: Now, db: State) -> Board {
@@ -61,6 +64,9 @@ export query today(user: User, now: Now, db: State) -> Board {
   claim if succeeds {
     every id: Text {
       result.open_for_yesterday.has(id) == db.can_mark_yesterday(id, result.today)
+        and if result.open_for_yesterday.get(id) is some(points) {
+          db.chores.row(id)?.points_for(:yesterday, result.today) == points
+        }
     }
   }
 
@@ -78,8 +84,9 @@ export query today(user: User, now: Now, db: State) -> Board {
     due,
     coming: turns.filter(turn => turn.chore.due > date).sorted_by(turn => turn.chore.due),
     done: marks.entries(db, viewer, Span { first: date, last: date }, date),
-    open_for_yesterday: Set.of(
-      db.chores.all().keys().filter(id => db.can_mark_yesterday(id, date))
+    open_for_yesterday: Map.of(
+      db.chores.all().to_list().filter(((id, _)) => db.can_mark_yesterday(id, date)),
+      ((id, saved)) => (id, saved.points_for(:yesterday, date)),
     ),
   }
 }

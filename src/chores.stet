@@ -7,7 +7,7 @@ import ../share/words
 import ./access
 import ./dates
 import ./names
-import ./state { SavedChore, State }
+import ./state { OldPoints, SavedChore, State }
 
 pub data ListedChore { key id: Text, chore: Chore }
 
@@ -30,7 +30,7 @@ export mutation add(user: User, edit db: State, edit tx: Tx, chore: Chore) -> Te
   check_title(db, id, chore.title)
   dates.check_in_reach(chore.due, today)
   check_weekday(chore, today)
-  db.chores.insert(id, SavedChore { chore })
+  db.chores.insert(id, SavedChore { chore, added_on: today })
   id
 }
 
@@ -50,7 +50,8 @@ export mutation change(
   // A long-neglected chore may keep its date.
   if chore.due != shown.due { dates.check_in_reach(chore.due, today) }
   check_weekday(chore, today)
-  db.chores.put(id, SavedChore { ..saved.as_of(today), chore })
+  old_points = OldPoints { points: saved.points_for(:yesterday, today), edited_on: today }
+  db.chores.put(id, SavedChore { ..saved.as_of(today), chore, old_points })
   chore.as_of(today)
 }
 

@@ -11,10 +11,10 @@ import ./rules
 import ./state { Mark, OldDates, SavedChore, State }
 
 // A round can be marked, taken back and marked again, so this also says who marked it, and when.
-pub data Receipt { chore_id: Text, round: Int, person_id: Text, time: Moment }
+pub data Receipt { chore_id: Text, round: Int, person_id: Text, time: Moment, points: Int }
 
 fn Receipt.new(key: (Text, Int), mark: Mark) -> Receipt {
-  Receipt { chore_id: key.0, round: key.1, person_id: mark.person_id, time: mark.time }
+  Receipt { chore_id: key.0, round: key.1, person_id: mark.person_id, time: mark.time, points: mark.points }
 }
 
 pub data Entry {
@@ -39,7 +39,10 @@ export mutation add(
     == (facts.is_resident(old db, user.id)
       and is_open(old db, seen.value, done_on, (old db).today(now)))
   claim if succeeds {
-    db.points.row(user.id) == ((old db).points.row(user.id) else 0) + seen.value.chore.points
+    (old db).chores.row(seen.value.chore_id) is some(row)
+      and result.points == row.points_for(done_on, (old db).today(now))
+      and (done_on is :yesterday or result.points == seen.value.chore.points)
+      and db.points.row(user.id) == ((old db).points.row(user.id) else 0) + result.points
   }
 
   // Nobody can then mark that chore for today again, whatever they send. Rounds start from 0.
@@ -79,7 +82,7 @@ export mutation add(
   mark = Mark {
     person_id: viewer.id,
     title: chore.title,
-    points: chore.points,
+    points: saved.points_for(done_on, today),
     day: done_on.date(today),
     time: now,
     was_due: chore.due,
@@ -91,7 +94,7 @@ export mutation add(
   prove next.chore.can_be_due_on(due)
   if mark.timing is :skipped_turn { forget_late_dates(edit db, id, today) }
   db.marks.insert((id, round), mark)
-  db.points.put(viewer.id, db.points_of(viewer.id) + chore.points)
+  db.points.put(viewer.id, db.points_of(viewer.id) + mark.points)
   db.chores.put(id, next)
   Receipt((id, round), mark)
 }

@@ -105,6 +105,18 @@ pub fn skips_are_honest(before: State, after: State, today: Date) -> Bool {
   })
 }
 
+// Old points that were dated ahead would be paid on that day, in place of the true ones.
+pub fn yesterdays_points_stay(before: State, after: State, today: Date) -> Bool {
+  after.chores.all_changes(before.chores, (_, old_row, new_row) => {
+    now = new_row else return true
+    was = old_row else return now.added_on == today and now.old_points is none
+    now.added_on == was.added_on
+      and (now.old_points == was.old_points or now.old_points?.edited_on == today)
+      and (was.added_on == today
+        or now.points_for(:yesterday, today) == was.points_for(:yesterday, today))
+  })
+}
+
 // Taking back a chore's latest mark opens that round again, and taking back an earlier one doesn't.
 pub fn only_latest_marks_reopen(before: State, after: State) -> Bool {
   after.marks.all_changes(before.marks, ((id, round), _, new_mark) => {
@@ -232,13 +244,13 @@ pub fn each_round_is_marked_once(before: State, after: State, today: Date) -> Bo
 pub fn new_marks_are_honest(before: State, after: State, user_id: Str, today: Date) -> Bool {
   after.marks.all_changes(before.marks, (key, old_mark, new_mark) => {
     (none, some(mark)) = (old_mark, new_mark) else return true
-    chore = before.chores.get(key.0)?.chore else return false
+    saved = before.chores.get(key.0) else return false
     mark.person_id == user_id
       and before.lives_here(user_id)
       and mark.day == mark.done_on().date(today)
-      and mark.points == chore.points
-      and mark.title == chore.title
-      and mark.was_due == chore.as_of(today).due
+      and mark.points == saved.points_for(mark.done_on(), today)
+      and mark.title == saved.chore.title
+      and mark.was_due == saved.chore.as_of(today).due
       and mark.inherited is none
   })
 }

@@ -25,7 +25,27 @@ pub data House { settings: Settings, held_at: Date? = none }
 // skipped. Nor does skipping change the saved due date, so read that through `Chore.as_of`.
 // A mark or an edit saves the date that's shown, so `skipped_on` remembers a turn that had been
 // skipped the day before, which can still be marked.
-pub data SavedChore { chore: Chore, round: Int = 0, skipped_on: Date? = none }
+pub data SavedChore {
+  chore: Chore,
+  round: Int = 0,
+  skipped_on: Date? = none,
+  added_on: Date? = none,  // This is none for a chore from before that date was saved.
+  old_points: OldPoints? = none,
+}
+
+// What a chore was worth before the day of its latest edit.
+pub data OldPoints { points: Points, edited_on: Date }
+
+pub fn SavedChore.points_for(self, done_on: DoneOn, today: Date) -> Points {
+  // The rules call this too. They keep the answer for yesterday from changing during the day.
+  claim if done_on is :today or @added_on == today or @old_points?.edited_on != today {
+    result == @chore.points
+  }
+
+  earlier = @old_points else return @chore.points
+  is_earlier = done_on is :yesterday and earlier.edited_on == today and @added_on != today
+  if is_earlier { earlier.points } else { @chore.points }
+}
 
 pub fn SavedChore.as_of(self, today: Date) -> SavedChore {
   yesterday = DoneOn.yesterday.date(today)
@@ -325,6 +345,12 @@ pub State is saved_state.Stored {
     )
     proved require kept_skips
 
+    kept_old_points = tx.keeps_rule(
+      "nothing changes what a chore was worth yesterday, unless it was added today",
+      rules.yesterdays_points_stay(before, after, today),
+    )
+    proved require kept_old_points
+
     kept_reopening = tx.keeps_rule(
       "taking back a mark opens its round again just if it was the chore's latest",
       rules.only_latest_marks_reopen(before, after),
@@ -350,7 +376,7 @@ pub State is saved_state.Stored {
     proved require kept_one_mark
 
     kept_honest_marks = tx.keeps_rule(
-      "you only earn points for yourself, and just what the chore is worth",
+      "you only earn points for yourself, and just what the chore was worth when you did it",
       rules.new_marks_are_honest(before, after, tx.user_id, today),
     )
     proved require kept_honest_marks

@@ -172,9 +172,51 @@ test "moving back in adds just the days since you moved out to your gaps" {
   expect not is_allowed("ed", db => db.housemates.put("ed", still_out))
 }
 
+// The bins, as edited on that day.
+fn repriced(points: Points, was_worth: Points, day: Int = 20) -> SavedChore {
+  old_points = OldPoints { points: was_worth, edited_on: march(day) }
+  SavedChore { chore: Chore { ..bins(), points }, old_points }
+}
+
+test "nothing changes what a chore was worth yesterday, unless it was added today" {
+  var before = sample_state()
+  if each(true, false) { before.chores.put("bins", repriced(5, 2)) }
+  expect is_allowed_in(before, "ann", db => db.chores.put("bins", repriced(9, 2)))
+  for forged in [
+    repriced(9, 5),
+    repriced(9, 2, day: 19),
+    repriced(2, 9, day: 21),
+    SavedChore { ..repriced(9, 2), old_points: none },
+    SavedChore { ..repriced(9, 2), added_on: march(20) },
+  ] {
+    expect not is_allowed_in(before, "ann", db => db.chores.put("bins", forged))
+  }
+
+  expect not is_allowed("ann", db => db.chores.put("new", SavedChore { chore: bins() }))
+}
+
+test "a mark for yesterday earns yesterday's points, and one for today doesn't" {
+  (done_on, points) = (each(DoneOn.all), each(2, 9))
+  var before = sample_state()
+  before.chores.put("bins", repriced(9, 2))
+  (day, timing) = if done_on is :today { (20, Timing.same_day) } else { (19, Timing.day_late) }
+  expect (points == if done_on is :today { 9 } else { 2 }) == is_allowed_in(before, "bo", db => {
+    put_mark(edit db, ("bins", 0), Mark { ..mark_by("bo", day: day, points: points), timing })
+    _ = db.chores.update("bins", row => {
+      row.round = 1
+      row.chore.due = march(day + 7)
+    })
+  })
+}
+
 test "only an organizer can change the chores" {
-  dearer = SavedChore { chore: Chore { ..bins(), points: 9 } }
   id = each("bins", "new")
+  dearer = if id == "new" {
+    SavedChore { chore: bins(), added_on: march(20) }
+  } else {
+    repriced(9, 2)
+  }
+
   expect is_allowed("ann", db => db.chores.put(id, dearer))
   expect not is_allowed(each("bo", "flo"), db => db.chores.put(id, dearer))
   expect not is_allowed("bo", db => db.chores.remove("bins"))
@@ -299,13 +341,22 @@ test "marking a skipped turn can move the old dates of today's marks to today, a
 
 test "not even an organizer can make up a skipped turn" {
   id = each("bins", "new")
-  expect is_allowed("ann", db => db.chores.put(id, friday_bins(0, 26, none)))
-  expect not is_allowed("ann", db => db.chores.put(id, friday_bins(0, 26, 19)))
+  honest = SavedChore {
+    ..friday_bins(0, 26, none),
+    added_on: if id == "new" { some(march(20)) } else { none },
+  }
+
+  expect is_allowed("ann", db => db.chores.put(id, honest))
+  expect not is_allowed("ann", db => db.chores.put(id, SavedChore {
+    ..honest,
+    skipped_on: march(19),
+  }))
 }
 
 test "not even an organizer can change a chore's round without its mark" {
   expect is_allowed("ann", db => set_bins(edit db, 0, 27))
-  expect not is_allowed("ann", db => db.chores.put("new", SavedChore { chore: bins(), round: 1 }))
+  begun = SavedChore { chore: bins(), round: 1, added_on: march(20) }
+  expect not is_allowed("ann", db => db.chores.put("new", begun))
   for round in [-1, 1] {
     expect not is_allowed("ann", db => set_bins(edit db, round, 27))
   }

@@ -12,7 +12,7 @@ import ./board
 import ./chores { add_chore, edit_chore, listed }
 import ./house { elm_street, march, moved_in, organizer }
 import ./main { play }
-import ./marks { Receipt, on_board }
+import ./marks { Receipt, on_board, this_month }
 import ./set_days as scenes { add_on, change_days, earned, skipped_tuesdays, tuesdays, wait_until }
 
 with scenarios
@@ -478,6 +478,71 @@ test "one press marks a chore for yesterday, with Undo, and everyone sees that i
 
     tab.click("Undo")
     expect tab.is_visible("2 days late") and earned(ann) == [0, 1]
+  })
+}
+
+test "the button, the message and the history all give yesterday's points, and today's differ"
+    with test_tabs {
+  play(() => {
+    (ann, bo) = cheapened_bathroom()
+    tab = bo.open_tab("/")
+    expect tab.texts(css(".yesterday")) == ["I did it yesterday (6 points)"]
+    tab.click("I did it yesterday (6 points): Bathroom")
+    expect tab.is_visible("You earned 6 points for “Bathroom” yesterday.")
+    expect this_month(ann) == ["Bo: Bathroom 6"] and earned(ann) == [0, 6]
+
+    tab.click("Undo")
+    expect earned(ann) == [0, 0]
+    tab.click("Mark Bathroom done")
+    expect tab.is_visible("You earned 2 points for “Bathroom”.") and earned(ann) == [0, 2]
+  })
+}
+
+test "the button for yesterday fits a phone with its points, whether the chore is due or skipped"
+    with test_tabs {
+  play(() => {
+    (ann, bo) = cheapened_bathroom()
+    add_on(ann, SetDays { ..skipped_tuesdays, weekdays: [:thursday] }, due: 4)
+    for title in ["Bins", "Bathroom"] {
+      edit_chore(ann, title, it => { it.points = 100 })
+    }
+
+    wait_until(ann, 5)
+    for title in ["Bins", "Bathroom"] {
+      edit_chore(ann, title, it => { it.points = 2 })
+    }
+
+    tab = bo.open_tab("/")
+    tab.resize(320, 800)
+    tab.screenshot("yesterday")
+    expect tab.texts(css(".yesterday")) == List.filled(2, "I did it yesterday (100 points)")
+    expect not tab.overflows_horizontally(css("main"))
+    expect tab.bounding_boxes(css(".yesterday")).all(it => 0.0 <= it.x and it.x + it.width <= 320.0)
+  })
+}
+
+test "a page that's open at midnight says what was earned, and still marks in one press"
+    with test_tabs {
+  (has_caught_up, target, news) = each(
+    (false, "I did it yesterday (6 points): Bathroom", "“Bathroom” yesterday."),
+    (true, "I did it yesterday: Bathroom", "“Bathroom” yesterday."),
+    (true, "Mark Bathroom done", "“Bathroom”."),
+  )
+  play(() => {
+    (ann, bo) = cheapened_bathroom()
+    tab = bo.open_tab("/")
+    if not has_caught_up {
+      tab.set_network(:late_request(2s))
+      tab.click(target)
+    }
+
+    wait_until(ann, 5)
+    if has_caught_up {
+      wait(2m)
+      tab.click(target)
+    }
+
+    expect scenarios.becomes_true(10s, () => tab.is_visible("You earned 2 points for {news}"))
   })
 }
 

@@ -4,14 +4,15 @@ import calls { Seen }
 import icons { Icon }
 import time { Date }
 import widgets/toasts
-import ../../share/chore { Chore, DoneOn, Turn }
+import ../../share/chore { Chore, DoneOn, Points, Turn }
 import ../../share/rota { Handout }
 import ../../share/words
 import ../../src/marks { Receipt }
 import ./parts { DueBadge }
 import ./why_dialog { WhyDialog, short_reason }
 
-pub view HandoutCard(handout: Handout, my_id: Str, today: Date, offers_yesterday: Bool) {
+// `yesterdays_points` is none if the chore can't be marked for yesterday.
+pub view HandoutCard(handout: Handout, my_id: Str, today: Date, yesterdays_points: Points?) {
   live details = handout.turn.chore
   live is_mine = handout.person()?.id == my_id
   var is_explaining = false
@@ -52,12 +53,12 @@ pub view HandoutCard(handout: Handout, my_id: Str, today: Date, offers_yesterday
         <p class="muted">"Everyone is away, so this waits."</p>
       }
     </div>
-    if offers_yesterday { <YesterdayButton turn={handout.turn}/> }
+    if yesterdays_points is some(points) { <YesterdayButton turn={handout.turn} points={points}/> }
   </li>
 }
 
-pub view ComingRow(turn: Turn, today: Date, offers_yesterday: Bool) {
-  <li class.skipped={offers_yesterday}>
+pub view ComingRow(turn: Turn, today: Date, yesterdays_points: Points?) {
+  <li class.skipped={yesterdays_points is not none}>
     <div class="titled">
       <strong>{turn.chore.title}</strong><small>{summary(turn.chore)}</small>
     </div>
@@ -65,9 +66,9 @@ pub view ComingRow(turn: Turn, today: Date, offers_yesterday: Bool) {
       <DoneButton turn={turn} class="small"><Icon name={icons.check}/>"Did it early"</DoneButton>
     }
     <DueBadge due={turn.chore.due} today={today}/>
-    if offers_yesterday {
+    if yesterdays_points is some(points) {
       <div class="row">
-        <small class="muted">"Skipped yesterday"</small><YesterdayButton turn={turn}/>
+        <small class="muted">"Skipped yesterday"</small><YesterdayButton turn={turn} points={points}/>
       </div>
     }
   </li>
@@ -78,25 +79,35 @@ fn summary(details: Chore) -> Text {
   if details.note.is_blank() { worth } else { "{worth} · {details.note}" }
 }
 
-view YesterdayButton(turn: Turn) {
-  <DoneButton turn={turn} done_on={:yesterday} class="small yesterday">
-    "I did it yesterday"
+view YesterdayButton(turn: Turn, points: Points) {
+  live worth = if points == turn.chore.points { "" } else { " ({words.points(points)})" }
+
+  <DoneButton
+    turn={turn}
+    done_on={:yesterday}
+    label="I did it yesterday{@worth}: {turn.chore.title}"
+    class="small yesterday"
+  >
+    "I did it yesterday{@worth}"
   </DoneButton>
 }
 
-view DoneButton(turn: Turn, done_on: DoneOn = :today, children: view(), ...button) {
+view DoneButton(
+  turn: Turn,
+  done_on: DoneOn = :today,
+  label: Str? = none,
+  children: view(),
+  ...button,
+) {
   live decision = calls.deciding_on(turn)
-  live title = turn.chore.title
 
   <button
-    aria-label={
-      if done_on is :today { "Mark {@title} done" } else { "I did it yesterday: {@title}" }
-    }
+    aria-label={label else "Mark {turn.chore.title} done"}
     on.click={
       suffix = if done_on is :today { "" } else { " yesterday" }
-      news = "You earned {words.points(turn.chore.points)} for “{@title}”{suffix}."
+      marked = "“{turn.chore.title}”{suffix}"
       receipt = await Server.marks.add(@decision.seen, done_on: done_on)
-      offer_undo(news, receipt)
+      offer_undo("You earned {words.points(receipt.points)} for {marked}.", receipt)
     }
     ...
   >

@@ -33,7 +33,7 @@ view TodayScreen() at "/" in Shell {
               handout={it}
               my_id={@shown.my_id}
               today={@shown.today}
-              offers_yesterday={@shown.open_for_yesterday.has(it.turn.chore_id)}
+              yesterdays_points={@shown.open_for_yesterday.get(it.turn.chore_id)}
             />
           }
         </ul>
@@ -81,7 +81,7 @@ view ComingUp(shown: Board) {
         <ComingRow
           turn={turn}
           today={shown.today}
-          offers_yesterday={shown.open_for_yesterday.has(turn.chore_id)}
+          yesterdays_points={shown.open_for_yesterday.get(turn.chore_id)}
         />
       }
     </ul>
