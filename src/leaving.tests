@@ -1,10 +1,11 @@
 // A page that's left only warns of a lost change if the server hadn't confirmed one.
 import test_tabs { BrowserTab }
 import server/scenarios { TestClient, wait }
+import ./away { go_away }
 import ./chores { add_chore }
-import ./house { organizer }
+import ./house { moved_in, organizer }
 import ./main { play }
-import ./marks { this_month }
+import ./marks { mark_done, this_month }
 
 with scenarios, test_tabs
 
@@ -47,5 +48,39 @@ test "a press that the server hasn't answered still gives the warning" {
     wait(1m)
     expect this_month(ann).size
       == if not has_arrived { 1 } else if target == "Undo" { 0 } else { 2 }
+  })
+}
+
+// Each way to make a change, as the presses that lead to it.
+table Errand | address: Str | presses: Str {
+  mark       | "/"          | "Mark Bins done, Undo"
+  yesterday  | "/"          | "I did it yesterday: Bins, Undo"
+  take_back  | "/figures"   | "Take back Mop from Ann, Take it back"
+  edit_chore | "/chores"    | "Edit Bins, On set days, Monday, Save"
+  drop_chore | "/chores"    | "Edit Bins, Remove chore, Remove"
+  add_trip   | "/away"      | "Add a trip, Add trip"
+  drop_trip  | "/away"      | "Edit Mar 20, Remove trip, Remove"
+  promote    | "/house"     | "Change Bo, Make an organizer, Make organizer"
+  move_out   | "/house"     | "Change Bo, Move out, Move them out, Change Bo, Let back in"
+  settings   | "/house"     | "Save settings"
+}
+
+test "once the server has answered, leaving after any press gives no warning" {
+  set_time_limit(5m)
+  errand = each(Errand.all)
+  presses = errand.presses.split_text(", ").list()
+  count = each(1..=presses.size)
+  play(() => {
+    (ann, _) = (organizer(), moved_in("Bo"))
+    for title in ["Bins", "Mop"] { add_chore(ann, title, 2) }
+    _ = mark_done(ann, "Mop")
+    go_away(ann, 20, 20)
+    tab = ann.open_tab(errand.address)
+    for target in presses[..count] {
+      tab.click(target)
+      wait(1s)
+    }
+
+    expect not warns_after(:reload, tab, ann) and tab.browser_messages().is_empty()
   })
 }
