@@ -18,8 +18,8 @@ pub data Board {
   my_id: Text,
   everyone: List<Standing>,
   due: List<Handout>,
-  coming: List<Turn>,             // soonest first
-  done: List<Entry>,              // newest first
+  coming: List<Turn>,  // soonest first
+  done: List<Entry>,   // newest first
 
   // What each chore that can be marked for yesterday would earn, by its id. That's not in a Turn,
   // since it can change at midnight, and the next press for today would then be stopped.

@@ -14,7 +14,13 @@ import ./state { Mark, OldDates, SavedChore, State }
 pub data Receipt { chore_id: Text, round: Int, person_id: Text, time: Moment, points: Int }
 
 fn Receipt.new(key: (Text, Int), mark: Mark) -> Receipt {
-  Receipt { chore_id: key.0, round: key.1, person_id: mark.person_id, time: mark.time, points: mark.points }
+  Receipt {
+    chore_id: key.0,
+    round: key.1,
+    person_id: mark.person_id,
+    time: mark.time,
+    points: mark.points,
+  }
 }
 
 pub data Entry {
@@ -137,7 +143,9 @@ fn check_in_time(db: State, turn: Turn, done_on: DoneOn, today: Date) {
   } else if db.has_mark_on(turn.chore_id, done_on.date(today)) {
     fail calls.invalid("“{title}” is already marked as done yesterday.")
   } else if db.was_caught_up_on(turn.chore_id, today) {
-    fail calls.invalid("“{title}” was late when it was marked done today, which covers yesterday too.")
+    fail calls.invalid(
+      "“{title}” was late when it was marked done today, which covers yesterday too."
+    )
   } else if not db.can_mark_yesterday(turn.chore_id, today) {
     fail calls.invalid("“{title}” isn't due, and wasn't skipped yesterday.")
   }

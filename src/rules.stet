@@ -68,8 +68,8 @@ pub fn chores_only_change_round(before: State, after: State) -> Bool {
 }
 
 // A chore only moves on a round for a new mark. It only goes back to the round of a mark that's
-// being taken back, and is then due as it was before that mark, or on its next set day. But it keeps
-// its date if that mark had overtaken another, since a later one is then left.
+// being taken back, and is then due as it was before that mark, or on its next set day. But it
+// keeps its date if that mark had overtaken another, since a later one is then left.
 pub fn rounds_follow_marks(before: State, after: State, today: Date) -> Bool {
   after.chores.all_changes(before.chores, (id, old_row, new_row) => {
     now = new_row else return true

@@ -20,7 +20,9 @@ view HouseScreen() at "/house" in Shell {
     <section>
       <h2>"People"</h2>
       <ul class="list people">
-        for person in @everyone { <PersonRow person={person} invitees={@everyone.filter(it => it.invited_by == person.id)}/> }
+        for person in @everyone {
+          <PersonRow person={person} invitees={@everyone.filter(it => it.invited_by == person.id)}/>
+        }
       </ul>
       <InviteForm/>
     </section>
