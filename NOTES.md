@@ -49,6 +49,7 @@ Points:
 - Your trips can't overlap. A date that you enter, for a trip or a chore, can be from 14 days ago to two years ahead.
 - A trip is shown as entered late, with the date, when it's given a day that has already passed. That stays for as long as the trip begins before that date.
 - A trip that's removed leaves no trace, even if it had begun.
+- A page only warns that a change may not have been saved if you left before the server had confirmed one. An offer of Undo doesn't count, and nor does a question that you hadn't answered.
 - The first organizer sets up the house, which moves them in, before they can invite anyone. Organizers live here, and are handed chores like anyone else.
 - An invitation is approval enough, so whoever has one moves themselves in. If the name that they pick is refused, they learn that it's been used.
 - Moving someone out ends their role as an organizer, and they can't be given a role while they're out. If they're let back in, they keep their points, and the days in between count as days away.

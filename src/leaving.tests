@@ -84,3 +84,19 @@ test "once the server has answered, leaving after any press gives no warning" {
     expect not warns_after(:reload, tab, ann) and tab.browser_messages().is_empty()
   })
 }
+
+test "each mark has its own Undo, which lasts on another screen until it runs out" {
+  play(() => {
+    ann = organizer()
+    for title in ["Bins", "Mop"] { add_chore(ann, title, 2) }
+    tab = ann.open_tab("/")
+    tab.click("Mark Bins done")
+    wait(6s)
+    tab.click("Mark Mop done")
+    tab.click("Chores")
+    expect tab.count("Undo") == 2
+    wait(6s)
+    tab.click("Undo")
+    expect this_month(ann) == ["Ann: Bins 2"] and tab.count("Undo") == 0
+  })
+}

@@ -47,3 +47,24 @@ test "what you've typed in a form stays there, whatever happens in the house mea
     expect tab.value(form.field) == "Half typed"
   })
 }
+
+test "what you've typed stays if a removal fails, and isn't reported as lost once it works" {
+  (form, opener) = each((Form.saved_chore, "Remove chore"), (Form.todays_trip, "Remove trip"))
+  play(() => {
+    ann = organizer()
+    add_chore(ann, "Bins", 2)
+    go_away(ann, 1, 1)
+    tab = ann.open_tab(form.address)
+    if form.opener is some(button) { tab.click(button) }
+    tab.type(form.field, "Half typed")
+    tab.set_network(:offline)
+    for target in [opener, "Remove"] { tab.click(target) }
+    wait(1m)
+    expect tab.value(form.field) == "Half typed"
+
+    tab.set_network(:ok)
+    wait(1m)
+    for target in [opener, "Remove"] { tab.click(target) }
+    expect not tab.is_visible(opener) and not tab.screen().contains("Half typed")
+  })
+}

@@ -6,6 +6,7 @@ import widgets/dialog
 import ../../share/chore { Chore, Interval, Points, Title }
 import ../../src/chores { ListedChore }
 import ./layout { Field }
+import ./questions { Confirmation }
 import ./schedule_fields { ScheduleFields }
 
 // Common chores, which fill in the form and give a new house a feel for the points.
@@ -59,17 +60,27 @@ pub view NewChoreDialog(today: Date, listed: [ListedChore], on.close) {
 pub view ChoreEditor(listed: ListedChore, today: Date, on.close) {
   live decision = calls.deciding_on(listed)
   var draft = Draft.of(listed.chore)
+  var is_removing = false
 
   action remove() {
     skip if running
 
-    question = "Remove “{listed.chore.title}”?"
-    detail = "Everyone keeps the points that it has earned them."
-    if await dialog.confirm(question, detail, accept: "Remove", is_destructive: true) {
-      await Server.chores.remove(@decision.seen)
+    // Otherwise the page would report what's been typed as lost, once the form has gone.
+    typed = copy @draft
+    @draft = Draft.of(listed.chore)
+    await Server.chores.remove(@decision.seen) catch refusal {
+      @draft = typed
+      fail refusal
     }
   }
 
+  <Confirmation
+    is_asking={edit @is_removing}
+    question="Remove “{listed.chore.title}”?"
+    detail="Everyone keeps the points that it has earned them."
+    accept="Remove"
+    on.accept={remove()}
+  />
   <dialog.Dialog aria-label="Edit chore" on.close={on.close()}>
     <form
       edits={edit @draft}
@@ -82,7 +93,9 @@ pub view ChoreEditor(listed: ListedChore, today: Date, on.close) {
       <h2>"Edit chore"</h2>
       <ChoreFields draft={edit @draft} today={today}/>
       <footer>
-        <button type="button" class="ghost danger apart" on.click={remove()}>"Remove chore"</button>
+        <button type="button" class="ghost danger apart" on.click={@is_removing = true}>
+          "Remove chore"
+        </button>
         <button type="button" on.click={on.close()}>"Cancel"</button>
         <button class="primary">"Save"</button>
       </footer>

@@ -1,14 +1,14 @@
 // A chore on the first screen, with its buttons to mark it done.
 import avatar { Avatar }
-import calls { Seen }
+import calls
 import icons { Icon }
 import time { Date }
-import widgets/toasts
 import ../../share/chore { Chore, DoneOn, Points, Turn }
 import ../../share/rota { Handout }
 import ../../share/words
-import ../../src/marks { Receipt }
+import ../../src/marks
 import ./parts { DueBadge }
+import ./questions
 import ./why_dialog { WhyDialog, short_reason }
 
 // `yesterdays_points` is none if the chore can't be marked for yesterday.
@@ -68,7 +68,8 @@ pub view ComingRow(turn: Turn, today: Date, yesterdays_points: Points?) {
     <DueBadge due={turn.chore.due} today={today}/>
     if yesterdays_points is some(points) {
       <div class="row">
-        <small class="muted">"Skipped yesterday"</small><YesterdayButton turn={turn} points={points}/>
+        <small class="muted">"Skipped yesterday"</small>
+        <YesterdayButton turn={turn} points={points}/>
       </div>
     }
   </li>
@@ -107,19 +108,10 @@ view DoneButton(
       suffix = if done_on is :today { "" } else { " yesterday" }
       marked = "“{turn.chore.title}”{suffix}"
       receipt = await Server.marks.add(@decision.seen, done_on: done_on)
-      offer_undo("You earned {words.points(receipt.points)} for {marked}.", receipt)
+      questions.offer_undo("You earned {words.points(receipt.points)} for {marked}.", receipt)
     }
     ...
   >
     children()
   </button>
-}
-
-action offer_undo(news: Text, receipt: Receipt) {
-  overlap if running
-
-  if await toasts.show_with_button(news, "Undo", kind: :success) {
-    // allow(unchecked-edit): this is the receipt for their own press, which no refresh changes
-    await Server.marks.take_back(Seen.of(receipt))
-  }
 }

@@ -6,9 +6,9 @@ import icons { Icon }
 import locale
 import time { YearMonth }
 import extra/data_table
-import widgets/dialog
 import ../../share/words
 import ../../src/marks { Entry }
+import ./questions { Confirmation }
 
 data Row { entry: Entry }
 
@@ -76,22 +76,20 @@ pub view History(entries: [Entry], month: YearMonth, is_latest: Bool, on.month: 
 
 view TakeBackButton(entry: Entry) {
   live decision = calls.deciding_on(entry.receipt)
+  var is_asking = false
 
-  action take_back() {
-    skip if running
-
-    question = "Take back “{entry.title}”?"
-    detail = "{entry.name} loses {words.points(entry.points)}. Unless it's been done since, it's due as it was before, though a chore on set days may move on to the next one."
-    if await dialog.confirm(question, detail, accept: "Take it back", is_destructive: true) {
-      await Server.marks.take_back(@decision.seen)
-    }
-  }
-
+  <Confirmation
+    is_asking={edit @is_asking}
+    question="Take back “{entry.title}”?"
+    detail="{entry.name} loses {words.points(entry.points)}. Unless it's been done since, it's due as it was before, though a chore on set days may move on to the next one."
+    accept="Take it back"
+    on.accept={await Server.marks.take_back(@decision.seen)}
+  />
   <button
     class="ghost icon"
     aria-label="Take back {entry.title} from {entry.name}"
     data-tip="Take back"
-    on.click={take_back()}
+    on.click={@is_asking = true}
   >
     <Icon name={icons.undo_2}/>
   </button>

@@ -7,6 +7,7 @@ import widgets/dialog
 import widgets/toasts
 import widgets/tooltips
 import ../../src/house
+import ./questions { UndoOffers }
 import ./sign_in { SignInAgain }
 
 // Goes around every screen, including the sign-in form.
@@ -18,6 +19,7 @@ pub view Layout(children: view()) {
   <div class.signed-out={Server.session_ended}>children()</div>
   <dialog.ConfirmDialog/>
   <toasts.ToastList/>
+  <UndoOffers/>
   <tooltips.Tooltips/>
 
   // The last title wins, and the screen's may be private.

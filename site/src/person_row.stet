@@ -1,10 +1,10 @@
 // Someone on the organizers' list of people, with a menu of what can be done to their account.
 import avatar { Avatar }
 import icons { Icon }
-import widgets/dialog
 import widgets/menus { Menu, MenuItem }
 import ../../share/words
 import ../../src/people { Person }
+import ./questions { Confirmation }
 
 // `invitees` have yet to accept an invitation from this person.
 pub view PersonRow(person: Person, invitees: [Person]) {
@@ -23,6 +23,25 @@ pub view PersonRow(person: Person, invitees: [Person]) {
 }
 
 view PersonMenu(person: Person, invitees: [Person]) {
+  var is_promoting = false
+  var is_moving_out = false
+  var named: List<Person> = []  // the invitees, as they were when the confirmation opened
+
+  <Confirmation
+    is_asking={edit @is_promoting}
+    question="Make {person.name} an organizer?"
+    detail="They'll be able to change the chores, and to move anyone out, including you."
+    accept="Make organizer"
+    is_destructive={false}
+    on.accept={await Server.people.set_role(person.id, :organizer)}
+  />
+  <Confirmation
+    is_asking={edit @is_moving_out}
+    question="Move {person.name} out?"
+    detail="{withdrawal_notice(@named)}They'll be signed out and handed no more chores. What they've done stays in the history."
+    accept="Move them out"
+    on.accept={await Server.people.move_out(person.id, named: @named.map(it => it.id))}
+  />
   <Menu aria-label="Change {person.name}" class="ghost icon">
     view label() { <Icon name={icons.ellipsis}/> }
     match person.status {
@@ -38,36 +57,19 @@ view PersonMenu(person: Person, invitees: [Person]) {
             "Make an ordinary housemate"
           </MenuItem>
         } else {
-          <MenuItem on.click={promote(person)}>"Make an organizer"</MenuItem>
+          <MenuItem on.click={@is_promoting = true}>"Make an organizer"</MenuItem>
         }
-        <MenuItem on.click={move_out(person, invitees)}>"Move out"</MenuItem>
+        <MenuItem
+          on.click={
+            @named = invitees
+            @is_moving_out = true
+          }
+        >
+          "Move out"
+        </MenuItem>
       }
     }
   </Menu>
-}
-
-action promote(person: Person) {
-  skip if running
-
-  detail = "They'll be able to change the chores, and to move anyone out, including you."
-  if await dialog.confirm("Make {person.name} an organizer?", detail, accept: "Make organizer") {
-    await Server.people.set_role(person.id, :organizer)
-  }
-}
-
-action move_out(person: Person, invitees: List<Person>) {
-  skip if running
-
-  detail =
-    "They'll be signed out and handed no more chores. What they've done stays in the history."
-  if await dialog.confirm(
-    "Move {person.name} out?",
-    withdrawal_notice(invitees) + detail,
-    accept: "Move them out",
-    is_destructive: true,
-  ) {
-    await Server.people.move_out(person.id, named: invitees.map(it => it.id))
-  }
 }
 
 fn withdrawal_notice(invitees: [Person]) -> Text {

@@ -6,6 +6,7 @@ import widgets/dialog
 import ../../share/trip { Trip }
 import ../../src/away { ListedTrip }
 import ./layout { Field }
+import ./questions { Confirmation }
 
 pub view NewTripDialog(today: Date, on.close) {
   var draft = Draft<Trip>.blank().preset((edit new) => new.days.first.set(today))
@@ -32,16 +33,27 @@ pub view NewTripDialog(today: Date, on.close) {
 pub view TripEditor(listed: ListedTrip, on.close) {
   live decision = calls.deciding_on(listed)
   var draft = Draft.of(listed.trip)
+  var is_removing = false
 
   action remove() {
     skip if running
 
-    detail = "Its days will count as days at home."
-    if await dialog.confirm("Remove this trip?", detail, accept: "Remove", is_destructive: true) {
-      await Server.away.remove(@decision.seen)
+    // Otherwise the page would report what's been typed as lost, once the form has gone.
+    typed = copy @draft
+    @draft = Draft.of(listed.trip)
+    await Server.away.remove(@decision.seen) catch refusal {
+      @draft = typed
+      fail refusal
     }
   }
 
+  <Confirmation
+    is_asking={edit @is_removing}
+    question="Remove this trip?"
+    detail="Its days will count as days at home."
+    accept="Remove"
+    on.accept={remove()}
+  />
   <dialog.Dialog aria-label="Edit trip" on.close={on.close()}>
     <form
       edits={edit @draft}
@@ -54,7 +66,9 @@ pub view TripEditor(listed: ListedTrip, on.close) {
       <h2>"Edit trip"</h2>
       <TripFields draft={edit @draft}/>
       <footer>
-        <button type="button" class="ghost danger apart" on.click={remove()}>"Remove trip"</button>
+        <button type="button" class="ghost danger apart" on.click={@is_removing = true}>
+          "Remove trip"
+        </button>
         <button type="button" on.click={on.close()}>"Cancel"</button>
         <button class="primary">"Save"</button>
       </footer>
