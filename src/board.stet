@@ -84,11 +84,19 @@ export query today(user: User, now: Now, db: State) -> Board {
     due,
     coming: turns.filter(turn => turn.chore.due > date).sorted_by(turn => turn.chore.due),
     done: marks.entries(db, viewer, Span { first: date, last: date }, date),
-    open_for_yesterday: Map.of(
-      db.chores.all().to_list().filter(((id, _)) => db.can_mark_yesterday(id, date)),
-      ((id, saved)) => (id, saved.points_for(:yesterday, date)),
-    ),
+    open_for_yesterday: points_for_yesterday(db, date),
   }
+}
+
+fn points_for_yesterday(db: State, date: Date) -> Map<Text, Points> {
+  claim every id: Text { result.has(id) == db.can_mark_yesterday(id, date) }
+  claim every id, points in result { db.chores.row(id)?.points_for(:yesterday, date) == points }
+
+  ids = db.chores.all().keys().filter(id => db.can_mark_yesterday(id, date))
+  Map.of(ids, id => {
+    saved = db.chores.get(id) else panic("that id came from the table")
+    (id, saved.points_for(:yesterday, date))
+  })
 }
 
 fn open_turns(db: State, date: Date) -> List<Turn> {

@@ -108,8 +108,22 @@ export mutation add(
 // An edit between today's marks can leave one with a date that would bring the skipped turn back.
 // The first keeps its date, which is the one to restore if the skipped turn's mark goes too.
 fn forget_late_dates(edit db: State, id: Str, today: Date) {
+  spec start = db.marks
   keys = db.marks.all_with_key(it => it.chore_and_day, (id, today)).keys()
   for at, key in keys {
+    invariant every other: (Text, Int) {
+      identical(db.marks.row(other), start.row(other))
+        or (other.0 == id
+          and start.row(other) is some(was)
+          and was.day == today
+          and db.marks.row(other)
+            == Mark { ..was, inherited: OldDates { due: today, due_that_day: today } })
+    }
+
+    invariant every person: Text {
+      db.marks.sum_change(start, it => if it.person_id == person { it.points } else { 0 }) == 0
+    }
+
     if at > 0 and db.marks.get(key) is some(mark) and mark.old_dates().due < today {
       db.marks.put(key, Mark { ..mark, inherited: OldDates { due: today, due_that_day: today } })
     }

@@ -126,6 +126,7 @@ export mutation move_out(
     }
   }
 
+  if db.invited_by.count_by(it => it.sender, id) > 0 { panic("that loop removes every one") }
   members.set_role(edit tx, id, Role.housemate.rank(), permission, database)
   members.disable(edit tx, id, permission, database)
   if db.housemates.get(id) is some(person) and person.moved_out is none {
