@@ -166,6 +166,15 @@ fn check_in_time(db: State, turn: Turn, done_on: DoneOn, today: Date) {
 }
 
 export mutation take_back(user: User, now: Now, edit db: State, seen: Seen<Receipt>) {
+  // An organizer may have set the date since, so it stays for as long as a later mark is left.
+  claim if succeeds
+      and has_later_mark(old db, seen.value.chore_id, seen.value.round)
+      and (old db).chores.row(seen.value.chore_id) is some(was)
+      and was.chore.can_be_due_on(was.chore.due) {
+    db.chores.row(seen.value.chore_id)?.chore.as_of((old db).today(now))
+      == was.chore.as_of((old db).today(now))
+  }
+
   viewer = access.viewer(db, user)
   key = (seen.value.chore_id, seen.value.round)
   mark = db.marks.get(key) else fail calls.not_found("That has been taken back already.")
@@ -178,6 +187,20 @@ export mutation take_back(user: User, now: Now, edit db: State, seen: Seen<Recei
   restore_due_date(edit db, key.0, key.1, mark, db.today(now))
   db.marks.remove(key)
   db.points.put(mark.person_id, db.points_of(mark.person_id) - mark.points)
+}
+
+// A skipped turn's mark is earlier than one of the next day's, whichever was entered first.
+spec fn has_later_mark(db: State, id: Str, round: Int) -> Bool {
+  (some(saved), some(mark)) = (db.chores.row(id), db.marks.row((id, round))) else return false
+  (any later in round + 1..saved.round {
+    db.marks.row((id, later)) is some(other)
+      and (other.timing is not :skipped_turn or other.day >= mark.day)
+  })
+    or (mark.timing is :skipped_turn and any earlier in 0..round {
+      db.marks.row((id, earlier)) is some(other)
+        and other.day > mark.day
+        and every between in earlier + 1..round { db.marks.row((id, between)) is none }
+    })
 }
 
 // If the chore has been done again since, it only gets this date once that's taken back too.
