@@ -190,7 +190,7 @@ test "moving someone out withdraws the open invitations that they were the last 
     tab.click("Move them out")
     ann.send(Server.people.let_back_in(id_of(ann, "Bo")))
     expect not accepts(di) and listed_names(ann) == ["Ann", "Bo", "Ed", "Flo"]
-    expect asked[0].starts_with("Their invitation to Di will be withdrawn. They'll be signed out")
+    expect asked[0].starts_with("Their invitation to Di will be withdrawn. Bo will be signed out")
 
     signed_in("Ed").send(Server.house.move_in("Ed"))
     expect accepts(flo) and accepts(send_invitation(ann, "Di"))

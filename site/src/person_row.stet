@@ -38,7 +38,7 @@ view PersonMenu(person: Person, invitees: [Person]) {
   <Confirmation
     is_asking={edit @is_moving_out}
     question="Move {person.name} out?"
-    detail="{withdrawal_notice(@named)}They'll be signed out and handed no more chores. What they've done stays in the history."
+    detail={what_moving_out_does(person, @named)}
     accept="Move them out"
     on.accept={await Server.people.move_out(person.id, named: @named.map(it => it.id))}
   />
@@ -72,8 +72,10 @@ view PersonMenu(person: Person, invitees: [Person]) {
   </Menu>
 }
 
-fn withdrawal_notice(invitees: [Person]) -> Text {
-  if invitees.is_empty() { return "" }
+fn what_moving_out_does(person: Person, invitees: [Person]) -> Text {
+  rest = "be signed out and handed no more chores. What they've done stays in the history."
+  if invitees.is_empty() { return "They'll {rest}" }
   noun = if invitees.size == 1 { "invitation" } else { "invitations" }
-  "Their {noun} to {words.list(invitees.map(it => it.name))} will be withdrawn. "
+  names = words.list(invitees.map(it => it.name))
+  "Their {noun} to {names} will be withdrawn. {person.name} will {rest}"
 }
