@@ -86,5 +86,5 @@ with tempfile.TemporaryDirectory() as folder:
         assert len(board["due"]) == CHORES - 1
         assert len(board["coming"]) == CHORES + 1
         assert [person["earned"] for person in board["everyone"]] == [3 + 3 * len(skipped)]
-        assert len(board["open_for_yesterday"]) == CHORES - 1
+        assert list(board["open_for_yesterday"].values()) == [3] * (CHORES - 1)
         assert len(board["done"]) == 1
