@@ -214,7 +214,7 @@ fn restore_due_date(edit db: State, id: Str, round: Int, gone: Mark, today: Date
   // The rules will find the same two marks to be next to each other.
   prove rules.next_marked_round(db, id, round, saved.round) == following?.0
 
-  // If it was entered after a later mark, that one has the old date already.
+  // A skipped turn's mark that was entered after today's has no date to pass on, as today's has it.
   has_overtaken = rules.overtaken_round(db, id, round) is not none
   (later, next) = following else {
     due = if has_overtaken { saved.chore.as_of(today).due } else { gone.old_dates().due }
@@ -239,6 +239,7 @@ fn restore_due_date(edit db: State, id: Str, round: Int, gone: Mark, today: Date
 
 fn due_from(saved: SavedChore, start: Date, today: Date) -> SavedChore {
   chore = Chore { ..saved.chore, due: saved.chore.first_due_from(start) }
+  prove chore.can_be_due_on(chore.due)
   SavedChore { ..saved.as_of(today), chore }
 }
 
