@@ -166,15 +166,6 @@ fn check_in_time(db: State, turn: Turn, done_on: DoneOn, today: Date) {
 }
 
 export mutation take_back(user: User, now: Now, edit db: State, seen: Seen<Receipt>) {
-  // An organizer may have set the date since, so it stays for as long as a later mark is left.
-  claim if succeeds
-      and has_later_mark(old db, seen.value.chore_id, seen.value.round)
-      and (old db).chores.row(seen.value.chore_id) is some(was)
-      and was.chore.can_be_due_on(was.chore.due) {
-    db.chores.row(seen.value.chore_id)?.chore.as_of((old db).today(now))
-      == was.chore.as_of((old db).today(now))
-  }
-
   viewer = access.viewer(db, user)
   key = (seen.value.chore_id, seen.value.round)
   mark = db.marks.get(key) else fail calls.not_found("That has been taken back already.")
@@ -187,6 +178,29 @@ export mutation take_back(user: User, now: Now, edit db: State, seen: Seen<Recei
   restore_due_date(edit db, key.0, key.1, mark, db.today(now))
   db.marks.remove(key)
   db.points.put(mark.person_id, db.points_of(mark.person_id) - mark.points)
+}
+
+// An organizer may have set the date since, so it stays for as long as a later mark is left.
+// Nothing calls this. As a claim on `take_back`, it would hide that code from the proofs of the
+// rules.
+pub fn later_marks_keep_the_date(
+  user: User,
+  now: Now,
+  db: State,
+  seen: Seen<Receipt>,
+) -> ProofOnly<Bool> fails nothing {
+  claim result
+
+  (id, today) = (seen.value.chore_id, db.today(now))
+  was = db.chores.get(id)?.chore else return proof_only(true)
+
+  // `State.invariants` rules this out.
+  if not was.can_be_due_on(was.due) { return proof_only(true) }
+
+  var after = copy db
+  take_back(user, now, edit after, seen) catch _ { return proof_only(true) }
+  is_unmoved = after.chores.get(id)?.chore.as_of(today) == was.as_of(today)
+  proof_only(is_unmoved or not has_later_mark(db, id, seen.value.round))
 }
 
 // A skipped turn's mark is earlier than one of the next day's, whichever was entered first.
