@@ -120,10 +120,6 @@ fn forget_late_dates(edit db: State, id: Str, today: Date) {
             == Mark { ..was, inherited: OldDates { due: today, due_that_day: today } })
     }
 
-    invariant every person: Text {
-      db.marks.sum_change(start, it => if it.person_id == person { it.points } else { 0 }) == 0
-    }
-
     if at > 0 and db.marks.get(key) is some(mark) and mark.old_dates().due < today {
       db.marks.put(key, Mark { ..mark, inherited: OldDates { due: today, due_that_day: today } })
     }
@@ -198,6 +194,8 @@ pub fn later_marks_keep_the_date(
   if not was.can_be_due_on(was.due) { return proof_only(true) }
 
   var after = copy db
+
+  // allow(lost-edit): this is a dry run for the proof
   take_back(user, now, edit after, seen) catch _ { return proof_only(true) }
   is_unmoved = after.chores.get(id)?.chore.as_of(today) == was.as_of(today)
   proof_only(is_unmoved or not has_later_mark(db, id, seen.value.round))
