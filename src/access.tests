@@ -4,12 +4,15 @@ import server/two_worlds
 import ../share/chore { Chore }
 import ../share/set_days { SetDays, Weekday }
 import ./account { signed_in }
-import ./away { go_away, in_march }
-import ./chores { add_chore, edit_chore }
-import ./house { moved_in, march, organizer }
+import ./away
+import ./chores
+import ./helpers {
+  add_chore, edit_chore, go_away, id_of, in_march, invited, march, mark_done, moved_in, organizer,
+  promoted_early, turn_of,
+}
 import ./main { play }
-import ./marks { mark_done, turn_of }
-import ./people { id_of, invited, promoted_early }
+import ./marks
+import ./people
 
 with scenarios
 

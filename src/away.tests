@@ -1,30 +1,11 @@
 import test_tabs { css }
 import server/scenarios { TestClient, move_clock, wait }
-import ./house { moved_in, march, organizer }
+import ./helpers {
+  change_first_trip, go_away, in_march, march, moved_in, organizer, own_trips, remove_first_trip,
+}
 import ./main { play }
 
 with scenarios
-
-pub fn in_march(first: Int, last: Int) -> Trip {
-  Trip { days: Span { first: march(first), last: march(last) } }
-}
-
-pub fn go_away(member: TestClient, first: Int, last: Int) {
-  member.send(Server.away.add(in_march(first, last)))
-}
-
-fn own_trips(member: TestClient) -> List<ListedTrip> {
-  member.send(Server.away.everyone()).filter(it => it.is_me).flat_map(it => it.trips)
-}
-
-pub fn change_first_trip(member: TestClient, first: Int, last: Int) {
-  saved = copy own_trips(member)[0]
-  _ = member.send(Server.away.change(saved.id, Edit.of(saved.trip, in_march(first, last))))
-}
-
-pub fn remove_first_trip(member: TestClient) {
-  member.send(Server.away.remove(Seen.of(own_trips(member)[0])))
-}
 
 test "the house sees your trip, but not even an organizer can change it" {
   play(() => {

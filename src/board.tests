@@ -1,12 +1,10 @@
 import test_tabs { BrowserTab, css }
 import server/scenarios { becomes_true, kill, move_clock, start, wait }
 import ../share/settings { Settings }
-import ./away { go_away }
-import ./chores { add_chore }
-import ./figures { figure_rows, ten_days_in }
-import ./house { elm_street, moved_in, organizer }
+import ./helpers {
+  add_chore, elm_street, figure_rows, go_away, moved_in, organizer, ten_days_in, this_month,
+}
 import ./main { play }
-import ./marks { this_month }
 
 with scenarios, test_tabs
 

@@ -1,26 +1,9 @@
 import test_tabs { css }
 import server/scenarios { TestClient, anonymous, day, move_clock }
-import ./house { moved_in, march, organizer }
+import ./helpers { add_chore, edit_chore, listed, march, moved_in, organizer }
 import ./main { play }
 
 with scenarios
-
-// Adds a chore, which is first due on that day of March.
-pub fn add_chore(ann: TestClient, title: Str, points: Int, every_days: Int = 7, due: Int = 1) {
-  _ = ann.send(Server.chores.add(Chore { title, points, every_days, due: march(due) }))
-}
-
-pub fn listed(member: TestClient, title: Str) -> ListedChore {
-  all = member.send(Server.chores.list())
-  copy (all.first_where(item => item.chore.title == title) else panic("not listed"))
-}
-
-pub fn edit_chore(member: TestClient, title: Str, make_edit: fn(edit Chore)) {
-  item = listed(member, title)
-  var edited = copy item.chore
-  make_edit(edit edited)
-  _ = member.send(Server.chores.change(item.id, Edit.of(item.chore, edited)))
-}
 
 test "a new house has no chores, and a visitor can't see the list" with test_tabs {
   play(() => {

@@ -2,46 +2,15 @@ import calls { Edit }
 import test_tabs { BrowserTab, css }
 import server/scenarios { TestClient, move_clock }
 import ../share/settings { Settings }
-import ./away { change_first_trip, go_away }
-import ./chores { add_chore }
-import ./house { elm_street, moved_in, organizer }
+import ./helpers {
+  add_chore, change_first_trip, elm_street, figure_rows, go_away, mark_done, moved_in, organizer,
+  ten_days_in,
+}
+import ./house
 import ./main { play }
-import ./marks { mark_done }
+import ./marks
 
 with scenarios
-
-// Returns Ann, Bo and Cy on March 10. Ann has the most points, but the fewest per day at home. Bo
-// would have the fewest if his trip were counted, and Cy would if her days began with the others'.
-//
-//     Ann  12 points in 10 days = 1.2
-//     Bo    9 points in  6 days = 1.5
-//     Cy    8 points in  4 days = 2
-pub fn ten_days_in(chosen: Settings = elm_street) -> (TestClient, TestClient, TestClient) {
-  (ann, bo) = (organizer(house: chosen), moved_in("Bo"))
-  go_away(bo, 2, 5)
-  go_away(bo, 20, 25)
-  move_clock(24h * 6)
-  cy = moved_in("Cy")
-  move_clock(24h * 3)
-  earn(ann, ann, "Gutters", 12)
-  earn(ann, bo, "Windows", 9)
-  earn(ann, cy, "Shed", 8)
-  (ann, bo, cy)
-}
-
-fn earn(ann: TestClient, doer: TestClient, title: Str, points: Int) {
-  add_chore(ann, title, points, every_days: 365, due: 10)
-  _ = mark_done(doer, title)
-  move_clock(1m)
-}
-
-// Each row of the table of figures, as one line.
-pub fn figure_rows(tab: BrowserTab) -> List<Text> {
-  names = tab.texts(css("[aria-label=Figures] .person strong"))
-  numbers = tab.texts(css("[aria-label=Figures] tbody td:not(:first-child)"))
-  width = numbers.size / names.size
-  List.filled_by(names.size, at => "{names[at]} {numbers[at * width..(at + 1) * width].join(" ")}")
-}
 
 test "everyone sees the same days, points and rates, lowest first" with test_tabs {
   play(() => {

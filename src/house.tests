@@ -1,33 +1,12 @@
 import test_tabs { css }
 import server/scenarios { TestClient, kill, move_clock, start, wait }
 import ./account { signed_in }
-import ./away { go_away }
-import ./chores { add_chore }
+import ./chores
+import ./helpers { add_chore, elm_street, go_away, invited, march, mark_done, moved_in, organizer }
 import ./main { play }
-import ./marks { mark_done }
-import ./people { invited }
+import ./marks
 
 with scenarios
-
-pub const elm_street = Settings { name: "12 Elm Street", zone: "UTC" }
-
-// Returns Ann, who has set up the house. A scene starts on Monday, March 1, 2027, at 09:00 UTC.
-pub fn organizer(house: Settings = elm_street) -> TestClient {
-  ann = signed_in("Ann")
-  ann.send(Server.house.set_up("Ann", house))
-  ann
-}
-
-pub fn moved_in(name: Str) -> TestClient {
-  newcomer = invited(name)
-  newcomer.send(Server.house.move_in(name))
-  newcomer
-}
-
-// A day counted from the start of March 2027, so 0 is February 28, and 32 is April 1.
-pub fn march(day: Int) -> Date {
-  Date { year: 2027, month: 3, day: 1 }.plus_days(day - 1) else panic("no such date")
-}
 
 test "the house is set up once, by an organizer, before anyone moves in" {
   play(() => {

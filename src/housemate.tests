@@ -1,4 +1,4 @@
-import ./house { march }
+import ./helpers { march }
 
 fn gaps_after_returning(day: Int) -> List<Span> {
   var person = Housemate { moved_in: march(1), moved_out: march(10) }

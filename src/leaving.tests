@@ -1,11 +1,8 @@
 // A page that's left only warns of a lost change if the server hadn't confirmed one.
 import test_tabs { BrowserTab }
 import server/scenarios { TestClient, wait }
-import ./away { go_away }
-import ./chores { add_chore }
-import ./house { moved_in, organizer }
+import ./helpers { add_chore, go_away, mark_done, moved_in, organizer, this_month }
 import ./main { play }
-import ./marks { mark_done, this_month }
 
 with scenarios, test_tabs
 

@@ -2,31 +2,15 @@ import tasks
 import test_tabs { css }
 import server/scenarios { TestClient, kill, move_clock, start }
 import ./board
-import ./chores { add_chore, edit_chore, listed }
-import ./figures { figure_rows, ten_days_in }
-import ./house { moved_in, march, organizer }
+import ./chores
+import ./figures
+import ./helpers {
+  add_chore, edit_chore, figure_rows, listed, march, mark_done, moved_in, organizer, ten_days_in,
+  this_month, turn_of,
+}
 import ./main { play }
 
 with scenarios
-
-pub fn on_board(member: TestClient, title: Str) -> Turn {
-  shown = member.send(Server.board.today())
-  [turn] = (shown.due.map(it => it.turn) + shown.coming).filter(it => it.chore.title == title)
-    else panic("a chore is on the board once")
-  turn
-}
-
-pub fn turn_of(member: TestClient, title: Str, round: Int) -> Seen<Turn> {
-  Seen.of(Turn { ..on_board(member, title), round })
-}
-
-pub fn mark_done(member: TestClient, title: Str, round: Int = 0) -> Seen<Receipt> {
-  Seen.of(member.send(Server.marks.add(turn_of(member, title, round))))
-}
-
-pub fn this_month(member: TestClient) -> List<Text> {
-  member.send(Server.marks.history(none)).entries.map(it => "{it.name}: {it.title} {it.points}")
-}
 
 test "of four housemates who mark a chore done at once, just one gets the points" {
   play(() => {

@@ -7,12 +7,15 @@ import ../share/rota { Sharing }
 import ../share/set_days { SetDays, Weekday }
 import ../share/settings { Settings }
 import ./account { signed_in }
-import ./away { go_away, remove_first_trip }
-import ./chores { add_chore, edit_chore }
-import ./house { elm_street, march, moved_in, organizer }
+import ./chores
+import ./helpers {
+  add_chore, edit_chore, elm_street, go_away, id_of, march, mark_done, moved_in, organizer,
+  remove_first_trip, turn_of,
+}
+import ./house
 import ./main { play }
-import ./marks { Receipt, mark_done, turn_of }
-import ./people { id_of }
+import ./marks { Receipt }
+import ./people
 import ./board
 
 with scenarios

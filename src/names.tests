@@ -1,9 +1,8 @@
 import calls { Edit }
 import server/scenarios
-import ./chores { add_chore, edit_chore }
-import ./house { moved_in, organizer }
+import ./helpers { add_chore, edit_chore, invited, moved_in, organizer }
+import ./house
 import ./main { play }
-import ./people { invited }
 
 with scenarios
 

@@ -6,43 +6,16 @@ import server/scenarios { TestClient, anonymous, checkpoint, kill, move_clock, s
 import ../share/settings { Settings }
 import ./account { email_of, mailed_code, signed_in }
 import ./board
-import ./chores { add_chore }
-import ./figures { figure_rows, ten_days_in }
-import ./house { elm_street, moved_in, organizer }
-import ./marks { this_month }
+import ./figures
+import ./helpers {
+  add_chore, elm_street, figure_rows, id_of, moved_in, organizer, promoted, promoted_early,
+  send_invitation, ten_days_in, this_month,
+}
+import ./house
 import ./main { play }
 import ./reset
 
 with scenarios
-
-// Returns someone who has accepted an invitation from Ann.
-pub fn invited(name: Str) -> TestClient {
-  (ann, since) = (signed_in("Ann"), checkpoint())
-  ann.send(Server.people.invite(name, email_of(name)))
-  anonymous().send(Server.reset.set_password(mailed_code(name, since), "a-password"))
-  signed_in(name)
-}
-
-// Returns someone whom Ann has made an organizer, and who has yet to move in.
-pub fn promoted_early(name: Str) -> TestClient {
-  (ann, newcomer) = (signed_in("Ann"), invited(name))
-  ann.send(Server.people.set_role(id_of(ann, name), :organizer))
-  newcomer
-}
-
-// Returns a housemate whom Ann has made an organizer.
-fn promoted(name: Str) -> TestClient {
-  newcomer = promoted_early(name)
-  newcomer.send(Server.house.move_in(name))
-  newcomer
-}
-
-// Returns the code in the link that they're mailed.
-fn send_invitation(sender: TestClient, name: Str) -> Text {
-  since = checkpoint()
-  sender.send(Server.people.invite(name, email_of(name)))
-  mailed_code(name, since)
-}
 
 fn accepts(code: Str) -> Bool {
   anonymous().post_call(Server.reset.set_password(code, "a-password")).status() < 300
@@ -50,11 +23,6 @@ fn accepts(code: Str) -> Bool {
 
 fn listed_names(asker: TestClient) -> List<Text> {
   asker.send(Server.people.list()).map(it => it.name)
-}
-
-pub fn id_of(asker: TestClient, name: Str) -> Text {
-  everyone = asker.send(Server.people.list())
-  copy (everyone.first_where(it => it.email == email_of(name)) else panic("not listed")).id
 }
 
 test "only an organizer sees addresses, invites people or gives roles" {

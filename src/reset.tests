@@ -1,7 +1,8 @@
 import test_tabs { open_tab }
 import server/scenarios { anonymous, checkpoint }
 import ./account { mailed_code, sign_in_by_form }
-import ./house { organizer }
+import ./helpers { organizer }
+import ./house
 import ./main { play }
 
 test "a mailed link replaces a forgotten password, and works once" with scenarios, test_tabs {

@@ -7,33 +7,19 @@ import server/scenarios { TestClient, kill, move_clock, start, wait }
 import ../share/chore { Chore }
 import ../share/set_days { SetDays, Weekday }
 import ./account { signed_in }
-import ./away { go_away }
 import ./board
-import ./chores { add_chore, edit_chore, listed }
-import ./figures
-import ./house { march, moved_in, organizer }
+import ./chores
+import ./helpers {
+  add_chore, add_on, change_days, earned, edit_chore, go_away, listed, march, moved_in, on_board,
+  organizer, skipped_tuesdays, tuesdays, wait_until,
+}
 import ./main { play }
-import ./marks { Receipt, on_board }
+import ./marks { Receipt }
 
 with scenarios
 
-pub const tuesdays = SetDays { weekdays: [:tuesday] }
-pub const skipped_tuesdays = SetDays { ..tuesdays, if_missed: :skipped }
 const every_other_friday = SetDays { weekdays: [:friday], every_weeks: 2 }
 const twice_every_other_week = SetDays { weekdays: [:monday, :thursday], every_weeks: 2 }
-
-pub fn add_on(ann: TestClient, chosen: SetDays, due: Int = 2, title: Str = "Bins") {
-  chore = Chore { title, points: 2, every_days: 7, due: march(due), set_days: chosen }
-  _ = ann.send(Server.chores.add(chore))
-}
-
-pub fn change_days(member: TestClient, chosen: SetDays?, due: Int) {
-  edit_chore(member, "Bins", bins => { bins = Chore { ..bins, set_days: chosen, due: march(due) } })
-}
-
-pub fn wait_until(member: TestClient, day: Int) {
-  move_clock(24h * time.days_between(member.send(Server.house.me()).today, march(day)))
-}
 
 fn mark_on(member: TestClient, day: Int) -> Seen<Receipt> {
   wait_until(member, day)
@@ -53,10 +39,6 @@ fn bins_due(member: TestClient) -> Date {
 fn due_after_mark(member: TestClient, day: Int) -> Date {
   _ = mark_on(member, day)
   bins_due(member)
-}
-
-pub fn earned(member: TestClient) -> List<Int> {
-  member.send(Server.figures.everyone()).map(it => it.earned)
 }
 
 test "a chore keeps its weekday when it's done late, and then early" {

@@ -1,8 +1,7 @@
 // These tests break each rule on purpose. The mutations never do, so nothing else would notice if a
 // rule were weakened or removed.
 import ../share/set_days { SetDays, Weeks }
-import ./away { in_march }
-import ./house { elm_street, march }
+import ./helpers { elm_street, in_march, march }
 
 fn bins() -> Chore {
   Chore { title: "Bins", points: 2, every_days: 7, due: march(20) }

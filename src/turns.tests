@@ -8,7 +8,7 @@ import ../share/chore { Chore, DoneOn }
 import ../share/days
 import ../share/set_days { SetDays, Weekday }
 import ./chores
-import ./house { march }
+import ./helpers { march }
 import ./housemate { Housemate }
 import ./marks { Receipt }
 import ./state { SavedChore, State }

@@ -1,12 +1,9 @@
 // Each screen follows the house's changes, and none of those may disturb a form that's in use.
 import test_tabs
 import server/scenarios { move_clock, wait }
-import ./away { go_away }
-import ./chores { add_chore }
-import ./house { moved_in, organizer }
+import ./helpers { add_chore, go_away, id_of, mark_done, moved_in, organizer }
 import ./main { play }
-import ./marks { mark_done }
-import ./people { id_of }
+import ./people
 
 with scenarios, test_tabs
 

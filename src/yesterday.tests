@@ -9,11 +9,12 @@ import ../share/set_days { SetDays }
 import ../share/settings { Settings }
 import ./account { signed_in }
 import ./board
-import ./chores { add_chore, edit_chore, listed }
-import ./house { elm_street, march, moved_in, organizer }
+import ./helpers {
+  add_chore, add_on, change_days, earned, edit_chore, elm_street, listed, march, moved_in, on_board,
+  organizer, skipped_tuesdays, this_month, tuesdays, wait_until,
+}
 import ./main { play }
-import ./marks { Receipt, on_board, this_month }
-import ./set_days as scenes { add_on, change_days, earned, skipped_tuesdays, tuesdays, wait_until }
+import ./marks { Receipt }
 
 with scenarios
 
