@@ -1,14 +1,12 @@
 import server/access_test { Customer }
 import server/scenarios { anonymous }
 import server/two_worlds
-import ../share/chore { Chore }
 import ../share/set_days { SetDays, Weekday }
 import ./account { signed_in }
 import ./away
-import ./chores
 import ./helpers {
   add_chore, edit_chore, go_away, id_of, in_march, invited, march, mark_done, moved_in, organizer,
-  promoted_early, turn_of,
+  promoted_early,
 }
 import ./main { play }
 import ./marks
@@ -85,17 +83,10 @@ fn set_up_people(name: Str) -> Customer {
   _ = member.send(Server.marks.history(march(1).year_month()))
   go_away(member, 3, 5)
   all_week = SetDays { weekdays: Weekday.all, if_missed: :skipped }
-  walk = Chore {
-    title: "Walk the {name}",
-    points: 2,
-    every_days: 1,
-    due: march(1),
-    set_days: all_week,
-  }
-
-  _ = ann.send(Server.chores.add(walk))
-  _ = member.send(Server.marks.add(turn_of(member, walk.title, 0), done_on: :yesterday))
-  edit_chore(ann, walk.title, it => { it.set_days = SetDays { ..all_week, every_weeks: 2 } })
+  walk: Text = "Walk the {name}"
+  add_chore(ann, walk, 2, every_days: 1, days: all_week)
+  _ = mark_done(member, walk, :yesterday)
+  edit_chore(ann, walk, it => { it.set_days = SetDays { ..all_week, every_weeks: 2 } })
   signed_out = invited("old-{name}")
   expect signed_out.post("/_calls/sign_out", "").status() == 204
   Customer {

@@ -4,11 +4,10 @@ import server/scenarios { TestClient, move_clock }
 import ../share/settings { Settings }
 import ./helpers {
   add_chore, change_first_trip, elm_street, figure_rows, go_away, mark_done, moved_in, organizer,
-  ten_days_in,
+  take_back, ten_days_in,
 }
 import ./house
 import ./main { play }
-import ./marks
 
 with scenarios
 
@@ -38,7 +37,7 @@ test "the figures follow a trip that's corrected, and a mark that's taken back" 
     (ann, bo, _) = ten_days_in()
     change_first_trip(bo, 2, 3)
     add_chore(ann, "Bins", 2)
-    ann.send(Server.marks.take_back(mark_done(bo, "Bins")))
+    take_back(ann, mark_done(bo, "Bins"))
     expect ann.send(Server.figures.everyone()).map(it => (it.earned, it.days_at_home))
       == [(12, 10), (9, 8), (8, 4)]
   })

@@ -4,7 +4,7 @@ import calls { Edit, Seen }
 import test_tabs { BrowserTab, css }
 import time { Date }
 import server/scenarios { TestClient, anonymous, checkpoint, move_clock }
-import ../share/chore { Chore, Turn }
+import ../share/chore { Chore, DoneOn, Turn }
 import ../share/days { Span }
 import ../share/set_days { SetDays }
 import ../share/settings { Settings }
@@ -50,9 +50,8 @@ pub fn send_invitation(sender: TestClient, name: Str) -> Text {
 
 // Returns someone who has accepted an invitation from Ann.
 pub fn invited(name: Str) -> TestClient {
-  (ann, since) = (signed_in("Ann"), checkpoint())
-  ann.send(Server.people.invite(name, email_of(name)))
-  anonymous().send(Server.reset.set_password(mailed_code(name, since), "a-password"))
+  code = send_invitation(signed_in("Ann"), name)
+  anonymous().send(Server.reset.set_password(code, "a-password"))
   signed_in(name)
 }
 
@@ -86,14 +85,21 @@ pub fn id_of(asker: TestClient, name: Str) -> Text {
 pub const tuesdays = SetDays { weekdays: [:tuesday] }
 pub const skipped_tuesdays = SetDays { ..tuesdays, if_missed: :skipped }
 
-// Adds a chore, which is first due on that day of March.
-pub fn add_chore(ann: TestClient, title: Str, points: Int, every_days: Int = 7, due: Int = 1) {
-  _ = ann.send(Server.chores.add(Chore { title, points, every_days, due: march(due) }))
-}
-
-pub fn add_on(ann: TestClient, chosen: SetDays, due: Int = 2, title: Str = "Bins") {
-  chore = Chore { title, points: 2, every_days: 7, due: march(due), set_days: chosen }
-  _ = ann.send(Server.chores.add(chore))
+pub fn add_chore(
+  ann: TestClient,
+  title: Str,
+  points: Int,
+  every_days: Int = 7,
+  due: Int = 1,
+  days: SetDays? = none,
+) {
+  _ = ann.send(Server.chores.add(Chore {
+    title,
+    points,
+    every_days,
+    due: march(due),
+    set_days: days,
+  }))
 }
 
 pub fn listed(member: TestClient, title: Str) -> ListedChore {
@@ -108,8 +114,15 @@ pub fn edit_chore(member: TestClient, title: Str, make_edit: fn(edit Chore)) {
   _ = member.send(Server.chores.change(item.id, Edit.of(item.chore, edited)))
 }
 
-pub fn change_days(member: TestClient, chosen: SetDays?, due: Int) {
-  edit_chore(member, "Bins", bins => { bins = Chore { ..bins, set_days: chosen, due: march(due) } })
+pub fn change_days(member: TestClient, title: Str, days: SetDays?, due: Int) {
+  edit_chore(member, title, it => { it = Chore { ..it, set_days: days, due: march(due) } })
+}
+
+// The chore list and the board have to agree on it.
+pub fn due_date(member: TestClient, title: Str) -> Date {
+  due = listed(member, title).chore.due
+  expect on_board(member, title).chore.due == due
+  due
 }
 
 // ## Marks
@@ -121,12 +134,23 @@ pub fn on_board(member: TestClient, title: Str) -> Turn {
   turn
 }
 
-pub fn turn_of(member: TestClient, title: Str, round: Int) -> Seen<Turn> {
-  Seen.of(Turn { ..on_board(member, title), round })
+// What a press on that chore sends. Give a `round` to have it refused if the chore is on another.
+pub fn turn_of(member: TestClient, title: Str, round: Int? = none) -> Seen<Turn> {
+  turn = on_board(member, title)
+  Seen.of(Turn { ..turn, round: round else turn.round })
 }
 
-pub fn mark_done(member: TestClient, title: Str, round: Int = 0) -> Seen<Receipt> {
-  Seen.of(member.send(Server.marks.add(turn_of(member, title, round))))
+pub fn mark_done(
+  member: TestClient,
+  title: Str,
+  done_on: DoneOn = :today,
+  round: Int? = none,
+) -> Seen<Receipt> {
+  Seen.of(member.send(Server.marks.add(turn_of(member, title, round: round), done_on: done_on)))
+}
+
+pub fn take_back(member: TestClient, receipt: Seen<Receipt>) {
+  member.send(Server.marks.take_back(receipt))
 }
 
 pub fn this_month(member: TestClient) -> List<Text> {

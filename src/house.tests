@@ -2,9 +2,10 @@ import test_tabs { css }
 import server/scenarios { TestClient, kill, move_clock, start, wait }
 import ./account { signed_in }
 import ./chores
-import ./helpers { add_chore, elm_street, go_away, invited, march, mark_done, moved_in, organizer }
+import ./helpers {
+  add_chore, elm_street, go_away, invited, march, mark_done, moved_in, organizer, take_back,
+}
 import ./main { play }
-import ./marks
 
 with scenarios
 
@@ -76,7 +77,7 @@ test "a settled day stays settled in a time zone where it's still yesterday, and
     change_zone(ann, "Pacific/Honolulu")
     kill()
     start([])
-    expect ann.send(Server.marks.take_back(on_the_1st)) fails e and e.message.contains("settled")
+    expect take_back(ann, on_the_1st) fails e and e.message.contains("settled")
     expect go_away(ann, 1, 1) fails e and e.message.contains("settled")
     go_away(ann, 2, 2)
   })

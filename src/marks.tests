@@ -18,7 +18,7 @@ test "of four housemates who mark a chore done at once, just one gets the points
       ann = organizer()
       add_chore(ann, "Bins", 2)
       racers = ["Bo", "Cy", "Di", "Ed"].map(name => moved_in(name))
-      marking = Server.marks.add(turn_of(ann, "Bins", 0))
+      marking = Server.marks.add(turn_of(ann, "Bins", round: 0))
       replies = tasks.map_index(racers.size, i => racers[i].post_call(marking))
       [entry] = ann.send(Server.marks.history(none)).entries else panic("there should be one mark")
       expect replies.count(reply => reply.status() == 200) == 1
@@ -42,7 +42,7 @@ test "a mark is saved once, even if the server crashes or its disk fails" {
   play(() => {
     ann = organizer()
     add_chore(ann, "Bins", 2)
-    marking = Server.marks.add(turn_of(ann, "Bins", 0))
+    marking = Server.marks.add(turn_of(ann, "Bins", round: 0))
     same_call = ann.with_header("idempotency-key", "bins")
     _ = simulate(() => same_call.post_call(marking))
     _ = same_call.send(marking)
@@ -80,7 +80,7 @@ test "a caller can't name their own points or round" {
   play(() => {
     ann = organizer()
     add_chore(ann, "Bins", 2)
-    turn = copy turn_of(ann, "Bins", 0).value
+    turn = copy turn_of(ann, "Bins", round: 0).value
     dearer = Chore { ..turn.chore, points: 99 }
     for forged in [Turn { ..turn, chore: dearer }, Turn { ..turn, round: Int.max_value() }] {
       expect ann.send(Server.marks.add(Seen.of(forged))) fails e and e.code == "changed_elsewhere"
@@ -94,7 +94,7 @@ test "changing or removing a chore leaves the points that it has earned" {
     add_chore(ann, "Bins", 2)
     _ = mark_done(ann, "Bins")
     edit_chore(ann, "Bins", bins => { bins.points = 9 })
-    marking = Server.marks.add(turn_of(ann, "Bins", 1))
+    marking = Server.marks.add(turn_of(ann, "Bins", round: 1))
     ann.send(Server.chores.remove(Seen.of(listed(ann, "Bins"))))
     expect ann.send(marking) fails e and e.message == "That chore has been removed from the list."
     expect this_month(ann) == ["Ann: Bins 2"]
@@ -112,7 +112,7 @@ test "you or an organizer can take back your mark, and the chore is due as it wa
     expect listed(ann, "Bins").chore.due == march(-2)
 
     // A screen that still shows Bo's mark can't be used to take back Cy's.
-    cys = mark_done(cy, "Bins")
+    cys = mark_done(cy, "Bins", round: 0)
     expect ann.send(taking_back) fails e and e.code == "changed_elsewhere"
     ann.send(Server.marks.take_back(cys))
     expect this_month(ann).is_empty()

@@ -10,7 +10,7 @@ import ./account { signed_in }
 import ./chores
 import ./helpers {
   add_chore, edit_chore, elm_street, go_away, id_of, march, mark_done, moved_in, organizer,
-  remove_first_trip, turn_of,
+  remove_first_trip,
 }
 import ./house
 import ./main { play }
@@ -56,7 +56,7 @@ data Deed {
 }
 
 data Model {
-  sharing: Sharing,
+  sharing: Sharing = :earned_only,
   today: Int = 1,
   people: List<Person> = [Person {}, Person {}, Person {}],
   jobs: List<Job> = [
@@ -75,14 +75,7 @@ test "the server accepts, refuses and hands out just what a plain model does" (
   set_time_limit(5m)
   play(() => {
     var model = Model { sharing }
-    var clients = [
-      organizer(house: Settings { ..elm_street, sharing }),
-      moved_in("Bo"),
-      moved_in("Cy"),
-    ]
-    for job in model.jobs {
-      add_chore(clients[0], job.title, job.points, every_days: job.every_days)
-    }
+    var clients = model.set_up_server()
 
     for _ in 0..50 {
       who = Sim.below(3)
@@ -106,13 +99,8 @@ test "the server accepts, refuses and hands out just what a plain model does" (
 test "a chore on set days is due just when a plain model says" (may_edit: Bool, _run: u64) {
   set_time_limit(5m)
   play(() => {
-    var model = Model {
-      sharing: :spread_out,
-      jobs: [Job { title: "Bins", points: 2, every_days: 3 }],
-    }
-
-    var clients = [organizer(), moved_in("Bo"), moved_in("Cy")]
-    add_chore(clients[0], "Bins", 2, every_days: 3)
+    var model = Model { jobs: [Job { title: "Bins", points: 2, every_days: 3 }] }
+    var clients = model.set_up_server()
     model.reschedule(clients[0])
 
     for _ in 0..50 {
@@ -126,9 +114,7 @@ test "a chore on set days is due just when a plain model says" (may_edit: Bool, 
       }
 
       expect shown_to(clients[who]) == model.board()
-      if not may_edit {
-        expect Set.of(model.deeds.map(it => it.day)).size == model.deeds.size
-      }
+      expect may_edit or model.has_one_mark_a_day()
     }
   })
 }
@@ -138,13 +124,8 @@ test "marks for yesterday and today meet as a plain model says" (may_edit: Bool,
   set_time_limit(5m)
   play(() => {
     all_week = Calendar { weekdays: [0, 1, 2, 3, 4, 5, 6], weeks: 1, monday: 1, is_skipped: true }
-    var model = Model {
-      sharing: :spread_out,
-      jobs: [Job { title: "Cat", points: 2, every_days: 1 }],
-    }
-
-    var clients = [organizer(), moved_in("Bo"), moved_in("Cy")]
-    add_chore(clients[0], "Cat", 2, every_days: 1)
+    var model = Model { jobs: [Job { title: "Cat", points: 2, every_days: 1 }] }
+    var clients = model.set_up_server()
     model.set_calendar(clients[0], all_week, 1)
 
     for _ in 0..50 {
@@ -163,12 +144,23 @@ test "marks for yesterday and today meet as a plain model says" (may_edit: Bool,
       }
 
       expect shown_to(clients[who]) == model.board()
-      if not may_edit {
-        expect Set.of(model.deeds.map(it => it.day)).size == model.deeds.size
-      }
+      expect may_edit or model.has_one_mark_a_day()
     }
   })
 }
+
+// Gives the server this model's house and chores, and returns a client for each of `names`.
+fn Model.set_up_server(self) -> List<TestClient> {
+  ann = organizer(house: Settings { ..elm_street, sharing: @sharing })
+  clients: List<TestClient> = [ann, moved_in("Bo"), moved_in("Cy")]
+  for job in @jobs {
+    add_chore(ann, job.title, job.points, every_days: job.every_days)
+  }
+
+  clients
+}
+
+fn Model.has_one_mark_a_day(self) -> Bool { Set.of(@deeds.map(it => it.day)).size == @deeds.size }
 
 // ## The steps, which are each taken on the server and in the model
 
@@ -271,17 +263,17 @@ fn Model.mark_yesterday(edit self, client: TestClient, who: Int) {
   at = Sim.below(@jobs.size)
   (job, day) = (copy @jobs[at], @today - 1)
   if not @people[who].lives_here or not @offers_yesterday(at) {
-    expect not is_accepted(() => { _ = send_yesterday(client, job) })
+    expect not is_accepted(() => {
+      _ = mark_done(client, job.title, :yesterday, round: job.round)
+    })
+
     return
   }
 
-  (receipt, was_skipped) = (send_yesterday(client, job), job.skipped.has(day) and job.due > day)
+  receipt = mark_done(client, job.title, :yesterday, round: job.round)
+  was_skipped = job.skipped.has(day) and job.due > day
   points = job.past_points.get(day) else job.points
   @record(Deed { who, job: at, round: job.round, day, points, receipt, is_late: true, was_skipped })
-}
-
-fn send_yesterday(client: TestClient, job: Job) -> Seen<Receipt> {
-  Seen.of(client.send(Server.marks.add(turn_of(client, job.title, job.round), done_on: :yesterday)))
 }
 
 fn Model.offers_yesterday(self, at: Int) -> Bool {

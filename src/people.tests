@@ -134,9 +134,8 @@ test "someone is an organizer just if they were made one since they were last le
 
 test "an invitation that's withdrawn no longer works" {
   play(() => {
-    (ann, since) = (organizer(), checkpoint())
-    ann.send(Server.people.invite("Bo", "bo@example.com"))
-    code = mailed_code("Bo", since)
+    ann = organizer()
+    code = send_invitation(ann, "Bo")
     ann.send(Server.people.withdraw(id_of(ann, "Bo")))
     expect anonymous().send(Server.reset.set_password(code, "a-password")) fails _
   })

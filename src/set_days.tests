@@ -10,8 +10,8 @@ import ./account { signed_in }
 import ./board
 import ./chores
 import ./helpers {
-  add_chore, add_on, change_days, earned, edit_chore, go_away, listed, march, moved_in, on_board,
-  organizer, skipped_tuesdays, tuesdays, wait_until,
+  add_chore, change_days, due_date, earned, edit_chore, go_away, listed, march, mark_done, moved_in,
+  organizer, skipped_tuesdays, take_back, tuesdays, turn_of, wait_until,
 }
 import ./main { play }
 import ./marks { Receipt }
@@ -21,30 +21,23 @@ with scenarios
 const every_other_friday = SetDays { weekdays: [:friday], every_weeks: 2 }
 const twice_every_other_week = SetDays { weekdays: [:monday, :thursday], every_weeks: 2 }
 
-fn mark_on(member: TestClient, day: Int) -> Seen<Receipt> {
-  wait_until(member, day)
-  Seen.of(member.send(Server.marks.add(Seen.of(on_board(member, "Bins")))))
-}
-
+// Waits until that day, when a mark on the bins has to be refused.
 fn expect_too_soon(member: TestClient, day: Int) {
-  expect mark_on(member, day) fails e and e.message == "It's too soon to do “Bins” again."
+  wait_until(member, day)
+  expect mark_done(member, "Bins") fails e and e.message == "It's too soon to do “Bins” again."
 }
 
-fn bins_due(member: TestClient) -> Date {
-  due = listed(member, "Bins").chore.due
-  expect on_board(member, "Bins").chore.due == due
-  due
-}
-
+// Marks the bins on that day, and returns when they're next due.
 fn due_after_mark(member: TestClient, day: Int) -> Date {
-  _ = mark_on(member, day)
-  bins_due(member)
+  wait_until(member, day)
+  _ = mark_done(member, "Bins")
+  due_date(member, "Bins")
 }
 
 test "a chore keeps its weekday when it's done late, and then early" {
   play(() => {
     ann = organizer()
-    add_on(ann, tuesdays)
+    add_chore(ann, "Bins", 2, due: 2, days: tuesdays)
     expect due_after_mark(ann, 4) == march(9)
     expect_too_soon(ann, 6)
     expect due_after_mark(ann, 7) == march(16)
@@ -56,14 +49,14 @@ test "a chore keeps its weekday when it's done late, and then early" {
 test "a neglected chore appears once, and pays once when two housemates mark it at once" {
   play(() => {
     (ann, bo) = (organizer(), moved_in("Bo"))
-    add_on(ann, tuesdays)
+    add_chore(ann, "Bins", 2, due: 2, days: tuesdays)
     wait_until(ann, 22)
     expect ann.send(Server.board.today()).due.map(it => it.turn.chore.due) == [march(2)]
 
-    (pair, marking) = ([ann, bo], Server.marks.add(Seen.of(on_board(ann, "Bins"))))
+    (pair, marking) = ([ann, bo], Server.marks.add(turn_of(ann, "Bins")))
     replies = simulate(only: [], () => tasks.map_index(2, i => pair[i].post_call(marking)))
     expect replies.count(reply => reply.contains("has already marked")) == 1
-    expect earned(ann).sorted() == [0, 2] and bins_due(ann) == march(23)
+    expect earned(ann).sorted() == [0, 2] and due_date(ann, "Bins") == march(23)
     expect_too_soon(ann, 22)
     expect due_after_mark(ann, 23) == march(30)
   })
@@ -72,7 +65,7 @@ test "a neglected chore appears once, and pays once when two housemates mark it 
 test "a chore keeps to two days of every other week" {
   play(() => {
     ann = organizer()
-    add_on(ann, twice_every_other_week, due: 4)
+    add_chore(ann, "Bins", 2, due: 4, days: twice_every_other_week)
     expect_too_soon(ann, 2)
     expect due_after_mark(ann, 3) == march(15)
     expect_too_soon(ann, 9)
@@ -83,14 +76,14 @@ test "a chore keeps to two days of every other week" {
 test "a due date that isn't a chosen weekday is refused, naming the next that is, in any week" {
   play(() => {
     ann = organizer()
-    expect add_on(ann, twice_every_other_week, due: 3) fails e
+    expect add_chore(ann, "Bins", 2, due: 3, days: twice_every_other_week) fails e
       and e.message
         == "That's a Wednesday, which isn't one of the chosen days. The next is Thursday, March 4."
-    expect add_on(ann, twice_every_other_week, due: 5) fails e
+    expect add_chore(ann, "Bins", 2, due: 5, days: twice_every_other_week) fails e
       and e.message.ends_with("Monday, March 8.")
 
-    add_on(ann, tuesdays, due: 30)
-    expect change_days(ann, every_other_friday, 30) fails e
+    add_chore(ann, "Bins", 2, due: 30, days: tuesdays)
+    expect change_days(ann, "Bins", every_other_friday, 30) fails e
       and e.message.ends_with("Friday, April 2.")
 
     // There's no next date to name after this one.
@@ -104,28 +97,28 @@ test "a refused weekday names the next that isn't too long ago to enter" with te
   (today, named) = each((29, 19), (33, 19), (34, 26))
   play(() => {
     (ann, fridays) = (organizer(), SetDays { weekdays: [:friday] })
-    add_on(ann, tuesdays)
+    add_chore(ann, "Bins", 2, due: 2, days: tuesdays)
     wait_until(ann, today)
     (again, advice) = (signed_in("Ann"), "The next is Friday, March {named}.")
-    expect change_days(again, fridays, 2) fails e and e.message.ends_with(advice)
+    expect change_days(again, "Bins", fridays, 2) fails e and e.message.ends_with(advice)
 
     tab = again.open_tab("/chores")
     for target in ["Edit Bins", "Friday", "Tuesday"] { tab.click(target) }
     expect tab.has_text(css(".first-days"), advice)
 
-    change_days(again, fridays, named)
-    expect bins_due(again) == march(named)
+    change_days(again, "Bins", fridays, named)
+    expect due_date(again, "Bins") == march(named)
   })
 }
 
 test "a refused weekday says so if the next is over two years ahead" {
   play(() => {
     (ann, last_in_reach) = (organizer(), 732)  // Thursday, March 1, 2029
-    expect add_on(ann, every_other_friday, due: last_in_reach - 1) fails e
+    expect add_chore(ann, "Bins", 2, due: last_in_reach - 1, days: every_other_friday) fails e
       and e.message.ends_with("The next is more than two years ahead.")
-    expect add_on(ann, twice_every_other_week, due: last_in_reach - 1) fails e
+    expect add_chore(ann, "Bins", 2, due: last_in_reach - 1, days: twice_every_other_week) fails e
       and e.message.ends_with("The next is Thursday, March 1.")
-    add_on(ann, twice_every_other_week, due: last_in_reach)
+    add_chore(ann, "Bins", 2, due: last_in_reach, days: twice_every_other_week)
   })
 }
 
@@ -149,11 +142,12 @@ test "an organizer, and nobody else, switches a chore to set days and back" {
     (ann, bo) = (organizer(), moved_in("Bo"))
     add_chore(ann, "Bins", 2, due: 2)
     expect due_after_mark(bo, 4) == march(11)
-    expect change_days(bo, tuesdays, 9) fails e and e.message == "Only an organizer can do that."
-    change_days(ann, tuesdays, 9)
+    expect change_days(bo, "Bins", tuesdays, 9) fails e
+      and e.message == "Only an organizer can do that."
+    change_days(ann, "Bins", tuesdays, 9)
     expect_too_soon(bo, 6)  // The mark from before the switch counts.
     expect due_after_mark(bo, 10) == march(16)
-    change_days(ann, none, 16)
+    change_days(ann, "Bins", none, 16)
     expect due_after_mark(bo, 17) == march(24)
   })
 }
@@ -161,20 +155,22 @@ test "an organizer, and nobody else, switches a chore to set days and back" {
 test "a mark that's taken back after an edit gives the first set day from its old date on" {
   play(() => {
     ann = organizer()
-    add_on(ann, tuesdays)
-    receipt = mark_on(ann, 2)
+    add_chore(ann, "Bins", 2, due: 2, days: tuesdays)
+    wait_until(ann, 2)
+    receipt = mark_done(ann, "Bins")
     wait_until(ann, 3)
-    change_days(ann, every_other_friday, 19)
-    ann.send(Server.marks.take_back(receipt))
-    expect bins_due(ann) == march(5) and earned(ann) == [0]
+    change_days(ann, "Bins", every_other_friday, 19)
+    take_back(ann, receipt)
+    expect due_date(ann, "Bins") == march(5) and earned(ann) == [0]
   })
 }
 
 test "a mark that's been taken back doesn't limit how early a chore is done" {
   play(() => {
     ann = organizer()
-    add_on(ann, tuesdays, due: 9)
-    ann.send(Server.marks.take_back(mark_on(ann, 6)))
+    add_chore(ann, "Bins", 2, due: 9, days: tuesdays)
+    wait_until(ann, 6)
+    take_back(ann, mark_done(ann, "Bins"))
     expect due_after_mark(ann, 6) == march(16) and earned(ann) == [2]
   })
 }
@@ -182,21 +178,23 @@ test "a mark that's been taken back doesn't limit how early a chore is done" {
 test "taking back an earlier mark doesn't let a chore be marked twice in a day" {
   play(() => {
     ann = organizer()
-    add_on(ann, tuesdays)
-    earlier = mark_on(ann, 2)
-    latest = mark_on(ann, 15)
-    ann.send(Server.marks.take_back(earlier))
-    expect bins_due(ann) == march(16)
+    add_chore(ann, "Bins", 2, due: 2, days: tuesdays)
+    wait_until(ann, 2)
+    earlier = mark_done(ann, "Bins")
+    wait_until(ann, 15)
+    latest = mark_done(ann, "Bins")
+    take_back(ann, earlier)
+    expect due_date(ann, "Bins") == march(16)
     expect_too_soon(ann, 15)
-    ann.send(Server.marks.take_back(latest))
-    expect bins_due(ann) == march(2)
+    take_back(ann, latest)
+    expect due_date(ann, "Bins") == march(2)
   })
 }
 
 test "a skipped chore moves on while nobody looks, and an edit starts from its new date" {
   play(() => {
     var ann = organizer()
-    add_on(ann, skipped_tuesdays)
+    add_chore(ann, "Bins", 2, due: 2, days: skipped_tuesdays)
     go_away(ann, 2, 2)
     wait_until(ann, 2)
     expect ann.send(Server.board.today()).due.map(it => it.taker is none) == [true]
@@ -210,13 +208,13 @@ test "a skipped chore moves on while nobody looks, and an edit starts from its n
     start([])
     ann = signed_in("Ann")
     shown = ann.send(Server.board.today())
-    expect shown.today == march(37) and bins_due(ann) == march(37)
+    expect shown.today == march(37) and due_date(ann, "Bins") == march(37)
     expect shown.due[0].person()?.name == "Ann"
 
     edit_chore(ann, "Bins", bins => { bins.set_days = tuesdays })
-    expect bins_due(ann) == march(37)
+    expect due_date(ann, "Bins") == march(37)
     wait_until(ann, 38)
-    expect bins_due(ann) == march(37)
+    expect due_date(ann, "Bins") == march(37)
   })
 }
 
@@ -224,11 +222,12 @@ test "a chore is skipped if its mark is taken back after its day" {
   (day, due) = each((2, 2), (3, 9))
   play(() => {
     ann = organizer()
-    add_on(ann, skipped_tuesdays)
-    receipt = mark_on(ann, 2)
+    add_chore(ann, "Bins", 2, due: 2, days: skipped_tuesdays)
+    wait_until(ann, 2)
+    receipt = mark_done(ann, "Bins")
     wait_until(ann, day)
-    ann.send(Server.marks.take_back(receipt))
-    expect bins_due(ann) == march(due) and earned(ann) == [0]
+    take_back(ann, receipt)
+    expect due_date(ann, "Bins") == march(due) and earned(ann) == [0]
   })
 }
 
@@ -236,16 +235,16 @@ test "a past date is skipped as soon as it's entered, or an organizer chooses sk
   play(() => {
     (ann, bo) = (organizer(), moved_in("Bo"))
     skipped_fridays = SetDays { ..every_other_friday, if_missed: :skipped }
-    add_on(ann, skipped_fridays, due: -2)
-    expect bins_due(ann) == march(12)
+    add_chore(ann, "Bins", 2, due: -2, days: skipped_fridays)
+    expect due_date(ann, "Bins") == march(12)
 
-    change_days(ann, tuesdays, -5)
-    expect bins_due(ann) == march(-5)
-    expect change_days(bo, skipped_tuesdays, -5) fails e and e.kind is :forbidden
+    change_days(ann, "Bins", tuesdays, -5)
+    expect due_date(ann, "Bins") == march(-5)
+    expect change_days(bo, "Bins", skipped_tuesdays, -5) fails e and e.kind is :forbidden
     late = listed(ann, "Bins")
     skipping = Edit.of(late.chore, Chore { ..late.chore, set_days: skipped_tuesdays })
     expect ann.send(Server.chores.change(late.id, skipping)).due == march(2)
-    expect bins_due(ann) == march(2)
+    expect due_date(ann, "Bins") == march(2)
   })
 }
 
@@ -253,7 +252,7 @@ test "editing only the title, note or points never moves a chore, however long i
   (chosen, due) = each((tuesdays, 2), (skipped_tuesdays, 23))
   play(() => {
     ann = organizer()
-    add_on(ann, chosen)
+    add_chore(ann, "Bins", 2, due: 2, days: chosen)
     wait_until(ann, 20)
     edit_chore(ann, "Bins", it => { it = Chore { ..it, title: "Trash", note: "Both", points: 3 } })
     expect listed(ann, "Trash").chore.due == march(due)
@@ -263,19 +262,19 @@ test "editing only the title, note or points never moves a chore, however long i
 test "a chore that has been skipped is marked, taken back and removed by the date that's shown" {
   play(() => {
     ann = organizer()
-    add_on(ann, skipped_tuesdays)
-    stale = Server.marks.add(Seen.of(on_board(ann, "Bins")))
+    add_chore(ann, "Bins", 2, due: 2, days: skipped_tuesdays)
+    stale = Server.marks.add(turn_of(ann, "Bins"))
     expect_too_soon(ann, 5)
     wait_until(ann, 6)
     expect ann.send(stale) fails e and e.code == "changed_elsewhere"
-    receipt = mark_on(ann, 6)
-    expect bins_due(ann) == march(16)
+    receipt = mark_done(ann, "Bins")
+    expect due_date(ann, "Bins") == march(16)
 
-    change_days(ann, tuesdays, 16)
-    ann.send(Server.marks.take_back(receipt))
-    expect bins_due(ann) == march(9)
+    change_days(ann, "Bins", tuesdays, 16)
+    take_back(ann, receipt)
+    expect due_date(ann, "Bins") == march(9)
 
-    change_days(ann, skipped_tuesdays, 9)
+    change_days(ann, "Bins", skipped_tuesdays, 9)
     wait_until(ann, 10)
     ann.send(Server.chores.remove(Seen.of(listed(ann, "Bins"))))
     expect ann.send(Server.chores.list()).is_empty()
@@ -288,10 +287,14 @@ test "the list gives set days in words, and sorts by the average days between tu
     with test_tabs {
   play(() => {
     ann = organizer()
-    add_on(ann, twice_every_other_week, due: 4, title: "Stairs")
-    add_on(ann, SetDays { ..every_other_friday, if_missed: :skipped }, due: 5, title: "Recycling")
-    add_on(ann, SetDays { weekdays: [:tuesday, :friday] }, title: "Plants")
-    add_on(ann, SetDays { weekdays: [:sunday, :tuesday, :monday] }, title: "Litter")
+    add_chore(ann, "Stairs", 2, due: 4, days: twice_every_other_week)
+    add_chore(ann, "Recycling", 2, due: 5, days: SetDays {
+      ..every_other_friday,
+      if_missed: :skipped,
+    })
+
+    add_chore(ann, "Plants", 2, due: 2, days: SetDays { weekdays: [:tuesday, :friday] })
+    add_chore(ann, "Litter", 2, due: 2, days: SetDays { weekdays: [:sunday, :tuesday, :monday] })
     for count in [8, 4, 3, 2] { add_chore(ann, "Room {count}", 1, every_days: count) }
     tab = moved_in("Bo").open_tab("/chores")
     tab.click("How often")
@@ -312,9 +315,9 @@ test "the list gives set days in words, and sorts by the average days between tu
 test "only all seven weekdays of every week are listed as every day" with test_tabs {
   play(() => {
     ann = organizer()
-    add_on(ann, SetDays { weekdays: Weekday.all }, due: 1, title: "Cat")
-    add_on(ann, SetDays { weekdays: Weekday.all[..6] }, due: 2, title: "Mail")
-    add_on(ann, SetDays { weekdays: Weekday.all, every_weeks: 2 }, due: 3, title: "Dog")
+    add_chore(ann, "Cat", 2, days: SetDays { weekdays: Weekday.all })
+    add_chore(ann, "Mail", 2, due: 2, days: SetDays { weekdays: Weekday.all[..6] })
+    add_chore(ann, "Dog", 2, due: 3, days: SetDays { weekdays: Weekday.all, every_weeks: 2 })
     expect ann.open_tab("/chores").texts(css("tbody td:nth-child(3)")) == [
       "Every day",
       "Every Monday, Tuesday, Wednesday, Thursday, Friday and Saturday",
@@ -327,8 +330,8 @@ test "the Today screen says which due chores are skipped if missed" with test_ta
   play(() => {
     ann = organizer()
     add_chore(ann, "Bathroom", 6, due: 2)
-    add_on(ann, skipped_tuesdays)
-    add_on(ann, tuesdays, title: "Stairs")
+    add_chore(ann, "Bins", 2, due: 2, days: skipped_tuesdays)
+    add_chore(ann, "Stairs", 2, due: 2, days: tuesdays)
     wait_until(ann, 2)
     expect ann.open_tab("/").texts(css(".handout .titled :is(h2, small)"))
       == ["Bathroom", "6 points", "Bins", "2 points", "Skipped if missed", "Stairs", "2 points"]
@@ -339,8 +342,8 @@ test "at midnight, an open screen shows one missed chore as late, and skips anot
     with test_tabs {
   play(() => {
     ann = organizer()
-    add_on(ann, tuesdays, title: "Stairs")
-    add_on(ann, skipped_tuesdays)
+    add_chore(ann, "Stairs", 2, due: 2, days: tuesdays)
+    add_chore(ann, "Bins", 2, due: 2, days: skipped_tuesdays)
     wait_until(ann, 2)
     tab = ann.open_tab(each("/", "/chores"))
     expect tab.texts(css(".due")) == ["Due today", "Due today"]
@@ -356,13 +359,14 @@ test "at midnight, an open screen shows one missed chore as late, and skips anot
 test "the button to do a chore early allows for its latest mark" with test_tabs {
   play(() => {
     ann = organizer()
-    add_on(ann, tuesdays)
-    _ = mark_on(ann, 4)
+    add_chore(ann, "Bins", 2, due: 2, days: tuesdays)
+    wait_until(ann, 4)
+    _ = mark_done(ann, "Bins")
     wait_until(ann, 6)
     expect not ann.open_tab("/").is_visible("Mark Bins done")
     wait_until(ann, 7)
     ann.open_tab("/").click("Mark Bins done")
-    expect bins_due(ann) == march(16)
+    expect due_date(ann, "Bins") == march(16)
   })
 }
 
@@ -395,7 +399,7 @@ test "an organizer adds a chore on set days, after two slips, and sees its first
     expect tab.texts(css(".first-days .badge")) == ["Thu, Mar 4", "Mon, Mar 15", "Thu, Mar 18"]
     tab.click("Add chore")
     expect listed(ann, "Bins").chore.set_days == twice_every_other_week
-      and bins_due(ann) == march(4)
+      and due_date(ann, "Bins") == march(4)
   })
 }
 
@@ -446,7 +450,7 @@ test "an organizer switches a saved chore to set days in the form, and back" wit
 test "an edit that's open when its chore is skipped goes on from the new date" with test_tabs {
   play(() => {
     ann = organizer()
-    add_on(ann, skipped_tuesdays)
+    add_chore(ann, "Bins", 2, due: 2, days: skipped_tuesdays)
     wait_until(ann, 2)
     tab = ann.open_tab("/chores")
     tab.click("Edit Bins")
@@ -456,7 +460,7 @@ test "an edit that's open when its chore is skipped goes on from the new date" w
     expect tab.value("Next due on") == "2027-03-09"
     tab.click("Save")  // This press is stopped, to point out the new date.
     tab.click("Save")
-    expect listed(ann, "Bins").chore.set_days == tuesdays and bins_due(ann) == march(9)
+    expect listed(ann, "Bins").chore.set_days == tuesdays and due_date(ann, "Bins") == march(9)
   })
 }
 
@@ -465,16 +469,21 @@ test "a switch that isn't saved yet stays in the form when a housemate marks the
   had_set_days = each(true, false)
   play(() => {
     (ann, bo) = (organizer(), moved_in("Bo"))
-    if had_set_days { add_on(ann, tuesdays) } else { add_chore(ann, "Bins", 2, every_days: 8) }
+    if had_set_days {
+      add_chore(ann, "Bins", 2, due: 2, days: tuesdays)
+    } else {
+      add_chore(ann, "Bins", 2, every_days: 8)
+    }
+
     tab = ann.open_tab("/chores")
     tab.click("Edit Bins")
     tab.click(if had_set_days { "After it's done" } else { "On set days" })
     if not had_set_days { tab.click("Tuesday") }
-    _ = mark_on(bo, 1)
+    _ = mark_done(bo, "Bins")
     wait(1m)
     tab.click("Save")  // This press is stopped, to point out the new date.
     tab.click("Save")
     expect (listed(ann, "Bins").chore.set_days is none) == had_set_days
-      and bins_due(ann) == march(9)
+      and due_date(ann, "Bins") == march(9)
   })
 }

@@ -542,7 +542,7 @@ test "a round that still has its mark can't be opened again" {
   expect not is_allowed_in(done_twice(), each("ann", "bo"), db => set_bins(edit db, 1, 21))
 }
 
-test "you only earn points for yourself, and just what the chore is worth" {
+test "you only earn points for yourself, and just what the chore was worth when you did it" {
   expect is_allowed("bo", db => do_bins(edit db, mark_by("bo")))
   expect not is_allowed(each("ann", "cy"), db => do_bins(edit db, mark_by("bo")))
   expect not is_allowed("ed", db => do_bins(edit db, mark_by("ed")))

@@ -8,7 +8,7 @@ import ../share/chore { Chore, DoneOn }
 import ../share/days
 import ../share/set_days { SetDays, Weekday }
 import ./chores
-import ./helpers { march }
+import ./helpers { march, take_back }
 import ./housemate { Housemate }
 import ./marks { Receipt }
 import ./state { SavedChore, State }

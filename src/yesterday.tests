@@ -2,7 +2,6 @@
 import calls { Seen }
 import tasks
 import test_tabs { css }
-import time { Date }
 import server/scenarios { TestClient, kill, move_clock, start, wait }
 import ../share/chore { DoneOn }
 import ../share/set_days { SetDays }
@@ -10,23 +9,14 @@ import ../share/settings { Settings }
 import ./account { signed_in }
 import ./board
 import ./helpers {
-  add_chore, add_on, change_days, earned, edit_chore, elm_street, listed, march, moved_in, on_board,
-  organizer, skipped_tuesdays, this_month, tuesdays, wait_until,
+  add_chore, change_days, due_date, earned, edit_chore, elm_street, listed, march, mark_done,
+  moved_in, on_board, organizer, skipped_tuesdays, take_back, this_month, tuesdays, turn_of,
+  wait_until,
 }
 import ./main { play }
 import ./marks { Receipt }
 
 with scenarios
-
-fn mark(member: TestClient, title: Str, done_on: DoneOn) -> Seen<Receipt> {
-  Seen.of(member.send(Server.marks.add(Seen.of(on_board(member, title)), done_on: done_on)))
-}
-
-fn take_back(member: TestClient, receipt: Seen<Receipt>) {
-  member.send(Server.marks.take_back(receipt))
-}
-
-fn due(member: TestClient, title: Str) -> Date { on_board(member, title).chore.due }
 
 fn is_offered(member: TestClient, title: Str) -> Bool {
   member.send(Server.board.today()).open_for_yesterday.has(listed(member, title).id)
@@ -37,7 +27,7 @@ const marked_already = "is already marked as done yesterday."
 
 fn expect_refused(member: TestClient, title: Str, reason: Str) {
   expect not is_offered(member, title)
-  expect mark(member, title, :yesterday) fails e and e.message == "“{title}” {reason}"
+  expect mark_done(member, title, :yesterday) fails e and e.message == "“{title}” {reason}"
 }
 
 // The history of the month that this day is in.
@@ -52,17 +42,17 @@ test "a late chore that's marked for yesterday counts from then, even after a re
     add_chore(ann, "Bathroom", 6, due: 2)
     add_chore(ann, "Mop", 1)
     wait_until(ann, 4)
-    _ = mark(ann, "Mop", :today)
-    receipt = mark(bo, "Bathroom", :yesterday)
+    _ = mark_done(ann, "Mop")
+    receipt = mark_done(bo, "Bathroom", :yesterday)
     kill()
     start([])
-    expect earned(ann) == [1, 6] and due(ann, "Bathroom") == march(10)
+    expect earned(ann) == [1, 6] and due_date(ann, "Bathroom") == march(10)
     expect history(ann) == ["Mop 2027-03-04", "Bathroom 2027-03-03 late"]
     expect history(bo) == history(ann)
     expect ann.send(Server.board.today()).done.map(it => it.title) == ["Mop"]
 
     take_back(bo, receipt)
-    expect earned(ann) == [1, 0] and due(ann, "Bathroom") == march(2)
+    expect earned(ann) == [1, 0] and due_date(ann, "Bathroom") == march(2)
   })
 }
 
@@ -71,12 +61,12 @@ test "last night's dishes don't use up today's turn, and are paid once" {
     ann = organizer()
     add_chore(ann, "Dishes", 2, every_days: 1)
     wait_until(ann, 2)
-    _ = mark(ann, "Dishes", :yesterday)
-    expect earned(ann) == [2] and due(ann, "Dishes") == march(2)
+    _ = mark_done(ann, "Dishes", :yesterday)
+    expect earned(ann) == [2] and due_date(ann, "Dishes") == march(2)
     expect ann.send(Server.board.today()).due[0].person()?.name == "Ann"
     expect_refused(ann, "Dishes", marked_already)
 
-    _ = mark(ann, "Dishes", :today)
+    _ = mark_done(ann, "Dishes")
     wait_until(ann, 3)
     expect_refused(ann, "Dishes", marked_already)
     wait_until(ann, 4)
@@ -87,8 +77,8 @@ test "last night's dishes don't use up today's turn, and are paid once" {
 test "a chore that isn't due can't be marked for yesterday, nor one that was skipped before then" {
   play(() => {
     ann = organizer()
-    add_on(ann, skipped_tuesdays)
-    add_on(ann, skipped_tuesdays, due: 9, title: "Glass")
+    add_chore(ann, "Bins", 2, due: 2, days: skipped_tuesdays)
+    add_chore(ann, "Glass", 2, due: 9, days: skipped_tuesdays)
     add_chore(ann, "Mop", 1, due: 4)
     wait_until(ann, 3)
     for title in ["Glass", "Mop"] { expect_refused(ann, title, not_due) }
@@ -100,10 +90,10 @@ test "a chore that isn't due can't be marked for yesterday, nor one that was ski
 test "a mark for yesterday takes today's turn, if none was skipped" {
   play(() => {
     ann = organizer()
-    add_on(ann, skipped_tuesdays)
+    add_chore(ann, "Bins", 2, due: 2, days: skipped_tuesdays)
     wait_until(ann, 2)
-    _ = mark(ann, "Bins", :yesterday)
-    expect history(ann) == ["Bins 2027-03-01 late"] and due(ann, "Bins") == march(9)
+    _ = mark_done(ann, "Bins", :yesterday)
+    expect history(ann) == ["Bins 2027-03-01 late"] and due_date(ann, "Bins") == march(9)
     wait_until(ann, 3)
     expect_refused(ann, "Bins", not_due)
   })
@@ -115,9 +105,9 @@ test "a mark for the month's last day is in that month, and is settled 14 days a
     add_chore(organizer(), "Bathroom", 6, due: 2)
     move_clock(24h * 31)
     ann = signed_in("Ann")
-    receipt = mark(ann, "Bathroom", :yesterday)
+    receipt = mark_done(ann, "Bathroom", :yesterday)
     expect history(ann) == ["Bathroom 2027-03-31 late"] and history(ann, day: 32).is_empty()
-    expect due(ann, "Bathroom") == march(38)
+    expect due_date(ann, "Bathroom") == march(38)
 
     wait_until(ann, day)
     if day == 45 {
@@ -133,7 +123,7 @@ test "yesterday goes by the house's date" {
     ann = organizer(house: Settings { ..elm_street, zone: "Pacific/Kiritimati" })  // It's 23:00.
     add_chore(ann, "Bathroom", 6)
     move_clock(2h)
-    _ = mark(ann, "Bathroom", :yesterday)
+    _ = mark_done(ann, "Bathroom", :yesterday)
     expect history(ann) == ["Bathroom 2027-03-01 late"]
   })
 }
@@ -143,7 +133,7 @@ test "of housemates who mark a chore at once, for either day, just one gets the 
     racers = [organizer(), moved_in("Bo"), moved_in("Cy")]
     add_chore(racers[0], "Dishes", 2, every_days: 1)
     wait_until(racers[0], 2)
-    seen = Seen.of(on_board(racers[0], "Dishes"))
+    seen = turn_of(racers[0], "Dishes")
     replies = simulate(only: [], () => tasks.map_index(3, i => {
       racers[i].post_call(Server.marks.add(seen, done_on: if i == 0 { :today } else { :yesterday }))
     }))
@@ -158,12 +148,7 @@ test "of housemates who mark a chore at once, for either day, just one gets the 
 // Returns Ann, on the Tuesday after the plants were missed.
 fn missed_plants() -> TestClient {
   ann = organizer()
-  add_on(
-    ann,
-    SetDays { ..skipped_tuesdays, weekdays: [:monday, :tuesday] },
-    due: 1,
-    title: "Plants",
-  )
+  add_chore(ann, "Plants", 2, days: SetDays { ..skipped_tuesdays, weekdays: [:monday, :tuesday] })
   wait_until(ann, 2)
   ann
 }
@@ -172,15 +157,15 @@ test "forgotten bins are marked, taken back and marked again, however many weeks
   tuesday = each(2, 16)
   play(() => {
     ann = organizer()
-    add_on(ann, skipped_tuesdays)
+    add_chore(ann, "Bins", 2, due: 2, days: skipped_tuesdays)
     wait_until(ann, tuesday + 1)
     for _ in 0..2 {
       expect is_offered(ann, "Bins")
-      receipt = mark(ann, "Bins", :yesterday)
-      expect earned(ann) == [2] and due(ann, "Bins") == march(tuesday + 7)
+      receipt = mark_done(ann, "Bins", :yesterday)
+      expect earned(ann) == [2] and due_date(ann, "Bins") == march(tuesday + 7)
       expect_refused(ann, "Bins", marked_already)
       take_back(ann, receipt)
-      expect earned(ann) == [0] and due(ann, "Bins") == march(tuesday + 7)
+      expect earned(ann) == [0] and due_date(ann, "Bins") == march(tuesday + 7)
     }
 
     wait_until(ann, tuesday + 2)
@@ -191,9 +176,9 @@ test "forgotten bins are marked, taken back and marked again, however many weeks
 test "no turn was skipped if it was done early, or it's the wrong week" {
   play(() => {
     ann = organizer()
-    add_on(ann, skipped_tuesdays)
-    add_on(ann, SetDays { ..skipped_tuesdays, every_weeks: 2 }, due: -5, title: "Glass")
-    _ = mark(ann, "Bins", :today)
+    add_chore(ann, "Bins", 2, due: 2, days: skipped_tuesdays)
+    add_chore(ann, "Glass", 2, due: -5, days: SetDays { ..skipped_tuesdays, every_weeks: 2 })
+    _ = mark_done(ann, "Bins")
     wait_until(ann, 3)
     for title in ["Bins", "Glass"] { expect_refused(ann, title, not_due) }
   })
@@ -202,8 +187,8 @@ test "no turn was skipped if it was done early, or it's the wrong week" {
 test "a mark for yesterday is for the skipped turn, though another is due today" {
   play(() => {
     ann = missed_plants()
-    _ = mark(ann, "Plants", :yesterday)
-    expect due(ann, "Plants") == march(2)
+    _ = mark_done(ann, "Plants", :yesterday)
+    expect due_date(ann, "Plants") == march(2)
     expect_refused(ann, "Plants", marked_already)
   })
 }
@@ -211,9 +196,9 @@ test "a mark for yesterday is for the skipped turn, though another is due today"
 test "a mark for today that's taken back doesn't lose the skipped turn" {
   play(() => {
     ann = missed_plants()
-    take_back(ann, mark(ann, "Plants", :today))
-    _ = mark(ann, "Plants", :yesterday)
-    expect due(ann, "Plants") == march(2)
+    take_back(ann, mark_done(ann, "Plants"))
+    _ = mark_done(ann, "Plants", :yesterday)
+    expect due_date(ann, "Plants") == march(2)
   })
 }
 
@@ -221,23 +206,23 @@ test "an edit doesn't lose the skipped turn, whose mark only moves a chore that'
   (chosen, entered, next) = each((skipped_tuesdays, 9, 9), (tuesdays, 16, 16), (tuesdays, 2, 9))
   play(() => {
     ann = organizer()
-    add_on(ann, skipped_tuesdays)
+    add_chore(ann, "Bins", 2, due: 2, days: skipped_tuesdays)
     wait_until(ann, 3)
     edit_chore(ann, "Bins", bins => { bins.note = "Both" })
-    change_days(ann, chosen, entered)
-    _ = mark(ann, "Bins", :yesterday)
-    expect due(ann, "Bins") == march(next)
+    change_days(ann, "Bins", chosen, entered)
+    _ = mark_done(ann, "Bins", :yesterday)
+    expect due_date(ann, "Bins") == march(next)
   })
 }
 
 test "a skipped turn is marked after today's, which doesn't come due again" {
   play(() => {
     ann = missed_plants()
-    _ = mark(ann, "Plants", :today)
+    _ = mark_done(ann, "Plants")
     expect is_offered(ann, "Plants")
-    _ = mark(ann, "Plants", :yesterday)
+    _ = mark_done(ann, "Plants", :yesterday)
     expect history(ann) == ["Plants 2027-03-02", "Plants 2027-03-01 late"]
-    expect due(ann, "Plants") == march(8)
+    expect due_date(ann, "Plants") == march(8)
     expect_refused(ann, "Plants", marked_already)
     wait_until(ann, 3)
     expect_refused(ann, "Plants", marked_already)
@@ -249,16 +234,16 @@ test "the marks for today and a skipped turn are made, and taken back, in either
   play(() => {
     ann = missed_plants()
     order: List<DoneOn> = if is_today_first { [:today, :yesterday] } else { [:yesterday, :today] }
-    var made = order.map(done_on => (done_on, mark(ann, "Plants", done_on)))
+    var made = order.map(done_on => (done_on, mark_done(ann, "Plants", done_on)))
     expect on_board(ann, "Plants").last_done == march(2)
 
     made.sort_by(it => it.0 != first_back)
     take_back(ann, made[0].1)
-    expect due(ann, "Plants") == march(if first_back is :today { 2 } else { 8 })
+    expect due_date(ann, "Plants") == march(if first_back is :today { 2 } else { 8 })
     expect is_offered(ann, "Plants") == (first_back is :yesterday)
 
     take_back(ann, made[1].1)
-    expect due(ann, "Plants") == march(2) and is_offered(ann, "Plants") and earned(ann) == [0]
+    expect due_date(ann, "Plants") == march(2) and is_offered(ann, "Plants") and earned(ann) == [0]
   })
 }
 
@@ -266,25 +251,25 @@ test "a skipped turn's mark doesn't hold up the date of one that it was entered 
   is_oldest_first = each(true, false)
   play(() => {
     ann = missed_plants()
-    var receipts: List<Seen<Receipt>> = [mark(ann, "Plants", :today)]
-    _ = mark(ann, "Plants", :yesterday)
+    var receipts: List<Seen<Receipt>> = [mark_done(ann, "Plants")]
+    _ = mark_done(ann, "Plants", :yesterday)
     wait_until(ann, 8)
-    receipts.insert(if is_oldest_first { 1 } else { 0 }, mark(ann, "Plants", :today))
+    receipts.insert(if is_oldest_first { 1 } else { 0 }, mark_done(ann, "Plants"))
     edit_chore(ann, "Plants", plants => { plants.set_days = tuesdays })
     for receipt in receipts { take_back(ann, receipt) }
-    expect due(ann, "Plants") == march(2)
+    expect due_date(ann, "Plants") == march(2)
   })
 }
 
 test "today's mark still limits how early a chore is done, after an edit and one for yesterday" {
   play(() => {
     ann = organizer()
-    add_on(ann, tuesdays, due: 9)
+    add_chore(ann, "Bins", 2, due: 9, days: tuesdays)
     wait_until(ann, 8)
-    _ = mark(ann, "Bins", :today)
-    change_days(ann, tuesdays, 2)
-    _ = mark(ann, "Bins", :yesterday)
-    expect mark(ann, "Bins", :today) fails e and e.message.contains("too soon")
+    _ = mark_done(ann, "Bins")
+    change_days(ann, "Bins", tuesdays, 2)
+    _ = mark_done(ann, "Bins", :yesterday)
+    expect mark_done(ann, "Bins") fails e and e.message.contains("too soon")
   })
 }
 
@@ -297,8 +282,8 @@ fn stop_skipping(ann: TestClient, title: Str, due: Int? = none) {
 
 // Returns the receipts for today's mark and yesterday's.
 fn mark_both_days(ann: TestClient, is_today_first: Bool) -> (Seen<Receipt>, Seen<Receipt>) {
-  first = mark(ann, "Plants", if is_today_first { :today } else { :yesterday })
-  second = mark(ann, "Plants", if is_today_first { :yesterday } else { :today })
+  first = mark_done(ann, "Plants", if is_today_first { :today } else { :yesterday })
+  second = mark_done(ann, "Plants", if is_today_first { :yesterday } else { :today })
   if is_today_first { (first, second) } else { (second, first) }
 }
 
@@ -309,9 +294,9 @@ test "taking back a skipped turn's mark leaves the organizer's date, while today
     (todays, yesterdays) = mark_both_days(ann, is_today_first)
     edit_chore(ann, "Plants", plants => { plants.due = march(22) })
     take_back(ann, yesterdays)
-    expect due(ann, "Plants") == march(22)
+    expect due_date(ann, "Plants") == march(22)
     take_back(ann, todays)
-    expect due(ann, "Plants") == march(2)
+    expect due_date(ann, "Plants") == march(2)
   })
 }
 
@@ -319,31 +304,31 @@ test "taking back the marks on either side of a skipped turn's gives one date, i
   (is_today_first, is_oldest_first) = (each(true, false), each(true, false))
   play(() => {
     ann = missed_plants()
-    oldest = mark(ann, "Plants", :today)
+    oldest = mark_done(ann, "Plants")
     wait_until(ann, 9)
     (todays, yesterdays) = mark_both_days(ann, is_today_first)
     stop_skipping(ann, "Plants")
     take_back(ann, if is_oldest_first { oldest } else { todays })
     take_back(ann, if is_oldest_first { todays } else { oldest })
-    expect due(ann, "Plants") == march(9)
+    expect due_date(ann, "Plants") == march(9)
     take_back(ann, yesterdays)
-    expect due(ann, "Plants") == march(2)
+    expect due_date(ann, "Plants") == march(2)
   })
 }
 
 test "an older mark that's taken back before a skipped turn is marked doesn't get past it either" {
   play(() => {
     ann = missed_plants()
-    oldest = mark(ann, "Plants", :today)
+    oldest = mark_done(ann, "Plants")
     wait_until(ann, 9)
-    todays = mark(ann, "Plants", :today)
+    todays = mark_done(ann, "Plants")
     take_back(ann, oldest)
-    yesterdays = mark(ann, "Plants", :yesterday)
+    yesterdays = mark_done(ann, "Plants", :yesterday)
     stop_skipping(ann, "Plants")
     take_back(ann, todays)
-    expect due(ann, "Plants") == march(9)
+    expect due_date(ann, "Plants") == march(9)
     take_back(ann, yesterdays)
-    expect due(ann, "Plants") == march(2)
+    expect due_date(ann, "Plants") == march(2)
   })
 }
 
@@ -355,20 +340,20 @@ test "a skipped turn that an edit has made late is paid once, for as long as its
     with test_tabs {
   play(() => {
     (ann, bo, cy) = (organizer(), moved_in("Bo"), moved_in("Cy"))
-    add_on(ann, skipped_tuesdays)
+    add_chore(ann, "Bins", 2, due: 2, days: skipped_tuesdays)
     wait_until(ann, 3)
     stop_skipping(ann, "Bins", due: 2)
-    receipt = mark(bo, "Bins", :today)
+    receipt = mark_done(bo, "Bins")
     expect_refused(cy, "Bins", covered)
-    expect earned(ann) == [0, 2, 0] and due(ann, "Bins") == march(9)
+    expect earned(ann) == [0, 2, 0] and due_date(ann, "Bins") == march(9)
     tab = cy.open_tab("/")
     expect tab.count(css(".yesterday")) == 0 and not tab.is_visible("Skipped yesterday")
 
     take_back(bo, receipt)
     tab.reload()
-    expect due(ann, "Bins") == march(2) and tab.is_visible("1 day late")
+    expect due_date(ann, "Bins") == march(2) and tab.is_visible("1 day late")
     tab.click("I did it yesterday: Bins")
-    expect earned(ann) == [0, 0, 2] and due(ann, "Bins") == march(9)
+    expect earned(ann) == [0, 0, 2] and due_date(ann, "Bins") == march(9)
   })
 }
 
@@ -377,9 +362,15 @@ test "today's mark covers yesterday's turn if that was late, and not if it was s
   play(() => {
     (ann, bo, cy) = (missed_plants(), moved_in("Bo"), moved_in("Cy"))
     if is_late { stop_skipping(ann, "Plants", due: 1) }
-    _ = mark(bo, "Plants", :today)
-    if is_late { expect_refused(cy, "Plants", covered) } else { _ = mark(cy, "Plants", :yesterday) }
-    expect earned(ann) == [0, 2, if is_late { 0 } else { 2 }] and due(ann, "Plants") == march(8)
+    _ = mark_done(bo, "Plants")
+    if is_late {
+      expect_refused(cy, "Plants", covered)
+    } else {
+      _ = mark_done(cy, "Plants", :yesterday)
+    }
+
+    expect earned(ann) == [0, 2, if is_late { 0 } else { 2 }]
+      and due_date(ann, "Plants") == march(8)
   })
 }
 
@@ -388,10 +379,10 @@ test "a late chore that's marked and then made due again can only be marked for 
     ann = organizer()
     add_chore(ann, "Bathroom", 6, due: 2)
     wait_until(ann, 4)
-    _ = mark(ann, "Bathroom", :today)
+    _ = mark_done(ann, "Bathroom")
     edit_chore(ann, "Bathroom", it => { it.due = march(4) })
     expect_refused(ann, "Bathroom", covered)
-    expect mark(ann, "Bathroom", :today) succeeds
+    expect mark_done(ann, "Bathroom") succeeds
   })
 }
 
@@ -399,13 +390,13 @@ test "a turn that's been paid as skipped doesn't come back as late when other ma
   has_earlier_mark = each(false, true)
   play(() => {
     ann = missed_plants()
-    if has_earlier_mark { _ = mark(ann, "Plants", :today) }
+    if has_earlier_mark { _ = mark_done(ann, "Plants") }
     stop_skipping(ann, "Plants", due: 1)
     (todays, mistaken) = mark_both_days(ann, false)
     take_back(ann, mistaken)
-    _ = mark(ann, "Plants", :yesterday)
+    _ = mark_done(ann, "Plants", :yesterday)
     take_back(ann, todays)
-    expect due(ann, "Plants") == march(2)
+    expect due_date(ann, "Plants") == march(2)
   })
 }
 
@@ -430,7 +421,7 @@ test "a mark for yesterday earns what the chore was worth at the end of yesterda
     kill()
     start([])
     wait_until(ann, day)
-    _ = mark(bo, "Bathroom", :yesterday)
+    _ = mark_done(bo, "Bathroom", :yesterday)
     expect earned(ann) == [0, points]
   })
 }
@@ -441,7 +432,7 @@ test "a chore that was added today earns what it's worth now, even for yesterday
     wait_until(ann, 4)
     add_chore(ann, "Oven", 60, due: 4)
     edit_chore(ann, "Oven", it => { it.points = 6 })
-    _ = mark(ann, "Oven", :yesterday)
+    _ = mark_done(ann, "Oven", :yesterday)
     expect earned(ann) == [6]
   })
 }
@@ -453,7 +444,7 @@ test "a chore's worth yesterday goes by the house's date" {
     edit_chore(ann, "Bathroom", it => { it.points = 6 })
     move_clock(2h)
     edit_chore(ann, "Bathroom", it => { it.points = 2 })
-    _ = mark(ann, "Bathroom", :yesterday)
+    _ = mark_done(ann, "Bathroom", :yesterday)
     expect earned(ann) == [6]
   })
 }
@@ -467,7 +458,7 @@ test "one press marks a chore for yesterday, with Undo, and everyone sees that i
     add_chore(ann, "Bathroom", 6, due: 2)
     add_chore(ann, "Mop", 1, due: 3)
     wait_until(ann, 3)
-    _ = mark(bo, "Mop", :today)
+    _ = mark_done(bo, "Mop")
     wait_until(ann, 4)
     tab = ann.open_tab("/")
     expect tab.texts(css(".yesterday")) == ["I did it yesterday"]
@@ -503,7 +494,7 @@ test "the button for yesterday fits a phone with its points, whether the chore i
     with test_tabs {
   play(() => {
     (ann, bo) = cheapened_bathroom()
-    add_on(ann, SetDays { ..skipped_tuesdays, weekdays: [:thursday] }, due: 4)
+    add_chore(ann, "Bins", 2, due: 4, days: SetDays { ..skipped_tuesdays, weekdays: [:thursday] })
     for title in ["Bins", "Bathroom"] {
       edit_chore(ann, title, it => { it.points = 100 })
     }
@@ -550,7 +541,7 @@ test "a page that's open at midnight says what was earned, and still marks in on
 test "a chore that was skipped yesterday is listed, however many are coming sooner" with test_tabs {
   play(() => {
     ann = organizer()
-    add_on(ann, skipped_tuesdays)
+    add_chore(ann, "Bins", 2, due: 2, days: skipped_tuesdays)
     for room in 1..=7 { add_chore(ann, "{room}", 1, every_days: 1, due: 8) }
     wait_until(ann, 3)
     (tab, titles) = (ann.open_tab("/"), css(".coming strong"))
@@ -576,7 +567,7 @@ test "marking for today is still one press, on a page that was left open" with t
   play(() => {
     ann = organizer()
     add_chore(ann, "Dishes", 2, every_days: 1)
-    _ = mark(ann, "Dishes", :today)
+    _ = mark_done(ann, "Dishes")
     wait_until(ann, 2)
     tab = ann.open_tab("/")
     expect not tab.is_visible("I did it yesterday: Dishes")
