@@ -48,6 +48,10 @@ pub fn send_invitation(sender: TestClient, name: Str) -> Text {
   mailed_code(name, since)
 }
 
+pub fn accepts(code: Str) -> Bool {
+  anonymous().post_call(Server.reset.set_password(code, "a-password")).status() < 300
+}
+
 // Returns someone who has accepted an invitation from Ann.
 pub fn invited(name: Str) -> TestClient {
   code = send_invitation(signed_in("Ann"), name)

@@ -5,8 +5,8 @@ import ./board
 import ./chores
 import ./figures
 import ./helpers {
-  add_chore, edit_chore, figure_rows, listed, march, mark_done, moved_in, organizer, ten_days_in,
-  this_month, turn_of,
+  add_chore, earned, edit_chore, figure_rows, listed, march, mark_done, moved_in, organizer,
+  ten_days_in, this_month, turn_of, wait_until,
 }
 import ./main { play }
 
@@ -166,6 +166,20 @@ test "a chore that was never really done is still late, if its marks are taken b
     ann.send(Server.marks.take_back(on_the_1st))
     ann.send(Server.marks.take_back(on_the_15th))
     expect listed(ann, "Fridge").chore.due == march(1)
+  })
+}
+
+test "taking back a removed chore's mark doesn't touch a new chore with its title" {
+  play(() => {
+    (ann, bo) = (organizer(), moved_in("Bo"))
+    add_chore(ann, "Bathroom", 6, due: 2)
+    wait_until(ann, 2)
+    receipt = mark_done(bo, "Bathroom")
+    ann.send(Server.chores.remove(Seen.of(listed(ann, "Bathroom"))))
+    add_chore(ann, "Bathroom", 6, due: 20)
+    bo.send(Server.marks.take_back(receipt))
+    expect earned(ann) == [0, 0]
+    expect ann.send(Server.chores.list()).map(it => it.chore.due) == [march(20)]
   })
 }
 

@@ -8,18 +8,14 @@ import ./account { email_of, mailed_code, signed_in }
 import ./board
 import ./figures
 import ./helpers {
-  add_chore, elm_street, figure_rows, id_of, moved_in, organizer, promoted, promoted_early,
-  send_invitation, ten_days_in, this_month,
+  accepts, add_chore, elm_street, figure_rows, id_of, invited, moved_in, organizer, promoted,
+  promoted_early, send_invitation, ten_days_in, this_month, wait_until,
 }
 import ./house
 import ./main { play }
 import ./reset
 
 with scenarios
-
-fn accepts(code: Str) -> Bool {
-  anonymous().post_call(Server.reset.set_password(code, "a-password")).status() < 300
-}
 
 fn listed_names(asker: TestClient) -> List<Text> {
   asker.send(Server.people.list()).map(it => it.name)
@@ -271,6 +267,20 @@ test "someone who moves out is handed nothing, and the days until they're back a
     expect figure_rows(tab).last() == "Bo 14 7 7 9 1.29"
     tab.click("Away")
     expect tab.is_visible("Bo · Moved out") and tab.is_visible("Mar 11 to Mar 13 · 3 days")
+  })
+}
+
+test "someone who is moved out before they've moved in has no days away once they arrive"
+    with test_tabs {
+  play(() => {
+    (ann, _) = (organizer(), invited("Di"))
+    ann.send(Server.people.move_out(id_of(ann, "Di")))
+    expect ann.open_tab("/house").texts(css(".people li:last-child .badge")) == ["Moved out"]
+
+    wait_until(ann, 5)
+    ann.send(Server.people.let_back_in(id_of(ann, "Di")))
+    signed_in("Di").send(Server.house.move_in("Di"))
+    expect figure_rows(ann.open_tab("/figures")) == ["Ann 5 0 5 0 0.00", "Di 1 0 1 0 0.00"]
   })
 }
 

@@ -447,6 +447,29 @@ test "an organizer switches a saved chore to set days in the form, and back" wit
   })
 }
 
+test "switching back offers the days that a chore had, or 7 if it had none, even after a restart"
+    with test_tabs {
+  play(() => {
+    ann = organizer()
+    add_chore(ann, "Mop", 2, every_days: 5, due: 2)
+    tab = start_adding_bins(ann)
+    for target in ["Monday", "Add chore", "Edit Mop", "On set days", "Tuesday", "Save"] {
+      tab.click(target)
+    }
+
+    expect tab.texts(css("tbody td:nth-child(3)")) == ["Every Monday", "Every Tuesday"]
+    kill()
+    start([])
+
+    tab.reload()
+    for (title, offered) in [("Mop", "5"), ("Bins", "7")] {
+      for target in ["Edit {title}", "After it's done"] { tab.click(target) }
+      expect tab.value("Days until it's due again") == offered
+      tab.click("Cancel")
+    }
+  })
+}
+
 test "an edit that's open when its chore is skipped goes on from the new date" with test_tabs {
   play(() => {
     ann = organizer()

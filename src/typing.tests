@@ -1,7 +1,7 @@
 // Each screen follows the house's changes, and none of those may disturb a form that's in use.
-import test_tabs
+import test_tabs { css, role }
 import server/scenarios { move_clock, wait }
-import ./helpers { add_chore, go_away, id_of, mark_done, moved_in, organizer }
+import ./helpers { add_chore, go_away, id_of, listed, mark_done, moved_in, organizer, own_trips }
 import ./main { play }
 import ./people
 
@@ -63,5 +63,27 @@ test "what you've typed stays if a removal fails, and isn't reported as lost onc
     wait(1m)
     for target in [opener, "Remove"] { tab.click(target) }
     expect not tab.is_visible(opener) and not tab.screen().contains("Half typed")
+  })
+}
+
+test "what you've typed stays, and can be saved, however often you cancel a removal" {
+  (form, remover) = each((Form.saved_chore, "Remove chore"), (Form.todays_trip, "Remove trip"))
+  play(() => {
+    ann = organizer()
+    add_chore(ann, "Bins", 2)
+    go_away(ann, 1, 1)
+    tab = ann.open_tab(form.address)
+    if form.opener is some(button) { tab.click(button) }
+    tab.type(form.field, "Upstairs")
+    for _ in 0..2 {
+      tab.click(remover)
+      expect tab.is_visible(role(:button, "Remove"))
+      tab.click(css("dialog:not(:has(input)) button", text: "Cancel"))
+      expect not tab.is_visible(role(:button, "Remove")) and tab.value(form.field) == "Upstairs"
+    }
+
+    tab.click("Save")
+    expect [listed(ann, "Bins").chore.note, own_trips(ann)[0].trip.note]
+      == if form is :saved_chore { ["Upstairs", ""] } else { ["", "Upstairs"] }
   })
 }

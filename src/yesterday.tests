@@ -3,18 +3,20 @@ import calls { Seen }
 import tasks
 import test_tabs { css }
 import server/scenarios { TestClient, kill, move_clock, start, wait }
-import ../share/chore { DoneOn }
+import ../share/chore { Chore, DoneOn }
 import ../share/set_days { SetDays }
 import ../share/settings { Settings }
 import ./account { signed_in }
 import ./board
+import ./figures
 import ./helpers {
-  add_chore, change_days, due_date, earned, edit_chore, elm_street, listed, march, mark_done,
-  moved_in, on_board, organizer, skipped_tuesdays, take_back, this_month, tuesdays, turn_of,
-  wait_until,
+  accepts, add_chore, change_days, due_date, earned, edit_chore, elm_street, go_away, id_of, listed,
+  march, mark_done, moved_in, on_board, organizer, promoted, send_invitation, skipped_tuesdays,
+  take_back, this_month, tuesdays, turn_of, wait_until,
 }
 import ./main { play }
 import ./marks { Receipt }
+import ./people
 
 with scenarios
 
@@ -145,10 +147,12 @@ test "of housemates who mark a chore at once, for either day, just one gets the 
 
 // ## Skipped turns
 
+const plant_days = SetDays { ..skipped_tuesdays, weekdays: [:monday, :tuesday] }
+
 // Returns Ann, on the Tuesday after the plants were missed.
 fn missed_plants() -> TestClient {
   ann = organizer()
-  add_chore(ann, "Plants", 2, days: SetDays { ..skipped_tuesdays, weekdays: [:monday, :tuesday] })
+  add_chore(ann, "Plants", 2, days: plant_days)
   wait_until(ann, 2)
   ann
 }
@@ -386,6 +390,28 @@ test "a late chore that's marked and then made due again can only be marked for 
   })
 }
 
+test "a refusal names yesterday's mark before one that covers yesterday, while each stands" {
+  play(() => {
+    (ann, bo) = (organizer(), moved_in("Bo"))
+    add_chore(ann, "Bathroom", 6, due: 2)
+    wait_until(ann, 3)
+    on_the_3rd = mark_done(bo, "Bathroom")
+    wait_until(ann, 4)
+    edit_chore(ann, "Bathroom", it => { it.due = march(1) })
+    on_the_4th = mark_done(bo, "Bathroom")
+    expect_refused(ann, "Bathroom", marked_already)
+
+    take_back(bo, on_the_3rd)
+    expect due_date(ann, "Bathroom") == march(11)
+    expect_refused(ann, "Bathroom", covered)
+
+    take_back(bo, on_the_4th)
+    expect due_date(ann, "Bathroom") == march(2)
+    _ = mark_done(ann, "Bathroom", :yesterday)
+    expect earned(ann) == [6, 0] and due_date(ann, "Bathroom") == march(10)
+  })
+}
+
 test "a turn that's been paid as skipped doesn't come back as late when other marks are taken back" {
   has_earlier_mark = each(false, true)
   play(() => {
@@ -446,6 +472,44 @@ test "a chore's worth yesterday goes by the house's date" {
     edit_chore(ann, "Bathroom", it => { it.points = 2 })
     _ = mark_done(ann, "Bathroom", :yesterday)
     expect earned(ann) == [6]
+  })
+}
+
+test "a mark for a day away has today's title and yesterday's points, and the day stays away" {
+  play(() => {
+    (ann, bo) = (organizer(), moved_in("Bo"))
+    add_chore(ann, "Bathroom", 6, due: 2)
+    wait_until(ann, 2)
+    _ = mark_done(ann, "Bathroom")
+    go_away(bo, 8, 10)
+    wait_until(ann, 10)
+    edit_chore(ann, "Bathroom", it => { it = Chore { ..it, title: "Shower", points: 3 } })
+    _ = mark_done(bo, "Shower", :yesterday)
+    expect this_month(ann) == ["Bo: Shower 6", "Ann: Bathroom 6"]
+    expect due_date(ann, "Shower") == march(16)
+    expect ann.send(Server.figures.everyone()).map(it => (it.is_away, it.days_at_home))
+      == [(false, 10), (true, 7)]
+  })
+}
+
+test "yesterday's points, the order of marks and an invitation's sender all outlast a restart" {
+  play(() => {
+    (ann, bo) = (organizer(), promoted("Bo"))
+    add_chore(ann, "Bathroom", 6, due: 2)
+    add_chore(ann, "Plants", 2, days: plant_days)
+    wait_until(ann, 2)
+    (todays, _) = mark_both_days(ann, true)
+    edit_chore(ann, "Bathroom", it => { it.points = 2 })
+    code = send_invitation(bo, "Di")
+    kill()
+    start([])
+
+    expect mark_done(bo, "Bathroom", :yesterday).value.points == 6
+    take_back(ann, todays)
+    expect due_date(ann, "Plants") == march(2)
+    ann.send(Server.people.move_out(id_of(ann, "Bo")))
+    expect ann.send(Server.people.list()).map(it => it.name) == ["Ann", "Bo"]
+    expect not accepts(code)
   })
 }
 
