@@ -8,7 +8,7 @@ limits src/main.stet
   // `including` lets an operator link a subfolder to another disk, which they name in MORE_DATA.
   may edit ($DATA or data) including $MORE_DATA
 
-  // These would get around src/access.stet, or the proofs of the rules in src/state.stet.
+  // These would get around src/access.stet, or the proofs of the rules in src/rule_list.stet.
   nobody may use members.allowed_by_app
   nobody may use members.as_self
   nobody may use members.Members.by_name
