@@ -12,6 +12,7 @@ import ./figures
 import ./house
 import ./marks { Entry }
 import ./state { State }
+import ./yesterday
 
 pub data Board {
   today: Date,
@@ -63,7 +64,7 @@ export query today(user: User, now: Now, db: State) -> Board {
   // `marks.add` goes by the same test, so the page offers just what the server would allow.
   claim if succeeds {
     every id: Text {
-      result.open_for_yesterday.has(id) == db.can_mark_yesterday(id, result.today)
+      result.open_for_yesterday.has(id) == yesterday.can_mark(db, id, result.today)
         and if result.open_for_yesterday.get(id) is some(points) {
           db.chores.row(id)?.points_for(:yesterday, result.today) == points
         }
@@ -89,10 +90,10 @@ export query today(user: User, now: Now, db: State) -> Board {
 }
 
 fn points_for_yesterday(db: State, date: Date) -> Map<Text, Points> {
-  claim every id: Text { result.has(id) == db.can_mark_yesterday(id, date) }
+  claim every id: Text { result.has(id) == yesterday.can_mark(db, id, date) }
   claim every id, points in result { db.chores.row(id)?.points_for(:yesterday, date) == points }
 
-  ids = db.chores.all().keys().filter(id => db.can_mark_yesterday(id, date))
+  ids = db.chores.all().keys().filter(id => yesterday.can_mark(db, id, date))
   Map.of(ids, id => {
     saved = db.chores.get(id) else panic("that id came from the table")
     (id, saved.points_for(:yesterday, date))

@@ -9,6 +9,7 @@ import ./chores
 import ./facts
 import ./rules
 import ./state { Mark, OldDates, SavedChore, State }
+import ./yesterday
 
 // These are parts and not modules, so that their calls stay at the addresses that open pages use.
 part history, taking_back
@@ -85,7 +86,7 @@ export mutation add(
     day: done_on.date(today),
     time: now,
     was_due: chore.due,
-    timing: saved.timing_of_mark(done_on, today),
+    timing: yesterday.timing_of_mark(saved, done_on, today),
   }
 
   due = if mark.timing is :skipped_turn { chore.due } else { chore.due_after_done(mark.day) }
@@ -128,7 +129,7 @@ spec fn is_open(db: State, turn: Turn, done_on: DoneOn, today: Date) -> Bool {
     and if done_on is :today {
       turn.can_be_done(today)
     } else {
-      db.can_mark_yesterday(turn.chore_id, today)
+      yesterday.can_mark(db, turn.chore_id, today)
     }
 }
 
@@ -143,13 +144,7 @@ fn check_in_time(db: State, turn: Turn, done_on: DoneOn, today: Date) {
   title = turn.chore.title
   if done_on is :today {
     if not turn.can_be_done(today) { fail calls.invalid("It's too soon to do “{title}” again.") }
-  } else if db.has_mark_on(turn.chore_id, done_on.date(today)) {
-    fail calls.invalid("“{title}” is already marked as done yesterday.")
-  } else if db.was_caught_up_on(turn.chore_id, today) {
-    fail calls.invalid(
-      "“{title}” was late when it was marked done today, which covers yesterday too."
-    )
-  } else if not db.can_mark_yesterday(turn.chore_id, today) {
-    fail calls.invalid("“{title}” isn't due, and wasn't skipped yesterday.")
+  } else if not yesterday.can_mark(db, turn.chore_id, today) {
+    fail calls.invalid("“{title}” {yesterday.why_not(db, turn.chore_id, today)}")
   }
 }

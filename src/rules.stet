@@ -4,6 +4,7 @@ import server/private_rows { Private, Reader }
 import ../share/chore { Chore }
 import ../share/days { Span }
 import ./state { Mark, OldDates, SavedTrip, State }
+import ./yesterday
 
 // An earlier or a later date would change someone's days at home.
 pub fn moving_in_is_honest(before: State, after: State, user_id: Str, today: Date) -> Bool {
@@ -229,12 +230,12 @@ pub fn each_round_is_marked_once(before: State, after: State, today: Date) -> Bo
     chore = was.chore.as_of(today)
     is_in_time = match mark.done_on() {
       :today => chore.can_be_done(today, before.last_done(key.0, was.round))
-      :yesterday => before.can_mark_yesterday(key.0, today)
+      :yesterday => yesterday.can_mark(before, key.0, today)
     }
 
     was.round == key.1
       and is_in_time
-      and mark.timing == was.timing_of_mark(mark.done_on(), today)
+      and mark.timing == yesterday.timing_of_mark(was, mark.done_on(), today)
       and now.round > was.round
       and now.chore.due
         == if mark.timing is :skipped_turn { chore.due } else { chore.due_after_done(mark.day) }

@@ -55,25 +55,6 @@ pub fn SavedChore.as_of(self, today: Date) -> SavedChore {
   SavedChore { ..self, chore: @chore.as_of(today), skipped_on }
 }
 
-// If an edit has made the chore late since, it's no longer skipped.
-pub fn SavedChore.was_skipped_yesterday(self, today: Date) -> Bool {
-  current = @as_of(today)
-  current.skipped_on == DoneOn.yesterday.date(today) and current.chore.due >= today
-}
-
-pub fn SavedChore.timing_of_mark(self, done_on: DoneOn, today: Date) -> Timing {
-  // The rules and `marks.add` both call this. A skipped turn comes first, even if one is due today.
-  claim every day: Date {
-    if done_on is :yesterday and time.days_between(day, today) == 1 {
-      (result is :skipped_turn)
-        == ((@chore.was_skipped_on(day) or @skipped_on == day) and @chore.as_of(today).due >= today)
-    }
-  }
-
-  if done_on is :today { return :same_day }
-  if @was_skipped_yesterday(today) { :skipped_turn } else { :day_late }
-}
-
 // Whether a mark was entered on the day that the chore was done. One for a skipped turn was a day
 // late too, but didn't take the turn that was open.
 pub type Timing = same_day | day_late | skipped_turn
@@ -201,44 +182,6 @@ pub fn State.last_done(self, chore_id: Str, open_round: Int) -> Date? {
   }
 
   last.day
-}
-
-pub fn State.has_mark_on(self, chore_id: Str, day: Date) -> Bool {
-  claim result == any round: Int { @marks.row((chore_id, round))?.day == day }
-
-  @marks.count_by(it => it.chore_and_day, (chore_id, day)) > 0
-}
-
-// A mark on a late chore pays for every turn until then, including yesterday's.
-pub fn State.was_caught_up_on(self, chore_id: Str, day: Date) -> Bool {
-  claim result == any round: Int {
-    @marks.row((chore_id, round)) is some(mark) and mark.day == day and mark.was_due < day
-  }
-
-  @marks.all_with_key(it => it.chore_and_day, (chore_id, day)).values().any(it => it.was_due < day)
-}
-
-// A daily chore that was marked yesterday is due today, and mustn't be paid for yesterday again.
-pub fn State.can_mark_yesterday(self, chore_id: Str, today: Date) -> Bool {
-  claim every day: Date {
-    if time.days_between(day, today) == 1 {
-      result
-        == (@chores.row(chore_id) is some(row)
-          and (row.chore.as_of(today).due <= today
-            or row.chore.was_skipped_on(day)
-            or row.skipped_on == day)
-          and every round: Int {
-            if @marks.row((chore_id, round)) is some(mark) {
-              mark.day != day and not (mark.day == today and mark.was_due <= day)
-            }
-          })
-    }
-  }
-
-  saved = @chores.get(chore_id) else return false
-  (saved.chore.as_of(today).due <= today or saved.was_skipped_yesterday(today))
-    and not @has_mark_on(chore_id, DoneOn.yesterday.date(today))
-    and not @was_caught_up_on(chore_id, today)
 }
 
 // The ids of those who live here, in the order that they were invited.

@@ -12,6 +12,7 @@ import ./helpers { march, take_back }
 import ./housemate { Housemate }
 import ./marks { Receipt }
 import ./state { SavedChore, State }
+import ./yesterday
 
 data History {
   db: State,
@@ -151,7 +152,7 @@ test "it never matters whether a skipped turn was marked before today's or after
     var one = History(), other = copy one
     for _ in 0..most_steps {
       var today_first = copy one, yesterday_first = copy other
-      if one.saved().was_skipped_yesterday(march(one.day))
+      if yesterday.was_skipped(one.saved(), march(one.day))
           and today_first.run(:mark(:today))
           and today_first.run(:mark(:yesterday))
           and yesterday_first.run(:mark(:yesterday))

@@ -3,7 +3,7 @@ import calls { Seen }
 import tasks
 import test_tabs { css }
 import server/scenarios { TestClient, kill, move_clock, start, wait }
-import ../share/chore { Chore, DoneOn }
+import ../share/chore { Chore }
 import ../share/set_days { SetDays }
 import ../share/settings { Settings }
 import ./account { signed_in }
