@@ -10,6 +10,7 @@ import ./chores
 import ./facts
 import ./figures
 import ./house
+import ./mark_order
 import ./marks { Entry }
 import ./state { State }
 import ./yesterday
@@ -110,7 +111,7 @@ spec fn has_the_saved_chores(db: State, board: Board) -> Bool {
     chore_id: id,
     round: row.round,
     chore: row.chore.as_of(board.today),
-    last_done: db.last_done(id, row.round),
+    last_done: mark_order.last_done(db, id, row.round),
   })
 
   is_permutation(board.due.map(it => it.turn), saved.filter(turn => turn.chore.due <= board.today))

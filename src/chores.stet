@@ -6,6 +6,7 @@ import ../share/chore { Chore, Turn }
 import ../share/words
 import ./access
 import ./dates
+import ./mark_order
 import ./names
 import ./state { OldPoints, SavedChore, State }
 
@@ -68,7 +69,12 @@ pub fn find(db: State, id: Str) -> SavedChore {
 
 pub fn open_turn(db: State, id: Str, saved: SavedChore, today: Date) -> Turn {
   SavedChore { chore, round, .. } = saved
-  Turn { chore_id: id, round, chore: chore.as_of(today), last_done: db.last_done(id, round) }
+  Turn {
+    chore_id: id,
+    round,
+    chore: chore.as_of(today),
+    last_done: mark_order.last_done(db, id, round),
+  }
 }
 
 fn check_weekday(chore: Chore, today: Date) {

@@ -7,8 +7,8 @@ import ../share/days { Span }
 import ./access { Viewer }
 import ./chores
 import ./facts
-import ./rules
-import ./state { Mark, OldDates, SavedChore, State }
+import ./mark_order
+import ./state { Mark, SavedChore, State }
 import ./yesterday
 
 // These are parts and not modules, so that their calls stay at the addresses that open pages use.
@@ -92,32 +92,11 @@ export mutation add(
   due = if mark.timing is :skipped_turn { chore.due } else { chore.due_after_done(mark.day) }
   next = SavedChore { ..saved.as_of(today), chore: Chore { ..chore, due }, round: round + 1 }
   prove next.chore.can_be_due_on(due)
-  if mark.timing is :skipped_turn { forget_late_dates(edit db, id, today) }
+  if mark.timing is :skipped_turn { mark_order.move_old_dates_up(edit db, id, today) }
   db.marks.insert((id, round), mark)
   db.points.put(viewer.id, db.points_of(viewer.id) + mark.points)
   db.chores.put(id, next)
   Receipt((id, round), mark)
-}
-
-// An edit between today's marks can leave one with a date that would bring the skipped turn back.
-// The first keeps its date, which is the one to restore if the skipped turn's mark goes too.
-fn forget_late_dates(edit db: State, id: Str, today: Date) {
-  spec start = db.marks
-  keys = db.marks.all_with_key(it => it.chore_and_day, (id, today)).keys()
-  for at, key in keys {
-    invariant every other: (Text, Int) {
-      identical(db.marks.row(other), start.row(other))
-        or (other.0 == id
-          and start.row(other) is some(was)
-          and was.day == today
-          and db.marks.row(other)
-            == Mark { ..was, inherited: OldDates { due: today, due_that_day: today } })
-    }
-
-    if at > 0 and db.marks.get(key) is some(mark) and mark.old_dates().due < today {
-      db.marks.put(key, Mark { ..mark, inherited: OldDates { due: today, due_that_day: today } })
-    }
-  }
 }
 
 spec fn is_open(db: State, turn: Turn, done_on: DoneOn, today: Date) -> Bool {
@@ -125,7 +104,7 @@ spec fn is_open(db: State, turn: Turn, done_on: DoneOn, today: Date) -> Bool {
   turn.chore == saved.chore.as_of(today)
     and turn.round == saved.round
     and db.marks.row((turn.chore_id, turn.round)) is none
-    and turn.last_done == db.last_done(turn.chore_id, turn.round)
+    and turn.last_done == mark_order.last_done(db, turn.chore_id, turn.round)
     and if done_on is :today {
       turn.can_be_done(today)
     } else {

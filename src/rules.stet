@@ -3,6 +3,7 @@ import time { Date }
 import server/private_rows { Private, Reader }
 import ../share/chore { Chore }
 import ../share/days { Span }
+import ./mark_order { counts_before, inheriting, is_out_of_order, old_dates, previous_marked_round }
 import ./state { Mark, OldDates, SavedTrip, State }
 import ./yesterday
 
@@ -63,14 +64,14 @@ pub fn invitations_follow_senders(
 pub fn chores_only_change_round(before: State, after: State) -> Bool {
   after.chores.all_changes(before.chores, (id, old_row, new_row) => {
     (some(was), some(now)) = (old_row, new_row) else return false
-    (now.round != was.round or follows_overtaken_mark(before, after, id, was.round))
+    (now.round != was.round or is_heir_past_skipped_turn(before, after, id, was.round))
       and now.chore == Chore { ..was.chore, due: now.chore.due }
   })
 }
 
 // A chore only moves on a round for a new mark. It only goes back to the round of a mark that's
 // being taken back, and is then due as it was before that mark, or on its next set day. But it
-// keeps its date if that mark had overtaken another, since a later one is then left.
+// keeps its date if that mark was out of order, since a later one is then left.
 pub fn rounds_follow_marks(before: State, after: State, today: Date) -> Bool {
   after.chores.all_changes(before.chores, (id, old_row, new_row) => {
     now = new_row else return true
@@ -83,8 +84,8 @@ pub fn rounds_follow_marks(before: State, after: State, today: Date) -> Bool {
     }
 
     mark = before.marks.get((id, now.round)) else return false
-    is_latest = overtaken_round(before, id, now.round) is none
-    due = if is_latest { mark.old_dates().due } else { was.chore.as_of(today).due }
+    is_latest = not is_out_of_order(before, id, now.round)
+    due = if is_latest { old_dates(mark).due } else { was.chore.as_of(today).due }
     now.chore.due == was.chore.first_due_from(due) and not after.marks.has((id, now.round))
   })
 }
@@ -136,15 +137,16 @@ pub fn due_dates_are_passed_on(before: State, after: State) -> Bool {
     next = next_marked_round(before, id, round, was.round) else return true
     heir = before.marks.get((id, next)) else return false
 
-    // The mark that it had overtaken is the next to count, and has its date already.
-    if overtaken_round(before, id, round) is not none { return after.marks.get((id, next)) == heir }
-    if after.marks.get((id, next)) != heir.inheriting(gone, gone.old_dates().due) { return false }
-    if not heir.counts_before(gone) { return true }
+    // The mark that was entered before it is the next to count, and has its date already.
+    if is_out_of_order(before, id, round) { return after.marks.get((id, next)) == heir }
+    if after.marks.get((id, next)) != inheriting(heir, gone, old_dates(gone).due) { return false }
+    if not counts_before(heir, gone) { return true }
 
     // That mark isn't a later one, so whatever comes after it gets a date too, beyond its turn.
-    due = max(gone.old_dates().due_that_day, heir.entered_on())
+    due = max(old_dates(gone).due_that_day, heir.entered_on())
     if next_marked_round(before, id, next, was.round) is some(later) {
-      return after.marks.get((id, later)) == before.marks.get((id, later))?.inheriting(gone, due)
+      return after.marks.get((id, later))
+        == before.marks.get((id, later)).map(it => inheriting(it, gone, due))
     }
 
     after.chores.get(id)?.chore == Chore { ..was.chore, due: was.chore.first_due_from(due) }
@@ -161,7 +163,7 @@ pub fn marks_only_inherit_dates(before: State, after: State, today: Date) -> Boo
     }
 
     previous = previous_marked_round(before, id, round) else return false
-    not after.marks.has((id, previous)) or follows_overtaken_mark(before, after, id, round)
+    not after.marks.has((id, previous)) or is_heir_past_skipped_turn(before, after, id, round)
   })
 }
 
@@ -169,40 +171,11 @@ fn gains_skipped_turn(before: State, after: State, key: (Text, Int)) -> Bool {
   not before.marks.has(key) and after.marks.get(key)?.timing is some(:skipped_turn)
 }
 
-// Whether the last mark before this round had overtaken one that's now being taken back.
-fn follows_overtaken_mark(before: State, after: State, chore_id: Str, round: Int) -> Bool {
-  previous = previous_marked_round(before, chore_id, round) else return false
-  overtaken = overtaken_round(before, chore_id, previous) else return false
-  not after.marks.has((chore_id, overtaken))
-}
-
-// The round of the previous mark, if this round's counts as made before it.
-pub fn overtaken_round(db: State, chore_id: Str, round: Int) -> Int? {
-  previous = try previous_marked_round(db, chore_id, round)
-  mark = try db.marks.get((chore_id, round))
-  if mark.counts_before(try db.marks.get((chore_id, previous))) { previous } else { none }
-}
-
-pub fn previous_mark(db: State, chore_id: Str, round: Int) -> Mark? {
-  db.marks.get((chore_id, try previous_marked_round(db, chore_id, round)))
-}
-
-pub fn previous_marked_round(db: State, chore_id: Str, round: Int) -> Int? {
-  claim if result is some(previous) {
-    0 <= previous < round and db.marks.row((chore_id, previous)) is not none
-  }
-
-  claim every earlier in 0..round {
-    if db.marks.row((chore_id, earlier)) is not none {
-      result is some(previous) and earlier <= previous
-    }
-  }
-
-  for earlier in reverse 0..round {
-    if db.marks.has((chore_id, earlier)) { return earlier }
-  }
-
-  none
+// Whether the last mark before this round is out of order, and the one before that is going.
+fn is_heir_past_skipped_turn(before: State, after: State, chore_id: Str, round: Int) -> Bool {
+  skipped = previous_marked_round(before, chore_id, round) else return false
+  gone = previous_marked_round(before, chore_id, skipped) else return false
+  is_out_of_order(before, chore_id, skipped) and not after.marks.has((chore_id, gone))
 }
 
 pub fn next_marked_round(db: State, chore_id: Str, round: Int, open_round: Int) -> Int? {
@@ -229,7 +202,7 @@ pub fn each_round_is_marked_once(before: State, after: State, today: Date) -> Bo
     now = after.chores.get(key.0) else return false
     chore = was.chore.as_of(today)
     is_in_time = match mark.done_on() {
-      :today => chore.can_be_done(today, before.last_done(key.0, was.round))
+      :today => chore.can_be_done(today, mark_order.last_done(before, key.0, was.round))
       :yesterday => yesterday.can_mark(before, key.0, today)
     }
 

@@ -60,7 +60,8 @@ pub fn SavedChore.as_of(self, today: Date) -> SavedChore {
 pub type Timing = same_day | day_late | skipped_turn
 
 // One housemate's word that they did one round of a chore. It keeps the chore's title and points,
-// which may change later, and when the chore was due, in case it's taken back.
+// which may change later. It also keeps when the chore was due, for two reasons. A mark on a late
+// chore covers yesterday (yesterday.stet), and taking one back restores a date (mark_order.stet).
 pub data Mark {
   person_id: Text,
   title: Text,
@@ -72,22 +73,8 @@ pub data Mark {
   inherited: OldDates? = none,  // from the marks just before it that have been taken back
 }
 
-// When a chore would be due without a mark. `due_that_day` leaves out what came from marks that
-// were entered on earlier days, since a skipped turn's mark may count between those and this one.
+// When a chore would be due without a mark. mark_order.stet says why that takes two dates.
 pub data OldDates { due: Date, due_that_day: Date }
-
-pub fn Mark.old_dates(self) -> OldDates {
-  @inherited else OldDates { due: @was_due, due_that_day: @was_due }
-}
-
-// This mark, once an earlier one has been taken back and has left it that due date.
-pub fn Mark.inheriting(self, gone: Mark, due: Date) -> Mark {
-  first_that_day = if gone.entered_on() == @entered_on() { gone } else { self }
-  Mark {
-    ..self,
-    inherited: OldDates { due, due_that_day: first_that_day.old_dates().due_that_day },
-  }
-}
 
 pub fn Mark.entered_on(self) -> Date {
   if @timing is :same_day { @day } else { days.after(@day, 1) }
@@ -95,11 +82,6 @@ pub fn Mark.entered_on(self) -> Date {
 
 pub fn Mark.done_on(self) -> DoneOn {
   if @timing is :same_day { :today } else { :yesterday }
-}
-
-// Marks go in the order of their rounds, except that a skipped turn can be marked after today's.
-pub fn Mark.counts_before(self, previous: Mark) -> Bool {
-  @timing is :skipped_turn and @day < previous.day
 }
 
 pub data MarkIndexes { day: store.Index<Date>, chore_and_day: store.Index<(Text, Date)> }
@@ -155,33 +137,6 @@ pub fn State.points_of(self, user_id: Str) -> Int { @points.get(user_id) else 0 
 
 pub fn State.lives_here(self, user_id: Str) -> Bool {
   @housemates.get(user_id) is some(person) and person.moved_out is none
-}
-
-// The day of a chore's latest mark, given the round that it's on. A mark that's taken back is gone.
-pub fn State.last_done(self, chore_id: Str, open_round: Int) -> Date? {
-  claim (result is none) == every round in 0..open_round { @marks.row((chore_id, round)) is none }
-  claim if result is some(day) {
-    any round in 0..open_round {
-      @marks.row((chore_id, round)) is some(last)
-        and day
-          == if last.timing is :same_day {
-            last.day
-          } else {
-            max(last.day, rules.previous_mark(self, chore_id, round)?.day else last.day)
-          }
-        and every later in round + 1..open_round { @marks.row((chore_id, later)) is none }
-    }
-  }
-
-  round = try rules.previous_marked_round(self, chore_id, open_round)
-  last = try @marks.get((chore_id, round))
-
-  // A mark for yesterday can be entered after today's.
-  if last.done_on() is :yesterday and rules.previous_mark(self, chore_id, round) is some(previous) {
-    return max(last.day, previous.day)
-  }
-
-  last.day
 }
 
 // The ids of those who live here, in the order that they were invited.

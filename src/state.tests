@@ -497,16 +497,16 @@ test "a due date is passed on beyond the next mark just if that's for an earlier
 }
 
 // Bo's mark of the 20th has inherited the 6th, and one for a skipped turn was entered after it.
-fn overtaken(due_that_day: Int) -> State {
+fn out_of_order(due_that_day: Int) -> State {
   var db = done_twice()
   put_mark(edit db, ("bins", 0), Mark { ..mark_by("bo"), inherited: old_dates(6, due_that_day) })
   put_mark(edit db, ("bins", 1), Mark { ..mark_by("bo", day: 19), timing: :skipped_turn })
   db
 }
 
-test "taking back a skipped turn's mark leaves the due date, while one that it overtook stays" {
+test "taking back a skipped turn's mark leaves the due date, while today's stays" {
   due = each(6, 20, 27)
-  expect (due == 27) == is_allowed_in(overtaken(20), "bo", db => {
+  expect (due == 27) == is_allowed_in(out_of_order(20), "bo", db => {
     put_mark(edit db, ("bins", 1), none)
     set_bins(edit db, 1, due)
   })
@@ -514,7 +514,7 @@ test "taking back a skipped turn's mark leaves the due date, while one that it o
 
 test "no date from before a skipped turn gets past its mark" {
   (due_that_day, due) = (each(19, 20, 21), each(6, 19, 20, 21))
-  before = overtaken(due_that_day)
+  before = out_of_order(due_that_day)
   expect (due == max(due_that_day, 20)) == is_allowed_in(before, "bo", db => {
     put_mark(edit db, ("bins", 0), none)
     _ = db.marks.update(("bins", 1), mark => { mark.inherited = old_dates(6, due_that_day) })

@@ -10,6 +10,7 @@ import ../share/set_days { SetDays, Weekday }
 import ./chores
 import ./helpers { march, take_back }
 import ./housemate { Housemate }
+import ./mark_order
 import ./marks { Receipt }
 import ./state { SavedChore, State }
 import ./yesterday
@@ -140,7 +141,7 @@ test "a chore was last done on the latest day that it has a mark for" (_run: u64
     var history = History()
     for _ in 0..most_steps {
       _ = history.run(draw_step(history.day))
-      expect history.db.last_done("cat", history.saved().round)
+      expect mark_order.last_done(history.db, "cat", history.saved().round)
         == history.db.marks.all().values().map(it => it.day).max()
     }
   }

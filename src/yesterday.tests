@@ -320,6 +320,22 @@ test "taking back the marks on either side of a skipped turn's gives one date, i
   })
 }
 
+test "the example at the top of mark_order.stet goes as it says" {
+  (is_still_skipped, last) = each((true, 9), (false, 2))
+  play(() => {
+    ann = missed_plants()
+    a = mark_done(ann, "Plants")
+    wait_until(ann, 9)
+    (b, c) = mark_both_days(ann, true)
+    if not is_still_skipped { stop_skipping(ann, "Plants") }
+    expect due_date(ann, "Plants") == march(15)
+    for (receipt, due) in [(a, 15), (b, 9), (c, last)] {
+      take_back(ann, receipt)
+      expect due_date(ann, "Plants") == march(due)
+    }
+  })
+}
+
 test "an older mark that's taken back before a skipped turn is marked doesn't get past it either" {
   play(() => {
     ann = missed_plants()

@@ -1,0 +1,194 @@
+// The order of a chore's marks, and the due date that the chore gets when one is taken back.
+//
+// A mark is saved under the round that its chore was on, so rounds give the order in which marks
+// were entered. They count in that order too, with one exception: a skipped turn's mark counts
+// before today's, whichever was entered first. If it was entered second, it's *out of order*.
+//
+// Each mark holds an old due date, which is when the chore would be due without it. Taking a mark
+// back leaves that date to its *heir*, which is the mark that counts next, or else the chore. So
+// the chore only moves once no later mark is left, and the order of take-backs makes no difference.
+// That takes three dates:
+// - `was_due` is when the chore was due as the mark was made. It never changes.
+// - `due` is the date to leave. It begins as `was_due`, and is replaced by any that's inherited.
+// - `due_that_day` is `due` without what came from marks that were entered on earlier days. It's
+//   left in place of `due` when a skipped turn's mark has come to count between those and this one.
+//
+// For example, Plants is due every Monday and Tuesday. Mark A is made on Tuesday, March 2, and
+// March 8 is skipped. On March 9, B is made for today, and then C for yesterday. C is out of order,
+// so they count as A, C, B. Taking them back as they were entered goes like this:
+//
+//     Taken back  Plants is due  Why
+//     nothing     March 15
+//     A           March 15       B inherits March 2 as `due`. Its `due_that_day` stays March 9.
+//     B           March 9        C gets B's `due`, and the chore gets B's `due_that_day`.
+//     C           March 2        The chore gets C's `due`. Skipping then shows that as March 9.
+import time { Date }
+import ../share/chore { Chore }
+import ./state { Mark, OldDates, SavedChore, State }
+
+// ## Taking a mark back
+
+pub fn remove(edit db: State, id: Str, round: Int, gone: Mark, today: Date) {
+  // A chore that has been removed keeps its marks, but has no round or date.
+  if db.chores.get(id) is some(saved) {
+    if not (0 <= round < saved.round) { panic("a mark is for one of its chore's past rounds") }
+    following = next_mark(db, id, round, saved.round)
+    if following is none { reopen_round(edit db, id, saved, round, today) }
+
+    // A mark that's out of order has nothing to leave, since its heir was given the date first.
+    if not is_out_of_order(db, id, round) {
+      leave_dates(edit db, id, round, gone, following, today)
+    }
+  }
+
+  db.marks.remove((id, round))
+}
+
+// The chore's next mark will take this round. The date that's shown stays as it is.
+fn reopen_round(edit db: State, id: Str, saved: SavedChore, round: Int, today: Date) {
+  db.chores.put(id, SavedChore { ..due_from(saved, saved.chore.as_of(today).due, today), round })
+}
+
+fn leave_dates(
+  edit db: State,
+  id: Str,
+  round: Int,
+  gone: Mark,
+  following: (Int, Mark)?,
+  today: Date,
+) {
+  OldDates { due, due_that_day } = old_dates(gone)
+  leave_date_after(edit db, id, round, gone, due, today)
+
+  // If that went to a mark that counts before this one, the heir is further on. Its date can't be
+  // one that would bring back the skipped turn, which has been paid.
+  if following is some((later, next)) and counts_before(next, gone) {
+    leave_date_after(edit db, id, later, gone, max(due_that_day, next.entered_on()), today)
+  }
+}
+
+// Gives the date to the mark that was entered next after that round, or else to the chore.
+fn leave_date_after(edit db: State, id: Str, round: Int, gone: Mark, due: Date, today: Date) {
+  saved = db.chores.get(id) else panic("`remove` has just found that chore")
+  match next_mark(db, id, round, saved.round) {
+    some((later, next)) => db.marks.put((id, later), inheriting(next, gone, due))
+    none => db.chores.put(id, due_from(saved, due, today))
+  }
+}
+
+// The chore, due on that date or on its first set day after it.
+fn due_from(saved: SavedChore, start: Date, today: Date) -> SavedChore {
+  chore = Chore { ..saved.chore, due: saved.chore.first_due_from(start) }
+  prove chore.can_be_due_on(chore.due)
+  SavedChore { ..saved.as_of(today), chore }
+}
+
+pub fn old_dates(mark: Mark) -> OldDates {
+  mark.inherited else OldDates { due: mark.was_due, due_that_day: mark.was_due }
+}
+
+// The heir, once an earlier mark has been taken back and has left it that due date.
+pub fn inheriting(heir: Mark, gone: Mark, due: Date) -> Mark {
+  first_that_day = if gone.entered_on() == heir.entered_on() { gone } else { heir }
+  Mark { ..heir, inherited: OldDates { due, due_that_day: old_dates(first_that_day).due_that_day } }
+}
+
+// ## Marking a skipped turn
+
+// Today's marks now count after that turn, so none may leave a date that would bring it back. An
+// edit between two of them can have given the second such a date, which moves up to today. The
+// first keeps its date, which is the one to restore if the skipped turn's mark goes too.
+pub fn move_old_dates_up(edit db: State, id: Str, today: Date) {
+  spec start = db.marks
+  keys = db.marks.all_with_key(it => it.chore_and_day, (id, today)).keys()
+  for at, key in keys {
+    invariant every other: (Text, Int) {
+      identical(db.marks.row(other), start.row(other))
+        or (other.0 == id
+          and start.row(other) is some(was)
+          and was.day == today
+          and db.marks.row(other)
+            == Mark { ..was, inherited: OldDates { due: today, due_that_day: today } })
+    }
+
+    if at > 0 and db.marks.get(key) is some(mark) and old_dates(mark).due < today {
+      db.marks.put(key, Mark { ..mark, inherited: OldDates { due: today, due_that_day: today } })
+    }
+  }
+}
+
+// ## Which mark comes first
+
+// Whether a mark counts before the one that was entered just ahead of it.
+pub fn counts_before(mark: Mark, previous: Mark) -> Bool {
+  mark.timing is :skipped_turn and mark.day < previous.day
+}
+
+pub fn is_out_of_order(db: State, id: Str, round: Int) -> Bool {
+  mark = db.marks.get((id, round)) else return false
+  previous_mark(db, id, round) is some(previous) and counts_before(mark, previous)
+}
+
+// The day of a chore's latest mark, given the round that it's on. A mark that's taken back is gone.
+pub fn last_done(db: State, id: Str, open_round: Int) -> Date? {
+  claim (result is none) == every round in 0..open_round { db.marks.row((id, round)) is none }
+  claim if result is some(day) {
+    any round in 0..open_round {
+      db.marks.row((id, round)) is some(last)
+        and day
+          == if last.timing is :same_day {
+            last.day
+          } else {
+            max(last.day, previous_mark(db, id, round)?.day else last.day)
+          }
+        and every later in round + 1..open_round { db.marks.row((id, later)) is none }
+    }
+  }
+
+  round = try previous_marked_round(db, id, open_round)
+  last = try db.marks.get((id, round))
+
+  // Any mark for yesterday can be entered after today's, if an edit has made the chore due again.
+  if last.done_on() is :yesterday and previous_mark(db, id, round) is some(previous) {
+    return max(last.day, previous.day)
+  }
+
+  last.day
+}
+
+fn previous_mark(db: State, id: Str, round: Int) -> Mark? {
+  db.marks.get((id, try previous_marked_round(db, id, round)))
+}
+
+pub fn previous_marked_round(db: State, id: Str, round: Int) -> Int? {
+  claim if result is some(previous) {
+    0 <= previous < round and db.marks.row((id, previous)) is not none
+  }
+
+  claim every earlier in 0..round {
+    if db.marks.row((id, earlier)) is not none { result is some(previous) and earlier <= previous }
+  }
+
+  for earlier in reverse 0..round {
+    if db.marks.has((id, earlier)) { return earlier }
+  }
+
+  none
+}
+
+// Returns the mark with its round. The rounds in between have had theirs taken back already.
+fn next_mark(db: State, id: Str, round: Int, open_round: Int) -> (Int, Mark)? {
+  claim if result is some((later, mark)) {
+    round < later < open_round and identical(db.marks.row((id, later)), some(mark))
+  }
+
+  claim every skipped in round + 1..(result?.0 else open_round) {
+    db.marks.row((id, skipped)) is none
+  }
+
+  for later in round + 1..open_round {
+    if db.marks.get((id, later)) is some(mark) { return (later, mark) }
+  }
+
+  none
+}
