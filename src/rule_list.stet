@@ -1,5 +1,5 @@
-// The rules that every change to the saved data has to keep, by name. rules.stet spells out the
-// longer ones, and state.tests breaks each on purpose.
+// The rules that every change to the saved data has to keep, by name. rules.stet and
+// order_rules.stet spell out the longer ones, and state.tests breaks each on purpose.
 part of state
 
 pub State is saved_state.Stored {
@@ -63,13 +63,13 @@ pub State is saved_state.Stored {
 
     kept_chores = tx.keeps_rule(
       "only an organizer can change the chores",
-      is_organizer or rules.chores_only_change_round(before, after),
+      is_organizer or order_rules.chores_only_change_round(before, after),
     )
     proved require kept_chores
 
     kept_rounds = tx.keeps_rule(
-      "a chore's round only changes with its marks, and going back restores its due date",
-      rules.rounds_follow_marks(before, after, today),
+      "a chore's round only changes with its marks",
+      order_rules.rounds_follow_marks(before, after),
     )
     proved require kept_rounds
 
@@ -93,19 +93,19 @@ pub State is saved_state.Stored {
 
     kept_reopening = tx.keeps_rule(
       "taking back a mark opens its round again just if it was the chore's latest",
-      rules.only_latest_marks_reopen(before, after),
+      order_rules.only_latest_marks_reopen(before, after),
     )
     proved require kept_reopening
 
     kept_due_dates = tx.keeps_rule(
-      "a mark that's taken back passes its due date on to the chore's next mark",
-      rules.due_dates_are_passed_on(before, after),
+      "a mark that's taken back passes its due date on to the next mark, or else to the chore",
+      order_rules.due_dates_are_passed_on(before, after, today),
     )
     proved require kept_due_dates
 
     kept_marks_as_made = tx.keeps_rule(
       "a mark never changes, except by being passed a due date",
-      rules.marks_only_inherit_dates(before, after, today),
+      order_rules.marks_only_inherit_dates(before, after, today),
     )
     proved require kept_marks_as_made
 

@@ -1,10 +1,11 @@
-// The conditions that `State.rules` puts on every change. Each compares the data before and after.
+// The conditions that `State.rules` puts on every change. Each compares the data before and after,
+// and no answer is worked out from them. Those on rounds and take-backs are in order_rules.stet.
 import time { Date }
 import server/private_rows { Private, Reader }
 import ../share/chore { Chore }
 import ../share/days { Span }
-import ./mark_order { counts_before, inheriting, is_out_of_order, old_dates, previous_marked_round }
-import ./state { Mark, OldDates, SavedTrip, State }
+import ./mark_order
+import ./state { SavedTrip, State }
 import ./yesterday
 
 // An earlier or a later date would change someone's days at home.
@@ -58,38 +59,6 @@ pub fn invitations_follow_senders(
     })
 }
 
-// All that has happened to a chore is that it has a new round, and the due date that goes with it.
-// `rounds_follow_marks` says when that may be, and `due_dates_are_passed_on` when a date comes
-// alone.
-pub fn chores_only_change_round(before: State, after: State) -> Bool {
-  after.chores.all_changes(before.chores, (id, old_row, new_row) => {
-    (some(was), some(now)) = (old_row, new_row) else return false
-    (now.round != was.round or is_heir_past_skipped_turn(before, after, id, was.round))
-      and now.chore == Chore { ..was.chore, due: now.chore.due }
-  })
-}
-
-// A chore only moves on a round for a new mark. It only goes back to the round of a mark that's
-// being taken back, and is then due as it was before that mark, or on its next set day. But it
-// keeps its date if that mark was out of order, since a later one is then left.
-pub fn rounds_follow_marks(before: State, after: State, today: Date) -> Bool {
-  after.chores.all_changes(before.chores, (id, old_row, new_row) => {
-    now = new_row else return true
-    was = old_row else return now.round == 0
-    if now.round == was.round { return true }
-    if now.round > was.round {
-      return now.round - 1 == was.round
-        and not before.marks.has((id, was.round))
-        and after.marks.has((id, was.round))
-    }
-
-    mark = before.marks.get((id, now.round)) else return false
-    is_latest = not is_out_of_order(before, id, now.round)
-    due = if is_latest { old_dates(mark).due } else { was.chore.as_of(today).due }
-    now.chore.due == was.chore.first_due_from(due) and not after.marks.has((id, now.round))
-  })
-}
-
 // Weeks are counted from the due date, so a date in the wrong week would change the set days.
 pub fn new_rounds_keep_to_set_days(before: State, after: State) -> Bool {
   after.chores.all_changes(before.chores, (_, old_row, new_row) => {
@@ -117,81 +86,6 @@ pub fn yesterdays_points_stay(before: State, after: State, today: Date) -> Bool 
       and (was.added_on == today
         or now.points_for(:yesterday, today) == was.points_for(:yesterday, today))
   })
-}
-
-// Taking back a chore's latest mark opens that round again, and taking back an earlier one doesn't.
-pub fn only_latest_marks_reopen(before: State, after: State) -> Bool {
-  after.marks.all_changes(before.marks, ((id, round), _, new_mark) => {
-    if new_mark is not none { return true }
-    was = before.chores.get(id) else return true
-    is_latest = round < was.round and next_marked_round(before, id, round, was.round) is none
-    after.chores.get(id)?.round == if is_latest { round } else { was.round }
-  })
-}
-
-// Otherwise the chore could come due counting from a mark that's gone.
-pub fn due_dates_are_passed_on(before: State, after: State) -> Bool {
-  after.marks.all_changes(before.marks, ((id, round), old_mark, new_mark) => {
-    (some(gone), none) = (old_mark, new_mark) else return true
-    was = before.chores.get(id) else return true
-    next = next_marked_round(before, id, round, was.round) else return true
-    heir = before.marks.get((id, next)) else return false
-
-    // The mark that was entered before it is the next to count, and has its date already.
-    if is_out_of_order(before, id, round) { return after.marks.get((id, next)) == heir }
-    if after.marks.get((id, next)) != inheriting(heir, gone, old_dates(gone).due) { return false }
-    if not counts_before(heir, gone) { return true }
-
-    // That mark isn't a later one, so whatever comes after it gets a date too, beyond its turn.
-    due = max(old_dates(gone).due_that_day, heir.entered_on())
-    if next_marked_round(before, id, next, was.round) is some(later) {
-      return after.marks.get((id, later))
-        == before.marks.get((id, later)).map(it => inheriting(it, gone, due))
-    }
-
-    after.chores.get(id)?.chore == Chore { ..was.chore, due: was.chore.first_due_from(due) }
-  })
-}
-
-// `due_dates_are_passed_on` says which date it has to be, unless a skipped turn is being marked.
-pub fn marks_only_inherit_dates(before: State, after: State, today: Date) -> Bool {
-  after.marks.all_changes(before.marks, ((id, round), old_mark, new_mark) => {
-    (some(was), some(now)) = (old_mark, new_mark) else return true
-    if now != Mark { ..was, inherited: now.inherited } { return false }
-    if before.chores.get(id) is some(row) and gains_skipped_turn(before, after, (id, row.round)) {
-      return was.day == today and now.inherited == OldDates { due: today, due_that_day: today }
-    }
-
-    previous = previous_marked_round(before, id, round) else return false
-    not after.marks.has((id, previous)) or is_heir_past_skipped_turn(before, after, id, round)
-  })
-}
-
-fn gains_skipped_turn(before: State, after: State, key: (Text, Int)) -> Bool {
-  not before.marks.has(key) and after.marks.get(key)?.timing is some(:skipped_turn)
-}
-
-// Whether the last mark before this round is out of order, and the one before that is going.
-fn is_heir_past_skipped_turn(before: State, after: State, chore_id: Str, round: Int) -> Bool {
-  skipped = previous_marked_round(before, chore_id, round) else return false
-  gone = previous_marked_round(before, chore_id, skipped) else return false
-  is_out_of_order(before, chore_id, skipped) and not after.marks.has((chore_id, gone))
-}
-
-pub fn next_marked_round(db: State, chore_id: Str, round: Int, open_round: Int) -> Int? {
-  claim if result is some(next) {
-    round < next < open_round and db.marks.row((chore_id, next)) is not none
-  }
-
-  claim every later in round + 1..open_round {
-    if db.marks.row((chore_id, later)) is not none { result is some(next) and next <= later }
-  }
-
-  for later in round + 1..open_round {
-    if db.marks.has((chore_id, later)) { return later }
-  }
-
-  none
 }
 
 // A new mark is for the round that its chore was on, and ends that round.

@@ -11,6 +11,7 @@ import ../share/days
 import ../share/settings { Settings }
 import ../share/trip { Trip }
 import ./housemate { Housemate }
+import ./order_rules
 import ./roles { Role }
 import ./rules
 
