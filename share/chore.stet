@@ -11,21 +11,36 @@ pub type Points = Int where 1 <= it <= 100, "Choose from 1 to 100 points."
 pub type Interval = Int where 1 <= it <= 365, "Choose from 1 to 365 days."
 
 // A chore has one due date, and not a row for each time that it came around, so it can't pile up.
+// Of `every_days` and `set_days`, only one counts at a time, so read them through `schedule`.
 pub data Chore {
   title: Title,
   note: Note = "",
   points: Points,
-  every_days: Interval,  // This only counts while the chore has no set days.
+  every_days: Interval,  // A chore on set days keeps this for when it's switched back.
   due: Date,
   set_days: SetDays? = none,
 }
 
-pub fn Chore.average_days_between(self) -> F64 {
-  chosen = @set_days else return F64(@every_days)
-  F64(7 * chosen.every_weeks) / F64(chosen.weekdays.size)
+// When a chore comes around.
+pub type Schedule = after_done(every_days: Interval) | on_set_days(read SetDays)
+
+pub fn Chore.schedule(self) -> Schedule {
+  if @set_days is some(chosen) { :on_set_days(chosen) } else { :after_done(@every_days) }
 }
 
-pub fn Chore.can_be_due_on(self, day: Date) -> Bool { @set_days?.has(day, @due) else true }
+pub fn Schedule.average_days_between(self) -> F64 {
+  match self {
+    :after_done(every_days) => F64(every_days)
+    :on_set_days(chosen) => F64(7 * chosen.every_weeks) / F64(chosen.weekdays.size)
+  }
+}
+
+pub fn Chore.can_be_due_on(self, day: Date) -> Bool {
+  match @schedule() {
+    :after_done(_) => true
+    :on_set_days(chosen) => chosen.has(day, @due)
+  }
+}
 
 // Returns `start`, unless the chore has set days and that isn't one of them.
 pub fn Chore.first_due_from(self, start: Date) -> Date {
@@ -34,10 +49,15 @@ pub fn Chore.first_due_from(self, start: Date) -> Date {
     if start <= day and @can_be_due_on(day) { result <= day }
   }
 
-  @set_days?.first_from(start, @due) else start
+  match @schedule() {
+    :after_done(_) => start
+    :on_set_days(chosen) => chosen.first_from(start, @due)
+  }
 }
 
-pub fn Chore.is_skipped_if_missed(self) -> Bool { @set_days?.if_missed is some(:skipped) }
+pub fn Chore.is_skipped_if_missed(self) -> Bool {
+  @schedule() is :on_set_days(chosen) and chosen.if_missed is :skipped
+}
 
 // Skipping is worked out whenever a saved chore is read, so nothing has to run at midnight.
 pub fn Chore.as_of(self, today: Date) -> Chore {
@@ -74,8 +94,10 @@ pub fn Chore.due_after_done(self, today: Date) -> Date {
     }
   }
 
-  chosen = @set_days else return days.after(today, @every_days)
-  chosen.first_after(max(today, @due), @due)
+  match @schedule() {
+    :after_done(every_days) => days.after(today, every_days)
+    :on_set_days(chosen) => chosen.first_after(max(today, @due), @due)
+  }
 }
 
 // The day that a mark is for. There's no way to ask for an earlier one.
@@ -113,7 +135,11 @@ pub fn Chore.can_be_done(self, today: Date, last_done: Date?) -> Bool {
 
   if @due <= today { return true }
   early = time.days_between(today, @due)
-  chosen = @set_days else return early <= @every_days / 2
-  if last_done is some(day) and early > time.days_between(day, @due) / 2 { return false }
-  early <= time.days_between(chosen.last_before(@due), @due) / 2
+  match @schedule() {
+    :after_done(every_days) => early <= every_days / 2
+    :on_set_days(chosen) => {
+      if last_done is some(day) and early > time.days_between(day, @due) / 2 { return false }
+      early <= time.days_between(chosen.last_before(@due), @due) / 2
+    }
+  }
 }

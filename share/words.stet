@@ -1,6 +1,6 @@
 // How the screens put numbers and dates into words.
 import time { Date }
-import ./chore { Chore }
+import ./chore { Schedule }
 import ./days { last_settled_day, max_days_ahead }
 import ./set_days { SetDays, Weekday, weekday_of }
 
@@ -12,8 +12,14 @@ pub fn list(names: [Text]) -> Text {
   "{names[..names.size - 1].join(", ")} and {names[names.size - 1]}"
 }
 
-pub fn how_often(chore: Chore) -> Text {
-  chosen = chore.set_days else return interval(chore.every_days)
+pub fn how_often(schedule: Schedule) -> Text {
+  match schedule {
+    :after_done(every_days) => interval(every_days)
+    :on_set_days(chosen) => weekdays(chosen)
+  }
+}
+
+fn weekdays(chosen: SetDays) -> Text {
   if chosen.weekdays.size == 7 and chosen.every_weeks == 1 { return interval(1) }
   listed = list(Weekday.all.filter(day => chosen.weekdays.has(day)).map(day => Text(day.label)))
   if chosen.every_weeks == 1 { return "Every {listed}" }

@@ -78,7 +78,7 @@ pub fn open_turn(db: State, id: Str, saved: SavedChore, today: Date) -> Turn {
 }
 
 fn check_weekday(chore: Chore, today: Date) {
-  if chore.set_days is some(chosen) and not chore.can_be_due_on(chore.due) {
+  if chore.schedule() is :on_set_days(chosen) and not chore.can_be_due_on(chore.due) {
     fail calls.invalid(words.wrong_weekday(chosen, chore.due, today), field: "due")
   }
 }

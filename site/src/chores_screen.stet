@@ -31,8 +31,8 @@ fn Row.new(id: Str, chore: Chore) -> Row {
     title,
     note,
     points,
-    how_often: words.how_often(chore),
-    average_days: chore.average_days_between(),
+    how_often: words.how_often(chore.schedule()),
+    average_days: chore.schedule().average_days_between(),
     is_skipped_if_missed: chore.is_skipped_if_missed(),
     due,
   }

@@ -9,14 +9,17 @@ import ../../share/words
 import ./layout { Field }
 import ./parts { short_date }
 
+const usual_days_between = 7
+
 pub view ScheduleFields(edit draft: Draft<Chore>, today: Date) {
   live has_set_days = @draft.set_days.is_on()
 
   fn choose_set_days() {
     @draft.set_days.switch(true)
 
-    // That field is about to be hidden, but would still stop the form.
-    if @draft.every_days.value() is none { @draft.every_days.set(7) }
+    // The number of days is about to be hidden, but it's saved all the same, to be offered if the
+    // chore is switched back. Without a valid one, the form would be stopped for no visible reason.
+    if @draft.every_days.value() is none { @draft.every_days.set(usual_days_between) }
   }
 
   <fieldset>
