@@ -77,6 +77,9 @@ export mutation add(
   check_unmarked(db, viewer.id, seen.value)
   seen.check_unchanged(turn)
   check_in_time(db, turn, done_on, today)
+
+  // `State.invariants` keeps this true, but a proof starts from any rows at all. The proofs need it
+  // for a skipped turn's mark, which saves the due date as it is.
   if not chore.can_be_due_on(chore.due) { panic("a chore is only ever due on one of its set days") }
 
   mark = Mark {

@@ -100,9 +100,8 @@ export mutation set_role(staff: Staff, edit db: State, edit tx: Tx, id: Text, ro
   members.set_role(edit tx, id, role.rank(), permission, database)
 }
 
-// They're signed out and handed no more chores, and what they've done stays in the history. The
-// invitations that they left open are withdrawn, or they could come back by one of those. If there
-// was a confirmation, `named` has the ids of the invitees that it named.
+// They're signed out and handed no more chores, and what they've done stays in the history. If
+// there was a confirmation, `named` has the ids of the invitees that it named.
 export mutation move_out(
   staff: Staff,
   edit db: State,
@@ -115,23 +114,40 @@ export mutation move_out(
     fail calls.forbidden("Ask another organizer to move you out.")
   }
 
-  still_invited = access.accounts(db, staff, tx.members).filter(it => it.invited).map(it => it.id)
-  for invitee in db.invited_by.all_with_key(it => it.sender, id).keys() {
-    if not still_invited.has(invitee) {
-      db.invited_by.remove(invitee)
-    } else if named is some(ids) and not ids.has(invitee) {
-      fail calls.invalid("{db.name_of(id)} has just invited {db.name_of(invitee)}. Try again.")
-    } else {
-      remove_invitee(edit db, edit tx, invitee, permission)
-    }
-  }
-
-  if db.invited_by.count_by(it => it.sender, id) > 0 { panic("that loop removes every one") }
+  withdraw_invitations_from(edit db, edit tx, staff, id, named)
   members.set_role(edit tx, id, Role.housemate.rank(), permission, database)
   members.disable(edit tx, id, permission, database)
   if db.housemates.get(id) is some(person) and person.moved_out is none {
     db.housemates.put(id, Housemate { ..person, moved_out: db.today(tx.now) })
   }
+}
+
+// Someone who is moved out could otherwise come back by an invitation that they had left open. This
+// fails if one is open that isn't `named`, since the organizer hasn't agreed to withdraw it.
+fn withdraw_invitations_from(
+  edit db: State,
+  edit tx: Tx,
+  staff: Staff,
+  sender_id: Str,
+  named: List<Text>?,
+) {
+  permission = access.over_accounts(db, tx, staff)
+  still_invited = access.accounts(db, staff, tx.members).filter(it => it.invited).map(it => it.id)
+  for invitee in db.invited_by.all_with_key(it => it.sender, sender_id).keys() {
+    if not still_invited.has(invitee) {
+      db.invited_by.remove(invitee)
+    } else if named is some(ids) and not ids.has(invitee) {
+      fail calls.invalid(
+        "{db.name_of(sender_id)} has just invited {db.name_of(invitee)}. Try again."
+      )
+    } else {
+      remove_invitee(edit db, edit tx, invitee, permission)
+    }
+  }
+
+  // A rule says that none is left under someone who has moved out. The prover can't tell that the
+  // loop leaves none, so this tests it, and the rule's proof rests on that.
+  if db.invited_by.count_by(it => it.sender, sender_id) > 0 { panic("that loop removes every one") }
 }
 
 // They can sign in again, and then move back in on the day that they arrive.
