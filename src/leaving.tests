@@ -6,13 +6,15 @@ import ./main { play }
 
 with scenarios, test_tabs
 
+const warning = "Your last change may not have been saved before you left."
+
 type WayOut = reload | close
 
 // Leaves the page, and returns whether the next one warns.
 fn warns_after(way: WayOut, tab: BrowserTab, member: TestClient) -> Bool {
   if way is :reload { tab.reload() } else { tab.close() }
   next = if way is :reload { tab } else { member.open_tab("/") }
-  next.screen().contains("Your last change may not have been saved before you left.")
+  next.screen().contains(warning)
 }
 
 test "a mark that's been confirmed gives no warning, though Undo is still offered" {
@@ -45,6 +47,23 @@ test "a press that the server hasn't answered still gives the warning" {
     wait(1m)
     expect this_month(ann).size
       == if not has_arrived { 1 } else if target == "Undo" { 0 } else { 2 }
+  })
+}
+
+test "the warning is taken back if the next page learns that a removal was saved" {
+  (address, opener, remover) =
+    each(("/chores", "Edit Bins", "Remove chore"), ("/away", "Edit Mar 20", "Remove trip"))
+  play(() => {
+    ann = organizer()
+    add_chore(ann, "Bins", 2)
+    go_away(ann, 20, 20)
+    tab = ann.open_tab(address)
+    for target in [opener, remover] { tab.click(target) }
+    tab.set_network(:late_reply(5s))
+    tab.click("Remove")
+    tab.reload()
+    wait(1m)
+    expect not tab.is_visible(opener) and not tab.screen().contains(warning)
   })
 }
 

@@ -6,7 +6,7 @@ import widgets/dialog
 import ../../share/chore { Chore, Interval, Points, Title }
 import ../../src/chores { ListedChore }
 import ./layout { Field }
-import ./questions { Confirmation }
+import ./removal { Removal }
 import ./schedule_fields { ScheduleFields }
 
 // Common chores, which fill in the form and give a new house a feel for the points.
@@ -62,24 +62,13 @@ pub view ChoreEditor(listed: ListedChore, today: Date, on.close) {
   var draft = Draft.of(listed.chore)
   var is_removing = false
 
-  action remove() {
-    skip if running
-
-    // Otherwise the page would report what's been typed as lost, once the form has gone.
-    typed = copy @draft
-    @draft = Draft.of(listed.chore)
-    await Server.chores.remove(@decision.seen) catch refusal {
-      @draft = typed
-      fail refusal
-    }
-  }
-
-  <Confirmation
+  <Removal
     is_asking={edit @is_removing}
+    record={:chore(@decision.seen)}
+    draft={edit @draft}
+    untouched={Draft.of(listed.chore)}
     question="Remove “{listed.chore.title}”?"
     detail="Everyone keeps the points that it has earned them."
-    accept="Remove"
-    on.accept={remove()}
   />
   <dialog.Dialog aria-label="Edit chore" on.close={on.close()}>
     <form

@@ -6,7 +6,7 @@ import widgets/dialog
 import ../../share/trip { Trip }
 import ../../src/away { ListedTrip }
 import ./layout { Field }
-import ./questions { Confirmation }
+import ./removal { Removal }
 
 pub view NewTripDialog(today: Date, on.close) {
   var draft = Draft<Trip>.blank().preset((edit new) => new.days.first.set(today))
@@ -35,24 +35,13 @@ pub view TripEditor(listed: ListedTrip, on.close) {
   var draft = Draft.of(listed.trip)
   var is_removing = false
 
-  action remove() {
-    skip if running
-
-    // Otherwise the page would report what's been typed as lost, once the form has gone.
-    typed = copy @draft
-    @draft = Draft.of(listed.trip)
-    await Server.away.remove(@decision.seen) catch refusal {
-      @draft = typed
-      fail refusal
-    }
-  }
-
-  <Confirmation
+  <Removal
     is_asking={edit @is_removing}
+    record={:trip(@decision.seen)}
+    draft={edit @draft}
+    untouched={Draft.of(listed.trip)}
     question="Remove this trip?"
     detail="Its days will count as days at home."
-    accept="Remove"
-    on.accept={remove()}
   />
   <dialog.Dialog aria-label="Edit trip" on.close={on.close()}>
     <form
