@@ -158,7 +158,8 @@ pub fn take_back(member: TestClient, receipt: Seen<Receipt>) {
 }
 
 pub fn this_month(member: TestClient) -> List<Text> {
-  member.send(Server.marks.history(none)).entries.map(it => "{it.name}: {it.title} {it.points}")
+  member.send(Server.marks.history(none)).entries
+    .map(it => "{it.name}: {it.title} {it.receipt.points}")
 }
 
 pub fn earned(member: TestClient) -> List<Int> {

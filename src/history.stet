@@ -6,7 +6,6 @@ pub data Entry {
   day: Date,
   name: Text,
   title: Text,
-  points: Int,
   is_entered_late: Bool,
   may_take_back: Bool,
 }
@@ -38,7 +37,6 @@ pub fn entries(db: State, viewer: Viewer, span: Span, today: Date) -> List<Entry
     day: mark.day,
     name: db.name_of(mark.person_id),
     title: mark.title,
-    points: mark.points,
     is_entered_late: mark.done_on() is :yesterday,
     may_take_back: access.take_back_refusal(viewer, mark, today) is none,
   })

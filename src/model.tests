@@ -394,7 +394,7 @@ fn shown_to(client: TestClient) -> List<Text> {
       .map(it => "yesterday: {board.open_for_yesterday.has(it.id)}")
     + client.send(Server.marks.history(none)).entries
       .reversed()
-      .map(it => "{it.title} {it.day} {it.points} late: {it.is_entered_late}")
+      .map(it => "{it.title} {it.day} {it.receipt.points} late: {it.is_entered_late}")
 }
 
 fn Model.board(self) -> List<Text> {

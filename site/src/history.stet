@@ -8,20 +8,21 @@ import time { YearMonth }
 import extra/data_table
 import ../../share/words
 import ../../src/marks { Entry }
+import ./parts { turn_key }
 import ./questions { Confirmation }
 
 data Row { entry: Entry }
 
 Row is fields.Fields
 
-fn Row.id(self) -> Text { "{@entry.receipt.chore_id}/{@entry.receipt.round}" }
+fn Row.id(self) -> Text { turn_key(@entry.receipt.chore_id, @entry.receipt.round) }
 
 fn columns() -> List<data_table.Column> {
   [
     data_table.column("entry.title", "Chore", cell_class: "wrap"),
     data_table.column("entry.name", "Done by", filter: true),
     data_table.column("entry.day", "Day"),
-    data_table.column("entry.points", "Points"),
+    data_table.column("entry.receipt.points", "Points"),
     data_table.actions_column("Take back"),
   ]
 }
@@ -36,7 +37,7 @@ pub view History(entries: [Entry], month: YearMonth, is_latest: Bool, on.month: 
       <hgroup>
         <h2>"Done in {locale.date(month.first_day(), :month_and_year)}"</h2>
         <p>
-          "{@matching.size.with_noun("chore", "chores")}, worth {words.points(@matching.sum(row => row.entry.points))}"
+          "{@matching.size.with_noun("chore", "chores")}, worth {words.points(@matching.sum(row => row.entry.receipt.points))}"
         </p>
       </hgroup>
       <button
@@ -81,7 +82,7 @@ view TakeBackButton(entry: Entry) {
   <Confirmation
     is_asking={edit @is_asking}
     question="Take back “{entry.title}”?"
-    detail="{entry.name} loses {words.points(entry.points)}. Unless it's been done since, it's due as it was before, though a chore on set days may move on to the next one."
+    detail="{entry.name} loses {words.points(entry.receipt.points)}. Unless it's been done since, it's due as it was before, though a chore on set days may move on to the next one."
     accept="Take it back"
     on.accept={await Server.marks.take_back(@decision.seen)}
   />

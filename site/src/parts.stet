@@ -1,4 +1,4 @@
-// Small views that several screens use.
+// Small views and helpers that several screens use.
 import locale
 import time { Date }
 import ../../share/words
@@ -18,3 +18,6 @@ pub view DueBadge(due: Date, today: Date) {
 pub fn short_date(day: Date, today: Date) -> Text {
   locale.date(day, if day.year == today.year { :month_and_day } else { :medium })
 }
+
+// Tells one turn's row from another's. It has the round, so that the next turn's row starts afresh.
+pub fn turn_key(chore_id: Str, round: Int) -> Text { "{chore_id}/{round}" }

@@ -6,6 +6,7 @@ import ../../src/board { Board }
 import ../../src/marks { Entry }
 import ./chore_rows { ComingRow, HandoutCard }
 import ./layout { Shell }
+import ./parts { turn_key }
 import ./rate_bars { RateBars }
 
 const most_coming_shown = 6
@@ -28,7 +29,7 @@ view TodayScreen() at "/" in Shell {
         <NothingDue has_chores={not @shown.coming.is_empty()}/>
       } else {
         <ul class="handouts" aria-label="Due">
-          for it in @mine + @others key "{it.turn.chore_id}/{it.turn.round}" {
+          for it in @mine + @others key turn_key(it.turn.chore_id, it.turn.round) {
             <HandoutCard
               handout={it}
               my_id={@shown.my_id}
@@ -77,7 +78,7 @@ view ComingUp(shown: Board) {
           if at < most_coming_shown
             or turn.can_be_done(shown.today)
             or shown.open_for_yesterday.has(turn.chore_id)
-          key "{turn.chore_id}/{turn.round}" {
+          key turn_key(turn.chore_id, turn.round) {
         <ComingRow
           turn={turn}
           today={shown.today}
@@ -92,11 +93,11 @@ view DoneToday(entries: [Entry]) {
   <aside class="card stack done-today">
     <h2>"Done today"</h2>
     <ul class="list">
-      for entry in entries key "{entry.receipt.chore_id}/{entry.receipt.round}" {
+      for entry in entries key turn_key(entry.receipt.chore_id, entry.receipt.round) {
         <li>
           <Avatar name={entry.name}/>
           <div class="titled"><strong>{entry.title}</strong><small>{entry.name}</small></div>
-          <span class="badge success">"+{entry.points}"</span>
+          <span class="badge success">"+{entry.receipt.points}"</span>
         </li>
       }
     </ul>

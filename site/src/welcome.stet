@@ -26,6 +26,8 @@ pub view Welcome() {
 view SetUpForm() {
   var draft = Draft<Settings>.blank().preset((edit new) => {
     new.zone.set(locale.zone_name() else "UTC")
+
+    // With the default in `Settings`, one person would be handed all of a morning's chores.
     new.sharing.set(:spread_out)
   })
 
