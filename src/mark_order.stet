@@ -24,52 +24,61 @@
 //     C           March 2        The chore gets C's `due`. Skipping then shows that as March 9.
 import time { Date }
 import ../share/chore { Chore }
+import ./order_rules
 import ./state { Mark, OldDates, SavedChore, State }
 
 // ## Taking a mark back
 
 pub fn remove(edit db: State, id: Str, round: Int, gone: Mark, today: Date) {
   // A chore that has been removed keeps its marks, but has no round or date.
-  if db.chores.get(id) is some(saved) {
-    if not (0 <= round < saved.round) { panic("a mark is for one of its chore's past rounds") }
-    following = next_mark(db, id, round, saved.round)
-    if following is none { reopen_round(edit db, id, saved, round, today) }
+  if db.chores.get(id) is some(found) {
+    saved = reopen_if_last(edit db, id, found, round, today)
 
     // A mark that's out of order has nothing to leave, since its heir was given the date first.
-    if not is_out_of_order(db, id, round) {
-      leave_dates(edit db, id, round, gone, following, today)
-    }
+    if not is_out_of_order(db, id, round) { leave_dates(edit db, id, saved, round, gone, today) }
   }
 
   db.marks.remove((id, round))
 }
 
-// The chore's next mark will take this round. The date that's shown stays as it is.
-fn reopen_round(edit db: State, id: Str, saved: SavedChore, round: Int, today: Date) {
-  db.chores.put(id, SavedChore { ..due_from(saved, saved.chore.as_of(today).due, today), round })
-}
-
-fn leave_dates(
+// If no mark was entered after this round's, the chore goes back to that round, and keeps the date
+// that's shown. Returns the chore with the round that it's then on.
+fn reopen_if_last(
   edit db: State,
   id: Str,
+  saved: SavedChore,
   round: Int,
-  gone: Mark,
-  following: (Int, Mark)?,
   today: Date,
-) {
-  OldDates { due, due_that_day } = old_dates(gone)
-  leave_date_after(edit db, id, round, gone, due, today)
+) -> SavedChore {
+  if not (0 <= round < saved.round) { panic("a mark is for one of its chore's past rounds") }
+  if next_mark(db, id, round, saved.round) is not none { return saved }
+  reopened = SavedChore { ..saved, round }
+  db.chores.put(id, due_from(reopened, saved.chore.as_of(today).due, today))
+  reopened
+}
 
-  // If that went to a mark that counts before this one, the heir is further on. Its date can't be
-  // one that would bring back the skipped turn, which has been paid.
-  if following is some((later, next)) and counts_before(next, gone) {
-    leave_date_after(edit db, id, later, gone, max(due_that_day, next.entered_on()), today)
+fn leave_dates(edit db: State, id: Str, saved: SavedChore, round: Int, gone: Mark, today: Date) {
+  OldDates { due, due_that_day } = old_dates(gone)
+
+  // If the next mark counts before this one, the heir is further on. Its date can't be one that
+  // would bring back the skipped turn, which has been paid.
+  if next_mark(db, id, round, saved.round) is some((later, next)) and counts_before(next, gone) {
+    leave_date_after(edit db, id, saved, later, gone, max(due_that_day, next.entered_on()), today)
   }
+
+  leave_date_after(edit db, id, saved, round, gone, due, today)
 }
 
 // Gives the date to the mark that was entered next after that round, or else to the chore.
-fn leave_date_after(edit db: State, id: Str, round: Int, gone: Mark, due: Date, today: Date) {
-  saved = db.chores.get(id) else panic("`remove` has just found that chore")
+fn leave_date_after(
+  edit db: State,
+  id: Str,
+  saved: SavedChore,
+  round: Int,
+  gone: Mark,
+  due: Date,
+  today: Date,
+) {
   match next_mark(db, id, round, saved.round) {
     some((later, next)) => db.marks.put((id, later), inheriting(next, gone, due))
     none => db.chores.put(id, due_from(saved, due, today))
@@ -184,6 +193,12 @@ fn next_mark(db: State, id: Str, round: Int, open_round: Int) -> (Int, Mark)? {
 
   claim every skipped in round + 1..(result?.0 else open_round) {
     db.marks.row((id, skipped)) is none
+  }
+
+  // The rules will find the same two marks to be next to each other, from either side.
+  claim result?.0 == order_rules.next_marked_round(db, id, round, open_round)
+  claim if result is some((later, _)) and round >= 0 and db.marks.row((id, round)) is not none {
+    previous_marked_round(db, id, later) == round
   }
 
   for later in round + 1..open_round {

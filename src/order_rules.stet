@@ -34,7 +34,7 @@ pub fn only_latest_marks_reopen(before: State, after: State) -> Bool {
   })
 }
 
-fn next_marked_round(db: State, chore_id: Str, round: Int, open_round: Int) -> Int? {
+pub fn next_marked_round(db: State, chore_id: Str, round: Int, open_round: Int) -> Int? {
   claim if result is some(next) {
     round < next < open_round and db.marks.row((chore_id, next)) is not none
   }
