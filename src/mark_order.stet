@@ -11,11 +11,12 @@
 // - `was_due` is when the chore was due as the mark was made. It never changes.
 // - `due` is the date to leave. It begins as `was_due`, and is replaced by any that's inherited.
 // - `due_that_day` is `due` without what came from marks that were entered on earlier days. It's
-//   left in place of `due` when a skipped turn's mark has come to count between those and this one.
+//   only needed if the next mark is out of order. That one then counts between those earlier marks
+//   and this one, so it takes over `due`, and the heir is left `due_that_day`.
 //
-// For example, Plants is due every Monday and Tuesday. Mark A is made on Tuesday, March 2, and
-// March 8 is skipped. On March 9, B is made for today, and then C for yesterday. C is out of order,
-// so they count as A, C, B. Taking them back as they were entered goes like this:
+// For example, Plants is due every Monday and Tuesday, and is skipped if missed. Mark A is made on
+// Tuesday, March 2, and March 8 is missed. On March 9, B is made for today, and then C for
+// yesterday. C is out of order, so they count as A, C, B. They're then taken back in turn:
 //
 //     Taken back  Plants is due  Why
 //     nothing     March 15
@@ -34,7 +35,8 @@ pub fn remove(edit db: State, id: Str, round: Int, gone: Mark, today: Date) {
   if db.chores.get(id) is some(found) {
     saved = reopen_if_last(edit db, id, found, round, today)
 
-    // A mark that's out of order has nothing to leave, since its heir was given the date first.
+    // A mark that's out of order has nothing to leave. Its heir was entered before it, and so
+    // holds the older date already.
     if not is_out_of_order(db, id, round) { leave_dates(edit db, id, saved, round, gone, today) }
   }
 
@@ -96,10 +98,10 @@ pub fn old_dates(mark: Mark) -> OldDates {
   mark.inherited else OldDates { due: mark.was_due, due_that_day: mark.was_due }
 }
 
-// The heir, once an earlier mark has been taken back and has left it that due date.
-pub fn inheriting(heir: Mark, gone: Mark, due: Date) -> Mark {
-  first_that_day = if gone.entered_on() == heir.entered_on() { gone } else { heir }
-  Mark { ..heir, inherited: OldDates { due, due_that_day: old_dates(first_that_day).due_that_day } }
+// A mark, once one that was entered before it has been taken back and has left it that due date.
+pub fn inheriting(mark: Mark, gone: Mark, due: Date) -> Mark {
+  first_that_day = if gone.entered_on() == mark.entered_on() { gone } else { mark }
+  Mark { ..mark, inherited: OldDates { due, due_that_day: old_dates(first_that_day).due_that_day } }
 }
 
 // ## Marking a skipped turn
