@@ -45,7 +45,6 @@ Days at home, and who is next:
 - Points and days at home count from moving in, and never fade, so a newcomer starts at zero. The day that you move in counts as a day at home, and so does today.
 - Both ends of a trip count as days away, and your trips can't overlap. A date that you enter, for a trip or a chore, can be from 14 days ago to two years ahead.
 - A trip is shown as entered late, with the date, when it's given a day that has already passed. That stays for as long as the trip begins before that date.
-- A trip that's removed leaves no trace, even if it had begun.
 - Points per day are compared exactly, and not as they're rounded on the screen. A tie goes to whoever has spent more days at home, and then to whoever was invited first.
 - Chores are handed out longest overdue first, and then biggest first. If everyone is away, they wait.
 - With "Spread them out", each due chore counts toward its taker's points while the next is handed out. With "Go by points earned", they all go to one person, and are handed out again after each that's done. Setting up a house starts with "Spread them out" chosen.

@@ -1,83 +1,75 @@
 # Fair Share
 
-A chore list for one shared house. Each due chore goes to whoever is home and has earned the fewest points per day at home, and everyone can see the figures. An organizer lists the chores and invites the housemates, who mark chores done and enter their days away. A chore either counts from the day that it's done, or keeps to set days of the week, and can then be skipped if it's missed. Someone who forgot to mark a chore can say that they did it yesterday. NOTES.md has the rules in full.
+Fair Share is a chore list for one shared house, so that the cleaning gets done without a weekly argument. An organizer lists the chores, each with its effort points and how often it comes around. Housemates mark chores done, and enter the days that they'll be away. Each due chore goes to whoever is home and has earned the fewest points per day at home, and everyone can see the figures behind that choice. NOTES.md has the rules in full.
 
-    ADMIN_EMAIL=you@example.com ADMIN_PASSWORD=a-long-password stet run --watch
+## Trying it
+You need Stet, and Node 22.15 or later. Start the server from this folder:
 
-Open http://127.0.0.1:8081, sign in with those two settings, and set up the house. The server starts without them too, but has no organizer until it's given them. `stet run` prints each invitation's link in the terminal, while a built server needs the mail settings below, or SMTP=log. `stet run` and the tests need Node 22.15 or later.
+    ADMIN_EMAIL=ann@example.com ADMIN_PASSWORD=a-long-password stet run
 
-Moving someone out withdraws the open invitations that they were the last to send. That has two limits. An invitation that has been accepted stays, even if its owner hasn't moved in. So does one that was sent before the app began to save senders, in January 2027, unless it has been sent again since. So after moving out an organizer, look on the House screen for anyone that you don't know.
+Those two settings make Ann the first organizer. The server is up once it prints `ready 8080`, and it saves everything in the folder data/.
 
-## What's proved, and what's tested
-`stet prove --thorough` proves the five lists below. Each proof is about calls that don't panic, and takes the word of Stet's libraries for what's stored and who is signed in. A *mark* says that someone did a chore, and a *turn* is one time that the chore comes around.
+1. Open http://127.0.0.1:8080, and sign in as ann@example.com with the password `a-long-password`.
+2. Type "Ann" as your name and "Elm Street" as the house's, and press **Set up the house**.
+3. Go to **House**, type "Bo" and bo@example.com under "Invite a housemate", and press **Send invitation**. No mail is sent while you're trying it out. The terminal prints the link instead, on a line that has `/reset#` in it.
+4. Open that link in a private window, so that Ann stays signed in. Choose a password for Bo, sign in with it, and press **Move in today**.
+5. As Ann, go to **Chores** and press **Add a chore**. Pick the idea **Clean the bathroom**, and press **Add chore**.
+6. Go to **Today**. The bathroom is Ann's, since nobody has any points and she was here first. Press **Done**, and the page says "You earned 6 points for “Clean the bathroom”." The next chore that's due will go to Bo.
 
-**Set days** (share/set_days.stet, share/chore.stet, src/chores.stet):
-- A chore's set days are just its chosen weekdays, in every so many weeks, counted both ways from the Monday of its due date's week.
-- If it's skipped when missed, and its saved date has passed, it's due on the first set day from today on. Any other chore is due on its saved date. The chore list has each saved chore with that date, and that's the due date in the lists below.
+To let your housemates in from their own phones, see "Putting it online" below.
 
-**Today's board,** as the server returns it from the saved chores, trips, moves and points (src/board.stet, src/facts.stet):
-- It has figures for just those who live here, once each, with their own points. The Figures screen is sent the same ones.
-- Someone is away exactly when one of their trips, or a gap between moving out and back in, covers today. Their days at home are exactly the days from moving in until today that none of those covers.
-- Each chore that's due appears exactly once, however late it is, with the longest overdue first and then the biggest. All the others are listed as coming, soonest first. One that's skipped if missed is never overdue.
-- Each goes to someone who lives here and isn't away, and nobody at home has fewer points per day at home. A tie goes to whoever has more days at home, and then to the lowest id. A chore only waits if nobody is home.
-- The figures that come with a chore are the ones that it was chosen by. In a house that spreads chores out, they add just the points of the earlier chores that each person took. Otherwise they add nothing.
-- Once the house is set up, every housemate gets a board, and any two who ask at the same moment get the same choices and figures.
-- The function that puts people in line for the screens loses nobody, orders them by the same rule with those away last, and starts with whoever is chosen.
+## What's proved
+`stet prove --thorough` proves these promises about what the server saves and sends. A *mark* says that someone did a chore, and a *turn* is one time that a chore comes around.
 
-**Every change that the server can save** (src/state.stet, src/rules.stet), which is also checked as it's made:
-- If two housemates mark a chore from the same board, only one gets the points. That a turn pays only once, whatever is marked and taken back around it, is only tested.
-- A chore can't be marked for today more than half of its days early. For one on set days, those are the days to its due date from the set day before, or from its latest mark if that's later.
-- A chore is next due counting from the day that it's done. One on set days is next due on the first of them after both that day and its due date. Neither applies to a mark for a skipped turn (below).
-- A chore on set days is always due on a chosen weekday. Marking it, or taking that back, never changes its set days or moves it into the other weeks.
-- You only earn points for yourself. A mark for today earns what the chore is worth, and one for yesterday what it was worth then (below). Your total is the sum of your marks.
-- A mark remembers its chore's title and when it was due. Taking back the mark that was entered last restores that date, or the one that it has inherited, even if an organizer has set another since. If that date is no longer a set day, the chore gets the next one.
-- Taking back any other mark passes its date on to the mark that was entered next. If that one is for a turn that was skipped on an earlier day, the mark after it, or else the chore, gets a date that's after the skipped turn.
-- The exception to both is a skipped turn's mark, if the mark that was entered before it is from a later day. Taking it back passes nothing on, and leaves the chore due when it was. So does taking back any mark, while one that was entered after it stands and isn't for an earlier skipped turn.
-- A mark changes in no other way, except that marking a skipped turn can set the date that one of today's marks has inherited to today.
-- Only you or an organizer can take back your mark, and only you can change your trips. Either takes living here, and neither can be changed for a day that's more than 14 days before today.
-- A trip that's given a day before today is saved as entered late today, and no other becomes late. An edit keeps that date just if the trip still begins before it.
-- Once the house is set up, no change sets its date back, not even a new time zone.
-- You move yourself in, and are moved out, as of today. A newcomer has no gaps, and moving back in adds just the days in between.
-- Only an organizer who lives here can add, remove or edit a chore, move someone out, or change the settings.
-- An invitation is only saved under the organizer who makes that change, and nobody is moved out with one still saved under them. That last part is checked on every call. Withdrawing the account behind it is only tested.
+- **The choice is fair.** A due chore goes to whoever is home and has the fewest points per day at home, and only waits if nobody is home. In a house that spreads chores out, those that were just handed out count too.
+- **Being away doesn't count against you.** Nobody is handed a chore while they're away. Your days at home are just the days since you moved in, less your trips and any time that you were moved out.
+- **A neglected chore appears once,** however late it is. One that's skipped if missed is never overdue.
+- **Everyone sees the same thing.** Housemates who ask at the same moment get the same choices, with the figures that those were made from.
+- **If two of you mark a chore at once, only one gets the points.** That's when you both saw the same turn open. The first mark is accepted, so long as the chore hasn't changed and may be done that day.
+- **Your points are the sum of your marks.** You only earn them for yourself, and get just what the chore is worth. An edit today doesn't change what a mark for yesterday earns, unless the chore was only added today.
+- **Your record is yours.** Only you can change your trips, and only you or an organizer can take back your mark. Nobody can do either for a day that's more than 14 days ago.
+- **Late entries are flagged.** That goes for a mark for yesterday, and for a trip that's given days that have passed.
+- **Chores keep to their schedule.** A chore is next due its number of days after it's done, or on its next set day, unless the mark was for a skipped turn. It can't be marked for today more than half of its days early. One on set days is always due on one of them.
+- **Yesterday can be marked just when it's still open.** The chore has to be due, late or skipped yesterday. It can't have a mark dated yesterday, or one that was made today while it was late.
+- **Taking back a mark leaves the due date alone while a later mark stands.** Taking back the latest gives the chore the old date that the mark holds, or the first set day from then on.
+- **Outsiders are refused** the chores, the figures, the trips and the history, in the same words whatever is saved. Only an organizer who lives here can change the chores or the settings, or move someone out.
 
-**Marks for yesterday** (src/state.stet, src/rules.stet, src/marks.stet):
-- A chore can be marked for yesterday just when it has no mark dated yesterday, nor one from today that was made while it was late, and either it's due or late, or its turn yesterday was skipped. The board names just those chores, each with what the mark would earn.
-- No change alters what a chore was worth yesterday, unless it was added today. One that was added today, or that has no old points from an edit today, earns what it's worth now.
-- No mark, take-back or edit loses a turn that was skipped yesterday. If an edit or a take-back gives the chore a past date, yesterday's turn can become a skipped one.
-- A mark for yesterday is dated yesterday, and any other is dated today. The history that the server sends gives each mark that date, and flags just the marks for yesterday as entered late.
-- A mark for a skipped turn leaves the chore due when it was, unless an edit has made it late. No mark leaves a chore overdue.
+The proofs are about calls that don't panic. They take today's date as given, and take the word of Stet's libraries for what's stored and who is signed in. One more rule is checked on every call: nobody is moved out with an invitation still saved under their name.
 
-**Who is answered, and who is refused** (src/privacy.stet, src/access.stet, src/marks.stet):
-- Someone who doesn't live here is refused the board, the figures, the chores, the trips and the history, in the same words whatever is saved. Of what's saved, `house.me` tells them only the settings and their own name. A new query is only tested until it's listed in src/privacy.stet.
-- The two functions that list the accounts and give permission to change them refuse an organizer who doesn't live here. The compiler checks that the library's calls for those are made nowhere else, that only one function sends invitations, and that, apart from the rules, only one function can read a saved trip.
-- A housemate's mark is accepted, and earns its points, just when the chore is as they saw it, nobody has marked it first, and the rules above allow a mark for that day. Straight after a mark for today, nobody can mark that chore for today again.
+## What's only tested
+`stet test --thorough --scripts` tests the rest, partly by comparing the server with a plain model of the house on drawn histories. That includes the following.
 
-The rest is only tested, by `stet test --thorough --scripts`, which also compares the server with a plain model of the house (src/model.tests). That includes:
-- Working out today's date from the house's time zone. The proofs take that date as given, and setting the server's clock back reopens settled days.
-- That taking back several marks gives the same due date in any order, and whichever of today's mark and a skipped turn's was entered first. Only each step is proved, and src/turns.tests tries every order on histories that it draws.
-- That no turn is paid twice, unless an organizer has made it due again in between.
-- That an invitation's link stops working when its last sender is moved out, and that the others still work.
-- That, unless it's edited, a chore never holds two marks from one day, even when marks are taken back in between.
-- That an edit starts from the date that's shown, and that editing a title, a note or points doesn't move a chore.
-- That the search for a set day always ends.
-- That the lowest id belongs to whoever was invited first.
-- That the other changes which should be allowed are accepted, and save what was asked for, and what each refusal says.
-- That trips don't overlap, dates are within reach, and titles and names aren't repeated.
-- Which marks are in the history and "Done today", and in what order, and what's in the calendar of trips.
-- That a chore's latest mark is found by date, when one for yesterday was entered after today's.
-- That visitors are refused, that someone who is moved out loses their role and can't sign in or be given one until they're let back in, and that a refused change gives away no trip or email address.
-- Everything on the screens, and what happens with races, lost replies, restarts and pages that are left.
+- Everything on the screens is only tested, as is what happens after a lost reply, a restart or a page that's left.
+- So is working out today's date from the house's time zone.
+- So are the rules that span several marks. Take-backs give the same due date in any order, no turn is paid twice unless an organizer makes it due again, and an unedited chore never holds two marks from one day. Finding a chore's latest mark by its date, which limits how early it can be done, is tested too.
+- The tests show that visitors are refused, that only organizers see email addresses, and that moving someone out ends their role, their sign-in and the links that they sent.
+- They show that other changes are accepted when they should be, and save what was asked for. They also cover what each refusal says, which marks the history lists, and that the last step of a tie goes to whoever was invited first.
 
-## Finding your way
-- share/ has the plain types and the arithmetic. Start with rota.stet, standing.stet, days.stet and chore.stet.
-- src/ is the server. state.stet has what's saved, rule_list.stet has the rules for changing it, and access.stet says who may see and do what. facts.stet and privacy.stet are only for the proofs.
-- site/ is the page, which starts in site/src/app.stet.
+Backing up with out/backup hasn't been tried at all.
 
-The page uses Stet's look, data tables, dialogs, toasts, menus, tooltips and combobox. The calendar and the bars are drawings and not tables, so they're plain CSS. Today's chores, the trips and the people are lists with nothing to sort by, so they leave out extra/data_table. The screens are links and not widgets/tabs, so that each has an address. A chore's weekdays are checkboxes and not the combobox's MultiSelect, since all seven fit on a phone and need no typing. "I did it yesterday" is a button and not in a menu, where it would be the only item.
+## Known limits
+Some things rest on trust between housemates.
+- A trip that's removed or shortened leaves no trace, even if it had begun. So someone can dodge a chore by entering a trip for today, and removing it afterwards.
+- A chore that's every 2 days can pay twice in one sitting, if it's marked for yesterday and then done early. Making a chore less frequent can also let it be done early again at once.
 
-## Data from before January 2027
-A chore didn't use to save when it was added, or its old points. So on the day of that upgrade, a mark for yesterday goes by the points that the chore had when the new server started. Once it has saved anything new, the older server can't open the data.
+Some slips can't be undone.
+- If an organizer picks a time zone where it's already tomorrow, the house's date moves on, and changing straight back doesn't undo that. Chores may be skipped as a result.
+- If the wrong person is moved out and isn't back by the next day, the days in between count as days away, and nobody can edit them.
+- A wrong mark can cost someone else a skipped turn. If Monday's mark is only taken back once Tuesday's has been made, whoever really did it on Monday isn't offered "I did it yesterday".
+- Setting the server's clock back reopens days that were settled.
+
+The screens have some rough edges.
+- A press that's made while you're offline is lost, with no warning afterwards, if the page is closed before the connection is back. At most, there's a warning if it's closed in the 30 seconds for which it keeps trying.
+- Marking can take a second press. That happens if Today was left open while a chore skipped to its next day. It also happens if someone marks the skipped turn just before you mark today's, when you're wrongly told that they got the points.
+- For up to a minute after midnight, an open page still shows the old date, and "I did it yesterday" then means that date.
+- On a narrow phone, a trip that was entered late has its dates cut short, as in "Mar 10 to …".
+- Searching the history for a day can give the whole month. "Mar 7" does, though "Mar 12" doesn't.
+- An invitation that has expired still reads "Invited". To send a new one, fill in the form again.
+
+The rest concern whoever runs the server.
+- SMTP=log, which prints mail in place of sending it, can't invite anyone once other machines can reach the server. A house on a network therefore needs a mail relay.
+- Moving someone out doesn't withdraw an invitation that has been accepted, even if its owner hasn't moved in. Nor does it withdraw one that was last sent before January 2027, when the app began to save senders. So after moving out an organizer, look on the House screen for anyone that you don't know.
+- Chores only began to save their old points in January 2027. On the day that older data is upgraded, a mark for yesterday goes by the points that the chore had when the new server started. Once that has saved anything, the older server can't open the data.
 
 ## Putting it online
 For a hosting service, run `stet release --verify --target x86_64-linux-gnu` and then `stet deploy docker`, which adds a Dockerfile and out/backup. Ship everything in out/, and give it these settings. `stet doc DEPLOY BACKUPS` has the rest.
@@ -86,3 +78,13 @@ For a hosting service, run `stet release --verify --target x86_64-linux-gnu` and
 - DATA is the folder that it saves in, which has to be on a disk that lasts. After the first start, set DATA_THERE=1, so that it won't start empty if that disk is missing. Back it up with `out/backup --from FOLDER --to NEW_FOLDER`, and never with cp.
 - ADMIN_EMAIL and ADMIN_PASSWORD add the first organizer. Use an address that's yours, since its mail can reset the password. If no organizer can sign in, a new address adds another, who has to move in before they can do anything. Organizers can demote each other, and move each other out.
 - SMTP is the mail relay's HOST:PORT, and SMTP_LOGIN is user:password@HOST if it needs a login. MAIL_FROM is the sender's address, and SITE_URL is where a mail's links lead.
+
+## Finding your way
+AGENTS.md says how to work on the code. `stet run --watch` rebuilds it as you edit, and serves the page at http://127.0.0.1:8081.
+- share/ has the plain types and the arithmetic. Start with rota.stet, standing.stet, days.stet and chore.stet.
+- src/ is the server. state.stet has what's saved, rule_list.stet names the rules for changing it, and access.stet says who may see and do what.
+- A mark is made in src/marks.stet, and yesterday.stet says whether it can be for yesterday. mark_order.stet explains taking one back, with an example.
+- Each proved promise is a `claim` beside its code, or a rule in src/rule_list.stet. facts.stet and privacy.stet are only for the proofs.
+- site/ is the page, which starts in site/src/app.stet.
+
+The page uses Stet's look, data tables, dialogs, toasts, menus, tooltips and combobox. The calendar and the bars are drawings and not tables, so they're plain CSS. Today's chores, the trips and the people are lists with nothing to sort by, so they leave out extra/data_table. The screens are links and not widgets/tabs, so that each has an address. A chore's weekdays are checkboxes and not the combobox's MultiSelect, since all seven fit on a phone and need no typing. "I did it yesterday" is a button and not in a menu, where it would be the only item.

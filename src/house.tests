@@ -1,6 +1,6 @@
-import test_tabs { css }
-import server/scenarios { TestClient, kill, move_clock, start, wait }
-import ./account { signed_in }
+import test_tabs { css, open_tab }
+import server/scenarios { TestClient, checkpoint, kill, move_clock, start, wait }
+import ./account { mailed_code, sign_in_by_form, signed_in }
 import ./chores
 import ./helpers {
   add_chore, elm_street, go_away, invited, march, mark_done, moved_in, organizer, take_back,
@@ -126,6 +126,34 @@ test "the first organizer sets up the house, and a newcomer moves in" with test_
     newcomer.type("Your name", "Bobby")
     newcomer.click("Change name")
     expect newcomer.has_text("Your account", "Bobby")
+  })
+}
+
+test "README.md's steps lead from signing in to a first mark" with test_tabs {
+  play(() => {
+    (anns, since) = (open_tab("/"), checkpoint())
+    sign_in_by_form(anns, "Ann", "a-password")
+    anns.type("Your name", "Ann")
+    anns.type("House name", "Elm Street")
+    for target in ["Set up the house", "House"] { anns.click(target) }
+    anns.type("Their name", "Bo")
+    anns.type("Their email", "bo@example.com")
+    anns.click("Send invitation")
+
+    bos = open_tab("/reset#{mailed_code("Bo", since)}", browser: "private")
+    bos.type("Password", "another-password")
+    for target in ["Set password", "Sign in with it"] { bos.click(target) }
+    sign_in_by_form(bos, "Bo", "another-password")
+    bos.click("Move in today")
+
+    for target in ["Chores", "Add a chore", "Clean the bathroom", "Add chore", "Today"] {
+      anns.click(target)
+    }
+
+    expect anns.is_visible("Your turn for 1 chore")
+    anns.click("Mark Clean the bathroom done")
+    expect anns.is_visible("You earned 6 points for “Clean the bathroom”.")
+    expect anns.texts(css(".rates .name")) == ["Bo", "Ann"]
   })
 }
 
