@@ -98,7 +98,11 @@ export mutation add(
   if mark.timing is :skipped_turn { mark_order.move_old_dates_up(edit db, id, today) }
   db.marks.insert((id, round), mark)
   db.points.put(viewer.id, db.points_of(viewer.id) + mark.points)
+
+  // These are why it can't be marked again today.
+  prove if done_on is :today { not next.chore.as_of(today).can_be_done(today, today) }
   db.chores.put(id, next)
+  prove if done_on is :today and round >= 0 { mark_order.last_done(db, id, round + 1) == today }
   Receipt((id, round), mark)
 }
 
