@@ -84,7 +84,7 @@ AGENTS.md says how to work on the code. `stet run --watch` rebuilds it as you ed
 - share/ has the plain types and the arithmetic. Start with rota.stet, standing.stet, days.stet and chore.stet.
 - src/ is the server. state.stet has what's saved, rule_list.stet names the rules for changing it, and access.stet says who may see and do what.
 - A mark is made in src/marks.stet, and yesterday.stet says whether it can be for yesterday. mark_order.stet explains taking one back, with an example.
-- Each proved promise is a `claim` beside its code, or a rule in src/rule_list.stet. facts.stet and privacy.stet are only for the proofs.
+- Each proved promise is a `claim` in the same file as its code, or a rule in src/rule_list.stet. facts.stet and privacy.stet are only for the proofs.
 - site/ is the page, which starts in site/src/app.stet.
 
 The page uses Stet's look, data tables, dialogs, toasts, menus, tooltips and combobox. The calendar and the bars are drawings and not tables, so they're plain CSS. Today's chores, the trips and the people are lists with nothing to sort by, so they leave out extra/data_table. The screens are links and not widgets/tabs, so that each has an address. A chore's weekdays are checkboxes and not the combobox's MultiSelect, since all seven fit on a phone and need no typing. "I did it yesterday" is a button and not in a menu, where it would be the only item.

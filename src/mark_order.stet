@@ -111,8 +111,7 @@ pub fn inheriting(mark: Mark, gone: Mark, due: Date) -> Mark {
 // first keeps its date, which is the one to restore if the skipped turn's mark goes too.
 pub fn move_old_dates_up(edit db: State, id: Str, today: Date) {
   spec start = db.marks
-  keys = db.marks.all_with_key(it => it.chore_and_day, (id, today)).keys()
-  for at, key in keys {
+  for at, key in keys_on(db, id, today) {
     invariant every other: (Text, Int) {
       identical(db.marks.row(other), start.row(other))
         or (other.0 == id
@@ -126,6 +125,14 @@ pub fn move_old_dates_up(edit db: State, id: Str, today: Date) {
       db.marks.put(key, Mark { ..mark, inherited: OldDates { due: today, due_that_day: today } })
     }
   }
+}
+
+// The keys of a chore's marks for that day, as they were entered. The claim spares the proofs of
+// the rules from reasoning about the index.
+fn keys_on(db: State, id: Str, day: Date) -> List<(Text, Int)> {
+  claim every key in result { key.0 == id and db.marks.row(key)?.day == day }
+
+  db.marks.all_with_key(it => it.chore_and_day, (id, day)).keys()
 }
 
 // ## Which mark comes first

@@ -34,6 +34,65 @@ export mutation add(
   seen: Seen<Turn>,
   done_on: DoneOn = :today,
 ) -> Receipt {
+  (viewer, today, id) = (access.viewer(db, user), db.today(now), seen.value.chore_id)
+  saved = chores.find(db, id)
+  turn = chores.open_turn(db, id, saved, today)
+  Turn { chore, round, .. } = turn
+  check_unmarked(db, viewer.id, seen.value)
+  seen.check_unchanged(turn)
+  check_in_time(db, turn, done_on, today)
+
+  // `State.invariants` keeps this true, but a proof starts from any rows at all. The proofs need it
+  // for a skipped turn's mark, which saves the due date as it is.
+  if not chore.can_be_due_on(chore.due) { panic("a chore is only ever due on one of its set days") }
+
+  mark = Mark {
+    person_id: viewer.id,
+    title: chore.title,
+    points: saved.points_for(done_on, today),
+    day: done_on.date(today),
+    time: now,
+    was_due: chore.due,
+    timing: yesterday.timing_of_mark(saved, done_on, today),
+  }
+
+  due = if mark.timing is :skipped_turn { chore.due } else { chore.due_after_done(mark.day) }
+  next = SavedChore { ..saved.as_of(today), chore: Chore { ..chore, due }, round: round + 1 }
+  prove next.chore.can_be_due_on(due)
+  if mark.timing is :skipped_turn { mark_order.move_old_dates_up(edit db, id, today) }
+  db.marks.insert((id, round), mark)
+  db.points.put(viewer.id, db.points_of(viewer.id) + mark.points)
+  db.chores.put(id, next)
+  Receipt((id, round), mark)
+}
+
+// Changes are made one at a time, so of two people who press at once, the second is stopped here.
+fn check_unmarked(db: State, viewer_id: Str, turn: Turn) {
+  mark = db.marks.get((turn.chore_id, turn.round)) else return
+  who = if mark.person_id == viewer_id { "You've" } else { "{db.name_of(mark.person_id)} has" }
+  fail calls.invalid("{who} already marked “{mark.title}” done, and got the points.")
+}
+
+fn check_in_time(db: State, turn: Turn, done_on: DoneOn, today: Date) {
+  title = turn.chore.title
+  if done_on is :today {
+    if not turn.can_be_done(today) { fail calls.invalid("It's too soon to do “{title}” again.") }
+  } else if not yesterday.can_mark(db, turn.chore_id, today) {
+    fail calls.invalid("“{title}” {yesterday.why_not(db, turn.chore_id, today)}")
+  }
+}
+
+// ## For the proofs
+
+// What's proved about `add`. Nothing calls this. On `add` itself, these claims would hide its code
+// from the proofs of the rules, which then aren't found.
+pub fn add_with_claims(
+  user: User,
+  now: Now,
+  edit db: State,
+  seen: Seen<Turn>,
+  done_on: DoneOn,
+) -> Receipt {
   // The rules would be kept by refusing everyone, so this says that the first to press is paid.
   claim succeeds
     == (facts.is_resident(old db, user.id)
@@ -70,40 +129,7 @@ export mutation add(
       and row.chore.due >= (old db).today(now)
   }
 
-  (viewer, today, id) = (access.viewer(db, user), db.today(now), seen.value.chore_id)
-  saved = chores.find(db, id)
-  turn = chores.open_turn(db, id, saved, today)
-  Turn { chore, round, .. } = turn
-  check_unmarked(db, viewer.id, seen.value)
-  seen.check_unchanged(turn)
-  check_in_time(db, turn, done_on, today)
-
-  // `State.invariants` keeps this true, but a proof starts from any rows at all. The proofs need it
-  // for a skipped turn's mark, which saves the due date as it is.
-  if not chore.can_be_due_on(chore.due) { panic("a chore is only ever due on one of its set days") }
-
-  mark = Mark {
-    person_id: viewer.id,
-    title: chore.title,
-    points: saved.points_for(done_on, today),
-    day: done_on.date(today),
-    time: now,
-    was_due: chore.due,
-    timing: yesterday.timing_of_mark(saved, done_on, today),
-  }
-
-  due = if mark.timing is :skipped_turn { chore.due } else { chore.due_after_done(mark.day) }
-  next = SavedChore { ..saved.as_of(today), chore: Chore { ..chore, due }, round: round + 1 }
-  prove next.chore.can_be_due_on(due)
-  if mark.timing is :skipped_turn { mark_order.move_old_dates_up(edit db, id, today) }
-  db.marks.insert((id, round), mark)
-  db.points.put(viewer.id, db.points_of(viewer.id) + mark.points)
-
-  // These are why it can't be marked again today.
-  prove if done_on is :today { not next.chore.as_of(today).can_be_done(today, today) }
-  db.chores.put(id, next)
-  prove if done_on is :today and round >= 0 { mark_order.last_done(db, id, round + 1) == today }
-  Receipt((id, round), mark)
+  add(user, now, edit db, seen, done_on: done_on)
 }
 
 spec fn is_open(db: State, turn: Turn, done_on: DoneOn, today: Date) -> Bool {
@@ -117,20 +143,4 @@ spec fn is_open(db: State, turn: Turn, done_on: DoneOn, today: Date) -> Bool {
     } else {
       yesterday.can_mark(db, turn.chore_id, today)
     }
-}
-
-// Changes are made one at a time, so of two people who press at once, the second is stopped here.
-fn check_unmarked(db: State, viewer_id: Str, turn: Turn) {
-  mark = db.marks.get((turn.chore_id, turn.round)) else return
-  who = if mark.person_id == viewer_id { "You've" } else { "{db.name_of(mark.person_id)} has" }
-  fail calls.invalid("{who} already marked “{mark.title}” done, and got the points.")
-}
-
-fn check_in_time(db: State, turn: Turn, done_on: DoneOn, today: Date) {
-  title = turn.chore.title
-  if done_on is :today {
-    if not turn.can_be_done(today) { fail calls.invalid("It's too soon to do “{title}” again.") }
-  } else if not yesterday.can_mark(db, turn.chore_id, today) {
-    fail calls.invalid("“{title}” {yesterday.why_not(db, turn.chore_id, today)}")
-  }
 }
